@@ -1,0 +1,51 @@
+fn episodes(lines: Str) -> List<Episode> { parse("Series: X\n{lines}").episodes }
+
+fn running_numbers(lines: Str) -> List<Int?> { episodes(lines).map(episode => episode.running) }
+
+fn mistakes(text: Str) -> List<Text> {
+  _ = parse(text) catch e { return e.mistakes }
+  []
+}
+
+test "an episode has a number, and may have a date and a title" {
+  expect episodes("Season 2:\r\n# a comment\n\n1. 2020-01-06 - Low  Tide\n2-3 | The Storm\n4") == [
+    Episode { span: Span { season: 2, first: 1 }, date: Date.of(2020, 1, 6), title: "Low Tide" },
+    Episode { span: Span { season: 2, first: 2, is_double: true }, title: "The Storm" },
+    Episode { span: Span { season: 2, first: 4 } },
+  ]
+}
+
+expect episodes("Specials\n1 \"11/22/63\"")[0].title == "11/22/63"
+expect parse("\u{feff}series : Trek: Beyond\nSeries 1\n1").series == "Trek: Beyond"
+
+test "running numbers count doubles and gaps, but not specials or an episode 0" {
+  expect running_numbers("Season 2\n0\n1\nSpecials\n1\nSeason 1\n1\n2-3\n5")
+    == [none, 1, 2, 5, none, 6]
+}
+
+test "after a missing season, running numbers are unknown until one is typed" {
+  expect running_numbers("Season 1\n1\nSeason 3\n1\nSeason 4\n1\n2 #40\n3\nSeason 5\n1")
+    == [1, none, none, 40, 41, 42]
+}
+
+test "every mistake is reported with its line" {
+  expect mistakes("1 Early\nSeason 1\n1-3 Long\n2x\n4 04/03/2019\n5 2019-02-30\n6-7\n7\nWhat") == [
+    "line 1: {Mistake.no_season.message}",
+    "line 3: {Mistake.bad_double.message}",
+    "line 4: {Mistake.bad_number.message}",
+    "line 5: {Mistake.bad_date.message}",
+    "line 6: {Mistake.bad_date.message}",
+    "line 9: {Mistake.unknown_line.message}",
+    "line 8: S01E07 clashes with line 7",
+    "there's no \"Series: NAME\" line",
+  ]
+  expect mistakes("Series: X") == ["there are no episodes"]
+  expect mistakes("Series: X\nSeries: Y") == ["line 2: {Mistake.second_series.message}"]
+  expect mistakes("Series: X\nSpecials\n1 #2") == ["line 3: {Mistake.special_running.message}"]
+  expect mistakes("Series: X\nSeason 1\n1-2\n3 #2")
+    == ["line 4: the running number has to be above 2"]
+}
+
+test "any text is either a guide or a list of mistakes" (lines: List<Text>) {
+  _ = mistakes("Series: X\nSeason 1\n{lines.join("\n1")}")
+}
