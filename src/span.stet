@@ -1,13 +1,16 @@
 // The episode numbers that one recording occupies.
 
 // Nine digits are more than any series needs, and keep all the arithmetic from overflowing.
-pub type Number = Int where 0 <= it <= 999_999_999
+const max_number = 999_999_999
+
+pub type Number = Int where 0 <= it <= max_number
 
 // Specials are numbered as a season of their own, which is what media players expect.
 pub const specials = 0
 
 // One episode, or a double. There's no way to write three episodes, or two that are apart.
 pub data Span { season: Number, first: Number, is_double: Bool = false }
+  where not is_double or first < max_number
 
 pub fn parse_number(digits: Str) -> Number? { Number.of(try digits.parse_digits(10)) }
 
