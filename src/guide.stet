@@ -162,3 +162,30 @@ fn count_running_numbers(edit lines: List<Line>) -> List<Text> {
 
   mistakes
 }
+
+// Returns the lines of the guide that share a number with this span.
+pub fn Guide.episodes_in(self, span: Span) -> [Episode] {
+  start = @episodes.partition_point(
+    episode => (episode.span.season, episode.span.last()) < (span.season, Int(span.first))
+  )
+  count = @episodes[start..].find_where(episode => not episode.span.overlaps(span))
+  @episodes[start..start + (count else @episodes.size - start)]
+}
+
+// Returns the numbers that a recording of this span occupies. That's both numbers of a double in
+// the guide, even if the span has just one. Returns none if the guide lacks one of the numbers, or
+// if the span would split a double.
+pub fn Guide.resolve(self, span: Span) -> Span? {
+  match @episodes_in(span) {
+    [only] if only.span.has(span.first) and only.span.has(span.last()) => only.span
+    [first, second] if not first.span.is_double and not second.span.is_double => span
+    else => none
+  }
+}
+
+pub fn Guide.title_of(self, span: Span) -> Text {
+  var titles = @episodes_in(span).map(episode => episode.title)
+  titles.retain(title => not title.is_empty())
+  titles.dedup()
+  titles.join(" & ")
+}

@@ -49,3 +49,15 @@ test "every mistake is reported with its line" {
 test "any text is either a guide or a list of mistakes" (lines: List<Text>) {
   _ = mistakes("Series: X\nSeason 1\n{lines.join("\n1")}")
 }
+
+test "a span resolves to whole lines of the guide" {
+  guide = parse("Series: X\nSeason 1\n1 A\n2 B\n3-4 C\n5 D\n7\nSeason 2\n8 E")
+  numbers: List<Number> = [0, 1, 2, 3, 4, 5, 6, 7, 8]
+  singles = numbers.map(first => guide.resolve(Span { season: 1, first })?.label() else "")
+  expect singles == ["", "S01E01", "S01E02", "S01E03-E04", "S01E03-E04", "S01E05", "", "S01E07", ""]
+
+  doubles =
+    numbers.filter(first => guide.resolve(Span { season: 1, first, is_double: true }) is not none)
+  expect doubles == [1, 3]
+  expect guide.title_of(Span { season: 1, first: 1, is_double: true }) == "A & B"
+}
