@@ -1,0 +1,24 @@
+// Works out every move from the names in the folder, without touching the disk.
+import ./file_names { File, path_key, shelf_place }
+import ./guide { Guide }
+import ./readings { read_name }
+import ./recordings { Recording, settle_clashes }
+
+// `others` are the folders and links, which are never moved but whose names are taken.
+pub data Listing { files: List<Text>, others: List<Text> = [] }
+
+pub data Plan { recordings: List<Recording> }
+
+pub fn make_plan(guide: Guide, listing: Listing) -> Plan {
+  files = listing.files.filter_map(path => File.at(path)).filter(file => file.is_recording())
+  var judged = files.map(file => Recording(guide, file, read_name(guide, file.stem)))
+
+  taken = Set.of((listing.files + listing.others).map(path => path_key(path)))
+  for edit recording in judged {
+    :shelve(span) = recording.outcome else continue
+    path = shelf_place(guide, span, recording.file.extension).path()
+    if taken.has(path_key(path)) { recording.hold_back(:name_taken(path)) }
+  }
+
+  Plan { recordings: settle_clashes(judged) }
+}

@@ -1,0 +1,87 @@
+// Decides what becomes of each recording.
+import ./file_names { File, path_key, shelf_place }
+import ./guide { Guide }
+import ./marked { take_marked }
+import ./readings { Readings }
+import ./span { Span }
+import ./tokens { tokenize }
+import ./verdict { Doubt, Reading, is_clear }
+
+pub type Outcome = in_place(Span) | shelve(Span) | stay(Doubt)
+
+pub type Recording {
+  pub readonly file: File,
+  pub readonly readings: List<Reading>,
+  pub readonly outcome: Outcome,
+}
+  // Only a reading that's better than all the others is acted on.
+  claim if @outcome is :shelve(span) { is_clear(@readings, span) }
+
+pub fn Recording.new(guide: Guide, take file: File, take readings: Readings) -> Recording {
+  if shelved_as(guide, file) is some(span) {
+    return Recording { file, readings: [], outcome: :in_place(span) }
+  }
+
+  outcome: Outcome = match readings.verdict() {
+    :sure(span) => :shelve(span)
+    :unsure(doubt) => :stay(doubt)
+  }
+
+  Recording { file, readings: readings.all, outcome }
+}
+
+pub fn Recording.hold_back(edit self, take doubt: Doubt) { @outcome = :stay(doubt) }
+
+// The numbers that it has on the shelf, or is about to have.
+pub fn Recording.span(self) -> Span? {
+  match @outcome {
+    :in_place(span) | :shelve(span) => span
+    :stay(_) => none
+  }
+}
+
+// A consistent name is recognized as a whole, so that nothing in its title can be misread.
+fn shelved_as(guide: Guide, file: File) -> Span? {
+  for piece in file.stem.split_text(" - ") {
+    var found = tokenize(piece)
+    some(:span(span)) = take_marked(edit found) else continue
+    place = shelf_place(guide, span, file.extension)
+    if guide.resolve(span) == span and path_key(place.path()) == path_key(file.path()) {
+      return span
+    }
+  }
+
+  none
+}
+
+pub spec fn have_own_numbers(recordings: [Recording]) -> Bool {
+  every i in 0..recordings.size, j in 0..recordings.size {
+    if i != j and recordings[i].outcome is :shelve(mine) and recordings[j].span() is some(theirs) {
+      not mine.overlaps(theirs)
+    }
+  }
+}
+
+// Holds back every recording that would share a number with another.
+pub fn settle_clashes(recordings: [Recording]) -> List<Recording> {
+  claim have_own_numbers(result)
+
+  spans = recordings.map(recording => recording.span())
+  List.filled_by(recordings.size, at => {
+    var recording = recordings[at]
+    if recording.outcome is :shelve(_) and find_rival(spans, at) is some(rival) {
+      recording.hold_back(:same_episode(recordings[rival].file.path()))
+    }
+
+    recording
+  })
+}
+
+fn find_rival(spans: [Span?], at: Size) -> Size? {
+  mine = try spans[at]
+  for other, span in spans {
+    if other != at and span is some(theirs) and mine.overlaps(theirs) { return other }
+  }
+
+  none
+}

@@ -1,0 +1,55 @@
+// Decides whether a name's readings leave one clear answer.
+import ./span { Span }
+
+// A way of telling an episode from a name.
+pub type Scheme = marked
+
+// How good a reading is. Each field only counts when those before it are equal.
+pub data Merit {
+  parts: Int,  // how many of the name's number, date and title agree with it
+}
+
+pub Merit is Ordered
+
+// Why a file stays where it is.
+pub type Doubt =
+  | no_reading
+  | tie
+  | too_wide
+  | not_in_guide(Span)
+  | same_episode(other_path: Text)
+  | name_taken(path: Text)
+
+// An episode that a name could mean. A reading with a doubt is shown, but never acted on.
+pub data Reading { span: Span, schemes: List<Scheme>, merit: Merit, doubt: Doubt? = none }
+
+pub type Verdict = sure(Span) | unsure(Doubt)
+
+pub spec fn beats_the_rest(readings: [Reading], at: Int) -> Bool {
+  0 <= at < readings.size
+    and (every other in 0..readings.size {
+      other == at or readings[other].merit < readings[at].merit
+    })
+}
+
+pub spec fn is_clear(readings: [Reading], span: Span) -> Bool {
+  any at in 0..readings.size {
+    beats_the_rest(readings, at) and readings[at].span == span and readings[at].doubt is none
+  }
+}
+
+pub fn judge(readings: [Reading]) -> Verdict {
+  claim if result is :sure(span) { is_clear(readings, span) }
+  claim every at in 0..readings.size {
+    if beats_the_rest(readings, at) and readings[at].doubt is none {
+      result == :sure(readings[at].span)
+    }
+  }
+
+  best = readings.find_max_by(reading => reading.merit) else return :unsure(:no_reading)
+  for at, reading in readings {
+    if at != best and reading.merit >= readings[best].merit { return :unsure(:tie) }
+  }
+
+  if readings[best].doubt is some(doubt) { :unsure(doubt) } else { :sure(readings[best].span) }
+}
