@@ -1,21 +1,27 @@
-// shelve GUIDE
+// shelve GUIDE FOLDER
 import cli
 import io
 import system
+import ./disk
 import ./guide
+import ./plan { make_plan }
+import ./report
 
-// Checks an episode guide.
+// Matches recordings to an episode guide, and previews season folders for them.
 data Options {
-  guide: cli.File,  // the episode guide
+  guide: cli.File,   // the episode guide
+  folder: cli.File,  // the folder of recordings
 }
 
-Options is cli.Cli { guide as "GUIDE" }
+Options is cli.Cli { guide as "GUIDE", folder as "FOLDER" }
 
 fn complain(message: Str) { Log.line("shelve: {system.unquoted_line(message)}") }
 
 fn run(options: Options) -> u8 {
-  episodes = guide.parse(io.read_text(options.guide.path())).episodes
-  Console.print("The guide has {episodes.size.with_noun("episode", "episodes")}.")
+  episodes = guide.parse(io.read_text(options.guide.path()))
+  folder = io.Folder.open_to_read(options.folder.path())
+  plan = make_plan(episodes, disk.list(folder))
+  io.write_stdout("{report.describe(episodes, plan)}{report.summary(plan)}\n")
   0
 }
 

@@ -3,4 +3,6 @@
 set -eu
 
 printf 'Series: Harbour Lights\nSeason 1\n1 The Arrival\n' > guide.txt
-"$PROGRAM" guide.txt | grep -qx 'The guide has 1 episode.'
+mkdir tv
+touch tv/1x01.mkv
+"$PROGRAM" guide.txt tv | grep -qx '  Harbour Lights - S01E01 - The Arrival.mkv'
