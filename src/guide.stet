@@ -7,7 +7,11 @@ import ./span { Number, Span, parse_number, specials }
 pub data Episode { span: Span, running: Int? = none, date: Date? = none, title: Text = "" }
 
 // The episodes are in order of season and number, and no two of them share a number.
-pub type Guide { pub readonly series: Text, pub readonly episodes: List<Episode> }
+pub type Guide {
+  pub readonly series: Text,
+  pub readonly episodes: List<Episode>,
+  by_running: Map<Int, (Number, Number)>,
+}
 
 pub data BadGuide { mistakes: List<Text> }
 
@@ -42,7 +46,8 @@ pub fn parse(text: Str) -> Guide {
   if draft.lines.is_empty() and mistakes.is_empty() { mistakes.push("there are no episodes") }
   if not mistakes.is_empty() { fail BadGuide { mistakes } }
 
-  Guide { series: draft.series, episodes: draft.lines.map(line => line.episode) }
+  episodes = draft.lines.map(line => line.episode)
+  Guide { series: draft.series, episodes, by_running: index_by_running(episodes) }
 }
 
 fn Draft.add(edit self, number: Int, line: Str) {
@@ -189,3 +194,19 @@ pub fn Guide.title_of(self, span: Span) -> Text {
   titles.dedup()
   titles.join(" & ")
 }
+
+fn index_by_running(episodes: [Episode]) -> Map<Int, (Number, Number)> {
+  var index = Map<Int, (Number, Number)>()
+  for episode in episodes {
+    running = episode.running else continue
+    span = episode.span
+    for number in Int(span.first)..=span.last() {
+      index[running + number - span.first] = (span.season, number)
+    }
+  }
+
+  index
+}
+
+// Returns the season and the episode that have this running number.
+pub fn Guide.find_running(self, running: Int) -> (Number, Number)? { try @by_running.get(running) }

@@ -71,7 +71,7 @@ fn is_cross_at(tokens: [Token], at: Int) -> Bool {
 
 // Reads a further episode, as in S01E01E02, S01E01-02, 1x01x02 or "1x01 and 1x02".
 fn continuation(tokens: [Token], last: Mention, style: Style) -> Mention? {
-  has_conjunction = is_word_at(tokens, last.end, ["and", "to"])
+  has_conjunction = is_word_at(tokens, last.end, ["and", "to"]) and tokens[last.end].gap.size <= 1
   at = if has_conjunction { last.end + 1 } else { last.end }
   if mention_at(tokens, at, style) is some(repeated) { return repeated }
 

@@ -25,6 +25,7 @@ test "the usual ways to write one episode" {
     "S01E02 - 3",
     "S01E02 3",
     "S01E02 - Episode 3",
+    "S01E02 - And 3 Makes Four",
     "1x02 x264",
     "S01E02.S01E02",
   )

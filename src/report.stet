@@ -82,6 +82,9 @@ fn explain(guide: Guide, reading: Reading) -> Text {
 fn scheme_name(scheme: Scheme) -> Text {
   match scheme {
     :marked => "season and episode"
+    :running => "running number"
+    :packed => "season and episode in one number"
+    :dotted => "season, then episode"
   }
 }
 
@@ -90,6 +93,8 @@ fn reason(doubt: Doubt) -> Text {
     :no_reading => "nothing in its name matches the guide"
     :tie => "its best readings are equally good"
     :too_wide => "its numbers are neither one episode nor two consecutive ones"
+    :may_be_range => "its numbers may be a range of more than two episodes"
+    :several_numbers => "it has several numbers, and any of them may be the episode's"
     :not_in_guide(span) => "the guide has no {span.label()}"
     :same_episode(other_path) => "{other_path} has the same episode"
     :name_taken(path) => "{path} is in the way"

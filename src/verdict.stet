@@ -2,7 +2,14 @@
 import ./span { Span }
 
 // A way of telling an episode from a name.
-pub type Scheme = marked
+pub type Scheme =
+  | marked   // S01E02, 1x02 or "Special 2"
+  | running  // 27 is the 27th episode of the series
+  | packed   // 102 is episode 2 of season 1
+  | dotted   // so are 1.02 and 1-02
+
+// One way to take one part of a name.
+pub data Hit { span: Span, scheme: Scheme, doubt: Doubt? = none }
 
 // How good a reading is. Each field only counts when those before it are equal.
 pub data Merit {
@@ -16,6 +23,8 @@ pub type Doubt =
   | no_reading
   | tie
   | too_wide
+  | may_be_range
+  | several_numbers
   | not_in_guide(Span)
   | same_episode(other_path: Text)
   | name_taken(path: Text)

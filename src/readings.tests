@@ -1,0 +1,49 @@
+import ./guide
+import ./samples { sample_guide }
+
+// The verdict on a name that has no neighbors, and its readings if it's unsure.
+fn read_in(episodes: Guide, stem: Str) -> Text {
+  readings = read_name(episodes, stem)
+  match readings.verdict() {
+    :sure(span) => span.label()
+    :unsure(doubt) => {
+      labels = readings.all.map(reading => " {reading.span.label()}")
+      "{"{doubt}".trim_prefix(":").cut('(').0}{labels.join("")}"
+    }
+  }
+}
+
+fn read_alone(stem: Str) -> Text { read_in(sample_guide(), stem) }
+
+test "a number that only one scheme explains" {
+  expect read_alone(each("7", "007", "Ep7", "#7", "201", "0201", "2.1", "2-01", "harbourlights7"))
+    == "S02E01"
+}
+
+test "numbers that aren't an episode's are passed over" {
+  extra = each("720p", "x264", "H.264", "DD5.1", "(2)", "2019", "1920x1080", "part 2", "CD1")
+  expect read_alone("Harbour Lights 7 {extra}") == "S02E01"
+  expect read_alone("Harbour Lights {extra}") == "no_reading"
+}
+
+test "a number that two schemes explain has both readings" {
+  expect read_alone("102") == "tie S03E03 S01E02"
+  expect read_alone("01-02") == "tie S01E01-E02 S01E02"
+}
+
+test "two numbers are a double only if they're consecutive and in one season" {
+  expect read_alone(each("7-8", "7 & 8", "ep7ep8", "7 and 8", "201-202")) == "S02E01-E02"
+  expect read_alone(each("4", "5", "4-5")) == "S01E04-E05"
+  expect read_alone(each("7-9", "7-8-9", "Ep 01-03")) == "too_wide"
+  expect read_alone(each("6-7", "3-4")) == "no_reading"
+  expect read_alone("01-03") == "may_be_range S01E03"
+}
+
+expect read_alone("tape 99 show 7") == "several_numbers S02E01"
+
+test "digits in the series' name aren't an episode" {
+  expect read_in(guide.parse("Series: Babylon 5\nSeason 1\n2\n5"), "babylon.5.02") == "S01E02"
+  expect read_in(guide.parse("Series: 24\nSeason 1\n2\n24"), each("24 24", "S01E24")) == "S01E24"
+}
+
+test "any name can be read" (stem: Text) { _ = read_alone(stem) }
