@@ -24,7 +24,16 @@ test "a guide that's missing or has mistakes is refused" with scenarios {
 }
 
 test "the preview shows season folders, and why other files stay" with scenarios {
-  with_files(["new/sp1.TS", "1x02.mkv", "._1x02.mkv", "1x09.mkv", "a\u{1b}.mp4"], () => {
+  names: [Str] = [
+    "new/sp1.TS",
+    "102.mkv",
+    "._102.mkv",
+    "106.mkv",
+    "1x09.mkv",
+    "a\u{1b}.mp4",
+    "old/101.avi",
+  ]
+  with_files(names, () => {
     expect run_command("guide tv") == CommandResult {
       stdout: """
         Specials/
@@ -34,16 +43,24 @@ test "the preview shows season folders, and why other files stay" with scenarios
 
         Season 01/
           Harbour Lights - S01E02 - Low Tide.mkv
-            from  1x02.mkv
-            as    S01E02 Low Tide (by season and episode)
+            from  102.mkv
+            as    S01E02 Low Tide (by season and episode in one number, like 1 neighbor)
+            not   S03E03 The French Connection (by running number)
+          Harbour Lights - S01E06 - Storm Warning.mkv
+            from  106.mkv
+            as    S01E06 Storm Warning (by season and episode in one number, like 1 neighbor)
 
         Staying where they are
           1x09.mkv
             why   the guide has no S01E09
           a\u{fffd}.mp4
             why   nothing in its name matches the guide
+          old/101.avi
+            why   its best readings are equally good
+            maybe S03E02 Salvage (by running number)
+            maybe S01E01 The Arrival (by season and episode in one number)
 
-        2 to shelve, 0 already in place, 2 staying.
+        3 to shelve, 0 already in place, 3 staying.
 
         """,
     }

@@ -1,7 +1,7 @@
 // Works out every move from the names in the folder, without touching the disk.
 import ./file_names { File, path_key, shelf_place }
 import ./guide { Guide }
-import ./readings { read_name }
+import ./neighbors { Name, read_together }
 import ./recordings { Recording, settle_clashes }
 
 // `others` are the folders and links, which are never moved but whose names are taken.
@@ -11,7 +11,8 @@ pub data Plan { recordings: List<Recording> }
 
 pub fn make_plan(guide: Guide, listing: Listing) -> Plan {
   files = listing.files.filter_map(path => File.at(path)).filter(file => file.is_recording())
-  var judged = files.map(file => Recording(guide, file, read_name(guide, file.stem)))
+  readings = read_together(guide, files.map(file => Name { folder: file.folder, stem: file.stem }))
+  var judged = List.filled_by(files.size, at => Recording(guide, files[at], readings[at]))
 
   taken = Set.of((listing.files + listing.others).map(path => path_key(path)))
   for edit recording in judged {

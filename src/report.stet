@@ -76,7 +76,12 @@ fn best_first(readings: [Reading]) -> List<Reading> {
 
 fn explain(guide: Guide, reading: Reading) -> Text {
   episode = "{reading.span.label()} {guide.title_of(reading.span)}"
-  "{episode.trim()} (by {reading.schemes.map(scheme => scheme_name(scheme)).join(" + ")})"
+  var grounds = reading.schemes.map(scheme => scheme_name(scheme)).join(" + ")
+  if reading.merit.neighbors > 0 {
+    grounds += ", like {reading.merit.neighbors.with_noun("neighbor", "neighbors")}"
+  }
+
+  "{episode.trim()} (by {grounds})"
 }
 
 fn scheme_name(scheme: Scheme) -> Text {

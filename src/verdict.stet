@@ -13,7 +13,8 @@ pub data Hit { span: Span, scheme: Scheme, doubt: Doubt? = none }
 
 // How good a reading is. Each field only counts when those before it are equal.
 pub data Merit {
-  parts: Int,  // how many of the name's number, date and title agree with it
+  parts: Int,          // how many of the name's number, date and title agree with it
+  neighbors: Int = 0,  // how many other names in the folder its scheme explains
 }
 
 pub Merit is Ordered

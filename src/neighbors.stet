@@ -1,0 +1,41 @@
+// Reads the names of a whole folder together, favoring the scheme that explains the most of them.
+import ./guide { Guide }
+import ./readings { Readings, read_name }
+import ./verdict { Scheme }
+
+// Names with the same folder are neighbors.
+pub data Name { folder: Text, stem: Text }
+
+// Returns the readings of each name, in the same order.
+pub fn read_together(guide: Guide, names: [Name]) -> List<Readings> {
+  var all = names.map(name => read_name(guide, name.stem))
+  ballots = all.map(readings => explaining_schemes(readings))
+  var votes = Map<(Text, Scheme), Int>()
+  for at, name in names {
+    for scheme in ballots[at] { votes.increment((name.folder, scheme)) }
+  }
+
+  for at, edit readings in all {
+    for edit reading in readings.all {
+      for scheme in reading.schemes {
+        own_vote = if ballots[at].has(scheme) { 1 } else { 0 }
+        others = (votes.get((names[at].folder, scheme)) else 0) - own_vote
+        reading.merit.neighbors = max(reading.merit.neighbors, others)
+      }
+
+      // Next to 01-01, the name 01-03 is a season and an episode.
+      if reading.doubt is :may_be_range and reading.merit.neighbors > 0 { reading.doubt = none }
+    }
+  }
+
+  all
+}
+
+// The schemes behind a name's best readings. A name that two schemes explain votes for both, so it
+// tips nothing, and no name's vote depends on another's.
+fn explaining_schemes(readings: Readings) -> Set<Scheme> {
+  if readings.objection is not none { return Set() }
+  best = readings.all.max_by(reading => reading.merit) else return Set()
+  leaders = readings.all.filter(reading => reading.merit == best.merit and reading.doubt is none)
+  Set.of(leaders.flat_map(reading => reading.schemes))
+}

@@ -1,0 +1,62 @@
+import ./file_names { split_path }
+import ./samples { sample_guide }
+
+// Each name's episode, or "?" if it's unsure.
+fn verdicts(paths: [Str]) -> Text {
+  names = paths.map(path => Name { folder: split_path(path).0, stem: split_path(path).1 })
+  labels = read_together(sample_guide(), names).map(readings => match readings.verdict() {
+    :sure(span) => span.label()
+    :unsure(_) => "?"
+  })
+
+  labels.join(" ")
+}
+
+test "the same name is read by whichever scheme explains its neighbors" {
+  expect verdicts(["101", "102", "201"]) == "S01E01 S01E02 S02E01"
+  expect verdicts(["101", "102", "100"]) == "S03E02 S03E03 S03E01"
+  expect verdicts(["01-02", "01-03", "01-01"]) == "S01E02 S01E03 S01E01"
+  expect verdicts(["01-02", "03"]) == "S01E01-E02 S01E03"
+}
+
+test "a tie stays a tie" {
+  expect verdicts(["101", "102", "103"]) == "? ? ?"
+  expect verdicts(["101", "100", "201"]) == "? S03E01 S02E01"
+  expect verdicts(["101", "S01E02"]) == "? S01E02"
+  expect verdicts(["01-03", "02-05"]) == "? ?"
+}
+
+test "each folder has its own scheme" {
+  expect verdicts(["a/101", "a/201", "b/101", "b/100", "101"]) == "S01E01 S02E01 S03E02 S03E01 ?"
+}
+
+type Batch = List<(Bool, u8)> where it.size <= 12
+
+// This model knows the sample guide's numbers, and calls none of the code.
+test "a folder of numbers agrees with a plain count" (batch: Batch) {
+  meanings: List<(Str, Str, Str)> = [
+    ("3", "S01E03", ""),
+    ("11", "S02E05", ""),
+    ("100", "S03E01", ""),
+    ("101", "S03E02", "S01E01"),
+    ("103", "S03E04", "S01E03"),
+    ("106", "", "S01E06"),
+    ("304", "", "S03E04"),
+    ("999", "", ""),
+  ]
+  files = batch.map(((is_in_a, pick)) => (if is_in_a { "a" } else { "b" }, meanings[pick % 8]))
+  expected = files.map(((folder, (_, running, packed))) => {
+    for_running = files.count(other => other.0 == folder and other.1.1 != "")
+    for_packed = files.count(other => other.0 == folder and other.1.2 != "")
+    if running != "" and (packed == "" or for_running > for_packed) {
+      running
+    } else if packed != "" and (running == "" or for_packed > for_running) {
+      packed
+    } else {
+      "?"
+    }
+  })
+
+  paths = files.map(((folder, meaning)) => "{folder}/{meaning.0}")
+  expect verdicts(paths.map(path => path[..])) == expected.join(" ")
+}
