@@ -11,6 +11,7 @@ pub type Guide {
   pub readonly series: Text,
   pub readonly episodes: List<Episode>,
   by_running: Map<Int, (Number, Number)>,
+  by_day: Map<(Int, Int), List<Episode>>,
 }
 
 pub data BadGuide { mistakes: List<Text> }
@@ -47,7 +48,12 @@ pub fn parse(text: Str) -> Guide {
   if not mistakes.is_empty() { fail BadGuide { mistakes } }
 
   episodes = draft.lines.map(line => line.episode)
-  Guide { series: draft.series, episodes, by_running: index_by_running(episodes) }
+  Guide {
+    series: draft.series,
+    episodes,
+    by_running: index_by_running(episodes),
+    by_day: index_by_day(episodes),
+  }
 }
 
 fn Draft.add(edit self, number: Int, line: Str) {
@@ -210,3 +216,19 @@ fn index_by_running(episodes: [Episode]) -> Map<Int, (Number, Number)> {
 
 // Returns the season and the episode that have this running number.
 pub fn Guide.find_running(self, running: Int) -> (Number, Number)? { try @by_running.get(running) }
+
+fn index_by_day(episodes: [Episode]) -> Map<(Int, Int), List<Episode>> {
+  var index = Map<(Int, Int), List<Episode>>()
+  for episode in episodes {
+    if episode.date is some(date) {
+      index.get_or_insert((date.month, date.day), []).push(episode)
+    }
+  }
+
+  index
+}
+
+// Returns the episodes that were broadcast on this day of any year.
+pub fn Guide.broadcast_on(self, month: Int, day: Int) -> [Episode] {
+  @by_day.get((month, day)) else return []
+}

@@ -16,6 +16,7 @@ pub fn read_together(guide: Guide, names: [Name]) -> List<Readings> {
   }
 
   for at, edit readings in all {
+    if readings.is_contradictory() { continue }
     for edit reading in readings.all {
       for scheme in reading.schemes {
         own_vote = if ballots[at].has(scheme) { 1 } else { 0 }
@@ -34,7 +35,7 @@ pub fn read_together(guide: Guide, names: [Name]) -> List<Readings> {
 // The schemes behind a name's best readings. A name that two schemes explain votes for both, so it
 // tips nothing, and no name's vote depends on another's.
 fn explaining_schemes(readings: Readings) -> Set<Scheme> {
-  if readings.objection is not none { return Set() }
+  if readings.objection is not none or readings.is_contradictory() { return Set() }
   best = readings.all.max_by(reading => reading.merit) else return Set()
   leaders = readings.all.filter(reading => reading.merit == best.merit and reading.doubt is none)
   Set.of(leaders.flat_map(reading => reading.schemes))

@@ -26,6 +26,15 @@ test "a tie stays a tie" {
   expect verdicts(["01-03", "02-05"]) == "? ?"
 }
 
+test "neighbors tell whether the day or the month comes first" {
+  expect verdicts(["04-03-2019", "17-04-2019"]) == "S01E01 S01E04-E05"
+  expect verdicts(["04-03-2019", "04-17-2019"]) == "S01E03 S01E04-E05"
+}
+
+test "neighbors don't settle a name that contradicts itself" {
+  expect verdicts(["S01E02 2019-03-04", "S01E03", "S01E06"]) == "? S01E03 S01E06"
+}
+
 test "each folder has its own scheme" {
   expect verdicts(["a/101", "a/201", "b/101", "b/100", "101"]) == "S01E01 S02E01 S03E02 S03E01 ?"
 }

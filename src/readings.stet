@@ -1,14 +1,25 @@
 // Lists the episodes that one name could mean.
+import ./dates { take_dates }
 import ./guide { Guide }
 import ./marked { take_marked }
 import ./numbers { find_runs }
 import ./series { take_series }
 import ./span { Span }
 import ./tokens { Token, tokenize }
-import ./verdict { Doubt, Hit, Merit, Reading, Verdict, judge }
+import ./verdict { Doubt, Hit, Merit, Part, Reading, Scheme, Verdict, judge }
 
 // An objection keeps the file where it is, however good its readings are.
 pub data Readings { all: List<Reading> = [], objection: Doubt? = none }
+
+// True if different parts of the name point to different episodes, with nothing to choose between
+// them. Neighbors can tell what some digits mean, but not which half of a name is mistaken.
+pub fn Readings.is_contradictory(self) -> Bool {
+  best = @all.max_by(reading => reading.merit.parts) else return false
+  parts = parts_of(best.schemes)
+  @all.any(other => other.merit.parts == best.merit.parts and parts_of(other.schemes) != parts)
+}
+
+fn parts_of(schemes: [Scheme]) -> Set<Part> { Set.of(schemes.map(scheme => scheme.part())) }
 
 pub fn Readings.verdict(self) -> Verdict {
   if @objection is some(doubt) { :unsure(doubt) } else { judge(@all) }
@@ -20,13 +31,14 @@ data Clue { hits: List<Hit> = [], objection: Doubt? = none }
 pub fn read_name(guide: Guide, stem: Str) -> Readings {
   var tokens = tokenize(stem)
   take_series(guide, edit tokens)
+  dated = take_dates(edit tokens).flat_map(date => date.hits(guide))
   number = match take_marked(edit tokens) {
     none => read_bare_numbers(guide, tokens)
     some(:too_wide) => Clue { objection: :too_wide }
     some(:span(named)) => read_marked(guide, named)
   }
 
-  Readings { all: combine(number.hits), objection: number.objection }
+  Readings { all: combine(number.hits + dated), objection: number.objection }
 }
 
 fn read_marked(guide: Guide, named: Span) -> Clue {
@@ -52,10 +64,22 @@ fn read_bare_numbers(guide: Guide, tokens: [Token]) -> Clue {
 
 // Makes one reading for each span, from all the hits that point to it.
 fn combine(hits: [Hit]) -> List<Reading> {
-  hits.group_by(hit => hit.span).map((span, agreeing) => Reading {
-    span,
-    schemes: Set.of(agreeing.map(hit => hit.scheme)).keys(),
-    merit: Merit { parts: 1 },
-    doubt: agreeing[0].doubt,
+  by_span = hits.group_by(hit => hit.span)
+  by_span.map((span, exact) => {
+    // A date that points to half of a double agrees with a number that names all of it.
+    own_parts = parts_of(exact.map(hit => hit.scheme))
+    halves = if span.is_double { hits.filter(hit => span.contains(hit.span)) } else { [] }
+    reading_from(span, exact + halves.filter(hit => not own_parts.has(hit.scheme.part())))
   })
+}
+
+// A doubtful hit counts for nothing by itself, but it counts in full if another part agrees.
+fn reading_from(span: Span, agreeing: [Hit]) -> Reading {
+  schemes = Set.of(agreeing.map(hit => hit.scheme)).keys()
+  parts = parts_of(schemes).size
+  if parts == 1 and agreeing.all(hit => hit.doubt is not none) {
+    Reading { span, schemes, merit: Merit { parts: 0 }, doubt: agreeing[0].doubt }
+  } else {
+    Reading { span, schemes, merit: Merit { parts } }
+  }
 }

@@ -47,3 +47,43 @@ test "digits in the series' name aren't an episode" {
 }
 
 test "any name can be read" (stem: Text) { _ = read_alone(stem) }
+
+test "a date in any order that it can be read in" {
+  stem = each(
+    "2019-03-11",
+    "2019.3.11",
+    "rec20190311",
+    "11-03-2019",
+    "3.11.2019",
+    "11032019",
+    "190311",
+    "11_03_19",
+    "11th of March 2019",
+    "Mar 11, 2019",
+    "11Mar19",
+    "2019-Mar-11",
+    "11 March",
+    "20190311_0101",
+    "201903112100",
+    "2019-03-11T01-01-01",
+    "2019-03-11 1h01",
+  )
+  expect read_alone(stem) == "S01E02"
+}
+
+test "the digits of a date that isn't in the guide aren't an episode's number" {
+  expect read_alone(each("2018-03-11", "1-2-2019", "7 March", "Jan 2 1999")) == "no_reading"
+}
+
+test "a date can have two readings" {
+  expect read_alone("04-03-2019") == "tie S01E01 S01E03"
+  expect read_alone("2020-01-20") == "tie S02E02 S02E03"
+}
+
+test "a date and a number settle each other, or contradict each other" {
+  expect read_alone(each("102 2019-03-11", "2.11.03.2019", "Episode 2 March 11 2019")) == "S01E02"
+  expect read_alone(each("S01E03 04-03-2019", "S01E03-2019-04-03")) == "S01E03"
+  expect read_alone("S01E01E02 2019-03-11") == "S01E01-E02"
+  expect read_alone("S01E02 2023-06-01") == "S01E02"
+  expect read_alone("S01E02 2019-03-04") == "tie S01E02 S01E01"
+}

@@ -90,6 +90,9 @@ fn scheme_name(scheme: Scheme) -> Text {
     :running => "running number"
     :packed => "season and episode in one number"
     :dotted => "season, then episode"
+    :date(:year_first) => "date, year first"
+    :date(:day_first) => "date, day first"
+    :date(:month_first) => "date, month first"
   }
 }
 

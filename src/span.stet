@@ -46,6 +46,10 @@ pub fn Span.overlaps(self, other: Span) -> Bool {
   @season == other.season and @first <= other.last() and other.first <= @last()
 }
 
+pub fn Span.contains(self, other: Span) -> Bool {
+  @season == other.season and @has(other.first) and @has(other.last())
+}
+
 pub fn Span.label(self) -> Text {
   start = "S{@season.zero_pad(2)}E{@first.zero_pad(2)}"
   if @is_double { "{start}-E{@last().zero_pad(2)}" } else { start }

@@ -7,6 +7,19 @@ pub type Scheme =
   | running  // 27 is the 27th episode of the series
   | packed   // 102 is episode 2 of season 1
   | dotted   // so are 1.02 and 1-02
+  | date(DateOrder)
+
+pub type DateOrder = year_first | day_first | month_first
+
+// The parts of a name that can each tell its episode.
+pub type Part = number | date
+
+pub fn Scheme.part(self) -> Part {
+  match self {
+    :marked | :running | :packed | :dotted => :number
+    :date(_) => :date
+  }
+}
 
 // One way to take one part of a name.
 pub data Hit { span: Span, scheme: Scheme, doubt: Doubt? = none }
