@@ -2,6 +2,7 @@
 import time { Date }
 import unicode
 import ./span { Number, Span, parse_number, specials }
+import ./titles { Titles }
 
 // One line of the guide. A double that's typed on one line is one Episode.
 pub data Episode { span: Span, running: Int? = none, date: Date? = none, title: Text = "" }
@@ -10,6 +11,7 @@ pub data Episode { span: Span, running: Int? = none, date: Date? = none, title: 
 pub type Guide {
   pub readonly series: Text,
   pub readonly episodes: List<Episode>,
+  pub readonly titles: Titles,
   by_running: Map<Int, (Number, Number)>,
   by_day: Map<(Int, Int), List<Episode>>,
 }
@@ -51,6 +53,7 @@ pub fn parse(text: Str) -> Guide {
   Guide {
     series: draft.series,
     episodes,
+    titles: Titles(episodes.map(episode => (episode.span, episode.title))),
     by_running: index_by_running(episodes),
     by_day: index_by_day(episodes),
   }

@@ -19,6 +19,7 @@ pub fn read_together(guide: Guide, names: [Name]) -> List<Readings> {
     if readings.is_contradictory() { continue }
     for edit reading in readings.all {
       for scheme in reading.schemes {
+        if scheme == :title { continue }  // One title says nothing about another.
         own_vote = if ballots[at].has(scheme) { 1 } else { 0 }
         others = (votes.get((names[at].folder, scheme)) else 0) - own_vote
         reading.merit.neighbors = max(reading.merit.neighbors, others)

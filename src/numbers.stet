@@ -13,7 +13,7 @@ pub data Run {
 }
 
 // What follows these counts something other than episodes.
-const counter_words: [Str] = ["part", "pt", "cd", "disc", "disk", "copy", "channel", "h", "x"]
+const counter_words: [Str] = ["part", "pt", "cd", "disc", "disk", "copy", "channel", "of", "h", "x"]
 
 pub fn find_runs(tokens: [Token]) -> List<Run> {
   var runs = List<Run>(), previous: Int? = none

@@ -1,11 +1,12 @@
 // Lists the episodes that one name could mean.
 import ./dates { take_dates }
 import ./guide { Guide }
-import ./marked { take_marked }
+import ./marked { Marked, take_marked }
 import ./numbers { find_runs }
 import ./series { take_series }
 import ./span { Span }
 import ./tokens { Token, tokenize }
+import ./words { words_in }
 import ./verdict { Doubt, Hit, Merit, Part, Reading, Scheme, Verdict, judge }
 
 // An objection keeps the file where it is, however good its readings are.
@@ -32,16 +33,31 @@ pub fn read_name(guide: Guide, stem: Str) -> Readings {
   var tokens = tokenize(stem)
   take_series(guide, edit tokens)
   dated = take_dates(edit tokens).flat_map(date => date.hits(guide))
-  number = match take_marked(edit tokens) {
-    none => read_bare_numbers(guide, tokens)
-    some(:too_wide) => Clue { objection: :too_wide }
-    some(:span(named)) => read_marked(guide, named)
+  marked = take_marked(edit tokens)
+
+  // The title comes before bare numbers, so that the 101 of "Room 101" isn't read as one.
+  titled = guide.titles.find(words_in(tokens))
+  for position in titled.explained { tokens[position].is_used = true }
+  number = if marked is some(found) {
+    read_marked(guide, found)
+  } else {
+    read_bare_numbers(guide, tokens)
   }
 
-  Readings { all: combine(number.hits + dated), objection: number.objection }
+  var readings = Readings {
+    all: combine(number.hits + dated + titled.hits),
+    objection: number.objection,
+  }
+
+  if readings.is_contradictory() {
+    for edit reading in readings.all { reading.merit = Merit { parts: reading.merit.parts } }
+  }
+
+  readings
 }
 
-fn read_marked(guide: Guide, named: Span) -> Clue {
+fn read_marked(guide: Guide, marked: Marked) -> Clue {
+  :span(named) = marked else return Clue { objection: :too_wide }
   span = guide.resolve(named) else return Clue { objection: :not_in_guide(named) }
   Clue { hits: [Hit { span, scheme: :marked }] }
 }
@@ -77,9 +93,10 @@ fn combine(hits: [Hit]) -> List<Reading> {
 fn reading_from(span: Span, agreeing: [Hit]) -> Reading {
   schemes = Set.of(agreeing.map(hit => hit.scheme)).keys()
   parts = parts_of(schemes).size
+  closeness = agreeing.map(hit => Int(hit.closeness)).max() else 0
   if parts == 1 and agreeing.all(hit => hit.doubt is not none) {
-    Reading { span, schemes, merit: Merit { parts: 0 }, doubt: agreeing[0].doubt }
+    Reading { span, schemes, merit: Merit { parts: 0, closeness }, doubt: agreeing[0].doubt }
   } else {
-    Reading { span, schemes, merit: Merit { parts } }
+    Reading { span, schemes, merit: Merit { parts, closeness } }
   }
 }

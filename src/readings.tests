@@ -87,3 +87,51 @@ test "a date and a number settle each other, or contradict each other" {
   expect read_alone("S01E02 2023-06-01") == "S01E02"
   expect read_alone("S01E02 2019-03-04") == "tie S01E02 S01E01"
 }
+
+test "a title, or a piece of one" {
+  stem = each(
+    "The Lighthouse Keeper's Daughter",
+    "harbour.lights.lighthouse.keepers.HDTV",
+    "daughter",
+    "The Lighthouse Ke",
+    "lighth",
+    "KeepersDaughter",
+    "thelighthousekeepersdaughter",
+  )
+  expect read_alone(stem) == "S01E03"
+  expect read_alone("cafe society") == "S03E04"
+  expect read_alone("Christmas special") == "S00E01"
+}
+
+test "a piece that two titles share is a tie, unless it's all of one" {
+  expect read_alone("tide") == "tie S01E02 S02E05"
+  expect read_alone("Wrecked") == "tie S02E02 S02E03"
+  expect read_alone("storm") == "S01E04-E05"
+  expect read_alone(each("storm warning", "6 storm")) == "S01E06"
+}
+
+test "a number in a title isn't an episode's number" {
+  expect read_alone("Room 101") == "S02E01"
+  expect read_alone(each("Wrecked 2", "wrecked pt II", "Wrecked (2)", "Wrecked 2 of 2")) == "S02E03"
+  expect read_alone(each("Wrecked 1 of 2", "Wrecked Part One (2)")) == "S02E02"
+}
+
+test "two consecutive titles are a double" {
+  expect read_alone(each("Arrival & Low Tide", "S01E01E02 Arrival", "1x01 Arrival + Low Tide"))
+    == "S01E01-E02"
+  expect read_alone("Wrecked parts 1 & 2") == "S02E02-E03"
+  expect read_alone("Low Tide & Salvage") == "tie S01E02 S03E02"
+}
+
+test "a title among other words is only a guess" {
+  expect read_alone("salvage yard visit") == "loose_title S03E02"
+  expect read_alone("The Storm part 2") == "loose_title S01E04-E05 S01E06"
+  expect read_alone(each("Low Tide Dave", "102 tide dave")) == "S01E02"
+}
+
+test "a title settles a number, or contradicts it" {
+  expect read_alone("101 Salvage") == "S03E02"
+  expect read_alone("S01E02 Salvage") == "tie S01E02 S03E02"
+  expect read_alone("S01E02 2021-01-25 Salvage") == "S03E02"
+  expect read_alone("S04E01 Salvage") == "not_in_guide S03E02"
+}

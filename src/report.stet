@@ -93,6 +93,7 @@ fn scheme_name(scheme: Scheme) -> Text {
     :date(:year_first) => "date, year first"
     :date(:day_first) => "date, day first"
     :date(:month_first) => "date, month first"
+    :title => "title"
   }
 }
 
@@ -103,6 +104,7 @@ fn reason(doubt: Doubt) -> Text {
     :too_wide => "its numbers are neither one episode nor two consecutive ones"
     :may_be_range => "its numbers may be a range of more than two episodes"
     :several_numbers => "it has several numbers, and any of them may be the episode's"
+    :loose_title => "it has words that aren't in the title that it resembles"
     :not_in_guide(span) => "the guide has no {span.label()}"
     :same_episode(other_path) => "{other_path} has the same episode"
     :name_taken(path) => "{path} is in the way"

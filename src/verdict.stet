@@ -8,26 +8,32 @@ pub type Scheme =
   | packed   // 102 is episode 2 of season 1
   | dotted   // so are 1.02 and 1-02
   | date(DateOrder)
+  | title
 
 pub type DateOrder = year_first | day_first | month_first
 
 // The parts of a name that can each tell its episode.
-pub type Part = number | date
+pub type Part = number | date | title
 
 pub fn Scheme.part(self) -> Part {
   match self {
     :marked | :running | :packed | :dotted => :number
     :date(_) => :date
+    :title => :title
   }
 }
 
+// How much of a title a name has, from the least to the most.
+pub type Closeness = absent | cut | piece | whole
+
 // One way to take one part of a name.
-pub data Hit { span: Span, scheme: Scheme, doubt: Doubt? = none }
+pub data Hit { span: Span, scheme: Scheme, closeness: Closeness = :absent, doubt: Doubt? = none }
 
 // How good a reading is. Each field only counts when those before it are equal.
 pub data Merit {
   parts: Int,          // how many of the name's number, date and title agree with it
   neighbors: Int = 0,  // how many other names in the folder its scheme explains
+  closeness: Int = 0,  // its title's Closeness
 }
 
 pub Merit is Ordered
@@ -39,6 +45,7 @@ pub type Doubt =
   | too_wide
   | may_be_range
   | several_numbers
+  | loose_title
   | not_in_guide(Span)
   | same_episode(other_path: Text)
   | name_taken(path: Text)

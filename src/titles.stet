@@ -1,0 +1,146 @@
+// Matches the words of a name to whole titles and to pieces of them.
+import ./span { Span }
+import ./tokens { tokenize }
+import ./verdict { Closeness, Hit }
+import ./words { Word, title_words }
+
+// A shorter start of a word, such as "li" for "lighthouse", could be the start of anything.
+const min_prefix_bytes = 4
+
+// `unspaced` is the whole title as one word, as in "lowtide".
+data Title { span: Span, words: List<Text>, unspaced: Text }
+
+// The titles are in the guide's order, and `by_start` finds them by the starts of their words.
+pub type Titles { all: List<Title>, by_start: Map<Text, List<Size>> }
+
+// `matched` has the positions of the name's words that the title explains.
+data Fit { span: Span, matched: Set<Size>, closeness: Closeness, covers_half: Bool }
+
+// `explained` has the positions of the words that are surely a title's.
+pub data Matches { hits: List<Hit> = [], explained: Set<Size> = Set() }
+
+pub fn Titles.new(episodes: [(Span, Text)]) -> Titles {
+  all = episodes.map(((span, title)) => Title {
+    span,
+    words: title_words(title),
+    unspaced: tokenize(title).map(token => token.text).join(""),
+  })
+
+  var by_start = Map<Text, List<Size>>()
+  for at, title in all {
+    for word in title.words + [title.unspaced] {
+      by_start.get_or_insert(word.first_bytes(min_prefix_bytes), []).push(at)
+    }
+  }
+
+  Titles { all, by_start }
+}
+
+pub fn Titles.find(self, words: [Word]) -> Matches {
+  fits = without_outdone(with_doubles(@fits(words)))
+  whole = Set.of(fits.filter(fit => fit.closeness == :whole).map(fit => fit.positions()))
+  var matches = Matches {}
+  for fit in fits {
+    strays = words.count(word => not word.is_aside and not fit.matched.has(word.position))
+
+    // Words that the title doesn't explain may be another title, unless they're in the minority.
+    is_sure =
+      strays == 0 or (fit.closeness == :whole and fit.matched.size > strays and whole.size == 1)
+    hit = Hit { span: fit.span, scheme: :title, closeness: fit.closeness }
+    if is_sure {
+      matches.hits.push(hit)
+      if fit.has_telling_word(words) { matches.explained.add_all(fit.matched) }
+    } else if fit.covers_half {
+      matches.hits.push(Hit { ..hit, doubt: :loose_title })
+    }
+  }
+
+  matches
+}
+
+fn Titles.fits(self, words: [Word]) -> List<Fit> {
+  var candidates = Set<Size>()
+  for word in words {
+    if @by_start.get(word.text.first_bytes(min_prefix_bytes)) is some(found) {
+      candidates.extend(found)
+    }
+  }
+
+  candidates.keys().sorted().filter_map(at => @all[at].fit(words))
+}
+
+fn Title.fit(self, words: [Word]) -> Fit? {
+  var matched = Set<Size>(), is_found = List.filled(@words.size, false), is_cut = false
+  var next = 0  // The title's word after the last one that matched.
+  for word in words {
+    if word.text == @unspaced and @words.size > 0 {
+      is_found = List.filled(@words.size, true)
+    } else if @find_word(word, is_found, next) is some(at) {
+      is_found[at] = true
+      is_cut = is_cut or @words[at] != word.text
+      next = at + 1
+    } else {
+      continue
+    }
+
+    matched.add(word.position)
+  }
+
+  found = is_found.count(is_it => is_it)
+  closeness: Closeness = if is_cut { :cut } else if found == @words.size { :whole } else { :piece }
+  fit = Fit { span: @span, matched, closeness, covers_half: found * 2 >= @words.size }
+  if found > 0 and (closeness == :whole or fit.has_telling_word(words)) { fit } else { none }
+}
+
+fn Title.find_word(self, word: Word, is_found: [Bool], next: Int) -> Size? {
+  is_number = word.text[0].is_digit()
+  for at, own in @words {
+    // The 2 in "2 Wrecked" is an episode's number, and not the end of "Wrecked, Part 2".
+    is_in_order = not is_number or at == 0 or next > 0
+    if own == word.text and not is_found[at] and is_in_order { return at }
+  }
+
+  if is_number or word.is_aside { return none }
+  for at, own in @words {
+    may_be_cut = word.text.size >= min_prefix_bytes or (at == next and at > 0)
+    if own.starts_with(word.text) and not is_found[at] and may_be_cut { return at }
+  }
+
+  none
+}
+
+// A number, or a word such as "final", doesn't point to a title unless it's all of the title.
+fn Fit.has_telling_word(self, words: [Word]) -> Bool {
+  words.any(
+    word => @matched.has(word.position) and not word.is_aside and not word.text[0].is_digit()
+  )
+}
+
+fn Fit.positions(self) -> List<Size> { @matched.keys().sorted() }
+
+// Adds a double wherever two consecutive titles each explain something that the other doesn't.
+fn with_doubles(take fits: List<Fit>) -> List<Fit> {
+  var doubles = List<Fit>()
+  for at in 1..fits.size {
+    (a, b) = (fits[at - 1], fits[at])
+    if a.span.is_double or b.span.is_double or a.span.season != b.span.season { continue }
+    span = Span.of(a.span.season, [a.span.first, b.span.first]) else continue
+    if a.matched.has_all(b.matched) or b.matched.has_all(a.matched) { continue }
+    doubles.push(Fit {
+      span,
+      matched: a.matched.union(b.matched),
+      closeness: if Int(a.closeness) < Int(b.closeness) { a.closeness } else { b.closeness },
+      covers_half: a.covers_half and b.covers_half,
+    })
+  }
+
+  fits + doubles
+}
+
+// "Storm Warning" isn't "The Storm" if another title explains both of its words.
+fn without_outdone(fits: [Fit]) -> List<Fit> {
+  distinct = Set.of(fits.map(fit => fit.positions())).map(positions => Set.of(positions))
+  fits.filter(
+    fit => not distinct.any(other => other.size > fit.matched.size and other.has_all(fit.matched))
+  )
+}

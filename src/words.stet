@@ -1,0 +1,105 @@
+// Picks out the words of a name or a title that are worth comparing.
+import ./marked { episode_words, season_words, special_words }
+import ./tokens { Token, is_glued_at, is_word_at, tokenize }
+
+pub data Word {
+  text: Text,
+  position: Size,  // among the name's tokens
+  is_aside: Bool,  // true if it may be part of a title, but needs no explanation when it isn't
+}
+
+const fillers: [Str] = [
+  "a", "an", "and", "at", "for", "in", "of", "on", "part", "parts", "pt", "the", "to",
+]
+
+const channels: [Str] = ["bbc", "channel", "itv"]
+
+// What recorders, encoders and people add to a name without saying anything about the episode.
+const noise: Set<Text> = Set.of(
+  """
+    aac abc ac am amzn ard atmos avc bd bdrip blu bluray brrip capture cbc cbs cd copy dd ddp disc
+    disk divx dl dts dvb dvd dvdrip dvr eac edit edited fhd final fixed flac fox full h hbo hd hdr
+    hdtv hevc hq new no nbc nf nr number pbs pdtv pm proper pvr ray rec recorded recording remux
+    repack repeat rerun rip sd sdtv show tape taped tv uhd vcr vhs video web webdl webrip x xvid zdf
+    """.words()
+    .map(word => copy word)
+)
+
+const numerals: [(Str, Str)] = [("one", "i"), ("two", "ii"), ("three", "iii"), ("four", "iv")]
+
+pub fn is_noise(word: Str) -> Bool {
+  noise.has(word)
+    or channels.has(word)
+    or episode_words.has(word)
+    or season_words.has(word)
+    or special_words.has(word)
+}
+
+pub fn title_words(title: Str) -> List<Text> { words_in(tokenize(title)).map(word => word.text) }
+
+// Returns the words among the tokens that haven't been used.
+pub fn words_in(tokens: [Token]) -> List<Word> {
+  var words = List<Word>(), is_in_brackets = false
+  for position, token in tokens {
+    for byte in token.gap.bytes {
+      if byte is '(' | '[' { is_in_brackets = true }
+      if byte is ')' | ']' { is_in_brackets = false }
+    }
+
+    if token.is_used or fillers.has(token.text) or is_total(tokens, position) { continue }
+    if part_number(tokens, position) is some(text) {
+      words.push(Word { text, position, is_aside: false })
+    } else {
+      is_aside = is_in_brackets or is_aside_at(tokens, position)
+      words.push(Word { text: token.text, position, is_aside })
+    }
+  }
+
+  words
+}
+
+// "Part Two", "Pt. II" and "(2)" all have to match, so a part's number is always written in digits.
+fn part_number(tokens: [Token], at: Size) -> Text? {
+  if not is_word_at(tokens, at - 1, ["part", "parts", "pt"]) { return none }
+  text = tokens[at].text
+  if tokens[at].number() is some(number) { return "{number}" }
+  "{1 + try numerals.find_where(((word, roman)) => text == word or text == roman)}"
+}
+
+// True of the 2 in "1 of 2" and in "Part 1 (2)", which isn't a second part.
+fn is_total(tokens: [Token], at: Size) -> Bool {
+  before = if is_word_at(tokens, at - 1, ["of"]) {
+    at - 2
+  } else if tokens[at].gap.ends_with("(") {
+    at - 1
+  } else {
+    return false
+  }
+
+  before >= 0
+    and tokens[at].is_digits()
+    and (tokens[before].is_digits() or part_number(tokens, before) is not none)
+}
+
+fn is_aside_at(tokens: [Token], at: Size) -> Bool {
+  token = tokens[at]
+  touches_digits = (token.is_glued and tokens[at - 1].is_digits())
+    or (is_glued_at(tokens, at + 1) and tokens[at + 1].is_digits())
+  is_encoders_tag = at == tokens.size - 1
+    and at > 0
+    and token.gap == "-"
+    and (is_noise(tokens[at - 1].text) or is_word_at(tokens, at - 2, ["x", "h"]))
+  token.is_digits()
+    or is_noise(token.text)
+    or is_word_at(tokens, at - 1, channels)
+    or (touches_digits and token.text.size <= 2)
+    or is_encoders_tag
+}
+
+fn needing_explanation(name: Str) -> List<Text> {
+  words_in(tokenize(name)).filter(word => not word.is_aside).map(word => word.text)
+}
+
+expect title_words("The Wreck, Pt. II") == ["wreck", "2"]
+expect title_words("Wreck (1 of 2)") == ["wreck", "1"]
+expect needing_explanation("BBC Two - 12 Low Tide (Dad's copy).720p.x264-GRP") == ["low", "tide"]
