@@ -20,7 +20,7 @@ fn complain(message: Str) { Log.line("shelve: {system.unquoted_line(message)}") 
 fn run(options: Options) -> u8 {
   episodes = guide.parse(io.read_text(options.guide.path()))
   folder = io.Folder.open_to_read(options.folder.path())
-  plan = make_plan(episodes, disk.list(folder))
+  plan = make_plan(episodes, disk.list(options.folder.path(), folder))
   io.write_stdout("{report.describe(episodes, plan)}{report.summary(plan)}\n")
   0
 }

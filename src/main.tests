@@ -66,3 +66,9 @@ test "the preview shows season folders, and why other files stay" with scenarios
     }
   })
 }
+
+test "the name of the folder itself can give the season" with scenarios {
+  with_files(["Season 2/03.mkv"], () => {
+    expect run_command("guide 'tv/Season 2/.'").stdout.contains("as    S02E03")
+  })
+}

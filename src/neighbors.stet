@@ -1,6 +1,7 @@
 // Reads the names of a whole folder together, favoring the scheme that explains the most of them.
 import ./guide { Guide }
-import ./readings { Readings, read_name }
+import ./readings { Context, Readings, read_name }
+import ./seasons { season_of_folder }
 import ./verdict { Scheme }
 
 // Names with the same folder are neighbors.
@@ -8,7 +9,7 @@ pub data Name { folder: Text, stem: Text }
 
 // Returns the readings of each name, in the same order.
 pub fn read_together(guide: Guide, names: [Name]) -> List<Readings> {
-  var all = names.map(name => read_name(guide, name.stem))
+  var all = read_with_seasons(guide, names)
   ballots = all.map(readings => explaining_schemes(readings))
   var votes = Map<(Text, Scheme), Int>()
   for at, name in names {
@@ -28,6 +29,31 @@ pub fn read_together(guide: Guide, names: [Name]) -> List<Readings> {
       // Next to 01-01, the name 01-03 is a season and an episode.
       if reading.doubt is :may_be_range and reading.merit.neighbors > 0 { reading.doubt = none }
     }
+  }
+
+  all
+}
+
+// If "02 Salvage" shows that a folder counts from the start of season 3, so may its "03".
+fn read_with_seasons(guide: Guide, names: [Name]) -> List<Readings> {
+  var contexts = Map<Text, Context>()
+  var all = List<Readings>()
+  for name in names {
+    edit context = contexts.get_or_insert_by(name.folder, () => Context {
+      folder_season: season_of_folder(name.folder),
+    })
+
+    readings = read_name(guide, name.stem, Context { folder_season: context.folder_season })
+    for scheme in explaining_schemes(readings) {
+      if scheme is :in_season(season) { _ = context.counted_seasons.push_unique(season) }
+    }
+
+    all.push(readings)
+  }
+
+  for at, name in names {
+    context = contexts[name.folder]
+    if not context.counted_seasons.is_empty() { all[at] = read_name(guide, name.stem, context) }
   }
 
   all

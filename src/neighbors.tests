@@ -35,6 +35,17 @@ test "neighbors don't settle a name that contradicts itself" {
   expect verdicts(["S01E02 2019-03-04", "S01E03", "S01E06"]) == "? S01E03 S01E06"
 }
 
+test "a folder's name or a neighbor's title says which season the numbers count in" {
+  expect verdicts(["Season 2/03", "Season 2/10", "Season 2/06", "Season 2/101"])
+    == "S02E03 S02E04 ? ?"
+  expect verdicts(["Season 2/tide", "Season 2/Salvage", "Season 2/Christmas"]) == "S02E05 ? S00E01"
+  expect verdicts(["Season 2/S01E02", "Season 2/2019-03-04"]) == "S01E02 S01E01"
+  expect verdicts(["Specials/2", "S3 - 02", "Series 2 tide"]) == "S00E02 S03E02 S02E05"
+  expect verdicts(["02 Salvage", "03", "04"]) == "S03E02 S03E03 S03E04"
+  expect verdicts(["02 Low Tide", "03", "06"]) == "S01E02 S01E03 S01E06"
+  expect verdicts(["02 Salvage", "03", "07"]) == "S03E02 ? S02E01"
+}
+
 test "each folder has its own scheme" {
   expect verdicts(["a/101", "a/201", "b/101", "b/100", "101"]) == "S01E01 S02E01 S03E02 S03E01 ?"
 }

@@ -88,12 +88,18 @@ pub fn Run.hits(self, guide: Guide) -> List<Hit> {
   hits
 }
 
+// Returns what the run means if it counts from the start of this season.
+pub fn Run.hit_in_season(self, guide: Guide, season: Number) -> Hit? {
+  Hit { span: try span_in(:in_season(season), @numbers, guide), scheme: :in_season(season) }
+}
+
 fn span_in(scheme: Scheme, numbers: [Number], guide: Guide) -> Span? {
   var places = List<(Number, Number)>()
   for number in numbers {
     places.push(match scheme {
       :running => try guide.find_running(number)
       :packed if number >= 100 => (number / 100, number % 100)
+      :in_season(season) => (season, number)
       else => return none
     })
   }

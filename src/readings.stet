@@ -2,9 +2,10 @@
 import ./dates { take_dates }
 import ./guide { Guide }
 import ./marked { Marked, take_marked }
-import ./numbers { find_runs }
+import ./numbers { Run, find_runs }
+import ./seasons { mentions_specials, take_season }
 import ./series { take_series }
-import ./span { Span }
+import ./span { Number, Span, specials }
 import ./tokens { Token, tokenize }
 import ./words { words_in }
 import ./verdict { Doubt, Hit, Merit, Part, Reading, Scheme, Verdict, judge }
@@ -29,31 +30,48 @@ pub fn Readings.verdict(self) -> Verdict {
 // What one part of a name says.
 data Clue { hits: List<Hit> = [], objection: Doubt? = none }
 
-pub fn read_name(guide: Guide, stem: Str) -> Readings {
+// What's known from outside the name. Its neighbors count from the start of `counted_seasons`.
+pub data Context { folder_season: Number? = none, counted_seasons: List<Number> = [] }
+
+pub fn read_name(guide: Guide, stem: Str, context: Context = Context {}) -> Readings {
   var tokens = tokenize(stem)
   take_series(guide, edit tokens)
   dated = take_dates(edit tokens).flat_map(date => date.hits(guide))
   marked = take_marked(edit tokens)
+  named_season = take_season(edit tokens) else context.folder_season
 
   // The title comes before bare numbers, so that the 101 of "Room 101" isn't read as one.
   titled = guide.titles.find(words_in(tokens))
   for position in titled.explained { tokens[position].is_used = true }
+  season = named_season else if mentions_specials(tokens) { specials } else { none }
+
+  others = dated + titled.hits
   number = if marked is some(found) {
     read_marked(guide, found)
   } else {
-    read_bare_numbers(guide, tokens)
+    read_bare_numbers(guide, find_runs(tokens), season, context.counted_seasons, others)
   }
 
-  var readings = Readings {
-    all: combine(number.hits + dated + titled.hits),
-    objection: number.objection,
-  }
-
+  var readings = Readings { all: combine(number.hits + others), objection: number.objection }
+  if season is some(named) { readings.favor_season(named) }
   if readings.is_contradictory() {
     for edit reading in readings.all { reading.merit = Merit { parts: reading.merit.parts } }
   }
 
   readings
+}
+
+fn Readings.favor_season(edit self, season: Number) {
+  for edit reading in @all {
+    reading.merit.is_in_named_season = reading.span.season == season
+
+    // The named season may have an episode with the same title that the guide leaves out. But
+    // specials are often kept with the season that they were shown in.
+    is_elsewhere = reading.span.season != season and reading.span.season != specials
+    if is_elsewhere and reading.schemes == [:title] and reading.doubt is none {
+      reading.doubt = :outside_season(season)
+    }
+  }
 }
 
 fn read_marked(guide: Guide, marked: Marked) -> Clue {
@@ -62,17 +80,33 @@ fn read_marked(guide: Guide, marked: Marked) -> Clue {
   Clue { hits: [Hit { span, scheme: :marked }] }
 }
 
-fn read_bare_numbers(guide: Guide, tokens: [Token]) -> Clue {
-  runs = find_runs(tokens)
+fn read_bare_numbers(
+  guide: Guide,
+  runs: [Run],
+  season: Number?,
+  counted_seasons: [Number],
+  others: [Hit],
+) -> Clue {
   var clue = Clue {}
   for run in runs {
-    hits = run.hits(guide)
+    var hits = run.hits(guide)
     if hits.is_empty() and run.is_too_wide() { clue.objection = :too_wide }
-    clue.hits += hits
+
+    // A number only counts from the start of a season if something points to that season. In
+    // "02 Salvage" it's the title, unless 02 is that episode's running number anyway.
+    var seasons = Set.of(counted_seasons)
+    if season is some(named) { seasons.add(named) }
+    for other in others {
+      is_new = other.doubt is none and not hits.any(hit => hit.span == other.span)
+      if is_new and other.span.has(run.numbers[0]) { seasons.add(other.span.season) }
+    }
+
+    clue.hits += hits + seasons.filter_map(counted => run.hit_in_season(guide, counted))
   }
 
-  if runs.size > 1 {
-    for edit hit in clue.hits { hit.doubt = :several_numbers }
+  for edit hit in clue.hits {
+    if runs.size > 1 { hit.doubt = :several_numbers }
+    if season is some(named) and hit.span.season != named { hit.doubt = :outside_season(named) }
   }
 
   clue

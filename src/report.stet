@@ -90,6 +90,7 @@ fn scheme_name(scheme: Scheme) -> Text {
     :running => "running number"
     :packed => "season and episode in one number"
     :dotted => "season, then episode"
+    :in_season(season) => "number within season {season}"
     :date(:year_first) => "date, year first"
     :date(:day_first) => "date, day first"
     :date(:month_first) => "date, month first"
@@ -105,6 +106,7 @@ fn reason(doubt: Doubt) -> Text {
     :may_be_range => "its numbers may be a range of more than two episodes"
     :several_numbers => "it has several numbers, and any of them may be the episode's"
     :loose_title => "it has words that aren't in the title that it resembles"
+    :outside_season(season) => "its name or its folder says season {season}"
     :not_in_guide(span) => "the guide has no {span.label()}"
     :same_episode(other_path) => "{other_path} has the same episode"
     :name_taken(path) => "{path} is in the way"

@@ -1,12 +1,13 @@
 // Decides whether a name's readings leave one clear answer.
-import ./span { Span }
+import ./span { Number, Span }
 
 // A way of telling an episode from a name.
 pub type Scheme =
-  | marked   // S01E02, 1x02 or "Special 2"
-  | running  // 27 is the 27th episode of the series
-  | packed   // 102 is episode 2 of season 1
-  | dotted   // so are 1.02 and 1-02
+  | marked             // S01E02, 1x02 or "Special 2"
+  | running            // 27 is the 27th episode of the series
+  | packed             // 102 is episode 2 of season 1
+  | dotted             // so are 1.02 and 1-02
+  | in_season(Number)  // 2 is episode 2 of a season that something else names
   | date(DateOrder)
   | title
 
@@ -17,7 +18,7 @@ pub type Part = number | date | title
 
 pub fn Scheme.part(self) -> Part {
   match self {
-    :marked | :running | :packed | :dotted => :number
+    :marked | :running | :packed | :dotted | :in_season(_) => :number
     :date(_) => :date
     :title => :title
   }
@@ -31,9 +32,10 @@ pub data Hit { span: Span, scheme: Scheme, closeness: Closeness = :absent, doubt
 
 // How good a reading is. Each field only counts when those before it are equal.
 pub data Merit {
-  parts: Int,          // how many of the name's number, date and title agree with it
-  neighbors: Int = 0,  // how many other names in the folder its scheme explains
-  closeness: Int = 0,  // its title's Closeness
+  parts: Int,                        // how many of the name's number, date and title agree with it
+  is_in_named_season: Bool = false,  // the season that the name or its folder gives
+  neighbors: Int = 0,                // how many other names in the folder its scheme explains
+  closeness: Int = 0,                // its title's Closeness
 }
 
 pub Merit is Ordered
@@ -46,6 +48,7 @@ pub type Doubt =
   | may_be_range
   | several_numbers
   | loose_title
+  | outside_season(Number)
   | not_in_guide(Span)
   | same_episode(other_path: Text)
   | name_taken(path: Text)
