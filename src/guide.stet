@@ -10,6 +10,7 @@ pub data Episode { span: Span, running: Int? = none, date: Date? = none, title: 
 // The episodes are in order of season and number, and no two of them share a number.
 pub type Guide {
   pub readonly series: Text,
+  pub readonly other_names: List<Text>,
   pub readonly episodes: List<Episode>,
   pub readonly titles: Titles,
   by_running: Map<Int, (Number, Number)>,
@@ -19,7 +20,7 @@ pub type Guide {
 pub data BadGuide { mistakes: List<Text> }
 
 table Mistake     | message: Str {
-  unknown_line    | "expected \"Series: NAME\", \"Season N\", \"Specials\" or an episode"
+  unknown_line    | "expected \"Series: NAME\", \"Also: NAME\", \"Season N\", \"Specials\" or an episode"
   second_series   | "a guide is for one series, and that's already named"
   no_season       | "an episode needs a \"Season N\" or \"Specials\" line above it"
   bad_number      | "expected an episode number such as 5, or 5-6 for a double"
@@ -31,7 +32,12 @@ table Mistake     | message: Str {
 data Line { number: Int, episode: Episode }
 
 // What has been read so far.
-data Draft { series: Text = "", season: Number? = none, lines: List<Line> = [] }
+data Draft {
+  series: Text = "",
+  other_names: List<Text> = [],
+  season: Number? = none,
+  lines: List<Line> = [],
+}
 
 // Fails with every mistake in the guide, so that they can all be mended at once.
 pub fn parse(text: Str) -> Guide {
@@ -52,6 +58,7 @@ pub fn parse(text: Str) -> Guide {
   episodes = draft.lines.map(line => line.episode)
   Guide {
     series: draft.series,
+    other_names: draft.other_names,
     episodes,
     titles: Titles(episodes.map(episode => (episode.span, episode.title))),
     by_running: index_by_running(episodes),
@@ -68,6 +75,8 @@ fn Draft.add(edit self, number: Int, line: Str) {
   } else if value_of("series", line) is some(name) {
     if not @series.is_empty() { fail Mistake.second_series }
     @series = name
+  } else if value_of("also", line) is some(name) {
+    @other_names.push(name)
   } else {
     @season = parse_heading(line) else fail Mistake.unknown_line
   }
@@ -234,4 +243,9 @@ fn index_by_day(episodes: [Episode]) -> Map<(Int, Int), List<Episode>> {
 // Returns the episodes that were broadcast on this day of any year.
 pub fn Guide.broadcast_on(self, month: Int, day: Int) -> [Episode] {
   @by_day.get((month, day)) else return []
+}
+
+pub fn Guide.has_season(self, season: Number) -> Bool {
+  start = @episodes.partition_point(episode => episode.span.season < season)
+  @episodes.get(start) is some(episode) and episode.span.season == season
 }

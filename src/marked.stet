@@ -6,8 +6,9 @@ pub const season_words: [Str] = ["s", "season", "series"]
 pub const episode_words: [Str] = ["e", "ep", "eps", "episode", "episodes"]
 pub const special_words: [Str] = ["sp", "special", "specials"]
 
-// `too_wide` is a name such as S01E01-E03, whose numbers can't be one episode or a double.
-pub type Marked = span(Span) | too_wide
+// There's no span for a name such as S01E01-E03, whose numbers aren't one episode or a double.
+// `start` is the position of its first token.
+pub data Marked { span: Span?, start: Size }
 
 // One episode's numbers, and the position of the token after them.
 data Mention { season: Number, episode: Number, end: Int }
@@ -27,9 +28,9 @@ pub fn take_marked(edit tokens: [Token]) -> Marked? {
       }
 
       mark_used(edit tokens[start..last.end])
-      if mentions.any(mention => mention.season != first.season) { return :too_wide }
-      span = Span.of(first.season, mentions.map(mention => mention.episode)) else return :too_wide
-      return :span(span)
+      is_one_season = mentions.all(mention => mention.season == first.season)
+      span = Span.of(first.season, mentions.map(mention => mention.episode))
+      return Marked { span: if is_one_season { span } else { none }, start }
     }
   }
 

@@ -2,11 +2,8 @@ import ./tokens { tokenize }
 
 fn read_marked(name: Str) -> Text {
   var found = tokenize(name)
-  match take_marked(edit found) {
-    some(:span(span)) => span.label()
-    some(:too_wide) => "too wide"
-    none => "nothing"
-  }
+  marked = take_marked(edit found) else return "nothing"
+  marked.span?.label() else "too wide"
 }
 
 test "the usual ways to write one episode" {

@@ -28,6 +28,14 @@ pub fn read_together(guide: Guide, names: [Name]) -> List<Readings> {
 
       // Next to 01-01, the name 01-03 is a season and an episode.
       if reading.doubt is :may_be_range and reading.merit.neighbors > 0 { reading.doubt = none }
+
+      // Among 105 and 106, the name 107 isn't a running number just because the guide stops short.
+      if reading.merit.parts > 1 or reading.schemes[0].part() != :number { continue }
+      for miss in readings.misses {
+        if (votes.get((names[at].folder, miss.scheme)) else 0) > reading.merit.neighbors {
+          reading.doubt = :unlike_neighbors(miss.span)
+        }
+      }
     }
   }
 

@@ -1,5 +1,7 @@
 import ./file_names { split_path }
+import ./guide
 import ./samples { sample_guide }
+import ./span { Span }
 
 // Each name's episode, or "?" if it's unsure.
 fn verdicts(paths: [Str]) -> Text {
@@ -36,14 +38,22 @@ test "neighbors don't settle a name that contradicts itself" {
 }
 
 test "a folder's name or a neighbor's title says which season the numbers count in" {
-  expect verdicts(["Season 2/03", "Season 2/10", "Season 2/06", "Season 2/101"])
-    == "S02E03 S02E04 ? ?"
+  expect verdicts(["Season 2/03", "Season 2/06", "Season 2/101", "S2/10"]) == "S02E03 ? ? S02E04"
   expect verdicts(["Season 2/tide", "Season 2/Salvage", "Season 2/Christmas"]) == "S02E05 ? S00E01"
   expect verdicts(["Season 2/S01E02", "Season 2/2019-03-04"]) == "S01E02 S01E01"
   expect verdicts(["Specials/2", "S3 - 02", "Series 2 tide"]) == "S00E02 S03E02 S02E05"
   expect verdicts(["02 Salvage", "03", "04"]) == "S03E02 S03E03 S03E04"
   expect verdicts(["02 Low Tide", "03", "06"]) == "S01E02 S01E03 S01E06"
-  expect verdicts(["02 Salvage", "03", "07"]) == "S03E02 ? S02E01"
+  expect verdicts(["02 Salvage", "03", "07"]) == "S03E02 ? ?"
+}
+
+test "a number stays if its neighbors' scheme points to an episode that the guide lacks" {
+  expect verdicts(["Season 2/03", "Season 2/10"]) == "S02E03 ?"
+  expect verdicts(["Season 2/03", "Season 2/10", "Season 2/11"]) == "S02E03 S02E04 S02E05"
+
+  short = guide.parse("Series: X\nSeason 1\n6\nSeason 9\n1 #107")
+  readings = read_together(short, ["106", "107"].map(stem => Name { folder: "", stem }))
+  expect readings[1].verdict() == :unsure(:unlike_neighbors(Span { season: 1, first: 7 }))
 }
 
 test "each folder has its own scheme" {

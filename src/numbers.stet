@@ -93,7 +93,21 @@ pub fn Run.hit_in_season(self, guide: Guide, season: Number) -> Hit? {
   Hit { span: try span_in(:in_season(season), @numbers, guide), scheme: :in_season(season) }
 }
 
+// Returns the episodes that the run would be in these schemes, where the guide has the season but
+// lacks the episode.
+pub fn Run.misses(self, guide: Guide, schemes: [Scheme]) -> List<Hit> {
+  schemes.filter_map(scheme => {
+    span = try numbers_in(scheme, @numbers, guide)
+    is_missing = span.first > 0 and guide.has_season(span.season) and guide.resolve(span) is none
+    if is_missing { Hit { span, scheme } } else { none }
+  })
+}
+
 fn span_in(scheme: Scheme, numbers: [Number], guide: Guide) -> Span? {
+  guide.resolve(try numbers_in(scheme, numbers, guide))
+}
+
+fn numbers_in(scheme: Scheme, numbers: [Number], guide: Guide) -> Span? {
   var places = List<(Number, Number)>()
   for number in numbers {
     places.push(match scheme {
@@ -106,5 +120,5 @@ fn span_in(scheme: Scheme, numbers: [Number], guide: Guide) -> Span? {
 
   season = places[0].0
   if places.any(place => place.0 != season) { return none }
-  guide.resolve(try Span.of(season, places.map(place => place.1)))
+  Span.of(season, places.map(place => place.1))
 }

@@ -4,14 +4,15 @@ import ./guide { Guide }
 import ./marked { Marked, take_marked }
 import ./numbers { Run, find_runs }
 import ./seasons { mentions_specials, take_season }
-import ./series { take_series }
+import ./series { series_words, take_series }
 import ./span { Number, Span, specials }
 import ./tokens { Token, tokenize }
-import ./words { words_in }
+import ./words { Word, words_in }
 import ./verdict { Doubt, Hit, Merit, Part, Reading, Scheme, Verdict, judge }
 
-// An objection keeps the file where it is, however good its readings are.
-pub data Readings { all: List<Reading> = [], objection: Doubt? = none }
+// An objection keeps the file where it is, however good its readings are. The misses are what
+// its number would mean in other schemes, if the guide had those episodes.
+pub data Readings { all: List<Reading> = [], misses: List<Hit> = [], objection: Doubt? = none }
 
 // True if different parts of the name point to different episodes, with nothing to choose between
 // them. Neighbors can tell what some digits mean, but not which half of a name is mistaken.
@@ -28,37 +29,64 @@ pub fn Readings.verdict(self) -> Verdict {
 }
 
 // What one part of a name says.
-data Clue { hits: List<Hit> = [], objection: Doubt? = none }
+data Clue { hits: List<Hit> = [], misses: List<Hit> = [], objection: Doubt? = none }
 
 // What's known from outside the name. Its neighbors count from the start of `counted_seasons`.
 pub data Context { folder_season: Number? = none, counted_seasons: List<Number> = [] }
 
 pub fn read_name(guide: Guide, stem: Str, context: Context = Context {}) -> Readings {
   var tokens = tokenize(stem)
-  take_series(guide, edit tokens)
+  names_series = take_series(guide, edit tokens)
   dated = take_dates(edit tokens).flat_map(date => date.hits(guide))
-  marked = take_marked(edit tokens)
+  found = take_marked(edit tokens)
   named_season = take_season(edit tokens) else context.folder_season
 
   // The title comes before bare numbers, so that the 101 of "Room 101" isn't read as one.
-  titled = guide.titles.find(words_in(tokens))
+  titled = guide.titles.find(name_words(guide, tokens))
   for position in titled.explained { tokens[position].is_used = true }
   season = named_season else if mentions_specials(tokens) { specials } else { none }
 
   others = dated + titled.hits
-  number = if marked is some(found) {
-    read_marked(guide, found)
+  number = if found is some(marked) {
+    read_marked(guide, marked)
   } else {
     read_bare_numbers(guide, find_runs(tokens), season, context.counted_seasons, others)
   }
 
-  var readings = Readings { all: combine(number.hits + others), objection: number.objection }
+  var readings = Readings {
+    all: combine(number.hits + others),
+    misses: number.misses,
+    objection: number.objection,
+  }
+
   if season is some(named) { readings.favor_season(named) }
+  if not names_series {
+    // What follows S01E02 is a title, however it's spelled. What comes before it is a series.
+    readings.doubt_unknown(name_words(guide, tokens[..found?.start else tokens.size]))
+  }
+
   if readings.is_contradictory() {
     for edit reading in readings.all { reading.merit = Merit { parts: reading.merit.parts } }
   }
 
   readings
+}
+
+// A word from the series' name needs no explanation, even if the rest of that name is missing.
+fn name_words(guide: Guide, tokens: [Token]) -> List<Word> {
+  known = series_words(guide)
+  words_in(tokens).map(word => Word { ..word, is_aside: word.is_aside or known.has(word.text) })
+}
+
+// Keeps "holiday 2" and "Other Show S01E02" from being shelved for their numbers alone.
+fn Readings.doubt_unknown(edit self, words: [Word]) {
+  unknown = words.filter(word => not word.is_aside and not word.text[0].is_digit())
+  if unknown.is_empty() { return }
+  for edit reading in @all {
+    if reading.doubt is none and not reading.schemes.has(:title) {
+      reading.doubt = :unknown_words(unknown.map(word => word.text).join(" "))
+    }
+  }
 }
 
 fn Readings.favor_season(edit self, season: Number) {
@@ -75,7 +103,7 @@ fn Readings.favor_season(edit self, season: Number) {
 }
 
 fn read_marked(guide: Guide, marked: Marked) -> Clue {
-  :span(named) = marked else return Clue { objection: :too_wide }
+  named = marked.span else return Clue { objection: :too_wide }
   span = guide.resolve(named) else return Clue { objection: :not_in_guide(named) }
   Clue { hits: [Hit { span, scheme: :marked }] }
 }
@@ -102,6 +130,10 @@ fn read_bare_numbers(
     }
 
     clue.hits += hits + seasons.filter_map(counted => run.hit_in_season(guide, counted))
+    clue.misses += run.misses(
+      guide,
+      [Scheme.packed] + seasons.map(counted => Scheme.in_season(counted)),
+    )
   }
 
   for edit hit in clue.hits {

@@ -135,3 +135,20 @@ test "a title settles a number, or contradicts it" {
   expect read_alone("S01E02 2021-01-25 Salvage") == "S03E02"
   expect read_alone("S04E01 Salvage") == "not_in_guide S03E02"
 }
+
+test "a number isn't enough for a name that may be something else" {
+  stem = each("holiday 2", "Northern Lights S01E02", "2019-03-11 birthday")
+  expect read_alone(stem) == "unknown_words S01E02"
+}
+
+test "a number is enough if the name has the series, or nothing unexplained" {
+  stem = each(
+    "HL2 from Dave",
+    "havenlichten 2 eb",
+    "Harbour 2",
+    "tape 2",
+    "S01E02 Lo Tyde",
+    "Dave 2 Low Tide",
+  )
+  expect read_alone(stem) == "S01E02"
+}

@@ -44,7 +44,8 @@ pub fn Recording.span(self) -> Span? {
 fn shelved_as(guide: Guide, file: File) -> Span? {
   for piece in file.stem.split_text(" - ") {
     var found = tokenize(piece)
-    some(:span(span)) = take_marked(edit found) else continue
+    marked = take_marked(edit found) else continue
+    span = marked.span else continue
     place = shelf_place(guide, span, file.extension)
     if guide.resolve(span) == span and path_key(place.path()) == path_key(file.path()) {
       return span

@@ -4,6 +4,7 @@ import ./guide { Guide }
 
 pub const guide_text: Str = """
   Series: Harbour Lights
+  Also: Havenlichten
   Season 1
   1   2019-03-04 The Arrival
   2   2019-03-11 Low Tide

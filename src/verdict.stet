@@ -49,6 +49,8 @@ pub type Doubt =
   | several_numbers
   | loose_title
   | outside_season(Number)
+  | unknown_words(Text)
+  | unlike_neighbors(Span)
   | not_in_guide(Span)
   | same_episode(other_path: Text)
   | name_taken(path: Text)
