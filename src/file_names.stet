@@ -12,6 +12,10 @@ const recording_extensions: [Str] = [
   "mpeg", "mpg", "mts", "ogm", "ogv", "ts", "vob", "webm", "wmv", "wtv",
 ]
 
+const subtitle_extensions: [Str] = [
+  "ass", "idx", "sbv", "smi", "srt", "ssa", "sub", "sup", "ttml", "vtt",
+]
+
 // The folder is empty for a file at the top.
 pub data File { folder: Text, stem: Text, extension: Text }
 
@@ -34,6 +38,8 @@ pub fn File.path(self) -> Text {
 }
 
 pub fn File.is_recording(self) -> Bool { recording_extensions.has(@extension.lower_ascii()) }
+
+pub fn File.is_subtitle(self) -> Bool { subtitle_extensions.has(@extension.lower_ascii()) }
 
 // Paths with the same key are one file on a disk that ignores case, as a memory stick does.
 pub fn path_key(path: Str) -> Text { unicode.name_key(path) }

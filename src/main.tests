@@ -29,6 +29,7 @@ test "the preview shows season folders, and why other files stay" with scenarios
     "102.mkv",
     "._102.mkv",
     "106.mkv",
+    "102.en.srt",
     "1x09.mkv",
     "a\u{1b}.mp4",
     "old/101.avi",
@@ -46,6 +47,8 @@ test "the preview shows season folders, and why other files stay" with scenarios
             from  102.mkv
             as    S01E02 Low Tide (by season and episode in one number, like 1 neighbor)
             not   S03E03 The French Connection (by running number)
+          Harbour Lights - S01E02 - Low Tide.en.srt
+            from  102.en.srt
           Harbour Lights - S01E06 - Storm Warning.mkv
             from  106.mkv
             as    S01E06 Storm Warning (by season and episode in one number, like 1 neighbor)
@@ -60,7 +63,7 @@ test "the preview shows season folders, and why other files stay" with scenarios
             maybe S03E02 Salvage (by running number)
             maybe S01E01 The Arrival (by season and episode in one number)
 
-        3 to shelve, 0 already in place, 3 staying.
+        3 recordings and 1 subtitle to shelve, 0 already in place, 3 files stay.
 
         """,
     }

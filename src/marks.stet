@@ -13,7 +13,7 @@ const languages: Set<Text> = Set.of(
     ps pt qu rm rn ro ru rw sa sc sd se sg si sk sl sm sn so sq sr ss st su sv sw ta te tg th ti tk
     tl tn to tr ts tt tw ty ug uk ur uz ve vi vo wa wo xh yi yo za zh zu
     afr alb ara baq ben bos bul cat ces chi chs cht cym cze dan deu dut ell eng est eus fas fil fin
-    fra fre ger gla gle glg gre heb hin hrv hun ice ind isl ita jpn kor lav lit may mkd msa nld nno
+    fra fre ger gla gle glg gre heb hin hrv hun ice ind isl ita jpn kor lav lit mkd msa nld nno
     nob nor per pob pol por ron rum rus slk slo slv spa sqi srp swe tam tel tha tur ukr urd vie wel
     yue zho
     afrikaans albanian arabic basque bengali bosnian brazilian bulgarian cantonese catalan cestina
@@ -31,14 +31,27 @@ const flags: [Str] = ["cc", "commentary", "default", "forced", "foreign", "sdh"]
 
 const scripts: [Str] = ["cyrl", "hans", "hant", "latn"]
 
-const separators = ascii_set(" ._-,()[]")
+pub const separators = ascii_set(" ._-,()[]")
 
 // A piece of a name, and the separators before it. The key is in lower case, with no accents.
 data Segment { gap: Text, text: Text, key: Text }
 
-pub fn is_language(word: Str) -> Bool { languages.has(word) }
+fn is_language(word: Str) -> Bool { languages.has(word) }
 
 pub fn is_mark(word: Str) -> Bool { is_language(word) or flags.has(word) }
+
+pub fn has_language(text: Str) -> Bool { segments(text).any(segment => is_language(segment.key)) }
+
+// Leaves out the 419 of es-419 and the like, which would be read as part of the episode.
+pub fn without_regions(stem: Str) -> Text {
+  all = segments(stem)
+  var kept = ""
+  for at, segment in all {
+    if not is_region(all, at) { kept.add("{segment.gap}{segment.text}") }
+  }
+
+  kept
+}
 
 // Whether this is nothing but known marks, as ".en.forced" is.
 pub fn is_only_marks(text: Str) -> Bool {

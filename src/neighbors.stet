@@ -5,7 +5,7 @@ import ./seasons { season_of_folder }
 import ./verdict { Scheme }
 
 // Names with the same folder are neighbors.
-pub data Name { folder: Text, stem: Text }
+pub data Name { folder: Text, stem: Text, is_subtitle: Bool = false }
 
 // Returns the readings of each name, in the same order.
 pub fn read_together(guide: Guide, names: [Name]) -> List<Readings> {
@@ -51,7 +51,11 @@ fn read_with_seasons(guide: Guide, names: [Name]) -> List<Readings> {
       folder_season: season_of_folder(name.folder),
     })
 
-    readings = read_name(guide, name.stem, Context { folder_season: context.folder_season })
+    readings = read_name(guide, name.stem, Context {
+      folder_season: context.folder_season,
+      is_subtitle: name.is_subtitle,
+    })
+
     for scheme in explaining_schemes(readings) {
       if scheme is :in_season(season) { _ = context.counted_seasons.push_unique(season) }
     }
@@ -60,7 +64,8 @@ fn read_with_seasons(guide: Guide, names: [Name]) -> List<Readings> {
   }
 
   for at, name in names {
-    context = contexts[name.folder]
+    edit context = contexts[name.folder]
+    context.is_subtitle = name.is_subtitle
     if not context.counted_seasons.is_empty() { all[at] = read_name(guide, name.stem, context) }
   }
 

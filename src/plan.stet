@@ -1,30 +1,101 @@
 // Works out every move from the names in the folder, without touching the disk.
+import ./bundles { Bundle, Subtitle }
 import ./file_names { File, path_key, shelf_place }
 import ./guide { Guide }
 import ./neighbors { Name, read_together }
 import ./recordings { Recording, settle_clashes }
+import ./subtitles { Owners, unpack }
+import ./verdict { Doubt, Reading }
 
 // `others` are the folders and links, which are never moved but whose names are taken. The
 // folder's own name may say which season it holds.
 pub data Listing { name: Text = "", files: List<Text>, others: List<Text> = [] }
 
-pub data Plan { recordings: List<Recording> }
+pub data Staying { file: File, doubt: Doubt, readings: List<Reading> }
+
+// Each bundle has something to move, and they're in the guide's order. `in_place` counts
+// recordings.
+pub data Plan { bundles: List<Bundle> = [], staying: List<Staying> = [], in_place: Int = 0 }
 
 pub fn make_plan(guide: Guide, listing: Listing) -> Plan {
-  files = listing.files.filter_map(path => File.at(path)).filter(file => file.is_recording())
-  readings = read_together(guide, files.map(file => Name {
-    folder: "{listing.name}/{file.folder}",
-    stem: file.stem,
-  }))
+  var taken = Set.of((listing.files + listing.others).map(path => path_key(path)))
+  recordings = plan_recordings(guide, listing, taken)
+  var plan = Plan {}
+  followers = pair_subtitles(guide, listing, recordings, edit plan.staying)
+  for at, recording in recordings {
+    home = match recording.outcome {
+      :shelve(span) => shelf_place(guide, span, recording.file.extension)
+      :in_place(_) => {
+        plan.in_place += 1
+        recording.file
+      }
+      :stay(doubt) => {
+        plan.staying.push(Staying { file: recording.file, doubt, readings: recording.readings })
+        for subtitle in followers[at] {
+          with_it: Doubt = :recording_stays(recording.file.path())
+          plan.staying.push(Staying { file: subtitle.file, doubt: with_it, readings: [] })
+        }
 
-  var judged = List.filled_by(files.size, at => Recording(guide, files[at], readings[at]))
+        continue
+      }
+    }
 
-  taken = Set.of((listing.files + listing.others).map(path => path_key(path)))
-  for edit recording in judged {
+    bundle = Bundle(recording, home, followers[at], edit taken)
+    if home != recording.file or not bundle.subtitles.is_empty() { plan.bundles.push(bundle) }
+  }
+
+  plan.bundles.sort_by(
+    bundle => bundle.recording.span().map(span => (span.season, span.first)) else (0, 0)
+  )
+  plan.staying.sort_by(staying => staying.file.path())
+  plan
+}
+
+fn Listing.parsed(self) -> List<File> { @files.filter_map(path => File.at(path)) }
+
+fn Listing.name_of(self, file: File) -> Name {
+  if not file.is_subtitle() {
+    return Name { folder: "{@name}/{file.folder}", stem: file.stem }
+  }
+
+  unpacked = unpack(file)
+  Name { folder: "{@name}/{unpacked.folder}", stem: unpacked.stem, is_subtitle: true }
+}
+
+fn plan_recordings(guide: Guide, listing: Listing, taken: Set<Text>) -> List<Recording> {
+  files = listing.parsed().filter(file => file.is_recording())
+  readings = read_together(guide, files.map(file => listing.name_of(file)))
+  var recordings = List.filled_by(files.size, at => Recording(guide, files[at], readings[at]))
+  for edit recording in recordings {
     :shelve(span) = recording.outcome else continue
     path = shelf_place(guide, span, recording.file.extension).path()
     if taken.has(path_key(path)) { recording.hold_back(:name_taken(path)) }
   }
 
-  Plan { recordings: settle_clashes(judged) }
+  settle_clashes(recordings)
+}
+
+// Returns each recording's subtitles, and adds those that have no recording to `staying`.
+fn pair_subtitles(
+  guide: Guide,
+  listing: Listing,
+  recordings: [Recording],
+  edit staying: List<Staying>,
+) -> List<List<Subtitle>> {
+  // Recordings are neighbors to subtitles, but not the other way around, so that a subtitle from
+  // elsewhere can't change how a recording is read.
+  files = listing.parsed().filter(file => file.is_subtitle())
+  neighbors = recordings.map(recording => recording.file)
+  readings = read_together(guide, (files + neighbors).map(file => listing.name_of(file)))
+
+  owners = Owners(recordings)
+  var followers = List.filled(recordings.size, List<Subtitle>())
+  for at, file in files {
+    match owners.pair(guide, file, readings[at]) {
+      :follows(owner, marks) => followers[owner].push(Subtitle { file, marks })
+      :stay(doubt) => staying.push(Staying { file, doubt, readings: readings[at].all })
+    }
+  }
+
+  followers
 }

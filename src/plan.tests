@@ -1,16 +1,26 @@
 import ./samples { sample_guide }
 
-// What becomes of each recording, in a word or two.
+// What becomes of each file, in a word or two. A subtitle's is its new name, less series and title.
 fn outcomes(files: [Text]) -> List<Text> {
-  make_plan(sample_guide(), Listing { files }).recordings.map(recording => match recording.outcome {
-    :shelve(span) => span.label()
-    :in_place(_) => "in place"
-    :stay(doubt) => "{doubt}".trim_prefix(":").cut('(').0
-  })
+  plan = make_plan(sample_guide(), Listing { files })
+  var found = Map<Text, Text>()
+  for staying in plan.staying {
+    found[staying.file.path()] = "{staying.doubt}".trim_prefix(":").cut('(').0
+  }
+
+  for bundle in plan.bundles {
+    label = bundle.recording.span()?.label() else "no span"
+    if bundle.home != bundle.recording.file { found[bundle.recording.file.path()] = label }
+    for subtitle in bundle.subtitles {
+      found[subtitle.from.path()] = label + subtitle.to.name().trim_prefix(bundle.home.stem)
+    }
+  }
+
+  files.map(path => found.get(path) else "in place")
 }
 
 test "a season and episode has to be in the guide" {
-  expect outcomes(["1x02.mkv", "notes.txt", "1x09.mkv", "S01E01-E03.ts", "holiday.mp4"])
+  expect outcomes(["1x02.mkv", "1x09.mkv", "S01E01-E03.ts", "holiday.mp4"])
     == ["S01E02", "not_in_guide", "too_wide", "no_reading"]
 }
 
@@ -24,4 +34,54 @@ test "a recording that's on the shelf keeps its number" {
   shelved = "Season 01/Harbour Lights - S01E02 - Low Tide.mkv"
   expect outcomes([shelved, "1x02.avi"]) == ["in place", "same_episode"]
   expect outcomes([shelved.lower_ascii(), "1x02.mkv"]) == ["in place", "name_taken"]
+}
+
+test "a subtitle follows the recording that it's named after, and keeps all that follows the name" {
+  expect outcomes([
+    "hl 2.mkv",
+    "hl 2.srt",
+    "HL 2.pt-BR.forced.ass",
+    "hl 2 [eng].srt",
+    "hl 2.my own.vtt",
+  ]) == ["S01E02", "S01E02.srt", "S01E02.pt-BR.forced.ass", "S01E02.eng.srt", "S01E02.my own.vtt"]
+  expect outcomes(["tide.mkv", "tide.en.srt"]) == ["tie", "recording_stays"]
+}
+
+test "a subtitle of another episode doesn't follow a name that it starts like" {
+  expect outcomes(["Storm.mkv", "Storm Warning.en.srt", "6.mkv"])
+    == ["S01E04-E05", "S01E06.en.srt", "S01E06"]
+  expect outcomes(["1.mkv", "1-2.srt", "1-3.srt", "11.srt"])
+    == ["S01E01", "no_recording", "too_wide", "no_recording"]
+}
+
+test "a subtitle with a name of its own follows its episode" {
+  expect outcomes([
+    "Low Tide.mkv", "b/1x02.fr.srt", "2019-03-11.es-419.srt", "en_2.srt", "tide.de.srt",
+  ]) == ["S01E02", "S01E02.fr.srt", "S01E02.es-419.srt", "S01E02.en.srt", "tie"]
+  expect outcomes(["2x04.mkv", "let.it.be.it.srt"]) == ["S02E04", "S02E04.it.srt"]
+  expect outcomes(["Low Tide.mkv", "102.nl.srt", "106.nl.srt"])
+    == ["S01E02", "S01E02.nl.srt", "no_recording"]
+}
+
+test "subtitles in folders of their own" {
+  expect outcomes([
+    "5.mkv", "2.mkv", "Subs/5.da.srt", "Subs/French/5.sdh.srt", "Subs/5/2_English.srt",
+  ])
+    == [
+      "S01E04-E05", "S01E02", "S01E04-E05.da.srt", "S01E04-E05.French.sdh.srt",
+      "S01E04-E05.English.srt",
+    ]
+  expect outcomes(["a/2.mkv", "a/Subs/Dutch.srt", "3.mkv", "6.mkv", "Dutch.srt"])
+    == ["S01E02", "S01E02.Dutch.srt", "S01E03", "S01E06", "no_reading"]
+}
+
+test "two subtitles in one language are both kept, and an idx stays with its sub" {
+  expect outcomes(["2.mkv", "1x02.en.sub", "2.en.idx", "2.en.sub"])
+    == ["S01E02", "S01E02.en.sub", "S01E02.2.en.idx", "S01E02.2.en.sub"]
+}
+
+test "a late subtitle joins a recording that's on the shelf" {
+  stem = "Season 01/Harbour Lights - S01E02 - Low Tide"
+  expect outcomes(["{stem}.mkv", "{stem}.en.srt", "{stem}.2.en.srt", "1x02.en.srt"])
+    == ["in place", "in place", "in place", "S01E02.3.en.srt"]
 }

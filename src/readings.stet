@@ -2,6 +2,7 @@
 import ./dates { take_dates }
 import ./guide { Guide }
 import ./marked { Marked, take_marked }
+import ./marks { is_mark, without_regions }
 import ./numbers { Run, find_runs }
 import ./seasons { mentions_specials, take_season }
 import ./series { series_words, take_series }
@@ -28,21 +29,32 @@ pub fn Readings.verdict(self) -> Verdict {
   if @objection is some(doubt) { :unsure(doubt) } else { judge(@all) }
 }
 
+// Whether the name leaves room for being this episode.
+pub fn Readings.allows(self, span: Span?) -> Bool {
+  if @objection is not none { return false }
+  best = @all.max_by(reading => reading.merit) else return true
+  @all.any(reading => reading.span == span and reading.merit == best.merit)
+}
+
 // What one part of a name says.
 data Clue { hits: List<Hit> = [], misses: List<Hit> = [], objection: Doubt? = none }
 
 // What's known from outside the name. Its neighbors count from the start of `counted_seasons`.
-pub data Context { folder_season: Number? = none, counted_seasons: List<Number> = [] }
+pub data Context {
+  folder_season: Number? = none,
+  counted_seasons: List<Number> = [],
+  is_subtitle: Bool = false,
+}
 
 pub fn read_name(guide: Guide, stem: Str, context: Context = Context {}) -> Readings {
-  var tokens = tokenize(stem)
+  var tokens = if context.is_subtitle { tokenize(without_regions(stem)) } else { tokenize(stem) }
   names_series = take_series(guide, edit tokens)
   dated = take_dates(edit tokens).flat_map(date => date.hits(guide))
   found = take_marked(edit tokens)
   named_season = take_season(edit tokens) else context.folder_season
 
   // The title comes before bare numbers, so that the 101 of "Room 101" isn't read as one.
-  titled = guide.titles.find(name_words(guide, tokens))
+  titled = guide.titles.find(name_words(guide, tokens, context))
   for position in titled.explained { tokens[position].is_used = true }
   season = named_season else if mentions_specials(tokens) { specials } else { none }
 
@@ -62,7 +74,7 @@ pub fn read_name(guide: Guide, stem: Str, context: Context = Context {}) -> Read
   if season is some(named) { readings.favor_season(named) }
   if not names_series {
     // What follows S01E02 is a title, however it's spelled. What comes before it is a series.
-    readings.doubt_unknown(name_words(guide, tokens[..found?.start else tokens.size]))
+    readings.doubt_unknown(name_words(guide, tokens[..found?.start else tokens.size], context))
   }
 
   if readings.is_contradictory() {
@@ -73,9 +85,13 @@ pub fn read_name(guide: Guide, stem: Str, context: Context = Context {}) -> Read
 }
 
 // A word from the series' name needs no explanation, even if the rest of that name is missing.
-fn name_words(guide: Guide, tokens: [Token]) -> List<Word> {
+// Nor does a subtitle's language.
+fn name_words(guide: Guide, tokens: [Token], context: Context) -> List<Word> {
   known = series_words(guide)
-  words_in(tokens).map(word => Word { ..word, is_aside: word.is_aside or known.has(word.text) })
+  words_in(tokens).map(word => Word {
+    ..word,
+    is_aside: word.is_aside or known.has(word.text) or (context.is_subtitle and is_mark(word.text)),
+  })
 }
 
 // Keeps "holiday 2" and "Other Show S01E02" from being shelved for their numbers alone.

@@ -1,6 +1,6 @@
 // Words the plan for the user.
 import printf
-import ./file_names { shelf_place }
+import ./bundles { Bundle }
 import ./guide { Guide }
 import ./plan { Plan }
 import ./verdict { Doubt, Reading, Scheme }
@@ -14,57 +14,58 @@ pub fn describe(guide: Guide, plan: Plan) -> Text {
 }
 
 pub fn summary(plan: Plan) -> Text {
-  moving = plan.recordings.count(recording => recording.outcome is :shelve(_))
-  in_place = plan.recordings.count(recording => recording.outcome is :in_place(_))
-  staying = plan.recordings.count(recording => recording.outcome is :stay(_))
-  "{moving} to shelve, {in_place} already in place, {staying} staying."
+  staying = plan.staying.size.with_noun("file stays", "files stay")
+  "{count_files(plan.bundles)} to shelve, {plan.in_place} already in place, {staying}."
+}
+
+fn count_files(bundles: [Bundle]) -> Text {
+  recordings = bundles.count(bundle => bundle.recording.outcome is :shelve(_))
+  subtitles = bundles.sum(bundle => bundle.subtitles.size)
+  "{recordings.with_noun("recording", "recordings")} and {subtitles.with_noun("subtitle", "subtitles")}"
 }
 
 fn season_lines(guide: Guide, plan: Plan) -> List<Text> {
-  var lines = List<Text>(), folder = ""
-  in_order = plan.recordings.sorted_by(
-    recording => recording.span().map(span => (span.season, span.first)) else (0, 0)
-  )
-  for recording in in_order {
-    :shelve(span) = recording.outcome else continue
-    place = shelf_place(guide, span, recording.file.extension)
-    if place.folder != folder {
-      if not lines.is_empty() { lines.push("") }
-      lines.push("{place.folder}/")
-      folder = place.folder
-    }
-
-    lines.push("  {place.name()}")
-    lines.push("    from  {recording.file.path()}")
-    for reading in best_first(recording.readings) {
-      lines.push(
-        "    {if reading.span == span { "as " } else { "not" }}   {explain(guide, reading)}"
-      )
-    }
-  }
-
-  if not lines.is_empty() { lines.push("") }
-  lines
-}
-
-fn staying_lines(guide: Guide, plan: Plan) -> List<Text> {
   var lines = List<Text>()
-  for recording in plan.recordings {
-    :stay(doubt) = recording.outcome else continue
-    lines += entry_for_staying(guide, recording.file.path(), doubt, recording.readings)
-  }
-
-  if not lines.is_empty() {
-    lines.insert(0, "Staying where they are")
+  for season in plan.bundles.chunks_by(bundle => bundle.home.folder) {
+    lines.push("{season[0].home.folder}/")
+    for bundle in season { lines += bundle_lines(guide, bundle) }
     lines.push("")
   }
 
   lines
 }
 
-fn entry_for_staying(guide: Guide, path: Str, doubt: Doubt, readings: [Reading]) -> List<Text> {
-  var lines: List<Text> = ["  {path}", "    why   {reason(doubt)}"]
-  for reading in best_first(readings) { lines.push("    maybe {explain(guide, reading)}") }
+fn bundle_lines(guide: Guide, bundle: Bundle) -> List<Text> {
+  var lines = List<Text>()
+  if bundle.recording.outcome is :shelve(span) {
+    lines.push("  {bundle.home.name()}")
+    lines.push("    from  {bundle.recording.file.path()}")
+    for reading in best_first(bundle.recording.readings) {
+      verb = if reading.span == span { "as " } else { "not" }
+      lines.push("    {verb}   {explain(guide, reading)}")
+    }
+  }
+
+  for subtitle in bundle.subtitles {
+    lines.push("  {subtitle.to.name()}")
+    lines.push("    from  {subtitle.from.path()}")
+  }
+
+  lines
+}
+
+fn staying_lines(guide: Guide, plan: Plan) -> List<Text> {
+  if plan.staying.is_empty() { return [] }
+  var lines: List<Text> = ["Staying where they are"]
+  for staying in plan.staying {
+    lines.push("  {staying.file.path()}")
+    lines.push("    why   {reason(staying.doubt)}")
+    for reading in best_first(staying.readings) {
+      lines.push("    maybe {explain(guide, reading)}")
+    }
+  }
+
+  lines.push("")
   lines
 }
 
@@ -112,5 +113,7 @@ fn reason(doubt: Doubt) -> Text {
     :not_in_guide(span) => "the guide has no {span.label()}"
     :same_episode(other_path) => "{other_path} has the same episode"
     :name_taken(path) => "{path} is in the way"
+    :no_recording(span) => "no recording of {span.label()} is on the shelf or on its way there"
+    :recording_stays(path) => "it stays with its recording, {path}"
   }
 }

@@ -54,6 +54,8 @@ pub type Doubt =
   | not_in_guide(Span)
   | same_episode(other_path: Text)
   | name_taken(path: Text)
+  | no_recording(Span)
+  | recording_stays(path: Text)
 
 // An episode that a name could mean. A reading with a doubt is shown, but never acted on.
 pub data Reading { span: Span, schemes: List<Scheme>, merit: Merit, doubt: Doubt? = none }

@@ -1,0 +1,66 @@
+// Names a recording's subtitles after it, so that they can all be moved together.
+import ./file_names { File, path_key }
+import ./recordings { Recording }
+
+pub data Subtitle { file: File, marks: Text }
+
+pub data SubtitleMove { from: File, marks: Text, to: File }
+
+// A recording, the place where it belongs, and the subtitles that aren't beside that place yet.
+pub type Bundle {
+  pub readonly recording: Recording,
+  pub readonly home: File,
+  pub readonly subtitles: List<SubtitleMove>,
+}
+  claim every subtitle in @subtitles { is_beside(subtitle.to, @home, subtitle.marks) }
+
+spec fn is_beside(subtitle: File, recording: File, marks: Str) -> Bool {
+  subtitle.folder == recording.folder
+    and subtitle.stem.starts_with(recording.stem)
+    and subtitle.stem.ends_with(marks)
+}
+
+// `taken` has the key of every path that's in use or promised, and gets those of the new names.
+pub fn Bundle.new(
+  take recording: Recording,
+  take home: File,
+  subtitles: [Subtitle],
+  edit taken: Set<Text>,
+) -> Bundle {
+  var moves = List<SubtitleMove>()
+
+  // An .idx and its .sub only work while they have the same name, so they're numbered together.
+  for _, twins in subtitles.group_by(subtitle => (subtitle.file.folder, subtitle.file.stem)) {
+    var number = 1
+    while twins.any(twin => is_blocked(twin.file, place_beside(home, twin, number), taken)) {
+      number += 1
+    }
+
+    for twin in twins {
+      to = place_beside(home, twin, number)
+      if path_key(to.path()) == path_key(twin.file.path()) { continue }
+      taken.add(path_key(to.path()))
+      moves.push(SubtitleMove { from: twin.file, marks: twin.marks, to })
+    }
+  }
+
+  Bundle { recording, home, subtitles: moves }
+}
+
+// A second subtitle in the same language gets a number. That comes before the marks, since players
+// look for those at the end.
+fn place_beside(home: File, subtitle: Subtitle, number: Int) -> File {
+  claim is_beside(result, home, subtitle.marks)
+
+  counter = if number == 1 { "" } else { ".{number}" }
+  File {
+    folder: home.folder,
+    stem: home.stem + counter + subtitle.marks,
+    extension: subtitle.file.extension,
+  }
+}
+
+fn is_blocked(from: File, to: File, taken: Set<Text>) -> Bool {
+  key = path_key(to.path())
+  taken.has(key) and key != path_key(from.path())
+}
