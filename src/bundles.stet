@@ -64,3 +64,16 @@ fn is_blocked(from: File, to: File, taken: Set<Text>) -> Bool {
   key = path_key(to.path())
   taken.has(key) and key != path_key(from.path())
 }
+
+pub data Move { from: Text, to: Text }
+
+// The recording comes first, so that a subtitle is never on the shelf without it.
+pub fn Bundle.moves(self) -> List<Move> {
+  var moves =
+    @subtitles.map(subtitle => Move { from: subtitle.from.path(), to: subtitle.to.path() })
+  if @recording.outcome is :shelve(_) {
+    moves.insert(0, Move { from: @recording.file.path(), to: @home.path() })
+  }
+
+  moves
+}

@@ -1,5 +1,6 @@
 // Everything that touches the user's folder.
 import io
+import ./bundles { Bundle, Move }
 import ./file_names { split_path }
 import ./plan { Listing }
 
@@ -19,4 +20,40 @@ pub fn list(path: Path, folder: io.Folder) -> Listing {
 fn is_hidden(path: Str) -> Bool {
   name = split_path(path).1
   name.starts_with(".") or name is "lost+found" | "$RECYCLE.BIN" | "System Volume Information"
+}
+
+// `was_undone` is false if some of the bundle's files couldn't be put back.
+pub data NotShelved { cause: io.Error, was_undone: Bool }
+
+// Moves a recording and its subtitles. If one of them can't be moved, it puts the others back.
+pub fn shelve(folder: io.Folder, bundle: Bundle) {
+  folder.make_folders(bundle.home.folder) catch cause {
+    fail NotShelved { cause, was_undone: true }
+  }
+
+  moves = bundle.moves()
+  for at, move in moves {
+    folder.rename_new(move.from, move.to) catch cause {
+      // A failing disk may report an error for a rename that it has made.
+      may_have_moved = cause.reason is :other
+      fail NotShelved {
+        cause,
+        was_undone: undo(folder, moves[..at], if may_have_moved { move } else { none }),
+      }
+    }
+  }
+}
+
+// Stops at the first failure, which leaves what a run that was cut short would have left.
+fn undo(folder: io.Folder, made: [Move], uncertain: Move?) -> Bool {
+  {
+    if uncertain is some(move) and not folder.exists(move.from) {
+      folder.rename_new(move.to, move.from)
+    }
+
+    for move in reverse made { folder.rename_new(move.to, move.from) }
+    true
+  } catch _ {
+    false
+  }
 }

@@ -1,5 +1,5 @@
 // These tests run the real main on a simulated machine.
-import server/scenarios { CommandResult, run_command, write_file }
+import server/scenarios { CommandResult, check_concurrent, main_host, run_command, write_file }
 import ./samples { guide_text }
 
 // The folder "tv" starts with these files. Each holds its own first name, so it can be followed.
@@ -9,6 +9,20 @@ fn with_files(names: [Str], scene: fn()) {
     scene()
   })
 }
+
+// Where each file is now, by its first name.
+fn whereabouts() -> Map<Text, Text> {
+  var found = Map<Text, Text>()
+  for path, contents in main_host().edit_disk(fake => fake.files) {
+    if path.strip_prefix("tv/") is some(name) and not name.starts_with(".") {
+      found[contents.utf8_lossy()] = name
+    }
+  }
+
+  found
+}
+
+const low_tide: Str = "Season 01/Harbour Lights - S01E02 - Low Tide"
 
 test "a guide that's missing or has mistakes is refused" with scenarios {
   with_files(["1x01.mkv"], () => {
@@ -63,7 +77,8 @@ test "the preview shows season folders, and why other files stay" with scenarios
             maybe S03E02 Salvage (by running number)
             maybe S01E01 The Arrival (by season and episode in one number)
 
-        3 recordings and 1 subtitle to shelve, 0 already in place, 3 files stay.
+        Would shelve 3 recordings and 1 subtitle. 0 recordings were already in place, and 3 files stay.
+        Nothing has moved yet: add --apply.
 
         """,
     }
@@ -73,5 +88,37 @@ test "the preview shows season folders, and why other files stay" with scenarios
 test "the name of the folder itself can give the season" with scenarios {
   with_files(["Season 2/03.mkv"], () => {
     expect run_command("guide 'tv/Season 2/.'").stdout.contains("as    S02E03")
+  })
+}
+
+test "only --apply moves files, and only the confident ones" with scenarios {
+  with_files(["1x02.MKV", "1x02.en.srt", "tide.avi", "tide.srt", "notes.txt"], () => {
+    before = whereabouts()
+    expect run_command("guide tv").exit_code == 0 and whereabouts() == before
+
+    applied = run_command("guide tv --apply")
+    expect applied.exit_code == 0 and applied.stdout.contains("Shelved 1 recording and 1 subtitle.")
+    var expected = before
+    expected["1x02.MKV"] = "{low_tide}.mkv"
+    expected["1x02.en.srt"] = "{low_tide}.en.srt"
+    expect whereabouts() == expected
+  })
+}
+
+test "a recording is put back if its subtitle can't come along" with scenarios {
+  subtitle = "2.{"x".repeat(240)}.srt"  // Its new name is too long for the disk.
+  with_files(["2.mkv", "2.en.srt", subtitle, "6.mkv"], () => {
+    var expected = whereabouts()
+    applied = run_command("guide tv --apply")
+    expect applied.exit_code == 1 and applied.stderr.starts_with("shelve: couldn't shelve 2.mkv: ")
+    expect applied.stdout.contains("Shelved 1 recording and 0 subtitles.")
+    expected["6.mkv"] = "Season 01/Harbour Lights - S01E06 - Storm Warning.mkv"
+    expect whereabouts() == expected
+  })
+}
+
+test "two runs at once act as if one ran after the other" with scenarios {
+  with_files(["102.mkv", "102.en.srt", "106.mkv"], () => {
+    check_concurrent(each("guide tv --apply", "guide tv"), "guide tv --apply")
   })
 }

@@ -13,9 +13,18 @@ pub fn describe(guide: Guide, plan: Plan) -> Text {
   sections.flat_map(lines => lines.map(line => printf.replace_control_chars(line) + "\n")).join("")
 }
 
-pub fn summary(plan: Plan) -> Text {
-  staying = plan.staying.size.with_noun("file stays", "files stay")
-  "{count_files(plan.bundles)} to shelve, {plan.in_place} already in place, {staying}."
+pub fn preview_summary(plan: Plan) -> Text {
+  counts = "Would shelve {count_files(plan.bundles)}. {count_rest(plan)}\n"
+  if plan.bundles.is_empty() { counts } else { "{counts}Nothing has moved yet: add --apply.\n" }
+}
+
+pub fn apply_summary(plan: Plan, shelved: [Bundle]) -> Text {
+  "Shelved {count_files(shelved)}. {count_rest(plan)}\n"
+}
+
+fn count_rest(plan: Plan) -> Text {
+  in_place = plan.in_place.with_noun("recording was", "recordings were")
+  "{in_place} already in place, and {plan.staying.size.with_noun("file stays", "files stay")}."
 }
 
 fn count_files(bundles: [Bundle]) -> Text {
