@@ -1,20 +1,65 @@
 // Everything that touches the user's folder.
 import io
+import json
 import ./bundles { Bundle, Move }
 import ./file_names { split_path }
+import ./history { History }
 import ./plan { Listing }
+
+pub const history_name: Str = ".shelve-history.json"
+
+pub data DamagedHistory { cause: json.Error }
 
 // Hidden files and folders are left out. Among them are the "._" files that a Mac leaves beside
 // each recording, and the folders that hold a disk's trash.
 pub fn list(path: Path, folder: io.Folder) -> Listing {
-  var listing = Listing { name: split_path(io.real_path(path)).1, files: [] }
-  for entry in folder.walk(enter: below => not is_hidden(below)) {
+  var listing = Listing {
+    name: split_path(io.real_path(path)).1,
+    files: [],
+    history: read_history(folder),
+  }
+
+  entries = folder.walk(enter: below => not is_hidden(below))
+  for entry in entries {
     if is_hidden(entry.name) { continue }
     edit names = if entry.stat.kind is :file { listing.files } else { listing.others }
     names.push(entry.name)
   }
 
+  listing.second_names = find_second_names(entries, listing.history)
   listing
+}
+
+// On some disks, a move that's cut short can leave one file with both its old name and its new one.
+fn find_second_names(entries: [io.Entry], history: History) -> Map<Text, Text> {
+  stats = Map.of(entries, entry => (entry.name, entry.stat))
+  var found = Map<Text, Text>()
+  for path, former_paths in history.former_paths {
+    stat = stats.get(path) else continue
+    for former in former_paths {
+      if former != path and stats.get(former) == stat { found[former] = path }
+    }
+  }
+
+  found
+}
+
+fn read_history(folder: io.Folder) -> History {
+  saved = folder.read(history_name) catch io.Error { reason: :missing, .. } { return History {} }
+  json.decode<History>(saved) catch cause { fail DamagedHistory { cause } }
+}
+
+// A run that was killed may have left its last move unsynced, and this run is about to rely on it.
+pub fn sync_earlier_moves(folder: io.Folder, listing: Listing) {
+  moved = listing.history.former_paths
+  paths = moved.keys() + moved.values().flat_map(former => former)
+  for path in Set.of(paths.map(path => copy split_path(path).0)) {
+    if path.is_empty() or listing.others.has(path) { folder.sync(path) }
+  }
+}
+
+pub fn save_history(folder: io.Folder, history: History) {
+  folder.save(history_name, json.pretty(json.encode(history)))
 }
 
 fn is_hidden(path: Str) -> Bool {

@@ -19,6 +19,23 @@ data Options {
 
 Options is cli.Cli { guide as "GUIDE", folder as "FOLDER" }
 
+// No recording or subtitle is ever overwritten or deleted, since `rename_new` replaces nothing.
+claim never uses files except [
+  files.read,
+  io.Folder.open_to_read,
+  io.Folder.open_to_edit,
+  io.Folder.lock,
+  io.Folder.make_folders,
+  io.Folder.rename_new,
+  io.Folder.save,
+  io.Folder.sync,
+]
+
+claim before io.Folder.save(_, name, _, _, _) { name == ".shelve-history.json" }
+
+// Nothing moves until the old names are safely written down.
+claim before io.Folder.rename_new(_, _, _, _, _) { io.Folder.save returned _ }
+
 fn complain(message: Str) { Log.line("shelve: {system.unquoted_line(message)}") }
 
 fn preview(episodes: Guide, path: Path) -> u8 {
@@ -34,8 +51,13 @@ fn preview(episodes: Guide, path: Path) -> u8 {
 fn apply(episodes: Guide, path: Path) -> u8 {
   folder = io.Folder.open_to_edit(path)
   _lock = folder.lock()
-  plan = make_plan(episodes, disk.list(path, folder))
+  listing = disk.list(path, folder)
+  disk.sync_earlier_moves(folder, listing)
+  plan = make_plan(episodes, listing)
   io.write_stdout(report.describe(episodes, plan))
+  if not plan.bundles.is_empty() {
+    disk.save_history(folder, listing.history.with_moves(listing.files, plan.moves()))
+  }
 
   var shelved = List<Bundle>()
   for bundle in plan.bundles {
@@ -65,6 +87,8 @@ fn main() -> u8 {
   run(options) catch e {
     match e {
       guide.BadGuide(bad) => for mistake in bad.mistakes { complain("in the guide, {mistake}") }
+      disk.DamagedHistory(damage) =>
+        complain("{disk.history_name} is damaged, so mend or remove it: {damage.cause}")
       io.Error(error) => complain("{error}")
     }
 

@@ -1,5 +1,7 @@
 // These tests run the real main on a simulated machine.
-import server/scenarios { CommandResult, check_concurrent, main_host, run_command, write_file }
+import server/scenarios {
+  CommandResult, check_concurrent, main_host, read_file, run_command, write_file,
+}
 import ./samples { guide_text }
 
 // The folder "tv" starts with these files. Each holds its own first name, so it can be followed.
@@ -120,5 +122,50 @@ test "a recording is put back if its subtitle can't come along" with scenarios {
 test "two runs at once act as if one ran after the other" with scenarios {
   with_files(["102.mkv", "102.en.srt", "106.mkv"], () => {
     check_concurrent(each("guide tv --apply", "guide tv"), "guide tv --apply")
+  })
+}
+
+test "a later file is read like the neighbors that were shelved before it" with scenarios {
+  with_files(["101.mkv", "106.mkv"], () => {
+    expect run_command("guide tv --apply").exit_code == 0
+    for name in ["102.mkv", "101.de.srt"] { write_file("tv/{name}", name) }
+    expect run_command("guide tv --apply").exit_code == 0
+    expect whereabouts()["102.mkv"] == "{low_tide}.mkv"
+    expect whereabouts()["101.de.srt"] == "Season 01/Harbour Lights - S01E01 - The Arrival.de.srt"
+  })
+}
+
+test "a damaged history stops the run" with scenarios {
+  with_files(["2.mkv", ".shelve-history.json"], () => {
+    applied = run_command("guide tv --apply")
+    expect applied.exit_code == 2 and applied.stderr.contains(".shelve-history.json is damaged")
+    expect whereabouts()["2.mkv"] == "2.mkv"
+  })
+}
+
+// Once 101 has moved, 106 and 100 alone would leave 102 in a tie.
+test "whatever fails, no file is lost, and the next run finishes the job" with scenarios {
+  places: Map<Text, Text> = Map.of_pairs([
+    ("101 Arrival.mkv", "Season 01/Harbour Lights - S01E01 - The Arrival.mkv"),
+    ("102.mkv", "{low_tide}.mkv"),
+    ("102.en.srt", "{low_tide}.en.srt"),
+    ("102.odd one.srt", "{low_tide}.odd one.srt"),
+    ("106.mkv", "Season 01/Harbour Lights - S01E06 - Storm Warning.mkv"),
+    ("100.mkv", "Season 03/Harbour Lights - S03E01 - Homecoming.mkv"),
+  ])
+  names = places.keys()
+  with_files(names.map(name => name[..]), () => {
+    simulate(() => { _ = run_command("guide tv --apply") })
+    expect whereabouts().size == names.size
+
+    again = run_command("guide tv --apply")
+    expect again.exit_code == 0 and whereabouts().size == names.size
+    for name, place in places {
+      expect read_file("tv/{place}") == name
+
+      // A power cut can bring an old name back. Nothing is deleted, so the user is told.
+      is_reported = again.stdout.contains("  {name}\n    why   it's a second name for {place}")
+      expect is_reported == (read_file("tv/{name}") is not none)
+    }
   })
 }

@@ -1,7 +1,8 @@
 // Works out every move from the names in the folder, without touching the disk.
-import ./bundles { Bundle, Subtitle }
+import ./bundles { Bundle, Move, Subtitle }
 import ./file_names { File, path_key, shelf_place }
 import ./guide { Guide }
+import ./history { History }
 import ./neighbors { Name, read_together }
 import ./recordings { Recording, settle_clashes }
 import ./subtitles { Owners, unpack }
@@ -9,7 +10,14 @@ import ./verdict { Doubt, Reading }
 
 // `others` are the folders and links, which are never moved but whose names are taken. The
 // folder's own name may say which season it holds.
-pub data Listing { name: Text = "", files: List<Text>, others: List<Text> = [] }
+pub data Listing {
+  name: Text = "",
+  files: List<Text>,
+  others: List<Text> = [],
+  history: History = History {},
+  // old paths that still lead to the files at these new ones
+  second_names: Map<Text, Text> = Map(),
+}
 
 pub data Staying { file: File, doubt: Doubt, readings: List<Reading> }
 
@@ -17,10 +25,17 @@ pub data Staying { file: File, doubt: Doubt, readings: List<Reading> }
 // recordings.
 pub data Plan { bundles: List<Bundle> = [], staying: List<Staying> = [], in_place: Int = 0 }
 
+pub fn Plan.moves(self) -> List<Move> { @bundles.flat_map(bundle => bundle.moves()) }
+
 pub fn make_plan(guide: Guide, listing: Listing) -> Plan {
   var taken = Set.of((listing.files + listing.others).map(path => path_key(path)))
   recordings = plan_recordings(guide, listing, taken)
   var plan = Plan {}
+  for path, shelved_path in listing.second_names {
+    file = File.at(path) else continue
+    plan.staying.push(Staying { file, doubt: :second_name(shelved_path), readings: [] })
+  }
+
   followers = pair_subtitles(guide, listing, recordings, edit plan.staying)
   for at, recording in recordings {
     home = match recording.outcome {
@@ -51,7 +66,15 @@ pub fn make_plan(guide: Guide, listing: Listing) -> Plan {
   plan
 }
 
-fn Listing.parsed(self) -> List<File> { @files.filter_map(path => File.at(path)) }
+fn Listing.parsed(self) -> List<File> {
+  @files.filter(path => not @second_names.has(path)).filter_map(path => File.at(path))
+}
+
+// The files' names in the same order, and after them their former names, which are neighbors too.
+fn Listing.names_of(self, files: [File]) -> List<Name> {
+  former = files.flat_map(file => @history.former_names(file))
+  (files + former).map(file => @name_of(file))
+}
 
 fn Listing.name_of(self, file: File) -> Name {
   if not file.is_subtitle() {
@@ -64,7 +87,7 @@ fn Listing.name_of(self, file: File) -> Name {
 
 fn plan_recordings(guide: Guide, listing: Listing, taken: Set<Text>) -> List<Recording> {
   files = listing.parsed().filter(file => file.is_recording())
-  readings = read_together(guide, files.map(file => listing.name_of(file)))
+  readings = read_together(guide, listing.names_of(files))
   var recordings = List.filled_by(files.size, at => Recording(guide, files[at], readings[at]))
   for edit recording in recordings {
     :shelve(span) = recording.outcome else continue
@@ -86,9 +109,9 @@ fn pair_subtitles(
   // elsewhere can't change how a recording is read.
   files = listing.parsed().filter(file => file.is_subtitle())
   neighbors = recordings.map(recording => recording.file)
-  readings = read_together(guide, (files + neighbors).map(file => listing.name_of(file)))
+  readings = read_together(guide, listing.names_of(files + neighbors))
 
-  owners = Owners(recordings)
+  owners = Owners(recordings, listing.history)
   var followers = List.filled(recordings.size, List<Subtitle>())
   for at, file in files {
     match owners.pair(guide, file, readings[at]) {

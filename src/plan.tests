@@ -85,3 +85,63 @@ test "a late subtitle joins a recording that's on the shelf" {
   expect outcomes(["{stem}.mkv", "{stem}.en.srt", "{stem}.2.en.srt", "1x02.en.srt"])
     == ["in place", "in place", "in place", "S01E02.3.en.srt"]
 }
+
+// Few enough names that a generated folder often has rivals, clashes and shared stems.
+const folders: [Str] = ["", "", "", "Season 2/", "Subs/", "Subs/French/"]
+
+const stems: [Str] = [
+  "2", "02 Salvage", "03", "100", "101", "102", "106", "1-2", "1x02", "1x02-03", "5", "tide",
+  "Storm", "Storm Warning", "04-03-2019", "17-04-2019", "let.it.be", "English",
+]
+
+const endings: [Str] = [
+  ".mkv", ".mkv", ".avi", ".srt", ".en.srt", ".en.idx", ".en.sub", "_pt-BR.srt", ".odd one.srt",
+]
+
+type Picks = List<(u8, u8, u8)> where it.size <= 16
+
+fn messy_folder(picks: Picks) -> Listing {
+  paths = picks.map(
+    ((a, b, c)) => folders[a % folders.size] + stems[b % stems.size] + endings[c % endings.size]
+  )
+  Listing { files: Set.of(paths).keys().sorted() }
+}
+
+// Makes the first `count` moves as a run would, and checks that none of them lands on a file.
+fn after_moves(listing: Listing, count: Int) -> Listing {
+  moves = make_plan(sample_guide(), listing).moves()
+  var files = listing.files
+  for move in moves.first_items(count) {
+    expect not files.any(path => path.equals_no_case_ascii(move.to))
+    at = files.find(move.from) else panic("only a file that's there is moved")
+    files[at] = move.to
+  }
+
+  Listing { files: files.sorted(), history: listing.history.with_moves(listing.files, moves) }
+}
+
+test "a run that's cut short ends the same way, and then nothing more moves" (
+  picks: Picks,
+  cut: u8,
+) {
+  listing = messy_folder(picks)
+  finished = after_moves(listing, picks.size)
+  resumed = after_moves(after_moves(listing, cut % 8), picks.size)
+  expect resumed.files == finished.files
+  expect make_plan(sample_guide(), finished).moves() == []
+}
+
+test "a subtitle that's named after a recording moves if and only if that does" (picks: Picks) {
+  listing = messy_folder(picks)
+  moved = Map.of(make_plan(sample_guide(), listing).moves(), move => (move.from, move.to))
+  for recording in listing.files {
+    stem = recording.strip_suffix(".mkv") else continue
+    for ending in [".srt", ".en.srt", ".en.idx", ".en.sub"] {
+      if not listing.files.has(stem + ending) { continue }
+      expect moved.has(stem + ending) == moved.has(recording)
+      home = moved.get(recording) else continue
+      to = moved[stem + ending]
+      expect to.starts_with(home.trim_suffix("mkv")) and to.ends_with(ending)
+    }
+  }
+}

@@ -122,6 +122,7 @@ fn reason(doubt: Doubt) -> Text {
     :not_in_guide(span) => "the guide has no {span.label()}"
     :same_episode(other_path) => "{other_path} has the same episode"
     :name_taken(path) => "{path} is in the way"
+    :second_name(path) => "it's a second name for {path}, and can be removed"
     :no_recording(span) => "no recording of {span.label()} is on the shelf or on its way there"
     :recording_stays(path) => "it stays with its recording, {path}"
   }

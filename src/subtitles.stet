@@ -1,6 +1,7 @@
 // Finds the recording that each subtitle belongs to, and its language marks.
 import ./file_names { File, path_key, split_path }
 import ./guide { Guide }
+import ./history { History }
 import ./marks { has_language, is_only_marks, marks_in, separators }
 import ./readings { Readings }
 import ./recordings { Recording }
@@ -40,33 +41,35 @@ fn is_subtitle_folder(name: Str) -> Bool { name.lower_ascii() is "subs" | "subti
 
 fn is_language_folder(name: Str) -> Bool { has_language(name) and is_only_marks(name) }
 
-// Looks recordings up by their names and by their episodes.
+// Looks recordings up by their names, present and former, and by their episodes.
 pub type Owners {
   recordings: [Recording],
   by_stem: Map<Text, Size> = Map(),
-  by_folder: Map<Text, List<Size>> = Map(),
+  by_folder: Map<Text, Set<Size>> = Map(),
   by_span: Map<Span, Size> = Map(),
 }
 
-pub fn Owners.new(recordings: [Recording]) -> Owners {
+pub fn Owners.new(recordings: [Recording], history: History) -> Owners {
   var owners = Owners { recordings }
   for at, recording in recordings {
     if recording.span() is some(span) { owners.by_span[span] = at }
-    owners.add_name(recording.file, at)
+    for file in history.former_names(recording.file) { owners.add_name(file, at) }
+  }
+
+  // A later name replaces an earlier one. So a present name beats a former one, and of "a.mkv" and
+  // "a.mp4", the one that's in place has the subtitles.
+  for is_in_place in [false, true] {
+    for at, recording in recordings {
+      if (recording.outcome is :in_place(_)) == is_in_place { owners.add_name(recording.file, at) }
+    }
   }
 
   owners
 }
 
 fn Owners.add_name(edit self, file: File, at: Size) {
-  // Of "a.mkv" and "a.mp4", the one that's in place has the subtitles.
-  key = stem_key(file.folder, file.stem)
-  if not @by_stem.has(key)
-      or @recordings[at].file == file and @recordings[at].outcome is :in_place(_) {
-    @by_stem[key] = at
-  }
-
-  _ = @by_folder.get_or_insert(file.folder, []).push_unique(at)
+  @by_stem[stem_key(file.folder, file.stem)] = at
+  @by_folder.get_or_insert(file.folder, Set()).add(at)
 }
 
 fn stem_key(folder: Str, stem: Str) -> Text { path_key("{folder}/{stem}") }
@@ -114,6 +117,6 @@ fn Owners.namesake(self, folder: Str, stem: Str, readings: Readings) -> (Size, T
 // "English.srt" belongs to the recording beside it, if there's just one.
 fn Owners.only_recording(self, name: Unpacked) -> (Size, Text)? {
   if not is_only_marks(name.stem) { return none }
-  [only] = try @by_folder.get(name.folder) else return none
+  [only] = (try @by_folder.get(name.folder)).keys() else return none
   (only, marks_in(name.stem, []))
 }

@@ -54,6 +54,7 @@ pub type Doubt =
   | not_in_guide(Span)
   | same_episode(other_path: Text)
   | name_taken(path: Text)
+  | second_name(shelved_path: Text)
   | no_recording(Span)
   | recording_stays(path: Text)
 
