@@ -26,8 +26,10 @@ pub fn read_together(guide: Guide, names: [Name]) -> List<Readings> {
         reading.merit.neighbors = max(reading.merit.neighbors, others)
       }
 
-      // Next to 01-01, the name 01-03 is a season and an episode.
-      if reading.doubt is :may_be_range and reading.merit.neighbors > 0 { reading.doubt = none }
+      // Next to 01-01, the name 01-03 is a season and an episode. Next to 1899, 1900 isn't a year.
+      if reading.doubt is :may_be_range | :may_be_year and reading.merit.neighbors > 0 {
+        reading.doubt = none
+      }
 
       // Among 105 and 106, the name 107 isn't a running number just because the guide stops short.
       if reading.merit.parts > 1 or reading.schemes[0].part() != :number { continue }

@@ -4,9 +4,9 @@ import ./samples { sample_guide }
 import ./span { Span }
 
 // Each name's episode, or "?" if it's unsure.
-fn verdicts(paths: [Str]) -> Text {
+fn verdicts(paths: [Str], episodes: Guide = sample_guide()) -> Text {
   names = paths.map(path => Name { folder: split_path(path).0, stem: split_path(path).1 })
-  labels = read_together(sample_guide(), names).map(readings => match readings.verdict() {
+  labels = read_together(episodes, names).map(readings => match readings.verdict() {
     :sure(span) => span.label()
     :unsure(_) => "?"
   })
@@ -54,6 +54,14 @@ test "a number stays if its neighbors' scheme points to an episode that the guid
   short = guide.parse("Series: X\nSeason 1\n6\nSeason 9\n1 #107")
   readings = read_together(short, ["106", "107"].map(stem => Name { folder: "", stem }))
   expect readings[1].verdict() == :unsure(:unlike_neighbors(Span { season: 1, first: 7 }))
+}
+
+test "a long series has running numbers that look like years" {
+  long = guide.parse("Series: X\nSeason 1\n1 #1899\n2\n3")
+  expect verdicts(["1900"], long) == "?"
+  expect verdicts(["1900", "1899"], long) == "S01E02 S01E01"
+  expect verdicts([each("Ep 1900", "#1900", "1.02 1901")], long) == "S01E02"
+  expect verdicts(["1899-1900"], long) == "S01E01-E02"
 }
 
 test "each folder has its own scheme" {

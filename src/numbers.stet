@@ -2,7 +2,7 @@
 import ./guide { Guide }
 import ./marked { episode_words, joins_numbers }
 import ./span { Number, Span }
-import ./tokens { Token, is_glued_at, is_word_at }
+import ./tokens { Token, is_glued_at, is_word_at, number_at }
 import ./verdict { Hit, Scheme }
 
 // Numbers that stand side by side.
@@ -10,15 +10,24 @@ pub data Run {
   numbers: List<Number>,
   is_list: Bool = false,          // joined as in 27-28 or "27 and 28"
   may_have_season: Bool = false,  // written as in 1.02 or 1-02
+  may_be_year: Bool = false,
 }
 
 // What follows these counts something other than episodes.
 const counter_words: [Str] = ["part", "pt", "cd", "disc", "disk", "copy", "channel", "of", "h", "x"]
 
+// A number such as 2019 is only tried as an episode if there's no other.
 pub fn find_runs(tokens: [Token]) -> List<Run> {
+  runs = runs_in(tokens, with_years: false)
+  if not runs.is_empty() { return runs }
+  runs_in(tokens, with_years: true).map(run => Run { ..run, may_be_year: true })
+}
+
+fn runs_in(tokens: [Token], with_years: Bool) -> List<Run> {
   var runs = List<Run>(), previous: Int? = none
   for at, token in tokens {
     number = bare_number(tokens, at) else continue
+    if not with_years and looks_like_year(tokens, at, number) { continue }
     if previous is some(before) and is_only_glue(tokens[before + 1..at]) {
       edit run = runs[runs.size - 1]
       run.numbers.push(number)
@@ -44,12 +53,19 @@ fn is_only_glue(between: [Token]) -> Bool {
 fn bare_number(tokens: [Token], at: Size) -> Number? {
   token = tokens[at]
   number = try token.number()
-  is_year = token.text.size == 4 and 1900 <= number <= 2099
   is_copy_counter = token.gap.ends_with("(")
   is_in_word = is_glued_at(tokens, at + 1) and not is_word_at(tokens, at + 1, episode_words)
-  if is_year or is_copy_counter or is_in_word or belongs_to_word_before(tokens, at) { return none }
+  if is_copy_counter or is_in_word or belongs_to_word_before(tokens, at) { return none }
 
   number
+}
+
+fn looks_like_year(tokens: [Token], at: Size, number: Number) -> Bool {
+  is_counted = is_word_at(tokens, at - 1, episode_words)
+    or tokens[at].gap.ends_with("#")
+    or (number_at(tokens, at - 1) is some(before) and before + 1 == number)
+    or (number_at(tokens, at + 1) is some(after) and after == number + 1)
+  tokens[at].text.size == 4 and 1900 <= number <= 2099 and not is_counted
 }
 
 // True of all the digits in "x264", "DD5.1" and "Part 1 & 2".

@@ -153,6 +153,7 @@ fn read_bare_numbers(
   }
 
   for edit hit in clue.hits {
+    if runs[0].may_be_year { hit.doubt = :may_be_year }
     if runs.size > 1 { hit.doubt = :several_numbers }
     if season is some(named) and hit.span.season != named { hit.doubt = :outside_season(named) }
   }

@@ -114,6 +114,7 @@ fn reason(doubt: Doubt) -> Text {
     :tie => "its best readings are equally good"
     :too_wide => "its numbers are neither one episode nor two consecutive ones"
     :may_be_range => "its numbers may be a range of more than two episodes"
+    :may_be_year => "its number may be a year"
     :several_numbers => "it has several numbers, and any of them may be the episode's"
     :loose_title => "it has words that aren't in the title that it resembles"
     :outside_season(season) => "its name or its folder says season {season}"

@@ -46,6 +46,7 @@ pub type Doubt =
   | tie
   | too_wide
   | may_be_range
+  | may_be_year
   | several_numbers
   | loose_title
   | outside_season(Number)
