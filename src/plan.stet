@@ -4,7 +4,7 @@ import ./file_names { File, path_key, shelf_place }
 import ./guide { Guide }
 import ./history { History }
 import ./neighbors { Name, read_together }
-import ./recordings { Recording, settle_clashes }
+import ./recordings { Recording, have_own_numbers, settle_clashes }
 import ./subtitles { Owners, unpack }
 import ./verdict { Doubt, Reading }
 
@@ -86,6 +86,8 @@ fn Listing.name_of(self, file: File) -> Name {
 }
 
 fn plan_recordings(guide: Guide, listing: Listing, taken: Set<Text>) -> List<Recording> {
+  claim have_own_numbers(result)
+
   files = listing.parsed().filter(file => file.is_recording())
   readings = read_together(guide, listing.names_of(files))
   var recordings = List.filled_by(files.size, at => Recording(guide, files[at], readings[at]))

@@ -145,3 +145,17 @@ test "a subtitle that's named after a recording moves if and only if that does" 
     }
   }
 }
+
+test "a shelved recording and its subtitle take up a title that's corrected in the guide" {
+  stem = "Season 01/Harbour Lights - S01E02 - Lo Tyde"
+  expect outcomes(["{stem}.mkv", "{stem}.2.en.srt"]) == ["S01E02", "S01E02.2.en.srt"]
+}
+
+test "no two recordings end up with the same number" (picks: Picks) {
+  var seen = Set<Text>()
+  for path in after_moves(messy_folder(picks), picks.size).files {
+    if not path.ends_with(".mkv") and not path.ends_with(".avi") { continue }
+    label = path.split_text(" - ").get(1) else continue
+    for episode in label[3..].split('-') { expect seen.add("{label[..3]}{episode}") }
+  }
+}

@@ -67,6 +67,18 @@ pub spec fn have_own_numbers(recordings: [Recording]) -> Bool {
 pub fn settle_clashes(recordings: [Recording]) -> List<Recording> {
   claim have_own_numbers(result)
 
+  // Nothing is held back without a rival.
+  claim result.size == recordings.size
+  claim every i in 0..recordings.size {
+    result[i].outcome == recordings[i].outcome
+      or (any j in 0..recordings.size {
+        i != j
+          and recordings[i].span() is some(mine)
+          and recordings[j].span() is some(theirs)
+          and mine.overlaps(theirs)
+      })
+  }
+
   spans = recordings.map(recording => recording.span())
   List.filled_by(recordings.size, at => {
     var recording = recordings[at]
