@@ -89,7 +89,10 @@ fn main() -> u8 {
       guide.BadGuide(bad) => for mistake in bad.mistakes { complain("in the guide, {mistake}") }
       disk.DamagedHistory(damage) =>
         complain("{disk.history_name} is damaged, so mend or remove it: {damage.cause}")
-      io.Error(error) => complain("{error}")
+      io.Error(error) => {
+        if error.reason is :closed { return 141 }  // as after `| head`
+        complain("{error}")
+      }
     }
 
     2

@@ -118,7 +118,8 @@ fn reason(doubt: Doubt) -> Text {
     :several_numbers => "it has several numbers, and any of them may be the episode's"
     :loose_title => "it has words that aren't in the title that it resembles"
     :outside_season(season) => "its name or its folder says season {season}"
-    :unknown_words(words) => "it may be something else, since the guide doesn't explain \"{words}\""
+    :unknown_words(words) =>
+      "the guide doesn't know \"{words}\" (if that's the series, add an Also: line)"
     :unlike_neighbors(span) => "read like its neighbors it's {span.label()}, which the guide lacks"
     :not_in_guide(span) => "the guide has no {span.label()}"
     :same_episode(other_path) => "{other_path} has the same episode"
