@@ -75,7 +75,12 @@ fn apply(episodes: Guide, path: Path) -> u8 {
 }
 
 fn run(options: Options) -> u8 {
-  claim if not options.apply { apply never called }
+  // A preview changes nothing.
+  claim if not options.apply {
+    io.Folder.rename_new never called
+      and io.Folder.save never called
+      and io.Folder.make_folders never called
+  }
 
   episodes = guide.parse(io.read_text(options.guide.path()))
   path = options.folder.path()
