@@ -17,3 +17,25 @@
 6. My subtitles end up beside their recording, with their language marks intact.
 7. If a run is cut short, running it again finishes the job. Once it's done, another run moves
    nothing.
+
+## Other rules that a user would notice
+- A name whose parts point to different episodes, one against one, stays whatever its neighbors do.
+- A spelled-out number that the guide lacks, or that covers more than a double, keeps the file where
+  it is even if its title matches. A date that the guide lacks is ignored, since it may be a repeat's.
+- A number or a date isn't enough if the name has unknown words and not the series' name, as in
+  "holiday 2". Words after S01E02 don't count as unknown.
+- A piece of a title isn't enough if the name has other unknown words. A whole title is, if it has
+  more words than those. Misspelled words don't match.
+- A bare number isn't enough if the name has another, if it may be a year or a range and no neighbor
+  uses its scheme, or if more neighbors use a scheme in which it's an episode that the guide lacks.
+- A bare number or a title isn't enough to leave the season that the name or its folder gives, except
+  for a special's title.
+- A recording that already has its consistent name, in any case of letters, keeps its number. If the
+  guide's title changes, it's renamed with its subtitles.
+- A subtitle stays if its recording stays or isn't there. A second one with the same marks gets a
+  number, as in `.2.en.srt`. A word that may be a mark is kept.
+- Names lose the characters that some disks refuse, and are cut to 180 bytes before any marks.
+- Subfolders are searched. Hidden files, links, other kinds of file and emptied folders are left
+  alone. Recordings and subtitles are known by their extensions.
+- If a power cut leaves a file with both its old and its new name, the old one is reported and kept.
+- Seasons and episodes have at most nine digits.
