@@ -1,23 +1,4 @@
-import ./samples { sample_guide }
-
-// What becomes of each file, in a word or two. A subtitle's is its new name, less series and title.
-fn outcomes(files: [Text]) -> List<Text> {
-  plan = make_plan(sample_guide(), Listing { files })
-  var found = Map<Text, Text>()
-  for staying in plan.staying {
-    found[staying.file.path()] = "{staying.doubt}".trim_prefix(":").cut('(').0
-  }
-
-  for bundle in plan.bundles {
-    label = bundle.recording.span()?.label() else "no span"
-    if bundle.home != bundle.recording.file { found[bundle.recording.file.path()] = label }
-    for subtitle in bundle.subtitles {
-      found[subtitle.from.path()] = label + subtitle.to.name().trim_prefix(bundle.home.stem)
-    }
-  }
-
-  files.map(path => found.get(path) else "in place")
-}
+import ./samples { after_moves, outcomes, sample_guide }
 
 test "a season and episode has to be in the guide" {
   expect outcomes(["1x02.mkv", "1x09.mkv", "S01E01-E03.ts", "holiday.mp4"])
@@ -105,19 +86,6 @@ fn messy_folder(picks: Picks) -> Listing {
     ((a, b, c)) => folders[a % folders.size] + stems[b % stems.size] + endings[c % endings.size]
   )
   Listing { files: Set.of(paths).keys().sorted() }
-}
-
-// Makes the first `count` moves as a run would, and checks that none of them lands on a file.
-fn after_moves(listing: Listing, count: Int) -> Listing {
-  moves = make_plan(sample_guide(), listing).moves()
-  var files = listing.files
-  for move in moves.first_items(count) {
-    expect not files.any(path => path.equals_no_case_ascii(move.to))
-    at = files.find(move.from) else panic("only a file that's there is moved")
-    files[at] = move.to
-  }
-
-  Listing { files: files.sorted(), history: listing.history.with_moves(listing.files, moves) }
 }
 
 test "a run that's cut short ends the same way, and then nothing more moves" (

@@ -1,6 +1,7 @@
 // The guide that most tests use. Its running numbers above 100 can also be read as a season and an
 // episode, and two of its dates are each other with the day and the month swapped.
 import ./guide { Guide }
+import ./plan { Listing, make_plan }
 
 pub const guide_text: Str = """
   Series: Harbour Lights
@@ -29,4 +30,36 @@ pub const guide_text: Str = """
 
 pub fn sample_guide() -> Guide {
   guide.parse(guide_text) catch _ { panic("the sample is valid") }
+}
+
+// What becomes of each file, in a word or two. A subtitle's is its new name, less series and title.
+pub fn outcomes(files: [Text]) -> List<Text> {
+  plan = make_plan(sample_guide(), Listing { files })
+  var found = Map<Text, Text>()
+  for staying in plan.staying {
+    found[staying.file.path()] = "{staying.doubt}".trim_prefix(":").cut('(').0
+  }
+
+  for bundle in plan.bundles {
+    label = bundle.recording.span()?.label() else "no span"
+    if bundle.home != bundle.recording.file { found[bundle.recording.file.path()] = label }
+    for subtitle in bundle.subtitles {
+      found[subtitle.from.path()] = label + subtitle.to.name().trim_prefix(bundle.home.stem)
+    }
+  }
+
+  files.map(path => found.get(path) else "in place")
+}
+
+// Makes the first `count` moves as a run would, and checks that none of them lands on a file.
+pub fn after_moves(listing: Listing, count: Int) -> Listing {
+  moves = make_plan(sample_guide(), listing).moves()
+  var files = listing.files
+  for move in moves.first_items(count) {
+    expect not files.any(path => path.equals_no_case_ascii(move.to))
+    at = files.find(move.from) else panic("only a file that's there is moved")
+    files[at] = move.to
+  }
+
+  Listing { files: files.sorted(), history: listing.history.with_moves(listing.files, moves) }
 }
