@@ -169,3 +169,96 @@ test "whatever fails, no file is lost, and the next run finishes the job" with s
     }
   })
 }
+
+const short_guide: Str = """
+  Series: Harbour Lights
+  Season 1
+  1 The Arrival
+  2 Low Tide
+  3 Salvage
+  6 Storm Warning
+  """
+
+test "tracks in an episode's folder go with its recording" with scenarios {
+  names: [Str] = [
+    "S01E02/S01E02.mkv", "S01E06/S01E06.mkv", "S01E06/3_French.srt", "S01E06/Subs/2_English.srt",
+  ]
+  with_files(names, () => {
+    write_file("guide", short_guide)
+    expect run_command("guide tv") == CommandResult {
+      stdout: """
+        Season 01/
+          Harbour Lights - S01E02 - Low Tide.mkv
+            from  S01E02/S01E02.mkv
+            as    S01E02 Low Tide (by season and episode)
+          Harbour Lights - S01E06 - Storm Warning.mkv
+            from  S01E06/S01E06.mkv
+            as    S01E06 Storm Warning (by season and episode)
+          Harbour Lights - S01E06 - Storm Warning.French.srt
+            from  S01E06/3_French.srt
+          Harbour Lights - S01E06 - Storm Warning.English.srt
+            from  S01E06/Subs/2_English.srt
+
+        Would shelve 2 recordings and 2 subtitles. 0 recordings were already in place, and 0 files stay.
+        Nothing has moved yet: add --apply.
+
+        """,
+    }
+  })
+}
+
+test "tracks in a folder that's named after a recording go with it" with scenarios {
+  names: [Str] = [
+    "hl 2.mkv",
+    "hl 3.mkv",
+    "Subs/hl 2/3.srt",
+    "Subs/hl 2/3_Spanish (Latin America).srt",
+  ]
+  with_files(names, () => {
+    write_file("guide", short_guide)
+    expect run_command("guide tv") == CommandResult {
+      stdout: """
+        Season 01/
+          Harbour Lights - S01E02 - Low Tide.mkv
+            from  hl 2.mkv
+            as    S01E02 Low Tide (by running number, like 1 neighbor)
+          Harbour Lights - S01E02 - Low Tide.srt
+            from  Subs/hl 2/3.srt
+          Harbour Lights - S01E02 - Low Tide.Spanish (Latin America).srt
+            from  Subs/hl 2/3_Spanish (Latin America).srt
+          Harbour Lights - S01E03 - Salvage.mkv
+            from  hl 3.mkv
+            as    S01E03 Salvage (by running number, like 1 neighbor)
+
+        Would shelve 2 recordings and 2 subtitles. 0 recordings were already in place, and 0 files stay.
+        Nothing has moved yet: add --apply.
+
+        """,
+    }
+  })
+}
+
+test "a track stays if its folder's recording stays" with scenarios {
+  names: [Str] = ["S01E02.mkv", "S01E06/video.mkv", "S01E06/Subs/2_English.srt"]
+  with_files(names, () => {
+    write_file("guide", short_guide)
+    expect run_command("guide tv") == CommandResult {
+      stdout: """
+        Season 01/
+          Harbour Lights - S01E02 - Low Tide.mkv
+            from  S01E02.mkv
+            as    S01E02 Low Tide (by season and episode)
+
+        Staying where they are
+          S01E06/Subs/2_English.srt
+            why   it stays with its recording, S01E06/video.mkv
+          S01E06/video.mkv
+            why   nothing in its name matches the guide
+
+        Would shelve 1 recording and 0 subtitles. 0 recordings were already in place, and 2 files stay.
+        Nothing has moved yet: add --apply.
+
+        """,
+    }
+  })
+}
