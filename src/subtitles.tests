@@ -1,0 +1,95 @@
+// These tests build folders whose subtitles are known to belong to one recording, with certain
+// marks, and check that the plan agrees.
+import ./plan { Listing, make_plan }
+import ./samples { after_moves, outcomes, sample_guide }
+
+// Checks a subtitle's outcome, and that it's the same however far an earlier run has got.
+fn expect_outcome(subtitle: Str, others: [Text], expected: Str) {
+  listing = Listing { files: [copy subtitle] + others }
+  expect outcomes(listing.files)[0] == expected
+
+  finished = after_moves(listing, listing.files.size)
+  for cut in 1..=listing.files.size {
+    expect after_moves(after_moves(listing, cut), listing.files.size).files == finished.files
+  }
+}
+
+// A folder that's episode 6's own, the recordings that make it so, and where its tracks go.
+table OwnFolder   | path: Str            | recordings: Str                      | outcome: Str {
+  spelled         | "S01E06"             | "S01E06/S01E06.mkv"                  | "S01E06"
+  with_title      | "tv/hl.1x06.720p"    | "tv/hl.1x06.720p/Storm Warning.avi"  | "S01E06"
+  with_sample     | "1x06"               | "1x06/sample.mkv,1x06/hl 6.mkv"      | "S01E06"
+  empty           | "Season 1 Episode 6" | "hl 6.mkv"                           | "S01E06"
+  misnamed        | "S01E09"             | "S01E09/hl 6.mkv"                    | "S01E06"
+  double          | "S01E04-E05"         | "S01E04-E05/5.mkv"                   | "S01E04-E05"
+  namesake_inside | "hl 6"               | "hl 6/sample.mkv,hl 6/hl 6.mkv"      | "S01E06"
+  under_subs      | "Subs/hl 6"          | "hl 6.mkv"                           | "S01E06"
+  deeper          | "a/subtitles/hl 6"   | "a/HL 6.mkv"                         | "S01E06"
+  unknown_inside  | "S01E06"             | "S01E06/video.mkv,hl 6.mkv"          | "recording_stays"
+  tie_inside      | "tide"               | "tide/tide.mkv,tide/hl 6.mkv"        | "recording_stays"
+  tie_beside      | "Subs/1x06 Salvage"  | "1x06 Salvage.mkv,Storm Warning.mkv" | "recording_stays"
+  missing         | "S01E06"             | "hl 1.mkv"                           | "no_recording"
+}
+
+test "a track goes with its folder's recording, whatever its number and whatever follows that" {
+  folder = each(OwnFolder.all)
+  inside = each("", "/Subs")
+  track = each("2", "03", "47")
+  marks = each("", "English", "Spanish (Latin America)", "Salvage")
+
+  others = folder.recordings.split(',').map(path => copy path) + ["hl 2.mkv", "hl 3.mkv"]
+  (stem, ending) = if marks.is_empty() {
+    ("{track}", ".srt")
+  } else {
+    ("{track}_{marks}", ".{marks}.srt")
+  }
+
+  expected = if folder.outcome.starts_with("S") {
+    folder.outcome + ending
+  } else {
+    copy folder.outcome
+  }
+
+  expect_outcome("{folder.path}{inside}/{stem}.srt", others, expected)
+}
+
+test "a track may lie deeper in its episode's Subs folder" {
+  folder = each("S01E06/Subs/Farsi", "S01E06/Farsi Subs", "S01E06/Subs/English")
+  expect_outcome("{folder}/2_en.srt", ["S01E06/6.mkv", "2.mkv"], "S01E06.en.srt")
+}
+
+test "the folder that's being shelved may be one episode's own" {
+  plan = make_plan(sample_guide(), Listing { name: "1x06", files: ["6.mkv", "Subs/2_en.srt"] })
+  expect plan.moves().last()?.to == "Season 01/Harbour Lights - S01E06 - Storm Warning.en.srt"
+}
+
+test "in any other folder, a number is an episode" {
+  folder = each(
+    "",
+    "Subs/",
+    "Season 1/",
+    "S01E01-E06/Subs/",
+    "hl 6/",
+    "Subs/Season 1/",
+    "Subs/1x01-06/",
+    "Subs/misc/",
+  )
+  expect_outcome("{folder}2_English.srt", ["hl 2.mkv", "hl 6.mkv"], "S01E02.English.srt")
+}
+
+test "only one or two digits, alone or before an underscore, are a track's number" {
+  stem = each("002_en", "2.en", "2 en", "hl 2_en")
+  expect_outcome("S01E06/{stem}.srt", ["S01E06/6.mkv", "2.mkv"], "S01E02.en.srt")
+}
+
+test "a number that's the name of a recording beside it follows that recording" {
+  others: [Text] = ["S01E06/S01E06.mkv", "S01E06/02.mkv"]
+  expect_outcome("S01E06/02.srt", others, "S01E02.srt")
+  expect_outcome("S01E06/02_en.srt", others, "S01E02.en.srt")
+}
+
+test "a folder in Subs that points to an episode still gives that to a name with only a language" {
+  others: [Text] = ["hl 2.mkv", "hl 3.mkv"]
+  expect_outcome("Subs/Low Tide/{each("", "3_")}English.srt", others, "S01E02.English.srt")
+  expect_outcome("Subs/hl 47/3_English.srt", others, "no_reading")
+}
