@@ -5,7 +5,7 @@ import ./guide { Guide }
 import ./history { History }
 import ./neighbors { Name, read_together }
 import ./recordings { Recording, have_own_numbers, settle_clashes }
-import ./subtitles { Owners, unpack }
+import ./subtitles { Owners }
 import ./verdict { Doubt, Reading }
 
 // `others` are the folders and links, which are never moved but whose names are taken. The
@@ -70,26 +70,20 @@ fn Listing.parsed(self) -> List<File> {
   @files.filter(path => not @second_names.has(path)).filter_map(path => File.at(path))
 }
 
-// The files' names in the same order, and after them their former names, which are neighbors too.
-fn Listing.names_of(self, files: [File]) -> List<Name> {
-  former = files.flat_map(file => @history.former_names(file))
-  (files + former).map(file => @name_of(file))
+// The files in the same order, and after them their former names, which are neighbors too.
+fn Listing.with_former(self, files: [File]) -> List<File> {
+  files + files.flat_map(file => @history.former_names(file))
 }
 
 fn Listing.name_of(self, file: File) -> Name {
-  if not file.is_subtitle() {
-    return Name { folder: "{@name}/{file.folder}", stem: file.stem }
-  }
-
-  unpacked = unpack(file)
-  Name { folder: "{@name}/{unpacked.folder}", stem: unpacked.stem, is_subtitle: true }
+  Name { folder: "{@name}/{file.folder}", stem: file.stem, is_subtitle: file.is_subtitle() }
 }
 
 fn plan_recordings(guide: Guide, listing: Listing, taken: Set<Text>) -> List<Recording> {
   claim have_own_numbers(result)
 
   files = listing.parsed().filter(file => file.is_recording())
-  readings = read_together(guide, listing.names_of(files))
+  readings = read_together(guide, listing.with_former(files).map(file => listing.name_of(file)))
   var recordings = List.filled_by(files.size, at => Recording(guide, files[at], readings[at]))
   for edit recording in recordings {
     :shelve(span) = recording.outcome else continue
@@ -111,9 +105,11 @@ fn pair_subtitles(
   // elsewhere can't change how a recording is read.
   files = listing.parsed().filter(file => file.is_subtitle())
   neighbors = recordings.map(recording => recording.file)
-  readings = read_together(guide, listing.names_of(files + neighbors))
+  owners = Owners(recordings, listing.history, listing.name)
+  unpacked = listing.with_former(files).map(file => owners.unpack(guide, file))
+  names = (unpacked + listing.with_former(neighbors)).map(file => listing.name_of(file))
+  readings = read_together(guide, names)
 
-  owners = Owners(recordings, listing.history)
   var followers = List.filled(recordings.size, List<Subtitle>())
   for at, file in files {
     match owners.pair(guide, file, readings[at]) {

@@ -13,7 +13,17 @@ import ./verdict { Doubt, Hit, Merit, Part, Reading, Scheme, Verdict, judge }
 
 // An objection keeps the file where it is, however good its readings are. The misses are what
 // its number would mean in other schemes, if the guide had those episodes.
-pub data Readings { all: List<Reading> = [], misses: List<Hit> = [], objection: Doubt? = none }
+pub data Readings {
+  all: List<Reading> = [],
+  misses: List<Hit> = [],
+  objection: Doubt? = none,
+  has_number: Bool = false,
+}
+
+// True of "Low Tide" and of a number that the guide lacks, but not of "Season 1" or "1x01-06".
+pub fn Readings.may_be_one_episode(self) -> Bool {
+  @objection is not some(:too_wide) and (@has_number or not @all.is_empty())
+}
 
 // True if different parts of the name point to different episodes, with nothing to choose between
 // them. Neighbors can tell what some digits mean, but not which half of a name is mistaken.
@@ -59,16 +69,18 @@ pub fn read_name(guide: Guide, stem: Str, context: Context = Context {}) -> Read
   season = named_season else if mentions_specials(tokens) { specials } else { none }
 
   others = dated + titled.hits
+  runs = find_runs(tokens)
   number = if found is some(marked) {
     read_marked(guide, marked)
   } else {
-    read_bare_numbers(guide, find_runs(tokens), season, context.counted_seasons, others)
+    read_bare_numbers(guide, runs, season, context.counted_seasons, others)
   }
 
   var readings = Readings {
     all: combine(number.hits + others),
     misses: number.misses,
     objection: number.objection,
+    has_number: found is not none or not runs.is_empty(),
   }
 
   if season is some(named) { readings.favor_season(named) }
@@ -82,6 +94,14 @@ pub fn read_name(guide: Guide, stem: Str, context: Context = Context {}) -> Read
   }
 
   readings
+}
+
+// Whether a name spells out a season and one episode or a double, even one that the guide lacks.
+pub fn spells_episode(guide: Guide, name: Str) -> Bool {
+  var tokens = tokenize(name)
+  _ = take_series(guide, edit tokens)
+  _ = take_dates(edit tokens)
+  take_marked(edit tokens) is some(marked) and marked.span is not none
 }
 
 // A word from the series' name needs no explanation, even if the rest of that name is missing.
