@@ -262,3 +262,30 @@ test "a track stays if its folder's recording stays" with scenarios {
     }
   })
 }
+
+test "a subtitle in an unknown language stays with its recording" with scenarios {
+  names: [Str] = ["Low Tide.mkv", "S01E02 Salvage.mkv", "S01E02 Salvage.und.srt"]
+  with_files(names, () => {
+    write_file("guide", short_guide)
+    expect run_command("guide tv") == CommandResult {
+      stdout: """
+        Season 01/
+          Harbour Lights - S01E02 - Low Tide.mkv
+            from  Low Tide.mkv
+            as    S01E02 Low Tide (by title)
+
+        Staying where they are
+          S01E02 Salvage.mkv
+            why   its best readings are equally good
+            maybe S01E02 Low Tide (by season and episode)
+            maybe S01E03 Salvage (by title)
+          S01E02 Salvage.und.srt
+            why   it stays with its recording, S01E02 Salvage.mkv
+
+        Would shelve 1 recording and 0 subtitles. 0 recordings were already in place, and 2 files stay.
+        Nothing has moved yet: add --apply.
+
+        """,
+    }
+  })
+}
