@@ -104,7 +104,7 @@ test "a subtitle that's named after a recording moves if and only if that does" 
   moved = Map.of(make_plan(sample_guide(), listing).moves(), move => (move.from, move.to))
   for recording in listing.files {
     stem = recording.strip_suffix(".mkv") else continue
-    for ending in [".srt", ".en.srt", ".en.idx", ".en.sub"] {
+    for ending in [".srt", ".en.srt", ".en.idx", ".en.sub", ".odd one.srt"] {
       if not listing.files.has(stem + ending) { continue }
       expect moved.has(stem + ending) == moved.has(recording)
       home = moved.get(recording) else continue

@@ -93,3 +93,52 @@ test "a folder in Subs that points to an episode still gives that to a name with
   expect_outcome("Subs/Low Tide/{each("", "3_")}English.srt", others, "S01E02.English.srt")
   expect_outcome("Subs/hl 47/3_English.srt", others, "no_reading")
 }
+
+// Recordings that move, and ones that stay for each kind of reason, next to "Low Tide.mkv".
+const recording_names: [Str] = [
+  "hl 6", "lighthouse", "hl Room 101", "Let It Be", "hl 4", "17-04-2019", "S01E02 Salvage",
+  "2 Salvage", "2019-03-11 Salvage", "tide", "102", "S01E09", "1-3", "holiday 2",
+]
+
+const pointless_words: [Str] = [
+  ".en",
+  ".und",
+  ".mar",
+  " Farsi",
+  "_tlh-Latn",
+  ".odd one out",
+  " (Harbour Lights fan edit)",
+  ".und.720p.x264-GRP",
+]
+
+test "a recording's name and words that point to no episode tie a subtitle to it, in any folder" {
+  name = each(0..recording_names.size)
+  words = each(0..pointless_words.size)
+  (above, folder) = each(("", ""), ("", "Subs/"), ("English/", "English/Subs/"), ("a/", "b/"))
+
+  recording = "{above}{recording_names[name]}.mkv"
+  subtitle = "{folder}{recording_names[name]}{pointless_words[words]}.srt"
+  found = outcomes([recording, subtitle, "c/Low Tide.mkv", "c/Arrival.mkv"])
+  if found[0].starts_with("S") {
+    expect found[1].starts_with("{found[0]}.")
+  } else {
+    expect found[1] == "recording_stays"
+  }
+}
+
+test "words that point to an episode, alone or with the name before them, untie a subtitle" {
+  expect_outcome("Wrecked Part 2.und.srt", ["Wrecked.mkv", "2x03.mkv"], "S02E03.und.srt")
+  expect_outcome("Storm Warning.und.srt", ["Storm.mkv", "6.mkv"], "S01E06.und.srt")
+  expect_outcome("4 March.srt", ["4.mkv", "Arrival.mkv"], "S01E01.srt")
+  expect_outcome("S01E02-E09.und.srt", ["S01E02.mkv"], "too_wide")
+}
+
+test "a name that means something else in another folder ties nothing" {
+  expect_outcome("Season 2/03.srt", ["Season 1/03.mkv"], "no_recording")
+  expect_outcome("03.srt", ["Season 2/03.mkv", "hl 3.mkv"], "S01E03.srt")
+  expect_outcome("b/video.srt", ["a/video.mkv"], "no_reading")
+}
+
+test "a language alone belongs to the nearest recording" {
+  expect_outcome("French/Dutch.srt", ["French/6.mkv", "2.mkv"], "S01E06.Dutch.srt")
+}
