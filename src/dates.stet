@@ -5,8 +5,9 @@ import ./marked { episode_words }
 import ./tokens { Token, is_glued_at, is_word_at, mark_used, number_at }
 import ./verdict { DateOrder, Hit }
 
-// A date as it's written: the year has four digits, two or none.
-pub data Written { order: DateOrder, year: Text, month: Int, day: Int }
+// A date as it's written: the year has four digits, two or none. `end` is the position of the token
+// after it.
+pub data Written { order: DateOrder, year: Text, month: Int, day: Int, end: Int = 0 }
 
 // The dates that some tokens could be, and the position of the token after them.
 data Found { dates: List<Written>, end: Int }
@@ -27,7 +28,7 @@ pub fn take_dates(edit tokens: [Token]) -> List<Written> {
       found = date_at(tokens, at, form) else continue
       real = found.dates.filter(date => date.is_real())
       if real.is_empty() { continue }
-      dates += real
+      dates += real.map(date => Written { ..date, end: found.end })
       end = skip_time(tokens, found.end)
       mark_used(edit tokens[at..end])
     }
@@ -39,7 +40,11 @@ pub fn take_dates(edit tokens: [Token]) -> List<Written> {
 pub fn Written.hits(self, guide: Guide) -> List<Hit> {
   guide.broadcast_on(@month, @day).filter_map(episode => {
     year = (try episode.date).year.zero_pad(4)
-    if year.ends_with(@year) { Hit { span: episode.span, scheme: :date(@order) } } else { none }
+    if year.ends_with(@year) {
+      Hit { span: episode.span, scheme: :date(@order), end: @end }
+    } else {
+      none
+    }
   })
 }
 

@@ -7,8 +7,8 @@ pub const episode_words: [Str] = ["e", "ep", "eps", "episode", "episodes"]
 pub const special_words: [Str] = ["sp", "special", "specials"]
 
 // There's no span for a name such as S01E01-E03, whose numbers aren't one episode or a double.
-// `start` is the position of its first token.
-pub data Marked { span: Span?, start: Size }
+// `start` is the position of its first token, and `end` that of the token after it.
+pub data Marked { span: Span?, start: Size, end: Int }
 
 // One episode's numbers, and the position of the token after them.
 data Mention { season: Number, episode: Number, end: Int }
@@ -30,7 +30,7 @@ pub fn take_marked(edit tokens: [Token]) -> Marked? {
       mark_used(edit tokens[start..last.end])
       is_one_season = mentions.all(mention => mention.season == first.season)
       span = Span.of(first.season, mentions.map(mention => mention.episode))
-      return Marked { span: if is_one_season { span } else { none }, start }
+      return Marked { span: if is_one_season { span } else { none }, start, end: last.end }
     }
   }
 

@@ -8,6 +8,7 @@ import ./verdict { Hit, Scheme }
 // Numbers that stand side by side.
 pub data Run {
   numbers: List<Number>,
+  end: Int,                       // the position of the token after them
   is_list: Bool = false,          // joined as in 27-28 or "27 and 28"
   may_have_season: Bool = false,  // written as in 1.02 or 1-02
   may_be_year: Bool = false,
@@ -31,12 +32,13 @@ fn runs_in(tokens: [Token], with_years: Bool) -> List<Run> {
     if previous is some(before) and is_only_glue(tokens[before + 1..at]) {
       edit run = runs[runs.size - 1]
       run.numbers.push(number)
+      run.end = at + 1
       run.is_list = before + 1 < at or joins_numbers(token.gap)
       run.may_have_season = before + 1 == at
         and not is_word_at(tokens, before - 1, episode_words)
         and (token.gap == "." or (token.text.size >= 2 and token.gap.trim() is "" | "-" | "_"))
     } else {
-      runs.push(Run { numbers: [number] })
+      runs.push(Run { numbers: [number], end: at + 1 })
     }
 
     previous = at
@@ -89,7 +91,7 @@ pub fn Run.is_too_wide(self) -> Bool {
 pub fn Run.hits(self, guide: Guide) -> List<Hit> {
   var hits = List<Hit>()
   for scheme in [Scheme.running, Scheme.packed] {
-    if span_in(scheme, @numbers, guide) is some(span) { hits.push(Hit { span, scheme }) }
+    if span_in(scheme, @numbers, guide) is some(span) { hits.push(Hit { span, scheme, end: @end }) }
   }
 
   if @may_have_season and @numbers is [season, first] {
@@ -97,6 +99,7 @@ pub fn Run.hits(self, guide: Guide) -> List<Hit> {
     hits.push(Hit {
       span,
       scheme: :dotted,
+      end: @end,
       doubt: if @is_too_wide() { :may_be_range } else { none },
     })
   }
@@ -106,7 +109,11 @@ pub fn Run.hits(self, guide: Guide) -> List<Hit> {
 
 // Returns what the run means if it counts from the start of this season.
 pub fn Run.hit_in_season(self, guide: Guide, season: Number) -> Hit? {
-  Hit { span: try span_in(:in_season(season), @numbers, guide), scheme: :in_season(season) }
+  Hit {
+    span: try span_in(:in_season(season), @numbers, guide),
+    scheme: :in_season(season),
+    end: @end,
+  }
 }
 
 // Returns the episodes that the run would be in these schemes, where the guide has the season but
@@ -115,7 +122,7 @@ pub fn Run.misses(self, guide: Guide, schemes: [Scheme]) -> List<Hit> {
   schemes.filter_map(scheme => {
     span = try numbers_in(scheme, @numbers, guide)
     is_missing = span.first > 0 and guide.has_season(span.season) and guide.resolve(span) is none
-    if is_missing { Hit { span, scheme } } else { none }
+    if is_missing { Hit { span, scheme, end: @end } } else { none }
   })
 }
 

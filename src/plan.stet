@@ -5,6 +5,7 @@ import ./guide { Guide }
 import ./history { History }
 import ./neighbors { Name, read_together }
 import ./recordings { Recording, have_own_numbers, settle_clashes }
+import ./subtitle_folders { outermost_recording_folder }
 import ./subtitles { Owners }
 import ./verdict { Doubt, Reading }
 
@@ -76,7 +77,10 @@ fn Listing.with_former(self, files: [File]) -> List<File> {
 }
 
 fn Listing.name_of(self, file: File) -> Name {
-  Name { folder: "{@name}/{file.folder}", stem: file.stem, is_subtitle: file.is_subtitle() }
+  // A subtitle is read as if it lay among the recordings, and not in a folder such as Subs/English.
+  is_subtitle = file.is_subtitle()
+  folder = if is_subtitle { outermost_recording_folder(file.folder) } else { file.folder }
+  Name { folder: "{@name}/{folder}", stem: file.stem, is_subtitle }
 }
 
 fn plan_recordings(guide: Guide, listing: Listing, taken: Set<Text>) -> List<Recording> {

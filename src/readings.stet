@@ -12,17 +12,22 @@ import ./words { Word, words_in }
 import ./verdict { Doubt, Hit, Merit, Part, Reading, Scheme, Verdict, judge }
 
 // An objection keeps the file where it is, however good its readings are. The misses are what
-// its number would mean in other schemes, if the guide had those episodes.
+// its number would mean in other schemes, if the guide had those episodes. The readings are
+// made from the hits. `number_end` is the position of the token after its last number, or 0.
 pub data Readings {
   all: List<Reading> = [],
   misses: List<Hit> = [],
   objection: Doubt? = none,
-  has_number: Bool = false,
+  hits: List<Hit> = [],
+  number_end: Int = 0,
 }
+
+// Whether the name has a number, or resembles anything in the guide.
+pub fn Readings.has_clue(self) -> Bool { @number_end > 0 or not @all.is_empty() }
 
 // True of "Low Tide" and of a number that the guide lacks, but not of "Season 1" or "1x01-06".
 pub fn Readings.may_be_one_episode(self) -> Bool {
-  @objection is not some(:too_wide) and (@has_number or not @all.is_empty())
+  @objection is not some(:too_wide) and @has_clue()
 }
 
 // True if different parts of the name point to different episodes, with nothing to choose between
@@ -44,6 +49,14 @@ pub fn Readings.allows(self, span: Span?) -> Bool {
   if @objection is not none { return false }
   best = @all.max_by(reading => reading.merit) else return true
   @all.any(reading => reading.span == span and reading.merit == best.merit)
+}
+
+// Whether the name's best readings, or its lack of any, rest on more than its first `count` tokens.
+pub fn Readings.depends_on_more_than(self, count: Int) -> Bool {
+  if @objection is not none { return @number_end > count }
+  best = @all.max_by(reading => reading.merit) else return @number_end > count
+  leaders = @all.filter(reading => reading.merit == best.merit)
+  @hits.any(hit => hit.end > count and leaders.any(leader => leader.span.contains(hit.span)))
 }
 
 // What one part of a name says.
@@ -76,11 +89,13 @@ pub fn read_name(guide: Guide, stem: Str, context: Context = Context {}) -> Read
     read_bare_numbers(guide, runs, season, context.counted_seasons, others)
   }
 
+  hits = number.hits + others
   var readings = Readings {
-    all: combine(number.hits + others),
+    all: combine(hits),
     misses: number.misses,
     objection: number.objection,
-    has_number: found is not none or not runs.is_empty(),
+    hits,
+    number_end: found?.end else runs.last()?.end else 0,
   }
 
   if season is some(named) { readings.favor_season(named) }
@@ -141,7 +156,7 @@ fn Readings.favor_season(edit self, season: Number) {
 fn read_marked(guide: Guide, marked: Marked) -> Clue {
   named = marked.span else return Clue { objection: :too_wide }
   span = guide.resolve(named) else return Clue { objection: :not_in_guide(named) }
-  Clue { hits: [Hit { span, scheme: :marked }] }
+  Clue { hits: [Hit { span, scheme: :marked, end: marked.end }] }
 }
 
 fn read_bare_numbers(

@@ -2,15 +2,16 @@
 import ./file_names { File, path_key, split_path }
 import ./guide { Guide }
 import ./history { History }
-import ./marks { has_language, is_only_marks, marks_in, separators }
+import ./marks { has_language, is_only_marks, marks_in, separators, without_regions }
 import ./readings { Readings, read_name, spells_episode }
 import ./recordings { Recording }
+import ./seasons { season_of_folder }
 import ./series { initials, series_names }
-import ./span { Span }
+import ./span { Number, Span }
 import ./subtitle_folders {
-  above_subs_folders, is_language_folder, is_subs, mentions_subs, outermost_recording_folder,
-  recording_folders,
+  above_subs_folders, is_language_folder, is_subs, mentions_subs, recording_folders,
 }
+import ./tokens { is_word_at, tokenize }
 import ./verdict { Doubt }
 
 pub type Pairing = follows(recording: Size, marks: Text) | stay(Doubt)
@@ -21,6 +22,8 @@ pub type Owners {
   recordings: [Recording],
   top_name: Text,
   by_stem: Map<Text, Size> = Map(),
+  // in any folder, with the season that it gives
+  by_name: Map<Text, List<(Size, Number?)>> = Map(),
   by_folder: Map<Text, Set<Size>> = Map(),
   by_span: Map<Span, Size> = Map(),
 }
@@ -45,6 +48,7 @@ pub fn Owners.new(recordings: [Recording], history: History, take top_name: Text
 
 fn Owners.add_name(edit self, file: File, at: Size) {
   @by_stem[stem_key(file.folder, file.stem)] = at
+  @by_name.get_or_insert(path_key(file.stem), []).push((at, season_of_folder(file.folder)))
   @by_folder.get_or_insert(file.folder, Set()).add(at)
 }
 
@@ -62,13 +66,6 @@ fn Owners.named(self, stem: Str, folders: [Text]) -> Size? {
 fn Owners.only_recording(self, folder: Str) -> Size? {
   all = try @by_folder.get(folder)
   if all.size == 1 { all.keys()[0] } else { none }
-}
-
-fn Owners.of_episode(self, readings: Readings, take marks: Text) -> Pairing {
-  match readings.verdict() {
-    :unsure(doubt) => :stay(doubt)
-    :sure(span) => :follows(@by_span.get(span) else return :stay(:no_recording(span)), marks)
-  }
 }
 
 // A subtitle such as 2_English.srt in `folder`, which is one episode's own.
@@ -101,12 +98,10 @@ fn Owners.is_episodes_own(self, guide: Guide, folder: Str) -> Bool {
   spells_episode(guide, name) or @named(name, places) is not none
 }
 
-// The name to read for a subtitle's episode, as if it lay among the recordings and not in a folder
-// such as Subs/English.
+// The name to read for a subtitle's episode. That's its own, unless its folder's has the episode.
 pub fn Owners.unpack(self, guide: Guide, file: File) -> File {
   if @track(guide, file) is some(track) {
-    folder = outermost_recording_folder(split_path(track.folder).0)
-    return File { ..file, folder, stem: @folder_name(track.folder) }
+    return File { ..file, folder: split_path(track.folder).0, stem: @folder_name(track.folder) }
   }
 
   // In "Subs/Low Tide/English.srt" and "Subs/Low Tide/3_English.srt", the folder has the episode.
@@ -117,20 +112,16 @@ pub fn Owners.unpack(self, guide: Guide, file: File) -> File {
     and is_only_marks(marks)
     and not is_language_folder(name)
     and (marks == file.stem or read_name(guide, name).may_be_one_episode())
-  if is_named_by_folder {
-    stem = "{name}.{marks.trim_start_chars(separators)}"
-    return File { ..file, folder: outermost_recording_folder(above), stem }
-  }
-
-  File { ..file, folder: outermost_recording_folder(file.folder) }
+  if not is_named_by_folder { return file }
+  File { ..file, folder: above, stem: "{name}.{marks.trim_start_chars(separators)}" }
 }
 
 // A subtitle goes with the recording that its name or its folder ties it to, or else with the one
 // of its episode. The readings are those of its unpacked name.
 pub fn Owners.pair(self, guide: Guide, file: File, readings: Readings) -> Pairing {
   pairing = if @track(guide, file) is some(track) {
-    if @namesakes(file.folder, file.stem) is [(at, rest), ..] {
-      return :follows(at, as_written(rest))
+    for (start, rest) in cuts(file.stem) {
+      if @named(start, [file.folder]) is some(at) { return :follows(at, as_written(rest)) }
     }
 
     @pair_track(track, readings)
@@ -157,50 +148,92 @@ fn Owners.pair_track(self, track: Track, readings: Readings) -> Pairing {
   places = [track.folder] + recording_folders(split_path(track.folder).0)
   at = @only_recording(track.folder)
     else @named(@folder_name(track.folder), places)
-    else return @of_episode(readings, track.marks)
+    else match readings.verdict() {
+      :sure(span) => @by_span.get(span) else return :stay(:no_recording(span))
+      :unsure(doubt) => return :stay(doubt)
+    }
+
   :follows(at, track.marks)
 }
 
 fn Owners.pair_by_name(self, guide: Guide, name: File, readings: Readings) -> Pairing {
-  if @namesake(name.folder, name.stem, readings) is some((at, marks)) { return :follows(at, marks) }
+  folders = recording_folders(name.folder)
+  for folder in folders {
+    if @namesake(folder, name.stem, readings) is some((at, marks)) { return :follows(at, marks) }
+  }
 
-  match readings.verdict() {
-    :sure(span) => {
-      phrases = series_names(guide) + [initials(guide) else "", guide.title_of(span)]
-      @of_episode(readings, marks_in(name.stem, phrases))
-    }
+  at = @distant_namesake(guide, name, readings) else match readings.verdict() {
+    :sure(span) => @by_span.get(span) else return :stay(:no_recording(span))
     :unsure(doubt) => {
-      // "English.srt" belongs to the recording beside it, if there's just one.
+      // "English.srt" belongs to the nearest recording, if there's just one.
       if not is_only_marks(name.stem) { return :stay(doubt) }
-      :follows(@only_recording(name.folder) else return :stay(doubt), marks_in(name.stem, []))
+      nearest = folders.first_where(folder => @by_folder.has(folder)) else return :stay(doubt)
+      return :follows(@only_recording(nearest) else return :stay(doubt), marks_in(name.stem, []))
     }
   }
+
+  title = @recordings[at].span().map(span => guide.title_of(span)) else ""
+  :follows(at, marks_in(name.stem, series_names(guide) + [initials(guide) else "", title]))
 }
 
-// The recordings whose names are starts of this one, longest first, each with what follows it.
-fn Owners.namesakes(self, folder: Str, stem: Str) -> List<(Size, Text)> {
-  var found = List<(Size, Text)>()
+// Each way to cut a stem into a recording's name and what follows it, longest name first.
+fn cuts(stem: Str) -> List<(Str, Str)> {
+  var found = List<(Str, Str)>()
   for end in reverse 1..stem.size + 1 {
-    if end < stem.size and not separators.has(stem[end]) { continue }
-    if @by_stem.get(stem_key(folder, stem[..end])) is some(at) { found.push((at, stem[end..])) }
+    if end == stem.size or separators.has(stem[end]) { found.push((stem[..end], stem[end..])) }
   }
 
   found
 }
 
+// "Storm Warning.srt" starts like "Storm.mkv", but the rest of it points to another episode.
+fn rest_points_to_episode(start: Str, rest: Str, readings: Readings) -> Bool {
+  if is_only_marks(rest) { return false }
+
+  // "4.mar.srt" is in Marathi, and "4.may.srt" in Malay, though they can be read as dates.
+  is_code = is_word_at(tokenize(rest), 0, ["mar", "may"])
+  readings.depends_on_more_than(
+    tokenize(without_regions(start)).size + (if is_code { 1 } else { 0 })
+  )
+}
+
 // Finds the recording whose name is the longest start of this one. All the rest is kept as marks.
 fn Owners.namesake(self, folder: Str, stem: Str, readings: Readings) -> (Size, Text)? {
-  for (at, rest) in @namesakes(folder, stem) {
+  for (start, rest) in cuts(stem) {
+    at = @named(start, [folder]) else continue
     if is_only_marks(rest) {
       return (at, if rest.starts_with(".") { rest } else { marks_in(rest, []) })
     }
 
-    // "Storm Warning.srt" starts like "Storm.mkv", but it's another episode.
     recording = @recordings[at]
-    is_shelved_beside = recording.outcome is :in_place(_)
-      and recording.file.stem + rest == stem
-      and rest.starts_with(".")
-    if is_shelved_beside or readings.allows(recording.span()) { return (at, as_written(rest)) }
+    is_shelved_beside =
+      recording.outcome is :in_place(_) and recording.file.stem == start and rest.starts_with(".")
+    is_tied = is_shelved_beside
+      or readings.allows(recording.span())
+      or not rest_points_to_episode(start, rest, readings)
+    if is_tied { return (at, as_written(rest)) }
+  }
+
+  none
+}
+
+// Finds a namesake in any folder. A name such as "video" means nothing outside its own folder, and
+// one such as "03" means something else in each season's.
+fn Owners.distant_namesake(self, guide: Guide, name: File, readings: Readings) -> Size? {
+  for (start, rest) in cuts(name.stem) {
+    everywhere = @by_name.get(path_key(start)) else continue
+    alone = read_name(guide, start)
+    if not alone.has_clue() or rest_points_to_episode(start, rest, readings) { continue }
+
+    season = season_of_folder(name.folder)
+    suits_any_season =
+      season is none and alone.hits.any(hit => hit.scheme is :marked | :date(_) | :title)
+    found = everywhere.filter(((_, theirs)) => theirs == season or suits_any_season)
+    (first, _) = found.first() else continue
+
+    // If the recordings of one name go different ways, only the subtitle's readings can choose.
+    span = @recordings[first].span()
+    return if found.all(((at, _)) => @recordings[at].span() == span) { first } else { none }
   }
 
   none

@@ -46,7 +46,7 @@ pub fn Titles.find(self, words: [Word]) -> Matches {
     // Words that the title doesn't explain may be another title, unless they're in the minority.
     is_sure =
       strays == 0 or (fit.closeness == :whole and fit.matched.size > strays and whole.size == 1)
-    hit = Hit { span: fit.span, scheme: :title, closeness: fit.closeness }
+    hit = Hit { span: fit.span, scheme: :title, end: fit.end(), closeness: fit.closeness }
     if is_sure {
       matches.hits.push(hit)
       if fit.has_telling_word(words) { matches.explained.add_all(fit.matched) }
@@ -117,6 +117,10 @@ fn Fit.has_telling_word(self, words: [Word]) -> Bool {
 }
 
 fn Fit.positions(self) -> List<Size> { @matched.keys().sorted() }
+
+fn Fit.end(self) -> Int {
+  1 + (@matched.keys().max() else panic("a fit has matched a word"))
+}
 
 // Adds a double wherever two consecutive titles each explain something that the other doesn't.
 fn with_doubles(take fits: List<Fit>) -> List<Fit> {

@@ -27,8 +27,14 @@ pub fn Scheme.part(self) -> Part {
 // How much of a title a name has, from the least to the most.
 pub type Closeness = absent | cut | piece | whole
 
-// One way to take one part of a name.
-pub data Hit { span: Span, scheme: Scheme, closeness: Closeness = :absent, doubt: Doubt? = none }
+// One way to take one part of a name. `end` is the position of the token after that part.
+pub data Hit {
+  span: Span,
+  scheme: Scheme,
+  end: Int,
+  closeness: Closeness = :absent,
+  doubt: Doubt? = none,
+}
 
 // How good a reading is. Each field only counts when those before it are equal.
 pub data Merit {
