@@ -289,3 +289,76 @@ test "a subtitle in an unknown language stays with its recording" with scenarios
     }
   })
 }
+
+test "marks arrive whole, and then stay as they are" with scenarios {
+  names: [Str] = [
+    "hl 2.mkv",
+    "S01E02 Chinese Traditional.srt",
+    "S01E02 Farsi.srt",
+    "S01E02.zh-Hans-CN.srt",
+    "hl 2_zh-Hant-TW.srt",
+  ]
+  with_files(names, () => {
+    write_file("guide", short_guide)
+    expect run_command("guide tv --apply") == CommandResult {
+      stdout: """
+        Season 01/
+          Harbour Lights - S01E02 - Low Tide.mkv
+            from  hl 2.mkv
+            as    S01E02 Low Tide (by running number)
+          Harbour Lights - S01E02 - Low Tide.Chinese.Traditional.srt
+            from  S01E02 Chinese Traditional.srt
+          Harbour Lights - S01E02 - Low Tide.Farsi.srt
+            from  S01E02 Farsi.srt
+          Harbour Lights - S01E02 - Low Tide.zh-Hans-CN.srt
+            from  S01E02.zh-Hans-CN.srt
+          Harbour Lights - S01E02 - Low Tide.zh-Hant-TW.srt
+            from  hl 2_zh-Hant-TW.srt
+
+        Shelved 1 recording and 4 subtitles. 0 recordings were already in place, and 0 files stay.
+
+        """,
+    }
+
+    expect run_command("guide tv --apply") == CommandResult {
+      stdout: """
+        Shelved 0 recordings and 0 subtitles. 1 recording was already in place, and 0 files stay.
+
+        """,
+    }
+  })
+}
+
+test "a title and technical words aren't marks" with scenarios {
+  names: [Str] = [
+    "hl 2.mkv",
+    "hl 3.mkv",
+    "2_English.srt",
+    "Harbour.Lights.S01E03.Salvage.720p.HDTV.x264-GRP.srt",
+    "S01E03 English SDH.srt",
+  ]
+  with_files(names, () => {
+    write_file("guide", short_guide)
+    expect run_command("guide tv") == CommandResult {
+      stdout: """
+        Season 01/
+          Harbour Lights - S01E02 - Low Tide.mkv
+            from  hl 2.mkv
+            as    S01E02 Low Tide (by running number, like 1 neighbor)
+          Harbour Lights - S01E02 - Low Tide.English.srt
+            from  2_English.srt
+          Harbour Lights - S01E03 - Salvage.mkv
+            from  hl 3.mkv
+            as    S01E03 Salvage (by running number, like 1 neighbor)
+          Harbour Lights - S01E03 - Salvage.srt
+            from  Harbour.Lights.S01E03.Salvage.720p.HDTV.x264-GRP.srt
+          Harbour Lights - S01E03 - Salvage.English.SDH.srt
+            from  S01E03 English SDH.srt
+
+        Would shelve 2 recordings and 3 subtitles. 0 recordings were already in place, and 0 files stay.
+        Nothing has moved yet: add --apply.
+
+        """,
+    }
+  })
+}
