@@ -142,3 +142,93 @@ test "a name that means something else in another folder ties nothing" {
 test "a language alone belongs to the nearest recording" {
   expect_outcome("French/Dutch.srt", ["French/6.mkv", "2.mkv"], "S01E06.Dutch.srt")
 }
+
+// Names of Low Tide that end with each kind of part that tells the series or the episode.
+const telling_names: [Str] = [
+  "S01E02",
+  "hl 2",
+  "Harbour.Lights.1x02.Low.Tide",
+  "1x02 LowTide",
+  "hl 11 March 2019",
+  "1x02 - Harbour Lights",
+  "1x02 tide",
+  "S01E02 720p.HDTV.x264-GRP",
+  "S01E02.WEB-DL.DD5.1.H.264-NTb",
+]
+
+// Languages as people write them, whether or not they're listed. A space parts two marks.
+const written_languages: [Str] = [
+  "Farsi",
+  "und",
+  "فارسی",
+  "Chinese Traditional",
+  "Tok Pisin forced",
+  "Low German",
+  "zh-Hans-CN",
+  "zh_Hant_TW",
+  "ckb-IQ",
+  "ckb_IQ",
+  "Serbo-Croatian",
+  "de-CH-1901",
+  "en-x-pirate",
+  "ar-SD sdh",
+  "new-NP",
+]
+
+test "the language that ends a name arrives whole, and nothing else does" {
+  name = telling_names[each(0..telling_names.size)]
+  language = written_languages[each(0..written_languages.size)]
+  gap = each(" ", ".", "_", " - ")
+
+  subtitle = "{name}{gap}{language.replace(" ", gap)}.srt"
+  expect outcomes([subtitle, each("Season 1/Low Tide.mkv", "hl 2.mkv")])[0]
+    == "S01E02.{language.replace(" ", ".")}.srt"
+}
+
+type Letters = List<u8> where 1 <= it.size <= 8
+type Tag = List<Letters> where 1 <= it.size <= 3
+type Tags = List<Tag> where 1 <= it.size <= 3
+
+// No list has a word that starts with "qz", and no date or title does.
+fn made_up(letters: Letters) -> Text {
+  "qz" + letters.map(letter => "{Char('a' + letter % 26)}").join("")
+}
+
+test "any words after the episode are kept in order, and stay as they are" (tags: Tags, pick: u8) {
+  marks = tags.map(tag => tag.map(letters => made_up(letters)).join("-"))
+  name = ["S01E02", "hl 2", "1x02 Low Tide", "S01E02.720p.x264-GRP"][pick % 4]
+  files: List<Text> = ["{name} {marks.join(" ")}.srt", "hl 2.mkv"]
+  expect outcomes(files)[0] == "S01E02.{marks.join(".")}.srt"
+  expect make_plan(sample_guide(), after_moves(Listing { files }, files.size)).moves() == []
+}
+
+// The marks that a subtitle is shelved with, if the only recording has this name.
+fn marks_of(stem: Str, recording: Str) -> Text {
+  outcome = outcomes(["{stem}.srt", "{recording}.mkv"])[0]
+  outcome[outcome.find_or_end('.')..].trim_suffix(".srt")
+}
+
+test marks_of {
+  "S01E02 sp", "2"                                       => ".sp"
+  "S01E02 x-klingon", "2"                                => ".x-klingon"
+  "S01E02.LowTide", "2"                                  => ""
+  "S01E02Farsi", "2"                                     => ".Farsi"
+  "S01E02 Spanish (Latin America)", "2"                  => ".Spanish.Latin.America"
+  "S01E02 Farsi 1080p BluRay 10bit x265-GRP (2019)", "2" => ".Farsi"
+  "s01e02.720p.hdtv.x264-grp", "2"                       => ""
+  "S01E02.x264-Farsi", "2"                               => ".Farsi"
+  "S01E02.x264-GRP-farsi", "2"                           => ".farsi"
+  "S01E02.x264-ckb-IQ", "2"                              => ".ckb-IQ"
+  "s01e02-720p-FARSI", "2"                               => ".FARSI"
+  "s01e02-english-forced", "2"                           => ".english.forced"
+  "S01E02 Farsi-720p", "2"                               => ".Farsi"
+  "S01E02 5 May 2020 Farsi", "2"                         => ".Farsi"
+  "S01E02 Farsi 2020-05-05", "2"                         => ".Farsi"
+  "S01E03 Lighthouse Farsi", "3"                         => ".Farsi"
+  "S01E04 The Storm Farsi", "4"                          => ".Farsi"
+  "S01E06 Low Saxon", "6"                                => ".Low.Saxon"
+  "Wrecked, Part 2 Farsi", "2x03"                        => ".Farsi"
+  "connection.French-Canadian", "3x03"                   => ".French-Canadian"
+  "hl 2 Farsi Low Tide", "hl 2"                          => ".Farsi"
+  "hl 2.Farsi (my own)", "hl 2"                          => ".Farsi (my own)"
+}
