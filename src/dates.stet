@@ -141,8 +141,12 @@ fn is_year_at(tokens: [Token], at: Int) -> Bool {
 
 fn month_at(tokens: [Token], at: Int) -> Int? {
   token = try tokens.get(at)
-  if token.is_used or token.text.size < 3 { return none }
-  1 + try month_names.find_where(name => name.starts_with(token.text))
+  if token.is_used { none } else { month_named(token.text) }
+}
+
+pub fn month_named(word: Str) -> Int? {
+  if word.size < 3 { return none }
+  1 + try month_names.find_where(name => name.starts_with(word))
 }
 
 // Returns the day, and the position after "4", "4th" or "4th of".

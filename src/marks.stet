@@ -1,5 +1,7 @@
 // Finds the language marks in a subtitle's name, such as en, pt-BR, French and forced.
 import text_search
+import ./segments { Segment, segments }
+import ./technical { is_technical }
 import ./tokens { tokenize }
 import ./words { is_noise }
 
@@ -31,10 +33,12 @@ const flags: [Str] = ["cc", "commentary", "default", "forced", "foreign", "sdh"]
 
 const scripts: [Str] = ["cyrl", "hans", "hant", "latn"]
 
-pub const separators = ascii_set(" ._-,()[]")
-
-// A piece of a name, and the separators before it. The key is in lower case, with no accents.
-data Segment { gap: Text, text: Text, key: Text }
+// Words that begin or end a language's name, as in Low German, and are likely to be in a title too.
+const qualifiers: [Str] = [
+  "american", "ancient", "canadian", "central", "east", "eastern", "european", "high", "latin",
+  "low", "lower", "middle", "modern", "north", "northern", "old", "simplified", "south", "southern",
+  "swiss", "traditional", "upper", "west", "western",
+]
 
 fn is_language(word: Str) -> Bool { languages.has(word) }
 
@@ -63,33 +67,98 @@ pub fn is_only_marks(text: Str) -> Bool {
   true
 }
 
-// Returns the marks in a name, spelled and ordered as they were, with a dot before each. `phrases`
-// are the series' names and the episode's title, whose words may only look like marks. When in
-// doubt it keeps a word, since an extra mark does less harm than a lost one.
-pub fn marks_in(stem: Str, phrases: [Text]) -> Text {
-  all = segments(stem)
+// Returns the marks in a name, spelled and ordered as they were, with a dot before each. Its first
+// `told` tokens, counted without regions, reach to the end of what tells the series or the episode.
+// Among those it looks for marks, and after them it keeps every word that isn't technical.
+// `phrases` are the series' names and the episode's title, whose words may only look like marks.
+// When in doubt it keeps a word, since an extra mark does less harm than a lost one.
+pub fn marks_in(stem: Str, phrases: [Text] = [], told: Int = 0) -> Text {
+  (all, told_end) = segments_after(stem, told)
   quoted = phrases.map(phrase => segments(phrase).map(segment => segment.key))
-  var marks = "", is_at_end = true
-  for at, segment in reverse all {
-    if is_quoted(all, at, quoted) {
-      is_at_end = false
-    } else if is_region(all, at) and not is_quoted(all, at - 1, quoted) {
-      marks = "{segment.gap}{segment.text}{marks}"
-    } else if is_mark(segment.key) or (is_at_end and may_be_unlisted_mark(segment, quoted)) {
-      marks = ".{segment.text}{marks}"
-    } else if not is_noise(segment.key) {
-      is_at_end = false
+  is_recognized = recognize(all, quoted)
+  var tail = told_end
+  while tail > 0 and may_qualify_language(all, tail - 1) { tail -= 1 }
+
+  var marks = "", follows_mark = false
+  for at, segment in all {
+    is_in_tag = follows_mark and continues_tag(all, at)
+    is_kept = is_recognized[at]
+      or (at >= tail
+        and not is_quoted(all, at, quoted)
+        and (is_in_tag or not is_technical(all, at)))
+    if is_kept {
+      marks.add("{if is_in_tag { segment.gap[..] } else { "." }}{segment.text}")
     }
+
+    follows_mark = is_kept
   }
 
   marks
 }
 
-// True of both words of "Let It", and of a first word that's all of a phrase.
+// Returns a name's segments, and how many of them its first `count` tokens fill.
+fn segments_after(stem: Str, count: Int) -> (List<Segment>, Size) {
+  all = segments(stem)
+  var left = count
+  for at, segment in all {
+    if left <= 0 { return (all, at) }
+    if is_region(all, at) { continue }
+    size = tokenize(segment.text).size
+    if size > left {
+      return (all[..at] + segment.cut_after(left) + all[at + 1..], at + 1)
+    }
+
+    left -= size
+  }
+
+  (all, all.size)
+}
+
+// Says which segments are marks wherever the episode's part of the name ends. Those are the known
+// ones, and any others that end the name after dots or in brackets.
+fn recognize(all: [Segment], quoted: [List<Text>]) -> List<Bool> {
+  var found = List.filled(all.size, false), is_at_end = true
+  for at, segment in reverse all {
+    if is_quoted(all, at, quoted) {
+      is_at_end = false
+    } else if is_mark(segment.key)
+        or (is_region(all, at) and not is_quoted(all, at - 1, quoted))
+        or (is_at_end and may_be_unlisted_mark(segment, quoted)) {
+      found[at] = true
+    } else if not is_noise(segment.key) {
+      is_at_end = false
+    }
+  }
+
+  found
+}
+
+// True of the Low in "S01E02 Low Saxon", though it may be a piece of that episode's title.
+fn may_qualify_language(all: [Segment], at: Size) -> Bool {
+  is_before_word = at + 1 < all.size and all[at + 1].key.size > 3 and not is_technical(all, at + 1)
+  is_after_language = at > 0 and is_language(all[at - 1].key)
+  qualifiers.has(all[at].key) and (is_before_word or is_after_language)
+}
+
+// Whether a word is part of the mark before it, as in Serbo-Croatian, de-CH-1901 and ckb_IQ. A flag
+// is a mark of its own, since that's how players look for it.
+fn continues_tag(all: [Segment], at: Size) -> Bool {
+  if is_region(all, at) { return true }
+  (before, word) = (all[at - 1], all[at])
+  if flags.has(before.key) or flags.has(word.key) { return false }
+  match word.gap {
+    "-" => not is_technical(all, at)
+      or (if word.is_number() { word.key.size >= 3 } else { word.key.size <= 2 })
+    "_" => word.looks_like_region() and (before.may_be_code() or before.looks_like_region())
+    else => false
+  }
+}
+
+// True of both words of "Let It", and of a name's first word if that's all of a phrase.
 fn is_quoted(all: [Segment], at: Size, phrases: [List<Text>]) -> Bool {
   key = all[at].key
   for phrase in phrases {
-    if at == 0 and phrase == [key] { return true }
+    if at == 0 and phrase == [key] and (all[0].gap.is_empty() or not is_mark(key)) { return true }
     for i in 1..phrase.size {
       if phrase[i] == key and all.get(at - 1)?.key == phrase[i - 1] { return true }
       if phrase[i - 1] == key and all.get(at + 1)?.key == phrase[i] { return true }
@@ -104,31 +173,14 @@ fn may_be_unlisted_mark(segment: Segment, phrases: [List<Text>]) -> Bool {
     and not segment.key.is_empty()
     and not segment.key.bytes.any(byte => byte.is_digit())
     and not is_noise(segment.key)
-    and not phrases.any(phrase => phrase.has(segment.key))
+    and not phrases.any(phrase => phrase.has(segment.key) or phrase.join("") == segment.key)
 }
 
-// True of the BR in pt-BR.
+// True of the BR in pt-BR, and of both Hans and CN in zh-Hans-CN.
 fn is_region(all: [Segment], at: Size) -> Bool {
-  language = all.get(at - 1) else return false
-  key = all[at].key
-  is_country = key.size == 2 and key.bytes.all(byte => byte.is_letter())
-  all[at].gap is "-" | "_"
-    and language.key.size <= 3
-    and is_language(language.key)
-    and (is_country or key == "419" or scripts.has(key))
-}
-
-fn segments(stem: Str) -> List<Segment> {
-  var all = List<Segment>(), gap_start = 0, start = 0
-  for text in stem.split_in(separators) {
-    if not text.is_empty() {
-      key = tokenize(text).map(token => token.text).join("")
-      all.push(Segment { gap: stem[gap_start..start], text, key })
-      gap_start = start + text.size
-    }
-
-    start += text.size + 1
-  }
-
-  all
+  if at == 0 or all[at].gap is not "-" | "_" { return false }
+  (before, key) = (all[at - 1].key, all[at].key)
+  is_country = key == "419" or (key.size == 2 and key.bytes.all(byte => byte.is_letter()))
+  if scripts.has(before) { return is_country and is_region(all, at - 1) }
+  before.size <= 3 and is_language(before) and (is_country or scripts.has(key))
 }

@@ -1,5 +1,7 @@
+// The marks that are found even if the whole name counts as telling the episode. subtitles.tests
+// tries what comes after that part.
 fn marks_for(stem: Str, title: Str = "Low Tide") -> Text {
-  marks_in(stem, ["Harbour Lights", "hl", title])
+  marks_in(stem, ["Harbour Lights", "hl", title], told: stem.size)
 }
 
 test "marks keep their spelling and their order" {
@@ -24,4 +26,7 @@ test "a title's words aren't marks, unless they come again" {
 
 expect is_only_marks(".en-GB.forced") and is_only_marks("") and not is_only_marks(" Warning.en")
 
-test "any name has some marks or none" (stem: Text) { _ = marks_for(stem) }
+test "any name has some marks or none" (stem: Text, told: u8) {
+  _ = marks_for(stem)
+  _ = marks_in(stem, told: told % 8)
+}

@@ -12,14 +12,14 @@ import ./words { Word, words_in }
 import ./verdict { Doubt, Hit, Merit, Part, Reading, Scheme, Verdict, judge }
 
 // An objection keeps the file where it is, however good its readings are. The misses are what
-// its number would mean in other schemes, if the guide had those episodes. The readings are
-// made from the hits. `number_end` is the position of the token after its last number, or 0.
+// its number would mean in other schemes, if the guide had those episodes.
 pub data Readings {
   all: List<Reading> = [],
   misses: List<Hit> = [],
   objection: Doubt? = none,
-  hits: List<Hit> = [],
-  number_end: Int = 0,
+  hits: List<Hit> = [],  // all that the name's parts point to, however faintly
+  series_end: Int = 0,   // the position of the token after the series' name
+  number_end: Int = 0,   // and after its last number
 }
 
 // Whether the name has a number, or resembles anything in the guide.
@@ -59,6 +59,12 @@ pub fn Readings.depends_on_more_than(self, count: Int) -> Bool {
   @hits.any(hit => hit.end > count and leaders.any(leader => leader.span.contains(hit.span)))
 }
 
+// The position of the token after the last part that tells the series or this episode.
+pub fn Readings.told_end(self, span: Span) -> Int {
+  ends = @hits.filter(hit => hit.span.overlaps(span)).map(hit => hit.end)
+  max(@series_end, ends.max() else 0)
+}
+
 // What one part of a name says.
 data Clue { hits: List<Hit> = [], misses: List<Hit> = [], objection: Doubt? = none }
 
@@ -71,7 +77,7 @@ pub data Context {
 
 pub fn read_name(guide: Guide, stem: Str, context: Context = Context {}) -> Readings {
   var tokens = if context.is_subtitle { tokenize(without_regions(stem)) } else { tokenize(stem) }
-  names_series = take_series(guide, edit tokens)
+  series_end = take_series(guide, edit tokens)
   dated = take_dates(edit tokens).flat_map(date => date.hits(guide))
   found = take_marked(edit tokens)
   named_season = take_season(edit tokens) else context.folder_season
@@ -94,12 +100,13 @@ pub fn read_name(guide: Guide, stem: Str, context: Context = Context {}) -> Read
     all: combine(hits),
     misses: number.misses,
     objection: number.objection,
-    hits,
+    hits: hits + titled.faint,
+    series_end: series_end else 0,
     number_end: found?.end else runs.last()?.end else 0,
   }
 
   if season is some(named) { readings.favor_season(named) }
-  if not names_series {
+  if series_end is none {
     // What follows S01E02 is a title, however it's spelled. What comes before it is a series.
     readings.doubt_unknown(name_words(guide, tokens[..found?.start else tokens.size], context))
   }

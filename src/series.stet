@@ -4,8 +4,8 @@ import ./tokens { Token, mark_used, tokenize }
 import ./words { is_noise, title_words }
 
 // Marks it as used, so that the 5 of "Babylon 5" isn't taken for an episode. Spaces and punctuation
-// don't matter. Returns whether it was there.
-pub fn take_series(guide: Guide, edit tokens: [Token]) -> Bool {
+// don't matter. Returns the position of the token after it, if it was there.
+pub fn take_series(guide: Guide, edit tokens: [Token]) -> Int? {
   for name in series_names(guide) {
     spelling = tokenize(name).map(token => token.text).join("")
 
@@ -15,13 +15,13 @@ pub fn take_series(guide: Guide, edit tokens: [Token]) -> Bool {
     for start in 0..=last_start {
       count = count_spelling(tokens[start..], spelling) else continue
       mark_used(edit tokens[start..start + count])
-      return true
+      return start + count
     }
   }
 
-  if tokens.is_empty() or initials(guide) != tokens[0].text { return false }
+  if tokens.is_empty() or initials(guide) != tokens[0].text { return none }
   mark_used(edit tokens[..1])
-  true
+  1
 }
 
 pub fn series_names(guide: Guide) -> List<Text> { [guide.series] + guide.other_names }

@@ -1,6 +1,7 @@
 // Reads the folders that subtitles are kept in, such as Subs and Subs/English.
 import ./file_names { split_path }
-import ./marks { has_language, is_only_marks, separators }
+import ./marks { has_language, is_only_marks }
+import ./segments { separators }
 
 pub fn is_subs(name: Str) -> Bool { name.lower_ascii() is "subs" | "subtitles" }
 

@@ -2,10 +2,11 @@
 import ./file_names { File, path_key, split_path }
 import ./guide { Guide }
 import ./history { History }
-import ./marks { has_language, is_only_marks, marks_in, separators, without_regions }
+import ./marks { has_language, is_only_marks, marks_in, without_regions }
 import ./readings { Readings, read_name, spells_episode }
 import ./recordings { Recording }
 import ./seasons { season_of_folder }
+import ./segments { separators }
 import ./series { initials, series_names }
 import ./span { Number, Span }
 import ./subtitle_folders {
@@ -126,7 +127,7 @@ pub fn Owners.pair(self, guide: Guide, file: File, readings: Readings) -> Pairin
 
     @pair_track(track, readings)
   } else {
-    if @namesake(file.folder, file.stem, readings) is some((at, marks)) {
+    if @namesake(guide, file.folder, file.stem, readings) is some((at, marks)) {
       return :follows(at, marks)
     }
 
@@ -141,7 +142,7 @@ fn language_folder_marks(folder: Str) -> Text {
   (above, name) = split_path(folder)
   start = if is_subs(split_path(above).1) and not is_language_folder(name) { above } else { folder }
   names = recording_folders(start).map(path => copy split_path(path).1)
-  marks_in(names.last_where(last => is_language_folder(last)) else "", [])
+  marks_in(names.last_where(last => is_language_folder(last)) else "")
 }
 
 fn Owners.pair_track(self, track: Track, readings: Readings) -> Pairing {
@@ -159,7 +160,9 @@ fn Owners.pair_track(self, track: Track, readings: Readings) -> Pairing {
 fn Owners.pair_by_name(self, guide: Guide, name: File, readings: Readings) -> Pairing {
   folders = recording_folders(name.folder)
   for folder in folders {
-    if @namesake(folder, name.stem, readings) is some((at, marks)) { return :follows(at, marks) }
+    if @namesake(guide, folder, name.stem, readings) is some((at, marks)) {
+      return :follows(at, marks)
+    }
   }
 
   at = @distant_namesake(guide, name, readings) else match readings.verdict() {
@@ -168,12 +171,16 @@ fn Owners.pair_by_name(self, guide: Guide, name: File, readings: Readings) -> Pa
       // "English.srt" belongs to the nearest recording, if there's just one.
       if not is_only_marks(name.stem) { return :stay(doubt) }
       nearest = folders.first_where(folder => @by_folder.has(folder)) else return :stay(doubt)
-      return :follows(@only_recording(nearest) else return :stay(doubt), marks_in(name.stem, []))
+      return :follows(@only_recording(nearest) else return :stay(doubt), marks_in(name.stem))
     }
   }
 
-  title = @recordings[at].span().map(span => guide.title_of(span)) else ""
-  :follows(at, marks_in(name.stem, series_names(guide) + [initials(guide) else "", title]))
+  span = @recordings[at].span() else return :follows(at, "")  // It stays, and keeps its name.
+  :follows(at, marks_in(name.stem, phrases(guide, span), readings.told_end(span)))
+}
+
+fn phrases(guide: Guide, span: Span?) -> List<Text> {
+  series_names(guide) + [initials(guide) else "", span.map(known => guide.title_of(known)) else ""]
 }
 
 // Each way to cut a stem into a recording's name and what follows it, longest name first.
@@ -197,12 +204,19 @@ fn rest_points_to_episode(start: Str, rest: Str, readings: Readings) -> Bool {
   )
 }
 
-// Finds the recording whose name is the longest start of this one. All the rest is kept as marks.
-fn Owners.namesake(self, folder: Str, stem: Str, readings: Readings) -> (Size, Text)? {
+// Finds the recording whose name is the longest start of this one. If a dot follows that, all the
+// rest is kept as it's written, which is how a shelved name stays the same.
+fn Owners.namesake(
+  self,
+  guide: Guide,
+  folder: Str,
+  stem: Str,
+  readings: Readings,
+) -> (Size, Text)? {
   for (start, rest) in cuts(stem) {
     at = @named(start, [folder]) else continue
     if is_only_marks(rest) {
-      return (at, if rest.starts_with(".") { rest } else { marks_in(rest, []) })
+      return (at, if rest.starts_with(".") { rest } else { marks_in(rest) })
     }
 
     recording = @recordings[at]
@@ -211,7 +225,9 @@ fn Owners.namesake(self, folder: Str, stem: Str, readings: Readings) -> (Size, T
     is_tied = is_shelved_beside
       or readings.allows(recording.span())
       or not rest_points_to_episode(start, rest, readings)
-    if is_tied { return (at, as_written(rest)) }
+    if not is_tied { continue }
+    if rest.starts_with(".") { return (at, as_written(rest)) }
+    return (at, marks_in(rest, phrases(guide, recording.span())))
   }
 
   none

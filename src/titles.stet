@@ -16,8 +16,9 @@ pub type Titles { all: List<Title>, by_start: Map<Text, List<Size>> }
 // `matched` has the positions of the name's words that the title explains.
 data Fit { span: Span, matched: Set<Size>, closeness: Closeness, covers_half: Bool }
 
-// `explained` has the positions of the words that are surely a title's.
-pub data Matches { hits: List<Hit> = [], explained: Set<Size> = Set() }
+// `explained` has the positions of the words that are surely a title's. The `faint` hits are too
+// weak to be readings.
+pub data Matches { hits: List<Hit> = [], faint: List<Hit> = [], explained: Set<Size> = Set() }
 
 pub fn Titles.new(episodes: [(Span, Text)]) -> Titles {
   all = episodes.map(((span, title)) => Title {
@@ -52,6 +53,8 @@ pub fn Titles.find(self, words: [Word]) -> Matches {
       if fit.has_telling_word(words) { matches.explained.add_all(fit.matched) }
     } else if fit.covers_half {
       matches.hits.push(Hit { ..hit, doubt: :loose_title })
+    } else {
+      matches.faint.push(hit)
     }
   }
 
