@@ -362,3 +362,33 @@ test "a title and technical words aren't marks" with scenarios {
     }
   })
 }
+
+test "a subtitle's folders give it their marks" with scenarios {
+  names: [Str] = [
+    "hl 2.mkv",
+    "French Subs/S01E02.srt",
+    "Subs/English/Forced/hl 2.srt",
+    "Subs/French/hl 2.de.srt",
+  ]
+  with_files(names, () => {
+    write_file("guide", short_guide)
+    expect run_command("guide tv") == CommandResult {
+      stdout: """
+        Season 01/
+          Harbour Lights - S01E02 - Low Tide.mkv
+            from  hl 2.mkv
+            as    S01E02 Low Tide (by running number)
+          Harbour Lights - S01E02 - Low Tide.French.srt
+            from  French Subs/S01E02.srt
+          Harbour Lights - S01E02 - Low Tide.English.Forced.srt
+            from  Subs/English/Forced/hl 2.srt
+          Harbour Lights - S01E02 - Low Tide.de.srt
+            from  Subs/French/hl 2.de.srt
+
+        Would shelve 1 recording and 3 subtitles. 0 recordings were already in place, and 0 files stay.
+        Nothing has moved yet: add --apply.
+
+        """,
+    }
+  })
+}
