@@ -232,3 +232,54 @@ test marks_of {
   "hl 2 Farsi Low Tide", "hl 2"                          => ".Farsi"
   "hl 2.Farsi (my own)", "hl 2"                          => ".Farsi (my own)"
 }
+
+// Folders, with all the marks that each gives, and those that it gives to a name with a language.
+table MarkFolder | path: Str           | marks: Str | flags: Str {
+  subs           | "Subs"              | ""         | ""
+  language       | "Dutch"             | ".Dutch"   | ""
+  language_subs  | "French Subs"       | ".French"  | ""
+  tagged         | "subtitles (pt-BR)" | ".pt-BR"   | ""
+  flag           | "Forced"            | ".Forced"  | ".Forced"
+  both           | "eng.SDH"           | ".eng.SDH" | ".SDH"
+  season         | "Season 1"          | ""         | ""
+  other          | "Danish holiday"    | ""         | ""
+}
+
+type Nesting = List<MarkFolder> where it.size <= 4
+
+test "every folder of marks above a subtitle gives them, outermost first" (
+  nesting: Nesting,
+  pick: u8,
+) {
+  folders = Set.of(nesting).keys()
+  name = ["hl 2", "S01E02", "1x02/3"][pick % 3]
+  own = if pick % 3 == 2 { "" } else { ["", ".cc", ".de", ".de.cc"][pick / 3 % 4] }
+
+  path = folders.map(folder => "{folder.path}/").join("")
+  given = folders.map(folder => if own.starts_with(".de") { folder.flags } else { folder.marks })
+  expect_outcome("{path}{name}{own}.srt", ["hl 2.mkv"], "S01E02{given.join("")}{own}.srt")
+}
+
+test "a folder's mark isn't given twice" {
+  expect_outcome("English/English Subs/Forced/2.forced.srt", ["2.mkv"], "S01E02.English.forced.srt")
+}
+
+test "a track's marks come after its folders'" {
+  expect_outcome("French Subs/hl 2/3_forced.srt", ["hl 2.mkv"], "S01E02.French.forced.srt")
+  expect_outcome("French/1x02/Subs/3_English.srt", ["hl 2.mkv"], "S01E02.English.srt")
+}
+
+test "the folders above a recording give nothing to the subtitles beside it" {
+  expect_outcome("French/hl 2.srt", ["French/hl 2.mkv"], "S01E02.srt")
+  expect_outcome("Forced/S01E02.srt", ["Forced/hl 2.mkv"], "S01E02.srt")
+  expect_outcome("French/1x02/{each("S01E02", "3")}.srt", ["French/1x02/hl 2.mkv"], "S01E02.srt")
+}
+
+test "a language's own folder marks a subtitle that isn't named after the recording beside it" {
+  expect_outcome("French/S01E02.srt", ["French/hl 2.mkv"], "S01E02.French.srt")
+}
+
+test "the folder that's being shelved gives no marks" {
+  plan = make_plan(sample_guide(), Listing { name: "French", files: ["2.mkv", "Subs/2.srt"] })
+  expect plan.moves().last()?.to == "Season 01/Harbour Lights - S01E02 - Low Tide.srt"
+}
