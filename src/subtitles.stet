@@ -10,7 +10,8 @@ import ./segments { separators }
 import ./series { initials, series_names }
 import ./span { Number, Span }
 import ./subtitle_folders {
-  above_subs_folders, is_language_folder, is_subs, mentions_subs, recording_folders,
+  above_subs_folders, is_language_folder, is_subs, is_subtitle_folder, mentions_subs,
+  recording_folders, with_folder_marks,
 }
 import ./tokens { is_word_at, tokenize }
 import ./verdict { Doubt }
@@ -111,7 +112,7 @@ pub fn Owners.unpack(self, guide: Guide, file: File) -> File {
   is_named_by_folder = is_subs(split_path(above).1)
     and has_language(marks)
     and is_only_marks(marks)
-    and not is_language_folder(name)
+    and not is_subtitle_folder(name)
     and (marks == file.stem or read_name(guide, name).may_be_one_episode())
   if not is_named_by_folder { return file }
   File { ..file, folder: above, stem: "{name}.{marks.trim_start_chars(separators)}" }
@@ -135,14 +136,12 @@ pub fn Owners.pair(self, guide: Guide, file: File, readings: Readings) -> Pairin
   }
 
   :follows(at, marks) = pairing else return pairing
-  :follows(at, if has_language(marks) { marks } else { language_folder_marks(file.folder) + marks })
-}
+  is_beside = @by_folder.get(file.folder)?.has(at) else false
+  if not is_beside { return :follows(at, with_folder_marks(file.folder, marks)) }
 
-fn language_folder_marks(folder: Str) -> Text {
-  (above, name) = split_path(folder)
-  start = if is_subs(split_path(above).1) and not is_language_folder(name) { above } else { folder }
-  names = recording_folders(start).map(path => copy split_path(path).1)
-  marks_in(names.last_where(last => is_language_folder(last)) else "")
+  // French/S01E02.srt is French, even if its recording lies there too under another name.
+  name = split_path(file.folder).1
+  :follows(at, if is_language_folder(name) { with_folder_marks(name, marks) } else { marks })
 }
 
 fn Owners.pair_track(self, track: Track, readings: Readings) -> Pairing {
