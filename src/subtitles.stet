@@ -241,8 +241,7 @@ fn Owners.distant_namesake(self, guide: Guide, name: File, readings: Readings) -
     if not alone.has_clue() or rest_points_to_episode(start, rest, readings) { continue }
 
     season = season_of_folder(name.folder)
-    suits_any_season =
-      season is none and alone.hits.any(hit => hit.scheme is :marked | :date(_) | :title)
+    suits_any_season = season is none and means_same_in_any_season(alone)
     found = everywhere.filter(((_, theirs)) => theirs == season or suits_any_season)
     (first, _) = found.first() else continue
 
@@ -252,4 +251,9 @@ fn Owners.distant_namesake(self, guide: Guide, name: File, readings: Readings) -
   }
 
   none
+}
+
+fn means_same_in_any_season(name: Readings) -> Bool {
+  is_sure = name.verdict() is :sure(_)
+  name.hits.any(hit => hit.scheme is :marked | :date(_) or (hit.scheme == :title and is_sure))
 }

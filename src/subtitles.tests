@@ -136,6 +136,7 @@ test "words that point to an episode, alone or with the name before them, untie 
 test "a name that means something else in another folder ties nothing" {
   expect_outcome("Season 2/03.srt", ["Season 1/03.mkv"], "no_recording")
   expect_outcome("03.srt", ["Season 2/03.mkv", "hl 3.mkv"], "S01E03.srt")
+  expect_outcome("tide.srt", ["Season 2/tide.mkv"], "tie")
   expect_outcome("b/video.srt", ["a/video.mkv"], "no_reading")
 }
 
