@@ -213,6 +213,8 @@ test marks_of {
   "S01E02 sp", "2"                                       => ".sp"
   "S01E02 x-klingon", "2"                                => ".x-klingon"
   "S01E02.LowTide", "2"                                  => ""
+  "S01E02 Farsi fixed", "2"                              => ".Farsi.fixed"
+  "Wrecked Part 1 of 2 Farsi", "2x02"                    => ".Farsi"
   "S01E02Farsi", "2"                                     => ".Farsi"
   "S01E02 Spanish (Latin America)", "2"                  => ".Spanish.Latin.America"
   "S01E02 Farsi 1080p BluRay 10bit x265-GRP (2019)", "2" => ".Farsi"

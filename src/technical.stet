@@ -4,17 +4,18 @@ import ./segments { Segment }
 import ./tokens { tokenize }
 import ./words { is_noise }
 
-// A recording's name can do without these, but in a subtitle's they may be all or part of a mark.
-const doubtful_noise: [Str] = ["full", "new", "sp"]
+// A recording's name can do without these, but they aren't technical, and may be part of a mark.
+const doubtful_noise: [Str] = ["copy", "edit", "edited", "final", "fixed", "full", "new", "sp"]
 
 const units: [Str] = ["bit", "fps", "kbps"]
 
 const codecs: [Str] = ["264", "265", "avc", "divx", "h264", "h265", "hevc", "x264", "x265", "xvid"]
 
 pub fn is_technical(all: [Segment], at: Size) -> Bool {
-  is_in_date =
-    month_named(all[at].key) is not none and all.get(at + 1) is some(next) and next.is_number()
-  (is_technical_word(all[at].key) or is_in_date or is_group(all, at)) and not starts_tag(all, at)
+  key = all[at].key
+  goes_with_number = (month_named(key) is not none or key is "part" | "of")
+    and (all.get(at + 1)?.is_number() else false)
+  (is_technical_word(key) or goes_with_number or is_group(all, at)) and not starts_tag(all, at)
 }
 
 // Numbers and stray punctuation count too, since they're no language.
