@@ -1,12 +1,12 @@
 # Notes
 
 ## Open questions about the spec
-- How far ahead must a numbering scheme be? For now one more neighbor is enough, since the spec only
-  keeps a file where it is when its readings are *equally* good.
-- Is a file that names one number of a double in the guide the whole double, or half of it? For now
-  it's the whole. Someone who recorded the halves apart lists them on two lines of the guide.
-- What becomes of two recordings of one episode? For now both stay, since nothing in a name says
-  which is the better copy.
+- In an episode's own folder, does `02_en.srt` go with a `02.mkv` beside it, or with the recording
+  that the folder names? For now it's `02.mkv`, as for `02.srt`, since it has that whole name.
+- Does `French/S01E02.srt` get its folder's language if `French/hl 2.mkv` is beside it? For now it
+  does, since a stray mark is better than a lost one. `French/hl 2.srt` doesn't.
+- Is a language that's also in the recording's name, as in `1x02.FRENCH.mkv` and `1x02.FRENCH.srt`,
+  the subtitle's mark? For now it isn't, since it may be the sound's.
 
 ## Rules that must always hold
 1. None of my files is ever overwritten or deleted.
@@ -17,8 +17,16 @@
 6. My subtitles end up beside their recording, with their language marks intact.
 7. If a run is cut short, running it again finishes the job. Once it's done, another run moves
    nothing.
+8. A subtitle is never shelved beside another recording than the one that its name or its folder
+   ties it to.
+9. A language mark that ends a subtitle's name is never cut or split, whether or not the program
+   knows that language.
 
 ## Other rules that a user would notice
+- One more neighbor is enough to favor a numbering scheme.
+- A file that names one number of a double in the guide is the whole double. Someone who recorded
+  the halves apart lists them on two lines of the guide.
+- Two recordings of one episode both stay.
 - A name whose parts point to different episodes, one against one, stays whatever its neighbors do.
 - A spelled-out number that the guide lacks, or that covers more than a double, keeps the file where
   it is even if its title matches. A date that the guide lacks is ignored, since it may be a repeat's.
@@ -33,7 +41,12 @@
 - A recording that already has its consistent name, in any case of letters, keeps its number. If the
   guide's title changes, it's renamed with its subtitles.
 - A subtitle stays if its recording stays or isn't there. A second one with the same marks gets a
-  number, as in `.2.en.srt`. A word that may be a mark is kept.
+  number, as in `.2.en.srt`.
+- A subtitle follows its namesake in an unrelated folder only if the name means the same in both, so
+  `video` never does, and `03` only within one season.
+- A subtitle whose name is only known marks, such as `Dutch.srt`, belongs to the recording beside it
+  or above its Subs folder, if there's just one.
+- The name of the folder that's being shelved can make it one episode's own.
 - Names lose the characters that some disks refuse, and are cut to 180 bytes before any marks.
 - Subfolders are searched. Hidden files, links, other kinds of file and emptied folders are left
   alone. Recordings and subtitles are known by their extensions.
