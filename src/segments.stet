@@ -45,8 +45,9 @@ pub fn Segment.may_be_code(self) -> Bool {
   @text.size is 2 | 3 and @text.bytes.all(byte => byte is 'a'..='z')
 }
 
-// Whether it's written as a country or a script is, such as IQ or Arab.
+// Whether it's written as a country or a script is, such as IQ, Arab or the RS@latin of a locale.
 pub fn Segment.looks_like_region(self) -> Bool {
-  (@text.size == 2 and @text.bytes.all(byte => byte is 'A'..='Z'))
+  country = @text.cut('@').0
+  (country.size == 2 and country.bytes.all(byte => byte is 'A'..='Z'))
     or (@text.size == 4 and @is_capitalized())
 }

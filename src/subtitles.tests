@@ -169,6 +169,7 @@ const written_languages: [Str] = [
   "zh_Hant_TW",
   "ckb-IQ",
   "ckb_IQ",
+  "sr_RS@latin",
   "Serbo-Croatian",
   "de-CH-1901",
   "en-x-pirate",
