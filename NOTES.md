@@ -1,6 +1,8 @@
 # Notes
 
 ## Open questions about the spec
+- `x264-GRP` has to go and an unknown language has to stay, but `x264-farsi` could be either. For now
+  it's an encoder's name unless it's a known mark, begins a tag or is written as `Farsi` is.
 - In an episode's own folder, does `02_en.srt` go with a `02.mkv` beside it, or with the recording
   that the folder names? For now it's `02.mkv`, as for `02.srt`, since it has that whole name.
 - Does `French/S01E02.srt` get its folder's language if `French/hl 2.mkv` is beside it? For now it
