@@ -82,10 +82,11 @@ pub fn marks_in(stem: Str, phrases: [Text] = [], told: Int = 0) -> Text {
   var marks = "", follows_mark = false
   for at, segment in all {
     is_in_tag = follows_mark and continues_tag(all, at)
+    is_attached = is_in_tag or (follows_mark and is_short_number(all, at))
     is_kept = is_recognized[at]
       or (at >= tail
         and not is_quoted(all, at, quoted)
-        and (is_in_tag or not is_technical(all, at)))
+        and (is_attached or not is_technical(all, at)))
     if is_kept {
       marks.add("{if is_in_tag { segment.gap[..] } else { "." }}{segment.text}")
     }
@@ -138,6 +139,11 @@ fn may_qualify_language(all: [Segment], at: Size) -> Bool {
   is_before_word = at + 1 < all.size and all[at + 1].key.size > 3 and not is_technical(all, at + 1)
   is_after_language = at > 0 and is_language(all[at - 1].key)
   qualifiers.has(all[at].key) and (is_before_word or is_after_language)
+}
+
+// True of the 2 in "Part 2" and "English 2", but not of a date's numbers or of 5.1.
+fn is_short_number(all: [Segment], at: Size) -> Bool {
+  all[at].is_number() and all[at].key.size <= 2 and not (all.get(at + 1)?.is_number() else false)
 }
 
 // Whether a word is part of the mark before it, as in Serbo-Croatian, de-CH-1901 and ckb_IQ. A flag

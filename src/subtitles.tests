@@ -216,6 +216,9 @@ test marks_of {
   "S01E02.LowTide", "2"                                  => ""
   "S01E02 Farsi fixed", "2"                              => ".Farsi.fixed"
   "Wrecked Part 1 of 2 Farsi", "2x02"                    => ".Farsi"
+  "hl 2 Part 1", "hl 2"                                  => ".Part.1"
+  "S01E02 English 5.1", "2"                              => ".English"
+  "S01E02 English 2", "2"                                => ".English.2"
   "S01E02Farsi", "2"                                     => ".Farsi"
   "S01E02 Spanish (Latin America)", "2"                  => ".Spanish.Latin.America"
   "S01E02 Farsi 1080p BluRay 10bit x265-GRP (2019)", "2" => ".Farsi"

@@ -13,8 +13,8 @@ const codecs: [Str] = ["264", "265", "avc", "divx", "h264", "h265", "hevc", "x26
 
 pub fn is_technical(all: [Segment], at: Size) -> Bool {
   key = all[at].key
-  goes_with_number = (month_named(key) is not none or key is "part" | "of")
-    and (all.get(at + 1)?.is_number() else false)
+  goes_with_number =
+    (month_named(key) is not none or key == "of") and (all.get(at + 1)?.is_number() else false)
   (is_technical_word(key) or goes_with_number or is_group(all, at)) and not starts_tag(all, at)
 }
 
