@@ -44,11 +44,11 @@ pub fn Readings.verdict(self) -> Verdict {
   if @objection is some(doubt) { :unsure(doubt) } else { judge(@all) }
 }
 
-// Whether the name leaves room for being this episode.
+// Whether no other episode suits the name as well as this one does.
 pub fn Readings.allows(self, span: Span?) -> Bool {
   if @objection is not none { return false }
   best = @all.max_by(reading => reading.merit) else return true
-  @all.any(reading => reading.span == span and reading.merit == best.merit)
+  @all.all(reading => reading.span == span or reading.merit < best.merit)
 }
 
 // Whether the name's best readings, or its lack of any, rest on more than its first `count` tokens.
