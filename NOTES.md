@@ -9,6 +9,8 @@
   does, since a stray mark is better than a lost one. `French/hl 2.srt` doesn't.
 - Is a language that's also in the recording's name, as in `1x02.FRENCH.mkv` and `1x02.FRENCH.srt`,
   the subtitle's mark? For now it isn't, since it may be the sound's.
+- If `a/102.mkv` is one episode by its neighbors and `b/102.srt` another by its own, does the
+  subtitle follow its namesake or its reading? For now it stays, since either may be wrong.
 
 ## Rules that must always hold
 1. None of my files is ever overwritten or deleted.
@@ -45,7 +47,8 @@
 - A subtitle stays if its recording stays or isn't there. A second one with the same marks gets a
   number, as in `.2.en.srt`.
 - A subtitle follows its namesake in an unrelated folder only if the name means the same in both, so
-  `video` never does, and `03` only within one season.
+  `video` never does, and `03` only within one season. If its own neighbors make it another episode,
+  as they may with `102`, it stays.
 - A subtitle whose name is only known marks, such as `Dutch.srt`, belongs to the recording beside it
   or above its Subs folder, if there's just one.
 - The name of the folder that's being shelved can make it one episode's own.

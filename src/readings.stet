@@ -51,6 +51,11 @@ pub fn Readings.allows(self, span: Span?) -> Bool {
   @all.all(reading => reading.span == span or reading.merit < best.merit)
 }
 
+// Whether the name could be this episode, but is surely another.
+pub fn Readings.rejects(self, span: Span) -> Bool {
+  @verdict() is :sure(own) and own != span and @all.any(reading => reading.span == span)
+}
+
 // Whether the name's best readings, or its lack of any, rest on more than its first `count` tokens.
 pub fn Readings.depends_on_more_than(self, count: Int) -> Bool {
   if @objection is not none { return @number_end > count }

@@ -126,6 +126,7 @@ fn reason(doubt: Doubt) -> Text {
     :name_taken(path) => "{path} is in the way"
     :second_name(path) => "it's a second name for {path}, and can be removed"
     :no_recording(span) => "no recording of {span.label()} is on the shelf or on its way there"
+    :unlike_namesake(span) => "a recording with its name in another folder is {span.label()}"
     :recording_stays(path) => "it stays with its recording, {path}"
   }
 }

@@ -175,6 +175,9 @@ fn Owners.pair_by_name(self, guide: Guide, name: File, readings: Readings) -> Pa
   }
 
   span = @recordings[at].span() else return :follows(at, "")  // It stays, and keeps its name.
+
+  // Each folder has its own scheme, so 102 may be another episode here than where its namesake is.
+  if readings.rejects(span) { return :stay(:unlike_namesake(span)) }
   :follows(at, marks_in(name.stem, phrases(guide, span), readings.told_end(span)))
 }
 

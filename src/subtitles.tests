@@ -140,6 +140,17 @@ test "a name that means something else in another folder ties nothing" {
   expect_outcome("b/video.srt", ["a/video.mkv"], "no_reading")
 }
 
+test "a subtitle stays if its neighbors give its name another meaning than its namesake's do" {
+  (name, theirs, mine, meant) = each(
+    ("102", "106", "100", "3x03"),
+    ("102", "100", "106", "1x02"),
+    ("04-03-2019", "11-03-2019", "04-17-2019", "1x03"),
+    ("03", "100", "02 Salvage", "3x03"),
+  )
+  others: [Text] = ["a/{name}.mkv", "a/{theirs}.mkv", "b/{mine}.mkv", "c/{meant}.mkv"]
+  expect_outcome("b/{name}.en.srt", others, "unlike_namesake")
+}
+
 test "a language alone belongs to the nearest recording" {
   expect_outcome("French/Dutch.srt", ["French/6.mkv", "2.mkv"], "S01E06.Dutch.srt")
 }

@@ -63,6 +63,7 @@ pub type Doubt =
   | name_taken(path: Text)
   | second_name(shelved_path: Text)
   | no_recording(Span)
+  | unlike_namesake(Span)
   | recording_stays(path: Text)
 
 // An episode that a name could mean. A reading with a doubt is shown, but never acted on.
