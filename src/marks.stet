@@ -160,6 +160,25 @@ fn continues_tag(all: [Segment], at: Size) -> Bool {
   }
 }
 
+// Returns what follows the first `end` bytes of a name. If those end inside a tag, as "1x02.pt"
+// does in "1x02.pt-BR", that includes the whole tag.
+pub fn rest_with_tag(stem: Str, end: Size, phrases: [Text]) -> Str {
+  all = segments(stem)
+  quoted = phrases.map(phrase => segments(phrase).map(segment => segment.key))
+  var at = segments(stem[..end]).size, start = end
+  while 0 < at < all.size and is_written_as_region(all, at) and not is_quoted(all, at - 1, quoted) {
+    at -= 1
+    start -= all[at].gap.size + all[at].text.size
+  }
+
+  stem[start..]
+}
+
+fn is_written_as_region(all: [Segment], at: Size) -> Bool {
+  follows_code = all[at].gap == "-" and all[at - 1].may_be_code() and all[at - 1].gap != "-"
+  (all[at].looks_like_region() or all[at].key == "419") and (is_region(all, at) or follows_code)
+}
+
 // True of both words of "Let It", and of a name's first word if that's all of a phrase.
 fn is_quoted(all: [Segment], at: Size, phrases: [List<Text>]) -> Bool {
   key = all[at].key

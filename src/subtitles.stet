@@ -2,7 +2,7 @@
 import ./file_names { File, path_key, split_path }
 import ./guide { Guide }
 import ./history { History }
-import ./marks { has_language, is_only_marks, marks_in, without_regions }
+import ./marks { has_language, is_only_marks, marks_in, rest_with_tag, without_regions }
 import ./readings { Readings, read_name, spells_episode }
 import ./recordings { Recording }
 import ./seasons { season_of_folder }
@@ -206,8 +206,7 @@ fn rest_points_to_episode(start: Str, rest: Str, readings: Readings) -> Bool {
   )
 }
 
-// Finds the recording whose name is the longest start of this one. If a dot follows that, all the
-// rest is kept as it's written, which is how a shelved name stays the same.
+// Finds the recording whose name is the longest start of this one.
 fn Owners.namesake(
   self,
   guide: Guide,
@@ -217,22 +216,37 @@ fn Owners.namesake(
 ) -> (Size, Text)? {
   for (start, rest) in cuts(stem) {
     at = @named(start, [folder]) else continue
-    if is_only_marks(rest) {
-      return (at, if rest.starts_with(".") { rest } else { marks_in(rest) })
-    }
-
     recording = @recordings[at]
     is_shelved_beside =
       recording.outcome is :in_place(_) and recording.file.stem == start and rest.starts_with(".")
-    is_tied = is_shelved_beside
+    is_tied = is_only_marks(rest)
+      or is_shelved_beside
       or readings.allows(recording.span())
       or not rest_points_to_episode(start, rest, readings)
-    if not is_tied { continue }
-    if rest.starts_with(".") { return (at, as_written(rest)) }
-    return (at, marks_in(rest, phrases(guide, recording.span())))
+    if is_tied { return (at, marks_after(guide, recording, stem, start.size)) }
   }
 
   none
+}
+
+// The marks of a subtitle whose first `end` bytes are its recording's name. If a dot follows that,
+// all the rest is kept as it's written, which is how a shelved name stays the same.
+fn marks_after(guide: Guide, recording: Recording, stem: Str, end: Size) -> Text {
+  rest = if stem.get(end) is some('-' | '_') {
+    rest_with_tag(stem, end, phrases(guide, recording.span()))
+  } else {
+    stem[end..]
+  }
+
+  if is_only_marks(rest) {
+    return if rest.starts_with(".") { rest } else { marks_in(rest) }
+  }
+
+  if rest.starts_with(".") {
+    as_written(rest)
+  } else {
+    marks_in(rest, phrases(guide, recording.span()))
+  }
 }
 
 // Finds a namesake in any folder. A name such as "video" means nothing outside its own folder, and

@@ -198,6 +198,20 @@ test "the language that ends a name arrives whole, and nothing else does" {
     == "S01E02.{language.replace(" ", ".")}.srt"
 }
 
+test "a tag arrives whole, even if the recording's name ends with the start of it" {
+  (start, tag) = each(
+    ("pt", "pt-BR"),
+    ("pt", "pt_BR"),
+    ("es", "es-419"),
+    ("zh", "zh-Hans-CN"),
+    ("zh-Hans", "zh-Hans-CN"),
+    ("ckb", "ckb-IQ"),
+  )
+  name = "1x02{each(".", " ")}"
+  subtitle = "{each("", "Subs/", "b/")}{name}{tag}.srt"
+  expect_outcome(subtitle, ["{name}{start}.mkv"], "S01E02.{tag}.srt")
+}
+
 type Letters = List<u8> where 1 <= it.size <= 8
 type Tag = List<Letters> where 1 <= it.size <= 3
 type Tags = List<Tag> where 1 <= it.size <= 3
@@ -247,6 +261,9 @@ test marks_of {
   "S01E06 Low Saxon", "6"                                => ".Low.Saxon"
   "Wrecked, Part 2 Farsi", "2x03"                        => ".Farsi"
   "connection.French-Canadian", "3x03"                   => ".French-Canadian"
+  "let it be-EN", "let it be"                            => ".EN"
+  "1x02.x264-lol-EN", "1x02.x264-lol"                    => ".EN"
+  "1x02.en-fr", "1x02.en"                                => ".fr"
   "hl 2 Farsi Low Tide", "hl 2"                          => ".Farsi"
   "hl 2.Farsi (my own)", "hl 2"                          => ".Farsi (my own)"
 }
