@@ -6,13 +6,9 @@ pub data Subtitle { file: File, marks: Text }
 
 pub data SubtitleMove { from: File, marks: Text, to: File }
 
-// A recording, the place where it belongs, and the subtitles that aren't beside that place yet.
-pub type Bundle {
-  pub readonly recording: Recording,
-  pub readonly home: File,
-  pub readonly subtitles: List<SubtitleMove>,
-}
-  claim every subtitle in @subtitles { is_beside(subtitle.to, @home, subtitle.marks) }
+// A recording, and the subtitles that aren't beside its home yet.
+pub type Bundle { pub readonly recording: Recording, pub readonly subtitles: List<SubtitleMove> }
+  claim every subtitle in @subtitles { is_beside(subtitle.to, @recording.home, subtitle.marks) }
 
 spec fn is_beside(subtitle: File, recording: File, marks: Str) -> Bool {
   subtitle.folder == recording.folder
@@ -23,10 +19,10 @@ spec fn is_beside(subtitle: File, recording: File, marks: Str) -> Bool {
 // `taken` has the key of every path that's in use or promised, and gets those of the new names.
 pub fn Bundle.new(
   take recording: Recording,
-  take home: File,
   subtitles: [Subtitle],
   edit taken: Set<Text>,
 ) -> Bundle {
+  home = recording.home
   var moves = List<SubtitleMove>()
 
   // An .idx and its .sub only work while they have the same name, so they're numbered together.
@@ -44,7 +40,7 @@ pub fn Bundle.new(
     }
   }
 
-  Bundle { recording, home, subtitles: moves }
+  Bundle { recording, subtitles: moves }
 }
 
 // A second subtitle in the same language gets a number. That comes before the marks, since players
@@ -72,7 +68,7 @@ pub fn Bundle.moves(self) -> List<Move> {
   var moves =
     @subtitles.map(subtitle => Move { from: subtitle.from.path(), to: subtitle.to.path() })
   if @recording.outcome is :shelve(_) {
-    moves.insert(0, Move { from: @recording.file.path(), to: @home.path() })
+    moves.insert(0, Move { from: @recording.file.path(), to: @recording.home.path() })
   }
 
   moves

@@ -72,7 +72,7 @@ pub data NotShelved { cause: io.Error, was_undone: Bool }
 
 // Moves a recording and its subtitles. If one of them can't be moved, it puts the others back.
 pub fn shelve(folder: io.Folder, bundle: Bundle) {
-  folder.make_folders(bundle.home.folder) catch cause {
+  folder.make_folders(bundle.recording.home.folder) catch cause {
     fail NotShelved { cause, was_undone: true }
   }
 

@@ -1,6 +1,6 @@
 // Works out every move from the names in the folder, without touching the disk.
 import ./bundles { Bundle, Move, Subtitle }
-import ./file_names { File, path_key, shelf_place }
+import ./file_names { File, path_key }
 import ./guide { Guide }
 import ./history { History }
 import ./neighbors { Name, read_together }
@@ -39,12 +39,9 @@ pub fn make_plan(guide: Guide, listing: Listing) -> Plan {
 
   followers = pair_subtitles(guide, listing, recordings, edit plan.staying)
   for at, recording in recordings {
-    home = match recording.outcome {
-      :shelve(span) => shelf_place(guide, span, recording.file.extension)
-      :in_place(_) => {
-        plan.in_place += 1
-        recording.file
-      }
+    match recording.outcome {
+      :shelve(_) => {}
+      :in_place(_) => plan.in_place += 1
       :stay(doubt) => {
         plan.staying.push(Staying { file: recording.file, doubt, readings: recording.readings })
         for subtitle in followers[at] {
@@ -56,8 +53,10 @@ pub fn make_plan(guide: Guide, listing: Listing) -> Plan {
       }
     }
 
-    bundle = Bundle(recording, home, followers[at], edit taken)
-    if home != recording.file or not bundle.subtitles.is_empty() { plan.bundles.push(bundle) }
+    bundle = Bundle(recording, followers[at], edit taken)
+    if recording.outcome is :shelve(_) or not bundle.subtitles.is_empty() {
+      plan.bundles.push(bundle)
+    }
   }
 
   plan.bundles.sort_by(
@@ -90,8 +89,8 @@ fn plan_recordings(guide: Guide, listing: Listing, taken: Set<Text>) -> List<Rec
   readings = read_together(guide, listing.with_former(files).map(file => listing.name_of(file)))
   var recordings = List.filled_by(files.size, at => Recording(guide, files[at], readings[at]))
   for edit recording in recordings {
-    :shelve(span) = recording.outcome else continue
-    path = shelf_place(guide, span, recording.file.extension).path()
+    if recording.outcome is not :shelve(_) { continue }
+    path = recording.home.path()
     if taken.has(path_key(path)) { recording.hold_back(:name_taken(path)) }
   }
 

@@ -9,8 +9,10 @@ import ./verdict { Doubt, Reading, is_clear }
 
 pub type Outcome = in_place(Span) | shelve(Span) | stay(Doubt)
 
+// `home` is where the file will be once the plan is carried out.
 pub type Recording {
   pub readonly file: File,
+  pub readonly home: File,
   pub readonly readings: List<Reading>,
   pub readonly outcome: Outcome,
 }
@@ -19,18 +21,22 @@ pub type Recording {
 
 pub fn Recording.new(guide: Guide, take file: File, take readings: Readings) -> Recording {
   if shelved_as(guide, file) is some(span) {
-    return Recording { file, readings: [], outcome: :in_place(span) }
+    return Recording { file, home: file, readings: [], outcome: :in_place(span) }
   }
 
-  outcome: Outcome = match readings.verdict() {
-    :sure(span) => :shelve(span)
-    :unsure(doubt) => :stay(doubt)
+  match readings.verdict() {
+    :sure(span) => {
+      home = shelf_place(guide, span, file.extension)
+      Recording { file, home, readings: readings.all, outcome: :shelve(span) }
+    }
+    :unsure(doubt) => Recording { file, home: file, readings: readings.all, outcome: :stay(doubt) }
   }
-
-  Recording { file, readings: readings.all, outcome }
 }
 
-pub fn Recording.hold_back(edit self, take doubt: Doubt) { @outcome = :stay(doubt) }
+pub fn Recording.hold_back(edit self, take doubt: Doubt) {
+  @outcome = :stay(doubt)
+  @home = @file
+}
 
 // The numbers that it has on the shelf, or is about to have.
 pub fn Recording.span(self) -> Span? {

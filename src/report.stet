@@ -35,8 +35,8 @@ fn count_files(bundles: [Bundle]) -> Text {
 
 fn season_lines(guide: Guide, plan: Plan) -> List<Text> {
   var lines = List<Text>()
-  for season in plan.bundles.chunks_by(bundle => bundle.home.folder) {
-    lines.push("{season[0].home.folder}/")
+  for season in plan.bundles.chunks_by(bundle => bundle.recording.home.folder) {
+    lines.push("{season[0].recording.home.folder}/")
     for bundle in season { lines += bundle_lines(guide, bundle) }
     lines.push("")
   }
@@ -47,7 +47,7 @@ fn season_lines(guide: Guide, plan: Plan) -> List<Text> {
 fn bundle_lines(guide: Guide, bundle: Bundle) -> List<Text> {
   var lines = List<Text>()
   if bundle.recording.outcome is :shelve(span) {
-    lines.push("  {bundle.home.name()}")
+    lines.push("  {bundle.recording.home.name()}")
     lines.push("    from  {bundle.recording.file.path()}")
     for reading in best_first(bundle.recording.readings) {
       verb = if reading.span == span { "as " } else { "not" }

@@ -42,9 +42,13 @@ pub fn outcomes(files: [Text]) -> List<Text> {
 
   for bundle in plan.bundles {
     label = bundle.recording.span()?.label() else "no span"
-    if bundle.home != bundle.recording.file { found[bundle.recording.file.path()] = label }
+    if bundle.recording.home != bundle.recording.file {
+      found[bundle.recording.file.path()] = label
+    }
+
     for subtitle in bundle.subtitles {
-      found[subtitle.from.path()] = label + subtitle.to.name().trim_prefix(bundle.home.stem)
+      found[subtitle.from.path()] =
+        label + subtitle.to.name().trim_prefix(bundle.recording.home.stem)
     }
   }
 

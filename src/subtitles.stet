@@ -18,8 +18,9 @@ import ./verdict { Doubt }
 
 pub type Pairing = follows(recording: Size, marks: Text) | stay(Doubt)
 
-// Looks recordings up by their names, present and former, and by their episodes. `top_name` is the
-// name of the folder that's being shelved.
+// Looks recordings up by their episodes and by their names: former, present and planned. Those are
+// the same however far an earlier run has got. `top_name` is the name of the folder that's being
+// shelved.
 pub type Owners {
   recordings: [Recording],
   top_name: Text,
@@ -35,6 +36,7 @@ pub fn Owners.new(recordings: [Recording], history: History, take top_name: Text
   for at, recording in recordings {
     if recording.span() is some(span) { owners.by_span[span] = at }
     for file in history.former_names(recording.file) { owners.add_name(file, at) }
+    if recording.outcome is :shelve(_) { owners.add_name(recording.home, at) }
   }
 
   // A later name replaces an earlier one. So a present name beats a former one, and of "a.mkv" and
@@ -218,7 +220,7 @@ fn Owners.namesake(
     at = @named(start, [folder]) else continue
     recording = @recordings[at]
     is_shelved_beside =
-      recording.outcome is :in_place(_) and recording.file.stem == start and rest.starts_with(".")
+      recording.span() is not none and recording.home.stem == start and rest.starts_with(".")
     is_tied = is_only_marks(rest)
       or is_shelved_beside
       or readings.allows(recording.span())

@@ -155,6 +155,19 @@ test "a language alone belongs to the nearest recording" {
   expect_outcome("French/Dutch.srt", ["French/6.mkv", "2.mkv"], "S01E06.Dutch.srt")
 }
 
+test "a language alone in a season's folder counts the recordings that are on their way there" {
+  subtitle = "Season 01/{each("", "Subs/")}Dutch.srt"
+  expect_outcome(subtitle, ["1.mkv", "{each("", "Season 01/")}2.mkv"], "no_reading")
+  expect_outcome(subtitle, ["2.mkv", "3x01.mkv"], "S01E02.Dutch.srt")
+}
+
+test "a subtitle on the shelf keeps its name when a new recording of its episode arrives" {
+  marks = each(".2.en", ".Spanish (Latin America)", ".Salvage")
+  stem = "Harbour Lights - S01E02 - Low Tide"
+  expect_outcome("Season 01/{stem}{marks}.srt", ["hl 2.mkv"], "in place")
+  expect_outcome("Season 01/Subs/{stem}{marks}.srt", ["hl 2.mkv"], "S01E02{marks}.srt")
+}
+
 // Names of Low Tide that end with each kind of part that tells the series or the episode.
 const telling_names: [Str] = [
   "S01E02",
