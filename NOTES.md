@@ -52,6 +52,8 @@
 - A subtitle whose name is only known marks, such as `Dutch.srt`, belongs to the recording beside it
   or above its Subs folder, if there's just one. That counts any that were shelved from there, or are
   on their way there.
+- If two shelved recordings once had the same name, a late subtitle of that name goes with the one
+  that was moved last.
 - The name of the folder that's being shelved can make it one episode's own.
 - Names lose the characters that some disks refuse, and are cut to 180 bytes before any marks.
 - Subfolders are searched. Hidden files, links, other kinds of file and emptied folders are left

@@ -7,8 +7,8 @@ import json { Json }
 import ./bundles { Move }
 import ./file_names { File }
 
-// The keys are present paths. A move is entered before it's made, so an entry only counts while
-// there's a file at its key.
+// The keys are present paths, in the order of their moves. A move is entered before it's made, so
+// an entry only counts while there's a file at its key.
 pub data History { former_paths: Map<Text, List<Text>> = Map() }
 
 pub History is Json { is_saved = true }
@@ -20,11 +20,9 @@ pub fn History.former_names(self, file: File) -> List<File> {
 
 // Enters these moves, and forgets the files that are gone.
 pub fn History.with_moves(self, present: [Text], moves: [Move]) -> History {
-  var next = History {}
-  for path in present {
-    if @former_paths.get(path) is some(paths) { next.former_paths[path] = paths }
-  }
-
+  is_present = Set.of(present)
+  var next = copy self
+  next.former_paths.retain((path, _) => is_present.has(path))
   for move in moves {
     var paths = copy @former_paths.get(move.from) else []
     _ = paths.push_unique(move.from)

@@ -135,6 +135,24 @@ test "a later file is read like the neighbors that were shelved before it" with 
   })
 }
 
+test "a name that two recordings have had belongs to the later one" with scenarios {
+  with_files(["02 Salvage.mkv", "03.mkv"], () => {
+    batches: List<List<Text>> = [
+      ["01 Room 101.mkv", "03.mkv", "05 High Tide.mkv"],
+      ["1x02.mkv"],
+      ["03.en.srt"],
+    ]
+    for batch in batches {
+      expect run_command("guide tv --apply").exit_code == 0
+      for name in batch { write_file("tv/{name}", name) }
+    }
+
+    expect run_command("guide tv --apply").exit_code == 0
+    expect whereabouts()["03.en.srt"]
+      == "Season 02/Harbour Lights - S02E03 - Wrecked, Part 2.en.srt"
+  })
+}
+
 test "a damaged history stops the run" with scenarios {
   with_files(["2.mkv", ".shelve-history.json"], () => {
     applied = run_command("guide tv --apply")

@@ -35,12 +35,21 @@ pub fn Owners.new(recordings: [Recording], history: History, take top_name: Text
   var owners = Owners { recordings, top_name }
   for at, recording in recordings {
     if recording.span() is some(span) { owners.by_span[span] = at }
-    for file in history.former_names(recording.file) { owners.add_name(file, at) }
+  }
+
+  // A later name replaces an earlier one. So of two recordings that were once "03.mkv", the newer
+  // has the subtitles. A present name beats a former one, and of "a.mkv" and "a.mp4", the one
+  // that's in place has them.
+  by_path = Map.of_pairs(List.filled_by(recordings.size, at => (recordings[at].file.path(), at)))
+  for path, _ in history.former_paths {
+    at = by_path.get(path) else continue
+    for file in history.former_names(recordings[at].file) { owners.add_name(file, at) }
+  }
+
+  for at, recording in recordings {
     if recording.outcome is :shelve(_) { owners.add_name(recording.home, at) }
   }
 
-  // A later name replaces an earlier one. So a present name beats a former one, and of "a.mkv" and
-  // "a.mp4", the one that's in place has the subtitles.
   for is_in_place in [false, true] {
     for at, recording in recordings {
       if (recording.outcome is :in_place(_)) == is_in_place { owners.add_name(recording.file, at) }
