@@ -45,7 +45,7 @@
 - A recording that already has its consistent name, in any case of letters, keeps its number. If the
   guide's title changes, it's renamed with its subtitles.
 - A subtitle stays if its recording stays or isn't there. A second one with the same marks gets a
-  number, as in `.2.en.srt`.
+  number, as in `.2.en.srt`. So does one whose path only differs from its new one in the folder's case.
 - A subtitle follows its namesake in an unrelated folder only if the name means the same in both, so
   `video` never does, and `03` only within one season. If its own neighbors make it another episode,
   as they may with `102`, it stays.

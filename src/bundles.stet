@@ -34,7 +34,7 @@ pub fn Bundle.new(
 
     for twin in twins {
       to = place_beside(home, twin, number)
-      if path_key(to.path()) == path_key(twin.file.path()) { continue }
+      if twin.file.is_at(to) { continue }
       taken.add(path_key(to.path()))
       moves.push(SubtitleMove { from: twin.file, marks: twin.marks, to })
     }
@@ -57,8 +57,7 @@ fn place_beside(home: File, subtitle: Subtitle, number: Int) -> File {
 }
 
 fn is_blocked(from: File, to: File, taken: Set<Text>) -> Bool {
-  key = path_key(to.path())
-  taken.has(key) and key != path_key(from.path())
+  taken.has(path_key(to.path())) and not from.is_at(to)
 }
 
 pub data Move { from: Text, to: Text }

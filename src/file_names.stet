@@ -44,6 +44,11 @@ pub fn File.is_subtitle(self) -> Bool { subtitle_extensions.has(@extension.lower
 // Paths with the same key are one file on a disk that ignores case, as a memory stick does.
 pub fn path_key(path: Str) -> Text { unicode.name_key(path) }
 
+// The name may differ in case, but not the folder, since on most disks that would be another one.
+pub fn File.is_at(self, place: File) -> Bool {
+  @folder == place.folder and path_key(@name()) == path_key(place.name())
+}
+
 // Where a recording of this span belongs.
 pub fn shelf_place(guide: Guide, span: Span, extension: Str) -> File {
   series = portable(guide.series).first_bytes(max_series_bytes)

@@ -67,6 +67,13 @@ test "a late subtitle joins a recording that's on the shelf" {
     == ["in place", "in place", "in place", "S01E02.3.en.srt"]
 }
 
+test "a subtitle isn't left in a folder whose name differs from its recording's in case" {
+  stem = "Harbour Lights - S01E02 - Low Tide"
+  expect outcomes(["1x02.mkv", "season 01/{stem}.en.srt"]) == ["S01E02", "S01E02.2.en.srt"]
+  expect outcomes(["season 01/{stem}.mkv", "season 01/{stem.lower_ascii()}.en.srt"])
+    == ["in place", "in place"]
+}
+
 // Few enough names that a generated folder often has rivals, clashes and shared stems.
 const folders: [Str] = ["", "", "", "Season 2/", "Subs/", "Subs/French/"]
 
