@@ -51,9 +51,11 @@ pub fn Readings.allows(self, span: Span?) -> Bool {
   @all.all(reading => reading.span == span or reading.merit < best.merit)
 }
 
-// Whether the name could be this episode, but is surely another.
+// Whether the name could well be this episode, but is surely another.
 pub fn Readings.rejects(self, span: Span) -> Bool {
-  @verdict() is :sure(own) and own != span and @all.any(reading => reading.span == span)
+  @verdict() is :sure(own)
+    and own != span
+    and @all.any(reading => reading.span == span and reading.doubt is none)
 }
 
 // Whether the name's best readings, or its lack of any, rest on more than its first `count` tokens.

@@ -151,6 +151,11 @@ test "a subtitle stays if its neighbors give its name another meaning than its n
   expect_outcome("b/{name}.en.srt", others, "unlike_namesake")
 }
 
+test "an unknown language that makes a title doubtful doesn't part a subtitle from its namesake" {
+  others: [Text] = ["hl Room 101.mkv", "b/hl 6.mkv"]
+  expect_outcome("b/hl Room 101.ckb-IQ.srt", others, "S02E01.ckb-IQ.srt")
+}
+
 test "a language alone belongs to the nearest recording" {
   expect_outcome("French/Dutch.srt", ["French/6.mkv", "2.mkv"], "S01E06.Dutch.srt")
 }
