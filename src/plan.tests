@@ -1,3 +1,4 @@
+import random
 import ./samples { after_moves, outcomes, sample_guide }
 
 test "a season and episode has to be in the guide" {
@@ -133,4 +134,68 @@ test "no two recordings end up with the same number" (picks: Picks) {
     label = path.split_text(" - ").get(1) else continue
     for episode in label[3..].split('-') { expect seen.add("{label[..3]}{episode}") }
   }
+}
+
+// These add the shelf's own folders and names, episodes' own folders, and names that tie.
+const tangled_folders: [Str] = [
+  "", "", "", "a/", "Subs/", "French/", "Season 01/", "Season 01/", "Season 01/Subs/", "Season 2/",
+  "S01E02/", "S01E02/Subs/", "Subs/2/",
+]
+
+const tangled_stems: [Str] = [
+  "2",
+  "03",
+  "02 Salvage",
+  "100",
+  "102",
+  "106",
+  "S01E02",
+  "1x01-02",
+  "tide",
+  "English",
+  "video",
+  "Harbour Lights - S01E02 - Low Tide",
+]
+
+const tangled_endings: [Str] = [
+  ".mkv", ".mkv", ".mkv", ".avi", ".srt", ".en.srt", "_pt-BR.srt", ".odd one.srt", " Salvage.srt",
+]
+
+fn tangled_folder(seed: u64) -> Listing {
+  var rng = random.new(seed)
+  paths = List.filled_by(2 + rng.below(9), _ => {
+    folder = tangled_folders[rng.below(tangled_folders.size)]
+    stem = tangled_stems[rng.below(tangled_stems.size)]
+    folder + stem + tangled_endings[rng.below(tangled_endings.size)]
+  })
+
+  Listing { files: Set.of(paths).keys().sorted() }
+}
+
+test "a tangled folder ends the same way wherever a run is cut short" (seed: u64) {
+  listing = tangled_folder(seed)
+  count = make_plan(sample_guide(), listing).moves().size
+  finished = after_moves(listing, count)
+  for cut in 1..=count {
+    expect after_moves(after_moves(listing, cut), listing.files.size).files == finished.files
+  }
+}
+
+test "after a run, every subtitle is beside a recording, or was reported as staying" (seed: u64) {
+  listing = tangled_folder(seed)
+  staying = make_plan(sample_guide(), listing).staying.map(entry => entry.file.path())
+  finished = after_moves(listing, listing.files.size).files
+  expect staying.all(path => finished.has(path))
+
+  recordings = finished.filter(path => not path.ends_with(".srt") and not staying.has(path))
+  for path in finished {
+    is_beside = recordings.any(recording => path.starts_with("{recording.cut_last('.').0}."))
+    expect staying.has(path) or is_beside
+  }
+}
+
+test "subtitles never change what becomes of a recording" (seed: u64) {
+  files = tangled_folder(seed).files.sorted_by(path => path.ends_with(".srt"))
+  count = files.count(path => not path.ends_with(".srt"))
+  expect outcomes(files)[..count] == outcomes(files[..count])
 }
