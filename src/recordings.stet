@@ -5,7 +5,7 @@ import ./marked { take_marked }
 import ./readings { Readings }
 import ./span { Span }
 import ./tokens { tokenize }
-import ./verdict { Doubt, Reading, is_clear }
+import ./verdict { Doubt, Reading, is_clear, is_tie }
 
 pub type Outcome = in_place(Span) | shelve(Span) | stay(Doubt)
 
@@ -20,6 +20,12 @@ pub type Recording {
   claim if @outcome is :shelve(span) { is_clear(@readings, span) }
 
 pub fn Recording.new(guide: Guide, take file: File, take readings: Readings) -> Recording {
+  claim result.file == file
+
+  // Unless it's on the shelf already, it keeps all of its readings, and a tie stays.
+  claim result.outcome is :in_place(_) or result.readings == readings.all
+  claim if is_tie(readings.all) { result.outcome is not :shelve(_) }
+
   if shelved_as(guide, file) is some(span) {
     return Recording { file, home: file, readings: [], outcome: :in_place(span) }
   }

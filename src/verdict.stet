@@ -71,16 +71,33 @@ pub data Reading { span: Span, schemes: List<Scheme>, merit: Merit, doubt: Doubt
 
 pub type Verdict = sure(Span) | unsure(Doubt)
 
+// The order that README.md gives. It's spelled out, so that it doesn't rest on that of the fields.
+pub spec fn outranks(a: Merit, b: Merit) -> Bool {
+  if a.parts != b.parts { return a.parts > b.parts }
+  if a.is_in_named_season != b.is_in_named_season { return a.is_in_named_season }
+  if a.neighbors != b.neighbors { return a.neighbors > b.neighbors }
+  a.closeness > b.closeness
+}
+
 pub spec fn beats_the_rest(readings: [Reading], at: Int) -> Bool {
   0 <= at < readings.size
     and (every other in 0..readings.size {
-      other == at or readings[other].merit < readings[at].merit
+      other == at or outranks(readings[at].merit, readings[other].merit)
     })
 }
 
 pub spec fn is_clear(readings: [Reading], span: Span) -> Bool {
   any at in 0..readings.size {
     beats_the_rest(readings, at) and readings[at].span == span and readings[at].doubt is none
+  }
+}
+
+// Whether two readings are equally good, and none is better.
+pub spec fn is_tie(readings: [Reading]) -> Bool {
+  any a in 0..readings.size, b in 0..readings.size {
+    a != b
+      and readings[a].merit == readings[b].merit
+      and (every other in readings { not outranks(other.merit, readings[a].merit) })
   }
 }
 
@@ -91,6 +108,8 @@ pub fn judge(readings: [Reading]) -> Verdict {
       result == :sure(readings[at].span)
     }
   }
+
+  claim if is_tie(readings) { result == :unsure(:tie) }
 
   best = readings.find_max_by(reading => reading.merit) else return :unsure(:no_reading)
   for at, reading in readings {
