@@ -1,11 +1,14 @@
 // Takes paths apart, and builds the consistent names. Every path is relative to the user's folder.
 import unicode
 import ./guide { Guide }
-import ./span { Span, specials }
+import ./span { Span, label_of, specials }
 
 // A name may have 255 bytes on most disks. These leave room for language marks and an extension.
 const max_stem_bytes = 180
 const max_series_bytes = 100
+
+// A name doesn't start or end with these. A leading dot would hide the file.
+const edges = ascii_set(" .-")
 
 const recording_extensions: [Str] = [
   "3gp", "asf", "avi", "divx", "dv", "dvr-ms", "flv", "m2t", "m2ts", "m4v", "mkv", "mov", "mp4",
@@ -49,18 +52,40 @@ pub fn File.is_at(self, place: File) -> Bool {
   @folder == place.folder and path_key(@name()) == path_key(place.name())
 }
 
-// Where a recording of this span belongs.
+// Whether a path is in this span's season folder, with a name such as "Series - S01E02 - Title".
+pub spec fn is_named_for(place: File, span: Span) -> Bool {
+  season = "Season ".bytes + zero_padded(span.season, 2)
+  place.folder.bytes == (if span.season == 0 { "Specials".bytes } else { season })
+    and (any at in 0..=place.stem.size { has_label_at(place.stem.bytes, label_of(span), at) })
+}
+
+// The label is set off from what's around it, so that no digit can run into its numbers.
+spec fn has_label_at(stem: [u8], label: [u8], at: Int) -> Bool {
+  appears_at(stem, label, at)
+    and (at == 0 or appears_at(stem, " - ", at - 3))
+    and (at + label.size == stem.size or appears_at(stem, " - ", at + label.size))
+}
+
+// Where a recording of this span belongs. Only the series and the title are ever cut short.
 pub fn shelf_place(guide: Guide, span: Span, extension: Str) -> File {
-  series = portable(guide.series).first_bytes(max_series_bytes)
-  stem = portable("{series} - {span.label()} - {guide.title_of(span)}")
+  claim is_named_for(result, span)
+
+  series = portable(guide.series).trim_chars(edges).first_bytes(max_series_bytes)
+  start = if series.is_empty() { "" } else { "{series} - " }
+  label = span.label()
+  room = max_stem_bytes - start.size - label.size - " - ".size
+  title = portable(guide.title_of(span)).first_bytes(room).trim_end_chars(edges)
+  end = if title.is_empty() { "" } else { " - {title}" }
+  stem = start + label + end
+  prove has_label_at(stem.bytes, label_of(span), start.size)
   File {
     folder: if span.season == specials { "Specials" } else { "Season {span.season.zero_pad(2)}" },
-    stem: portable(stem.first_bytes(max_stem_bytes)),
+    stem,
     extension: extension.lower_ascii(),
   }
 }
 
-// Leaves out what some disks don't allow in a name, and a leading dot, which would hide the file.
+// Leaves out what some disks don't allow in a name.
 fn portable(text: Str) -> Text {
   var kept = ""
   spaced = text.replace(": ", " - ")
@@ -73,5 +98,5 @@ fn portable(text: Str) -> Text {
     }
   }
 
-  kept.trim_chars(ascii_set(" .-"))
+  kept
 }

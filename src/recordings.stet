@@ -1,5 +1,5 @@
 // Decides what becomes of each recording.
-import ./file_names { File, path_key, shelf_place }
+import ./file_names { File, is_named_for, path_key, shelf_place }
 import ./guide { Guide }
 import ./marked { take_marked }
 import ./readings { Readings }
@@ -19,12 +19,20 @@ pub type Recording {
   // Only a reading that's better than all the others is acted on.
   claim if @outcome is :shelve(span) { is_clear(@readings, span) }
 
+  // Its new name has that reading's numbers, and without a new name it doesn't move.
+  claim if @outcome is :shelve(span) { is_named_for(@home, span) } else { @home == @file }
+
 pub fn Recording.new(guide: Guide, take file: File, take readings: Readings) -> Recording {
   claim result.file == file
 
   // Unless it's on the shelf already, it keeps all of its readings, and a tie stays.
   claim result.outcome is :in_place(_) or result.readings == readings.all
   claim if is_tie(readings.all) { result.outcome is not :shelve(_) }
+
+  // It only counts as being on the shelf if it has its consistent name.
+  claim if result.outcome is :in_place(span) {
+    path_key(shelf_place(guide, span, file.extension).path()) == path_key(file.path())
+  }
 
   if shelved_as(guide, file) is some(span) {
     return Recording { file, home: file, readings: [], outcome: :in_place(span) }

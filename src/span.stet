@@ -50,7 +50,25 @@ pub fn Span.contains(self, other: Span) -> Bool {
   @season == other.season and @has(other.first) and @has(other.last())
 }
 
+// S01E02, or S01E02-E03 for a double.
+pub spec fn label_of(span: Span) -> [u8] {
+  second = if span.is_double { "-E".bytes + zero_padded(span.first + 1, 2) } else { [] }
+  "S".bytes + zero_padded(span.season, 2) + "E".bytes + zero_padded(span.first, 2) + second
+}
+
+// A label can't be mistaken for that of any other episode or double.
+pub proof fn labels_differ(a: Span, b: Span) {
+  claim if label_of(a) == label_of(b) { a == b }
+
+  number_reads_back(a.season, 2)
+  number_reads_back(b.season, 2)
+  number_reads_back(a.first, 2)
+  number_reads_back(b.first, 2)
+}
+
 pub fn Span.label(self) -> Text {
+  claim result.bytes == label_of(self)
+
   start = "S{@season.zero_pad(2)}E{@first.zero_pad(2)}"
   if @is_double { "{start}-E{@last().zero_pad(2)}" } else { start }
 }
