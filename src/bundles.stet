@@ -8,12 +8,45 @@ pub data SubtitleMove { from: File, marks: Text, to: File }
 
 // A recording, and the subtitles that aren't beside its home yet.
 pub type Bundle { pub readonly recording: Recording, pub readonly subtitles: List<SubtitleMove> }
-  claim every subtitle in @subtitles { is_beside(subtitle.to, @recording.home, subtitle.marks) }
+  claim end_beside(@subtitles, @recording.home)
 
-spec fn is_beside(subtitle: File, recording: File, marks: Str) -> Bool {
+spec fn end_beside(moves: [SubtitleMove], home: File) -> Bool {
+  every move in moves {
+    is_beside(move.to, home, move.marks) and move.to.extension == move.from.extension
+  }
+}
+
+// It has the recording's folder and whole name, then perhaps a number, and then all of its marks.
+pub spec fn is_beside(subtitle: File, recording: File, marks: Str) -> Bool {
   subtitle.folder == recording.folder
-    and subtitle.stem.starts_with(recording.stem)
-    and subtitle.stem.ends_with(marks)
+    and (subtitle.stem.bytes == recording.stem.bytes + marks.bytes
+      or (any number: Int {
+        subtitle.stem.bytes
+          == recording.stem.bytes + ".".bytes + signed_decimal(number) + marks.bytes
+      }))
+}
+
+pub spec fn is_already_beside(subtitle: Subtitle, recording: File) -> Bool {
+  any place: File {
+    is_beside(place, recording, subtitle.marks) and subtitle.file.is_at(place)
+  }
+}
+
+pub spec fn is_among(subtitle: Subtitle, moves: [SubtitleMove]) -> Bool {
+  any move in moves { move.from == subtitle.file and move.marks == subtitle.marks }
+}
+
+// No subtitle is left behind, and each keeps its marks.
+pub spec fn bring_all(moves: [SubtitleMove], subtitles: [Subtitle], home: File) -> Bool {
+  every subtitle in subtitles {
+    is_among(subtitle, moves) or is_already_beside(subtitle, home)
+  }
+}
+
+pub spec fn bring_only(moves: [SubtitleMove], subtitles: [Subtitle]) -> Bool {
+  every move in moves {
+    any subtitle in subtitles { move.from == subtitle.file and move.marks == subtitle.marks }
+  }
 }
 
 // `taken` has the key of every path that's in use or promised, and gets those of the new names.
@@ -22,31 +55,69 @@ pub fn Bundle.new(
   subtitles: [Subtitle],
   edit taken: Set<Text>,
 ) -> Bundle {
-  home = recording.home
+  claim result.recording == recording
+  claim bring_all(result.subtitles, subtitles, recording.home)
+  claim bring_only(result.subtitles, subtitles)
+
   var moves = List<SubtitleMove>()
 
   // An .idx and its .sub only work while they have the same name, so they're numbered together.
-  for _, twins in subtitles.group_by(subtitle => (subtitle.file.folder, subtitle.file.stem)) {
-    var number = 1
-    while twins.any(twin => is_blocked(twin.file, place_beside(home, twin, number), taken)) {
-      number += 1
-    }
+  groups = subtitles.group_by(subtitle => (subtitle.file.folder, subtitle.file.stem)).values()
+  prove every subtitle in subtitles {
+    any twins in groups { twins.has(subtitle) }
+  }
 
-    for twin in twins {
-      to = place_beside(home, twin, number)
-      if twin.file.is_at(to) { continue }
-      taken.add(path_key(to.path()))
-      moves.push(SubtitleMove { from: twin.file, marks: twin.marks, to })
-    }
+  prove every twins in groups {
+    every twin in twins { subtitles.has(twin) }
+  }
+
+  for at, twins in groups {
+    invariant end_beside(moves, recording.home)
+    invariant bring_only(moves, subtitles)
+    invariant every i in 0..at { bring_all(moves, groups[i], recording.home) }
+
+    spec before = moves
+    more = move_together(recording.home, twins, edit taken)
+    moves += more
+    prove every move in before { moves.has(move) }
+    prove every move in more { moves.has(move) }
   }
 
   Bundle { recording, subtitles: moves }
 }
 
+fn move_together(home: File, twins: [Subtitle], edit taken: Set<Text>) -> List<SubtitleMove> {
+  claim end_beside(result, home) and bring_all(result, twins, home) and bring_only(result, twins)
+
+  var number = 1
+  while twins.any(twin => is_blocked(twin.file, place_beside(home, twin, number), taken)) {
+    number += 1
+  }
+
+  var moves = List<SubtitleMove>()
+  for at, twin in twins {
+    invariant end_beside(moves, home) and bring_only(moves, twins)
+    invariant every i in 0..at {
+      is_among(twins[i], moves) or is_already_beside(twins[i], home)
+    }
+
+    to = place_beside(home, twin, number)
+    if twin.file.is_at(to) {
+      prove is_already_beside(twin, home)
+      continue
+    }
+
+    taken.add(path_key(to.path()))
+    moves.push(SubtitleMove { from: twin.file, marks: twin.marks, to })
+  }
+
+  moves
+}
+
 // A second subtitle in the same language gets a number. That comes before the marks, since players
 // look for those at the end.
 fn place_beside(home: File, subtitle: Subtitle, number: Int) -> File {
-  claim is_beside(result, home, subtitle.marks)
+  claim is_beside(result, home, subtitle.marks) and result.extension == subtitle.file.extension
 
   counter = if number == 1 { "" } else { ".{number}" }
   File {
