@@ -1,12 +1,14 @@
 // Works out every move from the names in the folder, without touching the disk.
-import ./bundles { Bundle, Move, Subtitle }
+part assembly
+
+import ./bundles { Bundle, Move, Subtitle, is_already_beside, is_among }
 import ./file_names { File, path_key }
 import ./guide { Guide }
 import ./history { History }
 import ./neighbors { Name, read_together }
 import ./recordings { Recording, have_own_numbers, settle_clashes }
 import ./subtitle_folders { outermost_recording_folder }
-import ./subtitles { Owners }
+import ./subtitles { Owners, Pairing }
 import ./verdict { Doubt, Reading }
 
 // `others` are the folders and links, which are never moved but whose names are taken. The
@@ -20,7 +22,7 @@ pub data Listing {
   second_names: Map<Text, Text> = Map(),
 }
 
-pub data Staying { file: File, doubt: Doubt, readings: List<Reading> }
+pub data Staying { file: File, doubt: Doubt, readings: List<Reading> = [] }
 
 // Each bundle has something to move, and they're in the guide's order. `in_place` counts
 // recordings.
@@ -29,46 +31,41 @@ pub data Plan { bundles: List<Bundle> = [], staying: List<Staying> = [], in_plac
 pub fn Plan.moves(self) -> List<Move> { @bundles.flat_map(bundle => bundle.moves()) }
 
 pub fn make_plan(guide: Guide, listing: Listing) -> Plan {
+  // Every recording and subtitle in the folder gets a decision, and the plan carries those out.
+  claim any plan_recordings(_, _, _) returned recordings {
+    any pair_subtitles(_, _, _) returned subtitles {
+      carries_out(result, recordings, subtitles)
+        and have_own_numbers(recordings)
+        and recordings.map(recording => recording.file) == listing.recordings()
+        and subtitles.map(subtitle => subtitle.file) == listing.subtitles()
+    }
+  }
+
   var taken = Set.of((listing.files + listing.others).map(path => path_key(path)))
   recordings = plan_recordings(guide, listing, taken)
-  var plan = Plan {}
-  for path, shelved_path in listing.second_names {
-    file = File.at(path) else continue
-    plan.staying.push(Staying { file, doubt: :second_name(shelved_path), readings: [] })
+  subtitles = pair_subtitles(guide, listing, recordings)
+  Plan {
+    bundles: bundle_up(recordings, subtitles, edit taken),
+    staying: list_staying(listing, recordings, subtitles),
+    in_place: recordings.count(recording => recording.outcome is :in_place(_)),
   }
-
-  followers = pair_subtitles(guide, listing, recordings, edit plan.staying)
-  for at, recording in recordings {
-    match recording.outcome {
-      :shelve(_) => {}
-      :in_place(_) => plan.in_place += 1
-      :stay(doubt) => {
-        plan.staying.push(Staying { file: recording.file, doubt, readings: recording.readings })
-        for subtitle in followers[at] {
-          with_it: Doubt = :recording_stays(recording.file.path())
-          plan.staying.push(Staying { file: subtitle.file, doubt: with_it, readings: [] })
-        }
-
-        continue
-      }
-    }
-
-    bundle = Bundle(recording, followers[at], edit taken)
-    if recording.outcome is :shelve(_) or not bundle.subtitles.is_empty() {
-      plan.bundles.push(bundle)
-    }
-  }
-
-  plan.bundles.sort_by(
-    bundle => bundle.recording.span().map(span => (span.season, span.first)) else (0, 0)
-  )
-  plan.staying.sort_by(staying => staying.file.path())
-  plan
 }
 
 fn Listing.parsed(self) -> List<File> {
+  claim every path in @files {
+    if not @second_names.has(path) and File.at(path) is some(file) { result.has(file) }
+  }
+
+  claim every file in result {
+    any path in @files { File.at(path) == file }
+  }
+
   @files.filter(path => not @second_names.has(path)).filter_map(path => File.at(path))
 }
+
+fn Listing.recordings(self) -> List<File> { @parsed().filter(file => file.is_recording()) }
+
+fn Listing.subtitles(self) -> List<File> { @parsed().filter(file => file.is_subtitle()) }
 
 // The files in the same order, and after them their former names, which are neighbors too.
 fn Listing.with_former(self, files: [File]) -> List<File> {
@@ -84,8 +81,9 @@ fn Listing.name_of(self, file: File) -> Name {
 
 fn plan_recordings(guide: Guide, listing: Listing, taken: Set<Text>) -> List<Recording> {
   claim have_own_numbers(result)
+  claim result.map(recording => recording.file) == listing.recordings()
 
-  files = listing.parsed().filter(file => file.is_recording())
+  files = listing.recordings()
   readings = read_together(guide, listing.with_former(files).map(file => listing.name_of(file)))
   var recordings = List.filled_by(files.size, at => Recording(guide, files[at], readings[at]))
   for edit recording in recordings {
@@ -97,29 +95,23 @@ fn plan_recordings(guide: Guide, listing: Listing, taken: Set<Text>) -> List<Rec
   settle_clashes(recordings)
 }
 
-// Returns each recording's subtitles, and adds those that have no recording to `staying`.
-fn pair_subtitles(
-  guide: Guide,
-  listing: Listing,
-  recordings: [Recording],
-  edit staying: List<Staying>,
-) -> List<List<Subtitle>> {
+// What was decided for a subtitle.
+data Paired { file: File, pairing: Pairing, readings: List<Reading> }
+
+fn pair_subtitles(guide: Guide, listing: Listing, recordings: [Recording]) -> List<Paired> {
+  claim result.map(subtitle => subtitle.file) == listing.subtitles()
+
   // Recordings are neighbors to subtitles, but not the other way around, so that a subtitle from
   // elsewhere can't change how a recording is read.
-  files = listing.parsed().filter(file => file.is_subtitle())
+  files = listing.subtitles()
   neighbors = recordings.map(recording => recording.file)
   owners = Owners(recordings, listing.history, listing.name)
   unpacked = listing.with_former(files).map(file => owners.unpack(guide, file))
   names = (unpacked + listing.with_former(neighbors)).map(file => listing.name_of(file))
   readings = read_together(guide, names)
-
-  var followers = List.filled(recordings.size, List<Subtitle>())
-  for at, file in files {
-    match owners.pair(guide, file, readings[at]) {
-      :follows(owner, marks) => followers[owner].push(Subtitle { file, marks })
-      :stay(doubt) => staying.push(Staying { file, doubt, readings: readings[at].all })
-    }
-  }
-
-  followers
+  List.filled_by(files.size, at => Paired {
+    file: files[at],
+    pairing: owners.pair(guide, files[at], readings[at]),
+    readings: readings[at].all,
+  })
 }

@@ -87,8 +87,12 @@ pub spec fn have_own_numbers(recordings: [Recording]) -> Bool {
 pub fn settle_clashes(recordings: [Recording]) -> List<Recording> {
   claim have_own_numbers(result)
 
-  // Nothing is held back without a rival.
   claim result.size == recordings.size
+  claim every i in 0..recordings.size {
+    result[i].file == recordings[i].file and result[i].readings == recordings[i].readings
+  }
+
+  // Nothing is held back without a rival.
   claim every i in 0..recordings.size {
     result[i].outcome == recordings[i].outcome
       or (any j in 0..recordings.size {

@@ -1,0 +1,189 @@
+// Turns what was decided for each file into the plan's bundles and its list of files that stay.
+part of plan
+
+// Whether the plan does all that was decided for these files, and moves nothing else.
+spec fn carries_out(plan: Plan, recordings: [Recording], subtitles: [Paired]) -> Bool {
+  (every recording in recordings { has_recording(plan, recording) })
+    and (every subtitle in subtitles { has_subtitle(plan, subtitle, recordings) })
+    and (every bundle in plan.bundles { was_decided(bundle, recordings, subtitles) })
+}
+
+// A file that stays is listed with its reason and all of its readings.
+spec fn lists(staying: [Staying], file: File, doubt: Doubt, readings: [Reading]) -> Bool {
+  any entry in staying {
+    entry.file == file and entry.doubt == doubt and entry.readings == readings
+  }
+}
+
+spec fn has_recording(plan: Plan, recording: Recording) -> Bool {
+  match recording.outcome {
+    :stay(doubt) => lists(plan.staying, recording.file, doubt, recording.readings)
+    :shelve(_) => any bundle in plan.bundles { bundle.recording == recording }
+    :in_place(_) => true
+  }
+}
+
+spec fn has_subtitle(plan: Plan, subtitle: Paired, recordings: [Recording]) -> Bool {
+  match subtitle.pairing {
+    :stay(doubt) => lists(plan.staying, subtitle.file, doubt, subtitle.readings)
+    :follows(at, _) if at >= recordings.size => false
+    :follows(at, _) if recordings[at].outcome is :stay(_) => any entry in plan.staying {
+      entry.file == subtitle.file
+    }
+    :follows(at, marks) =>
+      is_brought(Subtitle { file: subtitle.file, marks }, recordings[at], plan.bundles)
+  }
+}
+
+spec fn is_brought(subtitle: Subtitle, recording: Recording, bundles: [Bundle]) -> Bool {
+  is_already_beside(subtitle, recording.home)
+    or (any bundle in bundles {
+      bundle.recording == recording and is_among(subtitle, bundle.subtitles)
+    })
+}
+
+spec fn was_decided(bundle: Bundle, recordings: [Recording], subtitles: [Paired]) -> Bool {
+  any at in 0..recordings.size {
+    bundle.recording == recordings[at]
+      and recordings[at].outcome is not :stay(_)
+      and (every move in bundle.subtitles { is_paired(subtitles, move.from, at, move.marks) })
+  }
+}
+
+spec fn is_paired(subtitles: [Paired], file: File, owner: Int, marks: Str) -> Bool {
+  any subtitle in subtitles {
+    subtitle.file == file
+      and subtitle.pairing is :follows(at, found)
+      and at == owner
+      and found == marks
+  }
+}
+
+// Returns a bundle for each recording that has anything to move.
+fn bundle_up(recordings: [Recording], subtitles: [Paired], edit taken: Set<Text>) -> List<Bundle> {
+  claim every bundle in result { was_decided(bundle, recordings, subtitles) }
+  claim every recording in recordings {
+    if recording.outcome is :shelve(_) {
+      any bundle in result { bundle.recording == recording }
+    }
+  }
+
+  claim every subtitle in subtitles {
+    if subtitle.pairing is :follows(at, marks) {
+      at < recordings.size
+        and (recordings[at].outcome is :stay(_)
+          or is_brought(Subtitle { file: subtitle.file, marks }, recordings[at], result))
+    }
+  }
+
+  followers = followers_of(recordings.size, subtitles)
+  var bundles = List<Bundle>()
+  for at, recording in recordings {
+    invariant every bundle in bundles { was_decided(bundle, recordings, subtitles) }
+    invariant every i in 0..at {
+      if recordings[i].outcome is :shelve(_) {
+        any bundle in bundles { bundle.recording == recordings[i] }
+      }
+    }
+
+    invariant every i in 0..at {
+      if recordings[i].outcome is not :stay(_) {
+        every follower in followers[i] { is_brought(follower, recordings[i], bundles) }
+      }
+    }
+
+    if recording.outcome is :stay(_) { continue }
+    bundle = Bundle(recording, followers[at], edit taken)
+    prove every move in bundle.subtitles { is_paired(subtitles, move.from, at, move.marks) }
+    prove was_decided(bundle, recordings, subtitles)
+    if recording.outcome is :shelve(_) or not bundle.subtitles.is_empty() { bundles.push(bundle) }
+  }
+
+  in_guide_order(bundles)
+}
+
+fn in_guide_order(bundles: [Bundle]) -> List<Bundle> {
+  claim every bundle in bundles { result.has(bundle) }
+  claim every bundle in result { bundles.has(bundle) }
+
+  bundles.sorted_by(
+    bundle => bundle.recording.span().map(span => (span.season, span.first)) else (0, 0)
+  )
+}
+
+// Returns the subtitles of each of `count` recordings.
+fn followers_of(count: Size, subtitles: [Paired]) -> List<List<Subtitle>> {
+  claim result.size == count
+  claim every subtitle in subtitles {
+    if subtitle.pairing is :follows(at, marks) {
+      at < count and result[at].has(Subtitle { file: subtitle.file, marks })
+    }
+  }
+
+  claim every at in 0..count {
+    every follower in result[at] { is_paired(subtitles, follower.file, at, follower.marks) }
+  }
+
+  var followers = List.filled(count, List<Subtitle>())
+  for done, subtitle in subtitles {
+    invariant followers.size == count
+    invariant every i in 0..done {
+      if subtitles[i].pairing is :follows(at, marks) {
+        at < count and followers[at].has(Subtitle { file: subtitles[i].file, marks })
+      }
+    }
+
+    invariant every at in 0..count {
+      every follower in followers[at] { is_paired(subtitles, follower.file, at, follower.marks) }
+    }
+
+    :follows(owner, marks) = subtitle.pairing else continue
+    followers[owner].push(Subtitle { file: subtitle.file, marks })
+  }
+
+  followers
+}
+
+fn list_staying(listing: Listing, recordings: [Recording], subtitles: [Paired]) -> List<Staying> {
+  claim every recording in recordings {
+    if recording.outcome is :stay(doubt) {
+      lists(result, recording.file, doubt, recording.readings)
+    }
+  }
+
+  claim every subtitle in subtitles {
+    match subtitle.pairing {
+      :stay(doubt) => lists(result, subtitle.file, doubt, subtitle.readings)
+      :follows(at, _) => at >= recordings.size
+        or recordings[at].outcome is not :stay(_)
+        or (any entry in result { entry.file == subtitle.file })
+    }
+  }
+
+  second_names = listing.second_names.filter_map((path, shelved_path) => Staying {
+    file: try File.at(path),
+    doubt: :second_name(shelved_path),
+  })
+
+  held = recordings.filter_map(recording => {
+    :stay(doubt) = recording.outcome else return none
+    Staying { file: recording.file, doubt, readings: recording.readings }
+  })
+
+  left = subtitles.filter_map(subtitle => match subtitle.pairing {
+    :stay(doubt) => Staying { file: subtitle.file, doubt, readings: subtitle.readings }
+    :follows(at, _) if recordings[at].outcome is :stay(_) => Staying {
+      file: subtitle.file,
+      doubt: :recording_stays(recordings[at].file.path()),
+    }
+    :follows(_, _) => none
+  })
+
+  in_path_order(second_names + held + left)
+}
+
+fn in_path_order(staying: [Staying]) -> List<Staying> {
+  claim every entry in staying { result.has(entry) }
+
+  staying.sorted_by(entry => entry.file.path())
+}
