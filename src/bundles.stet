@@ -133,8 +133,28 @@ fn is_blocked(from: File, to: File, taken: Set<Text>) -> Bool {
 
 pub data Move { from: Text, to: Text }
 
-// The recording comes first, so that a subtitle is never on the shelf without it.
+pub spec fn Bundle.has_move(self, from: Str, to: Str) -> Bool {
+  (@recording.outcome is :shelve(_)
+      and from == @recording.file.path()
+      and to == @recording.home.path())
+    or (any subtitle in @subtitles { from == subtitle.from.path() and to == subtitle.to.path() })
+}
+
 pub fn Bundle.moves(self) -> List<Move> {
+  claim every move in result { @has_move(move.from, move.to) }
+  claim every subtitle in @subtitles {
+    any move in result {
+      move.from == subtitle.from.path() and move.to == subtitle.to.path()
+    }
+  }
+
+  // The recording comes first, so that a subtitle is never on the shelf without it.
+  claim if @recording.outcome is :shelve(_) {
+    result.size > 0
+      and result[0].from == @recording.file.path()
+      and result[0].to == @recording.home.path()
+  }
+
   var moves =
     @subtitles.map(subtitle => Move { from: subtitle.from.path(), to: subtitle.to.path() })
   if @recording.outcome is :shelve(_) {

@@ -67,17 +67,33 @@ fn is_hidden(path: Str) -> Bool {
   name.starts_with(".") or name is "lost+found" | "$RECYCLE.BIN" | "System Volume Information"
 }
 
+spec fn was_renamed(from: Str, to: Str) -> Bool {
+  any io.Folder.rename_new(_, source, target, _, _) returned _ { source == from and target == to }
+}
+
 // `was_undone` is false if some of the bundle's files couldn't be put back.
 pub data NotShelved { cause: io.Error, was_undone: Bool }
 
 // Moves a recording and its subtitles. If one of them can't be moved, it puts the others back.
 pub fn shelve(folder: io.Folder, bundle: Bundle) {
+  claim before io.Folder.rename_new(_, from, to, _, _) {
+    bundle.has_move(from, to) or (io.Folder.rename_new failed _ and bundle.has_move(to, from))
+  }
+
+  claim if succeeds {
+    io.Folder.rename_new never failed
+      and (every move in bundle.moves() { was_renamed(move.from, move.to) })
+  }
+
   folder.make_folders(bundle.recording.home.folder) catch cause {
     fail NotShelved { cause, was_undone: true }
   }
 
   moves = bundle.moves()
   for at, move in moves {
+    invariant io.Folder.rename_new never failed
+    invariant every i in 0..at { was_renamed(moves[i].from, moves[i].to) }
+
     folder.rename_new(move.from, move.to) catch cause {
       // A failing disk may report an error for a rename that it has made.
       may_have_moved = cause.reason is :other

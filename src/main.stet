@@ -7,7 +7,7 @@ import system
 import ./bundles { Bundle }
 import ./disk
 import ./guide { Guide }
-import ./plan { make_plan }
+import ./plan { Plan, make_plan }
 import ./report
 
 // Matches recordings to an episode guide, and previews season folders for them.
@@ -36,6 +36,22 @@ claim before io.Folder.save(_, name, _, _, _) { name == ".shelve-history.json" }
 // Nothing moves until the old names are safely written down.
 claim before io.Folder.rename_new(_, _, _, _, _) { io.Folder.save returned _ }
 
+// Each rename is a move of the plan that was printed, or takes one back after a rename has failed.
+claim before io.Folder.rename_new(_, from, to, _, _) {
+  any make_plan(_, _) returned plan {
+    was_printed(plan)
+      and (any bundle in plan.bundles {
+        bundle.has_move(from, to) or (io.Folder.rename_new failed _ and bundle.has_move(to, from))
+      })
+  }
+}
+
+spec fn was_printed(plan: Plan) -> Bool {
+  any report.describe(_, described) returned text {
+    described == plan and (any io.write_stdout(printed) returned _ { printed == text.bytes })
+  }
+}
+
 fn complain(message: Str) { Log.line("shelve: {system.unquoted_line(message)}") }
 
 fn preview(episodes: Guide, path: Path) -> u8 {
@@ -49,6 +65,15 @@ fn preview(episodes: Guide, path: Path) -> u8 {
 }
 
 fn apply(episodes: Guide, path: Path) -> u8 {
+  // It only reports success if every bundle of the plan was shelved.
+  claim if succeeds and result == 0 {
+    disk.shelve never failed and any make_plan(_, _) returned plan {
+      every bundle in plan.bundles {
+        any disk.shelve(_, shelved) returned _ { shelved == bundle }
+      }
+    }
+  }
+
   folder = io.Folder.open_to_edit(path)
   _lock = folder.lock()
   listing = disk.list(path, folder)
@@ -60,7 +85,14 @@ fn apply(episodes: Guide, path: Path) -> u8 {
   }
 
   var shelved = List<Bundle>()
-  for bundle in plan.bundles {
+  for at, bundle in plan.bundles {
+    invariant shelved.size <= at
+    invariant if shelved.size == at {
+      disk.shelve never failed and every i in 0..at {
+        any disk.shelve(_, done) returned _ { done == plan.bundles[i] }
+      }
+    }
+
     disk.shelve(folder, bundle) catch e {
       advice = if e.was_undone { "" } else { " (run this again to bring its files together)" }
       complain("couldn't shelve {bundle.recording.file.path()}: {e.cause}{advice}")
