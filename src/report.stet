@@ -2,7 +2,8 @@
 import printf
 import ./bundles { Bundle }
 import ./guide { Guide }
-import ./plan { Plan }
+import ./plan { Plan, Staying }
+import ./span { label_of }
 import ./verdict { Doubt, Reading, Scheme }
 
 // The season folders with what goes in them, and then the files that stay.
@@ -63,35 +64,82 @@ fn bundle_lines(guide: Guide, bundle: Bundle) -> List<Text> {
   lines
 }
 
+// Whether one of these lines offers this reading's episode.
+spec fn offers(lines: [Text], reading: Reading) -> Bool {
+  any line in lines {
+    line.bytes.starts_with("    maybe ".bytes + label_of(reading.span) + " ".bytes)
+  }
+}
+
+// Whether some lines in a row give this file's path, a reason, and then each of its readings.
+spec fn shows(lines: [Text], staying: Staying) -> Bool {
+  any at in 0..lines.size {
+    at + 2 + staying.readings.size <= lines.size
+      and lines[at].bytes == "  ".bytes + staying.file.path().bytes
+      and (every reading in staying.readings {
+        offers(lines[at + 2..at + 2 + staying.readings.size], reading)
+      })
+  }
+}
+
 fn staying_lines(guide: Guide, plan: Plan) -> List<Text> {
+  claim every staying in plan.staying { shows(result, staying) }
+
   if plan.staying.is_empty() { return [] }
   var lines: List<Text> = ["Staying where they are"]
-  for staying in plan.staying {
+  for at, staying in plan.staying {
+    invariant every i in 0..at { shows(lines, plan.staying[i]) }
+
+    spec before = lines
+    maybes = maybe_lines(guide, staying.readings)
     lines.push("  {staying.file.path()}")
     lines.push("    why   {reason(staying.doubt)}")
-    for reading in best_first(staying.readings) {
-      lines.push("    maybe {explain(guide, reading)}")
+    lines += maybes
+    prove lines[before.size + 2..before.size + 2 + staying.readings.size] == maybes
+    prove shows(lines, staying)
+    prove every i in 0..at { shows(lines, plan.staying[i]) } by {
+      still_shows(before, lines, plan.staying[i])
     }
   }
 
+  spec listed = lines
   lines.push("")
+  prove every staying in plan.staying { shows(lines, staying) } by {
+    still_shows(listed, lines, staying)
+  }
+
   lines
 }
 
+proof fn still_shows(lines: [Text], longer: [Text], staying: Staying) {
+  claim if lines.is_prefix_of(longer) and shows(lines, staying) { shows(longer, staying) }
+}
+
+fn maybe_lines(guide: Guide, readings: [Reading]) -> List<Text> {
+  claim result.size == readings.size and (every reading in readings { offers(result, reading) })
+
+  best_first(readings).map(reading => "    maybe {explain(guide, reading)}")
+}
+
 fn best_first(readings: [Reading]) -> List<Reading> {
+  claim result.size == readings.size and (every reading in readings { result.has(reading) })
+
   var sorted = copy readings
   sorted.sort_with((a, b) => a.merit > b.merit)
   sorted
 }
 
 fn explain(guide: Guide, reading: Reading) -> Text {
-  episode = "{reading.span.label()} {guide.title_of(reading.span)}"
+  claim result.bytes.starts_with(label_of(reading.span) + " ".bytes)
+
+  title = guide.title_of(reading.span).trim_end()
   var grounds = reading.schemes.map(scheme => scheme_name(scheme)).join(" + ")
   if reading.merit.neighbors > 0 {
     grounds += ", like {reading.merit.neighbors.with_noun("neighbor", "neighbors")}"
   }
 
-  "{episode.trim()} (by {grounds})"
+  label = reading.span.label()
+  if title.is_empty() { "{label} (by {grounds})" } else { "{label} {title} (by {grounds})" }
 }
 
 fn scheme_name(scheme: Scheme) -> Text {
