@@ -1,4 +1,6 @@
 // Finds the recording that each subtitle belongs to, and its language marks.
+part owners
+
 import ./file_names { File, path_key, split_path }
 import ./guide { Guide }
 import ./history { History }
@@ -17,69 +19,6 @@ import ./tokens { is_word_at, tokenize }
 import ./verdict { Doubt }
 
 pub type Pairing = follows(recording: Size, marks: Text) | stay(Doubt)
-
-// Looks recordings up by their episodes and by their names: former, present and planned. Those are
-// the same however far an earlier run has got. `top_name` is the name of the folder that's being
-// shelved.
-pub type Owners {
-  recordings: [Recording],
-  top_name: Text,
-  by_stem: Map<Text, Size> = Map(),
-  // in any folder, with the season that it gives
-  by_name: Map<Text, List<(Size, Number?)>> = Map(),
-  by_folder: Map<Text, Set<Size>> = Map(),
-  by_span: Map<Span, Size> = Map(),
-}
-
-pub fn Owners.new(recordings: [Recording], history: History, take top_name: Text) -> Owners {
-  var owners = Owners { recordings, top_name }
-  for at, recording in recordings {
-    if recording.span() is some(span) { owners.by_span[span] = at }
-  }
-
-  // A later name replaces an earlier one. So of two recordings that were once "03.mkv", the newer
-  // has the subtitles. A present name beats a former one, and of "a.mkv" and "a.mp4", the one
-  // that's in place has them.
-  by_path = Map.of_pairs(List.filled_by(recordings.size, at => (recordings[at].file.path(), at)))
-  for path, _ in history.former_paths {
-    at = by_path.get(path) else continue
-    for file in history.former_names(recordings[at].file) { owners.add_name(file, at) }
-  }
-
-  for at, recording in recordings {
-    if recording.outcome is :shelve(_) { owners.add_name(recording.home, at) }
-  }
-
-  for is_in_place in [false, true] {
-    for at, recording in recordings {
-      if (recording.outcome is :in_place(_)) == is_in_place { owners.add_name(recording.file, at) }
-    }
-  }
-
-  owners
-}
-
-fn Owners.add_name(edit self, file: File, at: Size) {
-  @by_stem[stem_key(file.folder, file.stem)] = at
-  @by_name.get_or_insert(path_key(file.stem), []).push((at, season_of_folder(file.folder)))
-  @by_folder.get_or_insert(file.folder, Set()).add(at)
-}
-
-fn stem_key(folder: Str, stem: Str) -> Text { path_key("{folder}/{stem}") }
-
-// The recording with this name in the first of these folders that has one.
-fn Owners.named(self, stem: Str, folders: [Text]) -> Size? {
-  for folder in folders {
-    if @by_stem.get(stem_key(folder, stem)) is some(at) { return at }
-  }
-
-  none
-}
-
-fn Owners.only_recording(self, folder: Str) -> Size? {
-  all = try @by_folder.get(folder)
-  if all.size == 1 { all.keys()[0] } else { none }
-}
 
 // A subtitle such as 2_English.srt in `folder`, which is one episode's own.
 data Track { folder: Text, marks: Text }
