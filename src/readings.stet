@@ -9,7 +9,7 @@ import ./series { series_words, take_series }
 import ./span { Number, Span, specials }
 import ./tokens { Token, tokenize }
 import ./words { Word, words_in }
-import ./verdict { Doubt, Hit, Merit, Part, Reading, Scheme, Verdict, judge }
+import ./verdict { Doubt, Hit, Merit, Part, Reading, Scheme, Verdict, is_tie, judge }
 
 // An objection keeps the file where it is, however good its readings are. The misses are what
 // its number would mean in other schemes, if the guide had those episodes.
@@ -46,9 +46,11 @@ pub fn Readings.verdict(self) -> Verdict {
 
 // Whether no other episode suits the name as well as this one does.
 pub fn Readings.allows(self, span: Span?) -> Bool {
+  claim if is_tie(@all) { not result }
+
   if @objection is not none { return false }
-  best = @all.max_by(reading => reading.merit) else return true
-  @all.all(reading => reading.span == span or reading.merit < best.merit)
+  best = @all.find_max_by(reading => reading.merit) else return true
+  @all[best].span == span and judge(@all) != :unsure(:tie)
 }
 
 // Whether the name could well be this episode, but is surely another.

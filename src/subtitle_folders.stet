@@ -39,9 +39,14 @@ pub fn with_folder_marks(path: Str, own: Str) -> Text {
 // Where the recordings of a folder's subtitles may lie, nearest first. For a/Subs/English, that's
 // the folder itself, a/Subs and a.
 pub fn recording_folders(folder: Str) -> List<Text> {
+  claim every above in result { folder.bytes.starts_with(above.bytes) }
+
   var folders: List<Text> = [folder]
   var path = folder
   loop {
+    invariant folder.bytes.starts_with(path.bytes)
+    invariant every above in folders { folder.bytes.starts_with(above.bytes) }
+
     (above, name) = split_path(path)
     if not is_subtitle_folder(name) { return folders }
     folders.push(above)
@@ -56,9 +61,14 @@ pub fn outermost_recording_folder(folder: Str) -> Text {
 
 // The folder above each Subs folder on this path, nearest first.
 pub fn above_subs_folders(folder: Str) -> List<Text> {
+  claim every above in result { folder.bytes.starts_with(above.bytes) }
+
   var folders = List<Text>()
   var path = folder
   while not path.is_empty() {
+    invariant folder.bytes.starts_with(path.bytes)
+    invariant every above in folders { folder.bytes.starts_with(above.bytes) }
+
     (above, name) = split_path(path)
     if mentions_subs(name) { folders.push(above) }
     path = above

@@ -16,7 +16,7 @@ import ./subtitle_folders {
   recording_folders, with_folder_marks,
 }
 import ./tokens { is_word_at, tokenize }
-import ./verdict { Doubt }
+import ./verdict { Doubt, is_clear, is_tie }
 
 pub type Pairing = follows(recording: Size, marks: Text) | stay(Doubt)
 
@@ -24,6 +24,8 @@ pub type Pairing = follows(recording: Size, marks: Text) | stay(Doubt)
 data Track { folder: Text, marks: Text }
 
 fn Owners.track(self, guide: Guide, file: File) -> Track? {
+  claim if result is some(track) { file.folder.bytes.starts_with(track.folder.bytes) }
+
   (number, rest) = file.stem.cut('_')
   if not is_track_number(number) { return none }
   candidates = recording_folders(file.folder) + above_subs_folders(file.folder)
@@ -68,9 +70,79 @@ pub fn Owners.unpack(self, guide: Guide, file: File) -> File {
   File { ..file, folder: above, stem: "{name}.{marks.trim_start_chars(separators)}" }
 }
 
+spec fn Owners.is_called(self, at: Int, stem: Str) -> Bool {
+  has_stem(@aliases, at, path_key(stem))
+    or (any folder: Text { has_key(@aliases, at, stem_key(folder, stem)) })
+}
+
+// Whether this stem starts with one of the recording's names. If the stem is a tie, the rest of it
+// mustn't be what makes it one, unless that start is the recording's name on the shelf.
+spec fn Owners.is_namesake(self, at: Int, stem: Str, readings: Readings) -> Bool {
+  any start: Text, rest: Text {
+    is_cut(stem, start, rest)
+      and @is_called(at, start)
+      and (not is_tie(readings.all)
+        or not rest_points_to_episode(start, rest, readings)
+        or @recordings.get(at)?.home.stem == start)
+  }
+}
+
+spec fn is_cut(stem: Str, start: Str, rest: Str) -> Bool {
+  stem.bytes == start.bytes + rest.bytes
+    and start.size > 0
+    and (rest.size == 0 or separators.has(rest.bytes[0]))
+}
+
+// Whether it's the only recording in this folder, or in one above it.
+spec fn Owners.is_alone_above(self, at: Int, folder: Str) -> Bool {
+  any above: Text {
+    folder.bytes.starts_with(above.bytes) and @is_alone_in(at, above)
+  }
+}
+
+// Whether one reading is better than all the others, and is this recording's episode.
+spec fn Owners.is_read_as(self, at: Int, readings: Readings) -> Bool {
+  readings.objection is none
+    and @recordings.get(at) is some(recording)
+    and recording.span() is some(span)
+    and is_clear(readings.all, span)
+}
+
+spec fn Owners.may_follow(self, at: Int, name: File, readings: Readings) -> Bool {
+  @is_namesake(at, name.stem, readings)
+    or (is_only_marks(name.stem) and @is_alone_above(at, name.folder))
+    or @is_read_as(at, readings)
+}
+
+spec fn Owners.owns_folder(self, at: Int, folder: Str, readings: Readings) -> Bool {
+  @is_alone_in(at, folder) or @is_called(at, @folder_name(folder)) or @is_read_as(at, readings)
+}
+
+spec fn Owners.starts_name_beside(self, at: Int, file: File) -> Bool {
+  any start: Text, rest: Text {
+    is_cut(file.stem, start, rest) and has_key(@aliases, at, stem_key(file.folder, start))
+  }
+}
+
+// A tie that stays is reported as one, unless the name has a worse fault.
+spec fn names_tie(pairing: Pairing, readings: Readings) -> Bool {
+  :stay(doubt) = pairing else return true
+  not is_tie(readings.all) or doubt == (readings.objection else :tie)
+}
+
 // A subtitle goes with the recording that its name or its folder ties it to, or else with the one
 // of its episode. The readings are those of its unpacked name.
 pub fn Owners.pair(self, guide: Guide, file: File, readings: Readings) -> Pairing {
+  claim if result is :follows(at, _) {
+    if @track(guide, file) is some(track) {
+      @starts_name_beside(at, file) or @owns_folder(at, track.folder, readings)
+    } else {
+      @is_namesake(at, file.stem, readings) or @may_follow(at, @unpack(guide, file), readings)
+    }
+  }
+
+  claim names_tie(result, readings)
+
   pairing = if @track(guide, file) is some(track) {
     for (start, rest) in cuts(file.stem) {
       if @named(start, [file.folder]) is some(at) { return :follows(at, as_written(rest)) }
@@ -95,6 +167,11 @@ pub fn Owners.pair(self, guide: Guide, file: File, readings: Readings) -> Pairin
 }
 
 fn Owners.pair_track(self, track: Track, readings: Readings) -> Pairing {
+  claim names_tie(result, readings)
+  claim if result is :follows(at, marks) {
+    marks == track.marks and @owns_folder(at, track.folder, readings)
+  }
+
   places = [track.folder] + recording_folders(split_path(track.folder).0)
   at = @only_recording(track.folder)
     else @named(@folder_name(track.folder), places)
@@ -107,6 +184,9 @@ fn Owners.pair_track(self, track: Track, readings: Readings) -> Pairing {
 }
 
 fn Owners.pair_by_name(self, guide: Guide, name: File, readings: Readings) -> Pairing {
+  claim names_tie(result, readings)
+  claim if result is :follows(at, _) { @may_follow(at, name, readings) }
+
   folders = recording_folders(name.folder)
   for folder in folders {
     if @namesake(guide, folder, name.stem, readings) is some((at, marks)) {
@@ -137,6 +217,8 @@ fn phrases(guide: Guide, span: Span?) -> List<Text> {
 
 // Each way to cut a stem into a recording's name and what follows it, longest name first.
 fn cuts(stem: Str) -> List<(Str, Str)> {
+  claim every cut in result { is_cut(stem, cut.0, cut.1) }
+
   var found = List<(Str, Str)>()
   for end in reverse 1..stem.size + 1 {
     if end == stem.size or separators.has(stem[end]) { found.push((stem[..end], stem[end..])) }
@@ -164,6 +246,8 @@ fn Owners.namesake(
   stem: Str,
   readings: Readings,
 ) -> (Size, Text)? {
+  claim if result is some((at, _)) { @is_namesake(at, stem, readings) }
+
   for (start, rest) in cuts(stem) {
     at = @named(start, [folder]) else continue
     recording = @recordings[at]
@@ -202,6 +286,8 @@ fn marks_after(guide: Guide, recording: Recording, stem: Str, end: Size) -> Text
 // Finds a namesake in any folder. A name such as "video" means nothing outside its own folder, and
 // one such as "03" means something else in each season's.
 fn Owners.distant_namesake(self, guide: Guide, name: File, readings: Readings) -> Size? {
+  claim if result is some(at) { @is_namesake(at, name.stem, readings) }
+
   for (start, rest) in cuts(name.stem) {
     everywhere = @by_name.get(path_key(start)) else continue
     alone = read_name(guide, start)
