@@ -22,6 +22,8 @@ fn without_subs(name: Str) -> Text {
 // Puts the marks of every folder on this path before a subtitle's own, outermost first. It leaves
 // out a mark that's there already, and any language if the subtitle has its own.
 pub fn with_folder_marks(path: Str, own: Str) -> Text {
+  claim result.ends_with(own)
+
   var given = ""
   for name in path.split('/') {
     if not is_subtitle_folder(name) { continue }

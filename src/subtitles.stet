@@ -25,6 +25,11 @@ data Track { folder: Text, marks: Text }
 
 fn Owners.track(self, guide: Guide, file: File) -> Track? {
   claim if result is some(track) { file.folder.bytes.starts_with(track.folder.bytes) }
+  claim if result is some(track)
+      and file.stem.cut('_').1 is some(rest)
+      and starts_mark(rest.bytes) {
+    track.marks.bytes == ".".bytes + rest.bytes
+  }
 
   (number, rest) = file.stem.cut('_')
   if not is_track_number(number) { return none }
@@ -36,6 +41,9 @@ fn Owners.track(self, guide: Guide, file: File) -> Track? {
 fn is_track_number(text: Str) -> Bool { text.size <= 2 and text.parse_digits(10) is not none }
 
 fn as_written(rest: Str) -> Text {
+  claim if is_dotted(rest) { result == rest }
+  claim if starts_mark(rest.bytes) { result.bytes == ".".bytes + rest.bytes }
+
   marks = rest.trim_start_chars(ascii_set(" ._-"))
   if marks.is_empty() { "" } else { ".{marks}" }
 }
@@ -124,6 +132,30 @@ spec fn Owners.starts_name_beside(self, at: Int, file: File) -> Bool {
   }
 }
 
+// Whether a recording in this folder is called `start`, and none there has a longer start of the
+// stem.
+spec fn Owners.is_longest_name(self, folder: Str, stem: Str, start: Str) -> Bool {
+  @has_name(folder, start)
+    and (every longer: Text {
+      if stem.bytes.starts_with(longer.bytes) and longer.size > start.size {
+        not @has_name(folder, longer)
+      }
+    })
+}
+
+spec fn Owners.has_name(self, folder: Str, stem: Str) -> Bool {
+  any alias in @aliases {
+    stem_key(alias.file.folder, alias.file.stem) == stem_key(folder, stem)
+  }
+}
+
+// True of ".pt-BR.forced", of any other text after a single dot, and of no text at all.
+spec fn is_dotted(rest: Str) -> Bool {
+  rest.size == 0 or (rest.bytes[0] == '.' and starts_mark(rest.bytes[1..]))
+}
+
+spec fn starts_mark(text: [u8]) -> Bool { text.size > 0 and text[0] is not ' ' | '.' | '_' | '-' }
+
 // A tie that stays is reported as one, unless the name has a worse fault.
 spec fn names_tie(pairing: Pairing, readings: Readings) -> Bool {
   :stay(doubt) = pairing else return true
@@ -143,9 +175,26 @@ pub fn Owners.pair(self, guide: Guide, file: File, readings: Readings) -> Pairin
 
   claim names_tie(result, readings)
 
+  // Nothing takes NAME.srt or NAME.MARKS.srt from the recording NAME beside it, or changes its
+  // marks.
+  claim every start: Text, rest: Text {
+    if is_cut(file.stem, start, rest)
+        and @is_longest_name(file.folder, file.stem, start)
+        and not rest_points_to_episode(start, rest, readings) {
+      result is :follows(at, marks)
+        and has_key(@aliases, at, stem_key(file.folder, start))
+        and (not is_dotted(rest) or marks == rest)
+    }
+  }
+
+  // A track keeps what follows its number, unless a recording beside it is named by that number.
+  claim if @track(guide, file) is some(track) and result is :follows(at, marks) {
+    marks.ends_with(track.marks) or @starts_name_beside(at, file)
+  }
+
   pairing = if @track(guide, file) is some(track) {
-    for (start, rest) in cuts(file.stem) {
-      if @named(start, [file.folder]) is some(at) { return :follows(at, as_written(rest)) }
+    if @longest_named(file.folder, file.stem) is some((at, rest)) {
+      return :follows(at, as_written(rest))
     }
 
     @pair_track(track, readings)
@@ -164,6 +213,32 @@ pub fn Owners.pair(self, guide: Guide, file: File, readings: Readings) -> Pairin
   // French/S01E02.srt is French, even if its recording lies there too under another name.
   name = split_path(file.folder).1
   :follows(at, if is_language_folder(name) { with_folder_marks(name, marks) } else { marks })
+}
+
+// The recording whose name is the longest start of this stem, and the rest of the stem.
+fn Owners.longest_named(self, folder: Str, stem: Str) -> (Size, Text)? {
+  claim if result is some((at, rest)) {
+    any start: Text {
+      is_cut(stem, start, rest) and has_key(@aliases, at, stem_key(folder, start))
+    }
+  }
+
+  claim every start: Text, rest: Text {
+    if is_cut(stem, start, rest) and @is_longest_name(folder, stem, start) {
+      result is some((at, found))
+        and has_key(@aliases, at, stem_key(folder, start))
+        and found == rest
+    }
+  }
+
+  all = cuts(stem)
+  for done, (start, rest) in all {
+    invariant every i in 0..done { not @is_longest_name(folder, stem, all[i].0) }
+
+    if @named(start, [folder]) is some(at) { return (at, rest) }
+  }
+
+  none
 }
 
 fn Owners.pair_track(self, track: Track, readings: Readings) -> Pairing {
@@ -218,9 +293,24 @@ fn phrases(guide: Guide, span: Span?) -> List<Text> {
 // Each way to cut a stem into a recording's name and what follows it, longest name first.
 fn cuts(stem: Str) -> List<(Str, Str)> {
   claim every cut in result { is_cut(stem, cut.0, cut.1) }
+  claim every start: Text, rest: Text {
+    if is_cut(stem, start, rest) {
+      any cut in result { cut.0 == start and cut.1 == rest }
+    }
+  }
+
+  claim every i in 0..result.size, j in 0..i { result[i].0.size < result[j].0.size }
 
   var found = List<(Str, Str)>()
   for end in reverse 1..stem.size + 1 {
+    invariant every cut in found { is_cut(stem, cut.0, cut.1) and cut.0.size >= end }
+    invariant every i in 0..found.size, j in 0..i { found[i].0.size < found[j].0.size }
+    invariant every size in end..stem.size + 1 {
+      if size == stem.size or separators.has(stem[size]) {
+        any cut in found { cut.0.size == size }
+      }
+    }
+
     if end == stem.size or separators.has(stem[end]) { found.push((stem[..end], stem[end..])) }
   }
 
@@ -247,8 +337,23 @@ fn Owners.namesake(
   readings: Readings,
 ) -> (Size, Text)? {
   claim if result is some((at, _)) { @is_namesake(at, stem, readings) }
+  claim every start: Text, rest: Text {
+    if is_cut(stem, start, rest)
+        and @is_longest_name(folder, stem, start)
+        and not rest_points_to_episode(start, rest, readings) {
+      result is some((at, marks))
+        and has_key(@aliases, at, stem_key(folder, start))
+        and (not is_dotted(rest) or marks == rest)
+    }
+  }
 
-  for (start, rest) in cuts(stem) {
+  all = cuts(stem)
+  for done, (start, rest) in all {
+    invariant every i in 0..done {
+      not @is_longest_name(folder, stem, all[i].0)
+        or rest_points_to_episode(all[i].0, all[i].1, readings)
+    }
+
     at = @named(start, [folder]) else continue
     recording = @recordings[at]
     is_shelved_beside =
@@ -266,6 +371,11 @@ fn Owners.namesake(
 // The marks of a subtitle whose first `end` bytes are its recording's name. If a dot follows that,
 // all the rest is kept as it's written, which is how a shelved name stays the same.
 fn marks_after(guide: Guide, recording: Recording, stem: Str, end: Size) -> Text {
+  claim every start: Text, rest: Text {
+    if is_cut(stem, start, rest) and start.size == end and is_dotted(rest) { result == rest }
+  }
+
+  if end == stem.size { return "" }
   rest = if stem.get(end) is some('-' | '_') {
     rest_with_tag(stem, end, phrases(guide, recording.span()))
   } else {
