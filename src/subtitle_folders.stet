@@ -38,16 +38,20 @@ pub fn with_folder_marks(path: Str, own: Str) -> Text {
   given + own
 }
 
+pub spec fn is_within(folder: Str, above: Str) -> Bool {
+  above.size == 0 or folder == above or folder.bytes.starts_with(above.bytes + "/".bytes)
+}
+
 // Where the recordings of a folder's subtitles may lie, nearest first. For a/Subs/English, that's
 // the folder itself, a/Subs and a.
 pub fn recording_folders(folder: Str) -> List<Text> {
-  claim every above in result { folder.bytes.starts_with(above.bytes) }
+  claim every above in result { is_within(folder, above) }
 
   var folders: List<Text> = [folder]
   var path = folder
   loop {
-    invariant folder.bytes.starts_with(path.bytes)
-    invariant every above in folders { folder.bytes.starts_with(above.bytes) }
+    invariant is_within(folder, path)
+    invariant every above in folders { is_within(folder, above) }
 
     (above, name) = split_path(path)
     if not is_subtitle_folder(name) { return folders }
@@ -63,13 +67,13 @@ pub fn outermost_recording_folder(folder: Str) -> Text {
 
 // The folder above each Subs folder on this path, nearest first.
 pub fn above_subs_folders(folder: Str) -> List<Text> {
-  claim every above in result { folder.bytes.starts_with(above.bytes) }
+  claim every above in result { is_within(folder, above) }
 
   var folders = List<Text>()
   var path = folder
   while not path.is_empty() {
-    invariant folder.bytes.starts_with(path.bytes)
-    invariant every above in folders { folder.bytes.starts_with(above.bytes) }
+    invariant is_within(folder, path)
+    invariant every above in folders { is_within(folder, above) }
 
     (above, name) = split_path(path)
     if mentions_subs(name) { folders.push(above) }

@@ -1,5 +1,5 @@
 // Finds the recording that each subtitle belongs to, and its language marks.
-part owners
+part owners, pairing_terms
 
 import ./file_names { File, path_key, split_path }
 import ./guide { Guide }
@@ -12,7 +12,7 @@ import ./segments { separators }
 import ./series { initials, series_names }
 import ./span { Number, Span }
 import ./subtitle_folders {
-  above_subs_folders, is_language_folder, is_subs, is_subtitle_folder, mentions_subs,
+  above_subs_folders, is_language_folder, is_subs, is_subtitle_folder, is_within, mentions_subs,
   recording_folders, with_folder_marks,
 }
 import ./tokens { is_word_at, tokenize }
@@ -24,7 +24,7 @@ pub type Pairing = follows(recording: Size, marks: Text) | stay(Doubt)
 data Track { folder: Text, marks: Text }
 
 fn Owners.track(self, guide: Guide, file: File) -> Track? {
-  claim if result is some(track) { file.folder.bytes.starts_with(track.folder.bytes) }
+  claim if result is some(track) { is_within(file.folder, track.folder) }
   claim if result is some(track)
       and file.stem.cut('_').1 is some(rest)
       and starts_mark(rest.bytes) {
@@ -76,90 +76,6 @@ pub fn Owners.unpack(self, guide: Guide, file: File) -> File {
     and (marks == file.stem or read_name(guide, name).may_be_one_episode())
   if not is_named_by_folder { return file }
   File { ..file, folder: above, stem: "{name}.{marks.trim_start_chars(separators)}" }
-}
-
-spec fn Owners.is_called(self, at: Int, stem: Str) -> Bool {
-  has_stem(@aliases, at, path_key(stem))
-    or (any folder: Text { has_key(@aliases, at, stem_key(folder, stem)) })
-}
-
-// Whether this stem starts with one of the recording's names. If the stem is a tie, the rest of it
-// mustn't be what makes it one, unless that start is the recording's name on the shelf.
-spec fn Owners.is_namesake(self, at: Int, stem: Str, readings: Readings) -> Bool {
-  any start: Text, rest: Text {
-    is_cut(stem, start, rest)
-      and @is_called(at, start)
-      and (not is_tie(readings.all)
-        or not rest_points_to_episode(start, rest, readings)
-        or @recordings.get(at)?.home.stem == start)
-  }
-}
-
-spec fn is_cut(stem: Str, start: Str, rest: Str) -> Bool {
-  stem.bytes == start.bytes + rest.bytes
-    and start.size > 0
-    and (rest.size == 0 or separators.has(rest.bytes[0]))
-}
-
-// Whether it's the only recording in this folder, or in one above it.
-spec fn Owners.is_alone_above(self, at: Int, folder: Str) -> Bool {
-  any above: Text {
-    folder.bytes.starts_with(above.bytes) and @is_alone_in(at, above)
-  }
-}
-
-// Whether one reading is better than all the others, and is this recording's episode.
-spec fn Owners.is_read_as(self, at: Int, readings: Readings) -> Bool {
-  readings.objection is none
-    and @recordings.get(at) is some(recording)
-    and recording.span() is some(span)
-    and is_clear(readings.all, span)
-}
-
-spec fn Owners.may_follow(self, at: Int, name: File, readings: Readings) -> Bool {
-  @is_namesake(at, name.stem, readings)
-    or (is_only_marks(name.stem) and @is_alone_above(at, name.folder))
-    or @is_read_as(at, readings)
-}
-
-spec fn Owners.owns_folder(self, at: Int, folder: Str, readings: Readings) -> Bool {
-  @is_alone_in(at, folder) or @is_called(at, @folder_name(folder)) or @is_read_as(at, readings)
-}
-
-spec fn Owners.starts_name_beside(self, at: Int, file: File) -> Bool {
-  any start: Text, rest: Text {
-    is_cut(file.stem, start, rest) and has_key(@aliases, at, stem_key(file.folder, start))
-  }
-}
-
-// Whether a recording in this folder is called `start`, and none there has a longer start of the
-// stem.
-spec fn Owners.is_longest_name(self, folder: Str, stem: Str, start: Str) -> Bool {
-  @has_name(folder, start)
-    and (every longer: Text {
-      if stem.bytes.starts_with(longer.bytes) and longer.size > start.size {
-        not @has_name(folder, longer)
-      }
-    })
-}
-
-spec fn Owners.has_name(self, folder: Str, stem: Str) -> Bool {
-  any alias in @aliases {
-    stem_key(alias.file.folder, alias.file.stem) == stem_key(folder, stem)
-  }
-}
-
-// True of ".pt-BR.forced", of any other text after a single dot, and of no text at all.
-spec fn is_dotted(rest: Str) -> Bool {
-  rest.size == 0 or (rest.bytes[0] == '.' and starts_mark(rest.bytes[1..]))
-}
-
-spec fn starts_mark(text: [u8]) -> Bool { text.size > 0 and text[0] is not ' ' | '.' | '_' | '-' }
-
-// A tie that stays is reported as one, unless the name has a worse fault.
-spec fn names_tie(pairing: Pairing, readings: Readings) -> Bool {
-  :stay(doubt) = pairing else return true
-  not is_tie(readings.all) or doubt == (readings.objection else :tie)
 }
 
 // A subtitle goes with the recording that its name or its folder ties it to, or else with the one
