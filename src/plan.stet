@@ -82,6 +82,12 @@ fn Listing.name_of(self, file: File) -> Name {
 fn plan_recordings(guide: Guide, listing: Listing, taken: Set<Text>) -> List<Recording> {
   claim have_own_numbers(result)
   claim result.map(recording => recording.file) == listing.recordings()
+  claim any read_together(_, _) returned readings {
+    every at, recording in result {
+      recording.outcome is :in_place(_)
+        or (at < readings.size and recording.readings == readings[at].all)
+    }
+  }
 
   files = listing.recordings()
   readings = read_together(guide, listing.with_former(files).map(file => listing.name_of(file)))
@@ -100,6 +106,19 @@ data Paired { file: File, pairing: Pairing, readings: List<Reading> }
 
 fn pair_subtitles(guide: Guide, listing: Listing, recordings: [Recording]) -> List<Paired> {
   claim result.map(subtitle => subtitle.file) == listing.subtitles()
+
+  // Each is paired with one of these recordings, by the readings that it's shown with.
+  claim any Owners.new(given, history, _) returned owners {
+    given == recordings
+      and history == listing.history
+      and (any read_together(_, _) returned readings {
+        every at, subtitle in result {
+          at < readings.size
+            and subtitle.readings == readings[at].all
+            and subtitle.pairing == owners.pair(guide, subtitle.file, readings[at])
+        }
+      })
+  }
 
   // Recordings are neighbors to subtitles, but not the other way around, so that a subtitle from
   // elsewhere can't change how a recording is read.

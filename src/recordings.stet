@@ -92,6 +92,11 @@ pub fn settle_clashes(recordings: [Recording]) -> List<Recording> {
     result[i].file == recordings[i].file and result[i].readings == recordings[i].readings
   }
 
+  // Only a recording that was going to move can be held back.
+  claim every i in 0..recordings.size {
+    result[i] == recordings[i] or recordings[i].outcome is :shelve(_)
+  }
+
   // Nothing is held back without a rival.
   claim every i in 0..recordings.size {
     result[i].outcome == recordings[i].outcome
