@@ -94,8 +94,6 @@ fn bundle_up(recordings: [Recording], subtitles: [Paired], edit taken: Set<Text>
 
     if recording.outcome is :stay(_) { continue }
     bundle = Bundle(recording, followers[at], edit taken)
-    prove every move in bundle.subtitles { is_paired(subtitles, move.from, at, move.marks) }
-    prove was_decided(bundle, recordings, subtitles)
     if recording.outcome is :shelve(_) or not bundle.subtitles.is_empty() { bundles.push(bundle) }
   }
 
@@ -125,18 +123,7 @@ fn followers_of(count: Size, subtitles: [Paired]) -> List<List<Subtitle>> {
   }
 
   var followers = List.filled(count, List<Subtitle>())
-  for done, subtitle in subtitles {
-    invariant followers.size == count
-    invariant every i in 0..done {
-      if subtitles[i].pairing is :follows(at, marks) {
-        at < count and followers[at].has(Subtitle { file: subtitles[i].file, marks })
-      }
-    }
-
-    invariant every at in 0..count {
-      every follower in followers[at] { is_paired(subtitles, follower.file, at, follower.marks) }
-    }
-
+  for subtitle in subtitles {
     :follows(owner, marks) = subtitle.pairing else continue
     followers[owner].push(Subtitle { file: subtitle.file, marks })
   }

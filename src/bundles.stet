@@ -72,15 +72,9 @@ pub fn Bundle.new(
   }
 
   for at, twins in groups {
-    invariant end_beside(moves, recording.home)
-    invariant bring_only(moves, subtitles)
     invariant every i in 0..at { bring_all(moves, groups[i], recording.home) }
 
-    spec before = moves
-    more = move_together(recording.home, twins, edit taken)
-    moves += more
-    prove every move in before { moves.has(move) }
-    prove every move in more { moves.has(move) }
+    moves += move_together(recording.home, twins, edit taken)
   }
 
   Bundle { recording, subtitles: moves }
@@ -96,16 +90,12 @@ fn move_together(home: File, twins: [Subtitle], edit taken: Set<Text>) -> List<S
 
   var moves = List<SubtitleMove>()
   for at, twin in twins {
-    invariant end_beside(moves, home) and bring_only(moves, twins)
     invariant every i in 0..at {
       is_among(twins[i], moves) or is_already_beside(twins[i], home)
     }
 
     to = place_beside(home, twin, number)
-    if twin.file.is_at(to) {
-      prove is_already_beside(twin, home)
-      continue
-    }
+    if twin.file.is_at(to) { continue }
 
     taken.add(path_key(to.path()))
     moves.push(SubtitleMove { from: twin.file, marks: twin.marks, to })

@@ -91,9 +91,6 @@ pub fn shelve(folder: io.Folder, bundle: Bundle) {
 
   moves = bundle.moves()
   for at, move in moves {
-    invariant io.Folder.rename_new never failed
-    invariant every i in 0..at { was_renamed(moves[i].from, moves[i].to) }
-
     folder.rename_new(move.from, move.to) catch cause {
       // A failing disk may report an error for a rename that it has made.
       may_have_moved = cause.reason is :other

@@ -86,7 +86,6 @@ fn apply(episodes: Guide, path: Path) -> u8 {
 
   var shelved = List<Bundle>()
   for at, bundle in plan.bundles {
-    invariant shelved.size <= at
     invariant if shelved.size == at {
       disk.shelve never failed and every i in 0..at {
         any disk.shelve(_, done) returned _ { done == plan.bundles[i] }

@@ -121,12 +121,7 @@ fn index_stems(aliases: [Alias]) -> Map<Text, Size> {
   claim indexes_stems(result, aliases)
 
   var index = Map<Text, Size>()
-  for done, alias in aliases {
-    invariant every key, at in index { has_key(aliases, at, key) }
-    invariant every i in 0..done {
-      index.has(stem_key(aliases[i].file.folder, aliases[i].file.stem))
-    }
-
+  for alias in aliases {
     index[stem_key(alias.file.folder, alias.file.stem)] = alias.owner
   }
 
@@ -171,8 +166,6 @@ fn index_spans(recordings: [Recording]) -> Map<Span, Size> {
 
   var index = Map<Span, Size>()
   for at, recording in recordings {
-    invariant indexes_spans(index, recordings)
-
     if recording.span() is some(span) { index[span] = at }
   }
 

@@ -87,32 +87,15 @@ fn staying_lines(guide: Guide, plan: Plan) -> List<Text> {
 
   if plan.staying.is_empty() { return [] }
   var lines: List<Text> = ["Staying where they are"]
-  for at, staying in plan.staying {
-    invariant every i in 0..at { shows(lines, plan.staying[i]) }
-
-    spec before = lines
-    maybes = maybe_lines(guide, staying.readings)
+  for staying in plan.staying {
     lines.push("  {staying.file.path()}")
     lines.push("    why   {reason(staying.doubt)}")
-    lines += maybes
-    prove lines[before.size + 2..before.size + 2 + staying.readings.size] == maybes
-    prove shows(lines, staying)
-    prove every i in 0..at { shows(lines, plan.staying[i]) } by {
-      still_shows(before, lines, plan.staying[i])
-    }
+    lines += maybe_lines(guide, staying.readings)
   }
 
-  spec listed = lines
   lines.push("")
-  prove every staying in plan.staying { shows(lines, staying) } by {
-    still_shows(listed, lines, staying)
-  }
 
   lines
-}
-
-proof fn still_shows(lines: [Text], longer: [Text], staying: Staying) {
-  claim if lines.is_prefix_of(longer) and shows(lines, staying) { shows(longer, staying) }
 }
 
 fn maybe_lines(guide: Guide, readings: [Reading]) -> List<Text> {

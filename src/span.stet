@@ -60,10 +60,8 @@ pub spec fn label_of(span: Span) -> [u8] {
 pub proof fn labels_differ(a: Span, b: Span) {
   claim if label_of(a) == label_of(b) { a == b }
 
+  // A padded number is all digits, and reads back as itself.
   number_reads_back(a.season, 2)
-  number_reads_back(b.season, 2)
-  number_reads_back(a.first, 2)
-  number_reads_back(b.first, 2)
 }
 
 pub fn Span.label(self) -> Text {

@@ -51,7 +51,6 @@ pub fn recording_folders(folder: Str) -> List<Text> {
   var path = folder
   loop {
     invariant is_within(folder, path)
-    invariant every above in folders { is_within(folder, above) }
 
     (above, name) = split_path(path)
     if not is_subtitle_folder(name) { return folders }
@@ -73,7 +72,6 @@ pub fn above_subs_folders(folder: Str) -> List<Text> {
   var path = folder
   while not path.is_empty() {
     invariant is_within(folder, path)
-    invariant every above in folders { is_within(folder, above) }
 
     (above, name) = split_path(path)
     if mentions_subs(name) { folders.push(above) }

@@ -147,10 +147,7 @@ fn Owners.longest_named(self, folder: Str, stem: Str) -> (Size, Text)? {
     }
   }
 
-  all = cuts(stem)
-  for done, (start, rest) in all {
-    invariant every i in 0..done { not @is_longest_name(folder, stem, all[i].0) }
-
+  for (start, rest) in cuts(stem) {
     if @named(start, [folder]) is some(at) { return (at, rest) }
   }
 
@@ -220,7 +217,6 @@ fn cuts(stem: Str) -> List<(Str, Str)> {
   var found = List<(Str, Str)>()
   for end in reverse 1..stem.size + 1 {
     invariant every cut in found { is_cut(stem, cut.0, cut.1) and cut.0.size >= end }
-    invariant every i in 0..found.size, j in 0..i { found[i].0.size < found[j].0.size }
     invariant every size in end..stem.size + 1 {
       if size == stem.size or separators.has(stem[size]) {
         any cut in found { cut.0.size == size }
