@@ -119,6 +119,31 @@ test "a recording is put back if its subtitle can't come along" with scenarios {
   })
 }
 
+test "whatever fails, a subtitle is never shelved alone, and files that are left apart are reported"
+    with scenarios {
+  // The last subtitle's new name is too long, so the run always has moves to take back.
+  names: List<Text> = ["2.mkv", "2.en.srt", "2.{"x".repeat(240)}.srt"]
+  with_files(names.map(name => name[..]), () => {
+    var complaint = ""
+    simulate(() => { complaint = run_command("guide tv --apply").stderr })
+    if read_file("tv/{low_tide}.en.srt") is not none {
+      expect read_file("tv/{low_tide}.mkv") == "2.mkv"
+    }
+
+    if complaint.contains("couldn't shelve") and not complaint.contains("run this again") {
+      expect names.all(name => read_file("tv/{name}") == name)
+    }
+  })
+}
+
+test "hidden folders and a disk's trash are left alone" with scenarios {
+  folder = each(".Trashes", "a/.old", "lost+found", "$RECYCLE.BIN", "System Volume Information")
+  with_files(["{folder}/1x02.mkv"], () => {
+    expect run_command("guide tv --apply").stdout.starts_with("Shelved 0 recordings")
+    expect read_file("tv/{folder}/1x02.mkv") is not none
+  })
+}
+
 test "two runs at once act as if one ran after the other" with scenarios {
   with_files(["102.mkv", "102.en.srt", "106.mkv"], () => {
     check_concurrent(each("guide tv --apply", "guide tv"), "guide tv --apply")
