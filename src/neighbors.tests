@@ -64,6 +64,10 @@ test "a long series has running numbers that look like years" {
   expect verdicts(["1899-1900"], long) == "S01E01-E02"
 }
 
+test "a name that can't be shelved favors no scheme" {
+  expect verdicts(["04-03-2019", "S04E01 17-04-2019"]) == "? ?"
+}
+
 test "each folder has its own scheme" {
   expect verdicts(["a/101", "a/201", "b/101", "b/100", "101"]) == "S01E01 S02E01 S03E02 S03E01 ?"
 }

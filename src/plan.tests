@@ -18,6 +18,14 @@ test "a recording that's on the shelf keeps its number" {
   expect outcomes([shelved.lower_ascii(), "1x02.mkv"]) == ["in place", "name_taken"]
 }
 
+test "a consistent name isn't enough if its number is only half of a double in the guide" {
+  expect outcomes(["Season 01/Harbour Lights - S01E04 - The Storm.mkv"]) == ["S01E04-E05"]
+}
+
+test "extensions are known in any case" {
+  expect outcomes(["2.MKV", "2.en.SRT"]) == ["S01E02", "S01E02.en.SRT"]
+}
+
 test "a subtitle follows the recording that it's named after, and keeps all that follows the name" {
   expect outcomes([
     "hl 2.mkv",

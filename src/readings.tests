@@ -123,6 +123,14 @@ test "two consecutive titles are a double" {
   expect read_alone("Low Tide & Salvage") == "tie S01E02 S03E02"
 }
 
+test "a double never spans two seasons, or takes half of another double" {
+  episodes = guide.parse("Series: X\nSeason 1\n1 Ant\nSeason 2\n2 #2 Bee\n3-4 Cat\n5 Dog")
+  expect read_in(episodes, each("1-2", "2-3", "4-5")) == "no_reading"
+  expect read_in(episodes, "101-202") == "too_wide"
+  expect read_in(episodes, "Ant & Bee") == "tie S01E01 S02E02"
+  expect read_in(episodes, "Bee & Cat") == "tie S02E02 S02E03-E04"
+}
+
 test "a title among other words is only a guess" {
   expect read_alone("salvage yard visit") == "loose_title S03E02"
   expect read_alone("The Storm part 2") == "loose_title S01E04-E05 S01E06"

@@ -151,6 +151,22 @@ test "a subtitle stays if its neighbors give its name another meaning than its n
   expect_outcome("b/{name}.en.srt", others, "unlike_namesake")
 }
 
+test "namesakes that go different ways leave it to the subtitle's own readings" {
+  others: List<Text> = ["a/102.mkv", "a/106.mkv", "c/102.mkv", "c/100.mkv"]
+  expect_outcome("b/102.srt", others, "tie")
+  expect_outcome("b/102.srt", others + ["b/304.mkv"], "S01E02.srt")
+}
+
+test "a recording that has a name now comes before one that used to have it" {
+  listing = after_moves(Listing { files: ["hl 2.mkv"] }, 1)
+  plan = make_plan(sample_guide(), Listing {
+    ..listing,
+    files: listing.files + ["hl 2.avi", "hl 2.en.srt"],
+  })
+
+  expect plan.staying.last()?.doubt == :recording_stays("hl 2.avi")
+}
+
 test "an unknown language that makes a title doubtful doesn't part a subtitle from its namesake" {
   others: [Text] = ["hl Room 101.mkv", "b/hl 6.mkv"]
   expect_outcome("b/hl Room 101.ckb-IQ.srt", others, "S02E01.ckb-IQ.srt")
