@@ -126,7 +126,7 @@ test "two consecutive titles are a double" {
 test "a double never spans two seasons, or takes half of another double" {
   episodes = guide.parse("Series: X\nSeason 1\n1 Ant\nSeason 2\n2 #2 Bee\n3-4 Cat\n5 Dog")
   expect read_in(episodes, each("1-2", "2-3", "4-5")) == "no_reading"
-  expect read_in(episodes, "101-202") == "too_wide"
+  expect read_in(episodes, "101-202") == "too_wide" and read_alone("101-202") == "too_wide"
   expect read_in(episodes, "Ant & Bee") == "tie S01E01 S02E02"
   expect read_in(episodes, "Bee & Cat") == "tie S02E02 S02E03-E04"
 }
