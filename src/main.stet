@@ -119,6 +119,8 @@ fn run(options: Options) -> u8 {
 }
 
 fn main() -> u8 {
+  claim if result == 0 and apply called { apply returned 0 }
+
   options = cli.read<Options>("shelve") catch e { return cli.report(e) }
   run(options) catch e {
     match e {

@@ -62,6 +62,8 @@ fn Owners.is_episodes_own(self, guide: Guide, folder: Str) -> Bool {
 
 // The name to read for a subtitle's episode. That's its own, unless its folder's has the episode.
 pub fn Owners.unpack(self, guide: Guide, file: File) -> File {
+  claim is_within(file.folder, result.folder)
+
   if @track(guide, file) is some(track) {
     return File { ..file, folder: split_path(track.folder).0, stem: @folder_name(track.folder) }
   }
