@@ -11,6 +11,8 @@
   the subtitle's mark? For now it isn't, since it may be the sound's.
 - If `a/102.mkv` is one episode by its neighbors and `b/102.srt` another by its own, does the
   subtitle follow its namesake or its reading? For now it stays, since either may be wrong.
+- Is `102.srt`, a tie by itself, settled by a `102.mkv` that its neighbors have settled? For now it
+  follows that recording, since subtitles have to end up beside theirs.
 
 ## Rules that must always hold
 1. None of my files is ever overwritten or deleted.
@@ -45,13 +47,15 @@
 - A recording that already has its consistent name, in any case of letters, keeps its number. If the
   guide's title changes, it's renamed with its subtitles.
 - A subtitle stays if its recording stays or isn't there. A second one with the same marks gets a
-  number, as in `.2.en.srt`. So does one whose path only differs from its new one in the folder's case.
+  number, as in `.2.en.srt`. So does one whose path only differs from its new one in the case of the
+  folder's name.
+- A subtitle on the shelf keeps its name when a new recording of its episode arrives.
 - A subtitle follows its namesake in an unrelated folder only if the name means the same in both, so
   `video` never does, and `03` only within one season. If its own neighbors make it another episode,
   as they may with `102`, it stays.
 - A subtitle whose name is only known marks, such as `Dutch.srt`, belongs to the recording beside it
-  or above its Subs folder, if there's just one. That counts any that were shelved from there, or are
-  on their way there.
+  or above its Subs folder, if there's just one. That counts any that were shelved from there, or
+  are on their way there.
 - If two shelved recordings once had the same name, a late subtitle of that name goes with the one
   that was moved last.
 - The name of the folder that's being shelved can make it one episode's own.
