@@ -46,6 +46,10 @@ test "digits in the series' name aren't an episode" {
   expect read_in(guide.parse("Series: 24\nSeason 1\n2\n24"), each("24 24", "S01E24")) == "S01E24"
 }
 
+test "an Arabic stretching stroke that's used as a dash is passed over" {
+  expect read_alone(each("hl \u{640} 2", "Low \u{640}\u{640} Tide", "\u{640} 1x02")) == "S01E02"
+}
+
 test "any name can be read" (stem: Text) { _ = read_alone(stem) }
 
 test "a date in any order that it can be read in" {
