@@ -3,14 +3,17 @@ import text_search
 import unicode
 import ./span { Number, parse_number }
 
+// Letters or digits, in lower case and without accents.
+pub type Spelling = Text where it.size > 0
+
 pub data Token {
-  text: Text,             // in lower case and without accents
+  text: Spelling,
   gap: Text,              // the punctuation and spaces before it
   is_glued: Bool,         // true if it touches the token before it, as 01 does in S01
   is_used: Bool = false,  // true once it's been read as a date, a number or the series' name
 }
 
-pub fn Token.is_digits(self) -> Bool { @text.get(0) is some(byte) and byte.is_digit() }
+pub fn Token.is_digits(self) -> Bool { @text[0].is_digit() }
 
 // Returns none once it's used, so that the same digits aren't read as two things.
 pub fn Token.number(self) -> Number? {

@@ -1,9 +1,9 @@
 // Picks out the words of a name or a title that are worth comparing.
 import ./marked { episode_words, season_words, special_words }
-import ./tokens { Token, is_glued_at, is_word_at, tokenize }
+import ./tokens { Spelling, Token, is_glued_at, is_word_at, tokenize }
 
 pub data Word {
-  text: Text,
+  text: Spelling,
   position: Size,  // among the name's tokens
   is_aside: Bool,  // true if it may be part of a title, but needs no explanation when it isn't
 }
@@ -59,7 +59,7 @@ pub fn words_in(tokens: [Token]) -> List<Word> {
 }
 
 // "Part Two", "Pt. II" and "(2)" all have to match, so a part's number is always written in digits.
-fn part_number(tokens: [Token], at: Size) -> Text? {
+fn part_number(tokens: [Token], at: Size) -> Spelling? {
   if not is_word_at(tokens, at - 1, ["part", "parts", "pt"]) { return none }
   text = tokens[at].text
   if tokens[at].number() is some(number) { return "{number}" }
