@@ -27,19 +27,25 @@ pub fn tokenize(name: Str) -> List<Token> {
     if c is '\'' | '’' { continue }  // People type both "Keeper's" and "Keepers".
     is_in_word = c.is_digit() or unicode.is_letter(c)
     if not run.is_empty() and (not is_in_word or starts_new_token(run, c)) {
-      push_token(edit tokens, replace(edit gap, ""), replace(edit run, ""))
+      push_token(edit tokens, edit gap, replace(edit run, ""))
     }
 
     if is_in_word { run.push_char(c) } else { gap.push_char(c) }
   }
 
-  if not run.is_empty() { push_token(edit tokens, gap, run) }
+  if not run.is_empty() { push_token(edit tokens, edit gap, run) }
   tokens
 }
 
-fn push_token(edit tokens: List<Token>, take gap: Text, run: Str) {
+// Some letters fold to nothing, as the stroke that stretches Arabic does. Alone, they're a gap.
+fn push_token(edit tokens: List<Token>, edit gap: Text, run: Str) {
+  text = Spelling.of(text_search.fold(run)) else {
+    gap.add(run)
+    return
+  }
+
   is_glued = gap.is_empty() and not tokens.is_empty()
-  tokens.push(Token { text: text_search.fold(run), gap, is_glued })
+  tokens.push(Token { text, gap: replace(edit gap, ""), is_glued })
 }
 
 // A capital starts a new word in "LowTide", but not in "McCoy" or "MacLeod".
