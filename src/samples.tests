@@ -33,8 +33,8 @@ pub fn sample_guide() -> Guide {
 }
 
 // What becomes of each file, in a word or two. A subtitle's is its new name, less series and title.
-pub fn outcomes(files: [Text]) -> List<Text> {
-  plan = make_plan(sample_guide(), Listing { files })
+pub fn outcomes(files: [Text], episodes: Guide = sample_guide()) -> List<Text> {
+  plan = make_plan(episodes, Listing { files })
   var found = Map<Text, Text>()
   for staying in plan.staying {
     found[staying.file.path()] = "{staying.doubt}".trim_prefix(":").cut('(').0
