@@ -1,5 +1,6 @@
 // These tests have titles with a number, a date or the series' name in them.
-import ./guide
+import ./guide { Guide }
+import ./readings { read_name }
 import ./samples { outcomes }
 
 test "a title's number isn't an episode's, even among unknown words" {
@@ -12,4 +13,64 @@ test "a title with the series' name or a date in it is a reading too" {
     "Series: Lost\nSeason 1\n1 Lost and Found\n2 Found\n3 The 4th of July\n4 2019-07-04 Ebb"
   )
   expect outcomes([each("Lost and Found.mkv", "Lost - The 4th of July.mkv")], episodes) == ["tie"]
+}
+
+// Episodes 11 and on of season 2. Season 1 has what each of them could be mistaken for.
+const tricky_titles: List<Text> = [
+  "12 Angry Men",
+  "Room 101",
+  "3 Men and a Boat",
+  "Wrecked, Part 2",
+  "Lost and Found",
+  "Paradise Lost",
+  "Lost 2",
+  "The 4th of July",
+  "March 4 Justice",
+  "1x1",
+  "The Season 1 Ticket",
+]
+
+fn tricky_guide() -> Guide {
+  var text = """
+    Series: Lost
+    Season 1
+    1 2019-07-04 Found
+    2 2019-03-04 Paradise
+    3 Justice
+    12 Ticket
+    Season 2
+    1 #101
+    """
+  for at, title in tricky_titles { text.add("\n{11 + at} {title}") }
+  guide.parse(text) catch _ { panic("it's valid") }
+}
+
+test "a file that's named by a title is that episode or stays, whatever else is in the name" {
+  episodes = tricky_guide()
+  at = each(0..tricky_titles.size)
+  label = "S02E{11 + at}"
+  before = each("", "Lost - ", "Lost 2022-02-22 ", "{label} ")
+  after = each("", " 720p", " 2022-02-22", " from Dave", " on Dave's old box")
+  ending = each(".mkv", ".ckb-IQ.srt")
+
+  others: List<Text> = ["Lost 1.avi", "Lost 2.avi", "Lost 3.avi", "Lost 12.avi", "S02E01.avi"]
+  path = "{before}{tricky_titles[at]}{after}{ending}"
+  found = outcomes([path] + if ending == ".mkv" { [] } else { others }, episodes)[0]
+  expect not found.starts_with("S") or found == label or found.starts_with("{label}.")
+}
+
+test "a title is always among the best readings of a name that's just that title" {
+  at = each(0..tricky_titles.size)
+  readings = read_name(tricky_guide(), "{each("", "Lost - ")}{tricky_titles[at]}").all
+  expect readings.any(
+    reading => reading.span.label() == "S02E{11 + at}"
+      and readings.all(other => other.merit <= reading.merit)
+  )
+}
+
+test "the series' name and a spelled-out number aren't taken for a title that's part of them" {
+  title = each("Harbour Lights", "Lights", "Episode 2", "2019", "1")
+  episodes = guide.parse("Series: Harbour Lights\nSeason 1\n2 2019-03-11\n3 \"{title}\"")
+  stem = each("Season 1 Episode 2", "1x02", "2019-03-11")
+  expect outcomes(["Harbour Lights {stem}.mkv"], episodes) == ["S01E02"]
 }
