@@ -40,6 +40,9 @@
   "holiday 2". Words after S01E02 don't count as unknown.
 - A piece of a title isn't enough if the name has other unknown words. A whole title is, if it has
   more words than those. Misspelled words don't match.
+- A number in a title isn't an episode's, even if other words make that title doubtful. A whole title
+  that has the series' name or a date in it is a reading too, so `The 4th of July` is a tie if
+  another episode was shown that day.
 - A bare number isn't enough if the name has another, if it may be a year or a range and no neighbor
   uses its scheme, or if more neighbors use a scheme in which it's an episode that the guide lacks.
 - A bare number or a title isn't enough to leave the season that the name or its folder gives, except

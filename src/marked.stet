@@ -15,14 +15,15 @@ data Mention { season: Number, episode: Number, end: Int }
 
 type Style = lettered | crossed | special
 
-// Marks the tokens that it reads as used.
-pub fn take_marked(edit tokens: [Token]) -> Marked? {
+// Marks the tokens that it reads as used. Titles start at `title_starts`, so the 12 of
+// "S01E11 12 Angry Men" needn't be taken for a second episode.
+pub fn take_marked(edit tokens: [Token], title_starts: [Size] = []) -> Marked? {
   // The styles are tried in order, so that a title such as "4x4" can't hide S01E02.
   for style in Style.all {
     for start in 0..tokens.size {
       first = mention_at(tokens, start, style) else continue
       var mentions: List<Mention> = [first], last = first
-      while continuation(tokens, last, style) is some(next) {
+      while continuation(tokens, last, style, title_starts) is some(next) {
         if (next.season, next.episode) != (last.season, last.episode) { mentions.push(next) }
         last = next
       }
@@ -71,7 +72,7 @@ fn is_cross_at(tokens: [Token], at: Int) -> Bool {
 }
 
 // Reads a further episode, as in S01E01E02, S01E01-02, 1x01x02 or "1x01 and 1x02".
-fn continuation(tokens: [Token], last: Mention, style: Style) -> Mention? {
+fn continuation(tokens: [Token], last: Mention, style: Style, title_starts: [Size]) -> Mention? {
   has_conjunction = is_word_at(tokens, last.end, ["and", "to"]) and tokens[last.end].gap.size <= 1
   at = if has_conjunction { last.end + 1 } else { last.end }
   if mention_at(tokens, at, style) is some(repeated) { return repeated }
@@ -90,6 +91,7 @@ fn continuation(tokens: [Token], last: Mention, style: Style) -> Mention? {
   follows_on = episode == last.episode + 1
     and token.gap.size == 1
     and token.text.size == tokens[at - 1].text.size
+    and not title_starts.any(start => start == at)
   if is_joined or follows_on { Mention { ..last, episode, end: at + 1 } } else { none }
 }
 

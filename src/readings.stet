@@ -4,7 +4,8 @@ import ./guide { Guide }
 import ./marked { Marked, take_marked }
 import ./marks { is_mark, without_regions }
 import ./numbers { Run, find_runs }
-import ./seasons { mentions_specials, take_season }
+import ./quotes { title_starts, with_hidden_titles }
+import ./seasons { mentions_season, mentions_specials, take_season }
 import ./series { series_words, take_series }
 import ./span { Number, Span, specials }
 import ./tokens { Token, tokenize }
@@ -86,25 +87,32 @@ pub data Context {
 
 pub fn read_name(guide: Guide, stem: Str, context: Context = Context {}) -> Readings {
   var tokens = if context.is_subtitle { tokenize(without_regions(stem)) } else { tokenize(stem) }
+  quotes = guide.titles.quotes(tokens)
   series_end = take_series(guide, edit tokens)
-  dated = take_dates(edit tokens).flat_map(date => date.hits(guide))
-  found = take_marked(edit tokens)
-  named_season = take_season(edit tokens) else context.folder_season
+  dates = take_dates(edit tokens)
+  found = take_marked(edit tokens, title_starts(quotes))
+  own_season = take_season(edit tokens)
+  part_ends = dates.map(date => date.end) + [found?.end else 0]
+  var hidden = quotes.filter(quote => quote.is_hidden(tokens, series_end else 0, part_ends))
+  is_titles_season = hidden.any(quote => mentions_season(tokens[quote.start..quote.end]))
+  named_season = (if is_titles_season { none } else { own_season }) else context.folder_season
 
   // The title comes before bare numbers, so that the 101 of "Room 101" isn't read as one.
-  titled = guide.titles.find(name_words(guide, tokens, context))
+  words = name_words(guide, tokens, context)
+  titled = guide.titles.find(words)
   for position in titled.explained { tokens[position].is_used = true }
   season = named_season else if mentions_specials(tokens) { specials } else { none }
 
-  others = dated + titled.hits
+  others = dates.flat_map(date => date.hits(guide)) + titled.hits
   runs = find_runs(tokens)
+  hidden += quotes.filter(quote => runs.any(run => quote.holds_part(run.end)))
   number = if found is some(marked) {
     read_marked(guide, marked)
   } else {
     read_bare_numbers(guide, runs, season, context.counted_seasons, others)
   }
 
-  hits = number.hits + others
+  hits = with_hidden_titles(number.hits + others, hidden, words)
   var readings = Readings {
     all: combine(hits),
     misses: number.misses,

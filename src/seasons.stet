@@ -17,6 +17,10 @@ pub fn take_season(edit tokens: [Token]) -> Number? {
   if seasons is [only] { only } else { none }
 }
 
+pub fn mentions_season(tokens: [Token]) -> Bool {
+  tokens.any(token => season_words.has(token.text))
+}
+
 pub fn mentions_specials(tokens: [Token]) -> Bool {
   tokens.any(token => not token.is_used and special_words.has(token.text))
 }

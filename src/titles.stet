@@ -1,6 +1,7 @@
 // Matches the words of a name to whole titles and to pieces of them.
+import ./quotes { Quote }
 import ./span { Span }
-import ./tokens { tokenize }
+import ./tokens { Token, tokenize }
 import ./verdict { Closeness, Hit }
 import ./words { Word, title_words }
 
@@ -11,7 +12,12 @@ const min_prefix_bytes = 4
 data Title { span: Span, words: List<Text>, unspaced: Text }
 
 // The titles are in the guide's order, and `by_start` finds them by the starts of their words.
-pub type Titles { all: List<Title>, by_start: Map<Text, List<Size>> }
+// `by_spelling` finds them by all of their tokens but a leading "The" or "A".
+pub type Titles {
+  all: List<Title>,
+  by_start: Map<Text, List<Size>>,
+  by_spelling: Map<List<Text>, List<Span>>,
+}
 
 // `matched` has the positions of the name's words that the title explains.
 data Fit { span: Span, matched: Set<Size>, closeness: Closeness, covers_half: Bool }
@@ -34,7 +40,27 @@ pub fn Titles.new(episodes: [(Span, Text)]) -> Titles {
     }
   }
 
-  Titles { all, by_start }
+  var by_spelling = Map<List<Text>, List<Span>>()
+  for (span, title) in episodes {
+    var spelling: List<Text> = tokenize(title).map(token => token.text)
+    if spelling is ["the" | "a" | "an", _, ..] { _ = spelling.remove(0) }
+    by_spelling.get_or_insert(spelling, []).push(span)
+  }
+
+  Titles { all, by_start, by_spelling }
+}
+
+pub fn Titles.quotes(self, tokens: [Token]) -> List<Quote> {
+  texts: List<Text> = tokens.map(token => token.text)
+  var quotes = List<Quote>()
+  for end in 1..=texts.size {
+    for start in 0..end {
+      spans = @by_spelling.get(texts[start..end]) else continue
+      quotes += spans.map(span => Quote { span, start, end })
+    }
+  }
+
+  quotes
 }
 
 pub fn Titles.find(self, words: [Word]) -> Matches {
@@ -55,6 +81,15 @@ pub fn Titles.find(self, words: [Word]) -> Matches {
       matches.hits.push(Hit { ..hit, doubt: :loose_title })
     } else {
       matches.faint.push(hit)
+    }
+  }
+
+  // Other words may make a title doubtful, but they don't make its number an episode's.
+  if matches.explained.is_empty() {
+    for fit in fits {
+      if not fit.has_telling_word(words) { continue }
+      numbers = words.filter(word => fit.matched.has(word.position) and word.text[0].is_digit())
+      matches.explained.extend(numbers.map(word => word.position))
     }
   }
 
