@@ -135,6 +135,17 @@ test "a double never spans two seasons, or takes half of another double" {
   expect read_in(episodes, "Bee & Cat") == "tie S02E02 S02E03-E04"
 }
 
+test "a name that lists three episodes, or two that are apart, isn't just some of them" {
+  stem = each(
+    "S01E01, 02, 03",
+    "S01E01~03",
+    "S01E01 Arrival & S01E03 Lighthouse",
+    "Arrival & Low Tide & Lighthouse",
+    "hl 2019-03-11_2019-04-24",
+  )
+  expect not read_alone(stem).starts_with("S")
+}
+
 test "a title among other words is only a guess" {
   expect read_alone("salvage yard visit") == "loose_title S03E02"
   expect read_alone("The Storm part 2") == "loose_title S01E04-E05 S01E06"
