@@ -36,6 +36,9 @@
 - A name whose parts point to different episodes, one against one, stays whatever its neighbors do.
 - A spelled-out number that the guide lacks, or that covers more than a double, keeps the file where
   it is even if its title matches. A date that the guide lacks is ignored, since it may be a repeat's.
+- A name that lists titles stays unless they're one double, even if it has the number of one. Titles
+  are a list if `&`, `+`, `and` or a comma joins them. `S01E01 - 02` is one episode, since a running
+  number or a title often follows that dash, but `Episodes 1 - 2` is a double.
 - A number or a date isn't enough if the name has unknown words and not the series' name, as in
   "holiday 2". Words after S01E02 don't count as unknown.
 - A piece of a title isn't enough if the name has other unknown words. A whole title is, if it has

@@ -25,10 +25,8 @@ pub fn take_dates(edit tokens: [Token]) -> List<Written> {
   var dates = List<Written>()
   for form in Form.all {
     for at in 0..tokens.size {
-      found = date_at(tokens, at, form) else continue
-      real = found.dates.filter(date => date.is_real())
-      if real.is_empty() { continue }
-      dates += real.map(date => Written { ..date, end: found.end })
+      found = real_date_at(tokens, at, form) else continue
+      dates += found.dates.map(date => Written { ..date, end: found.end })
       end = skip_time(tokens, found.end)
       mark_used(edit tokens[at..end])
     }
@@ -52,6 +50,12 @@ fn Written.is_real(self) -> Bool {
   leap_year = 2000
   (@year.size < 4 or @year.first_bytes(2) is "19" | "20")
     and Date.of(leap_year, @month, @day) is not none
+}
+
+fn real_date_at(tokens: [Token], at: Size, form: Form) -> Found? {
+  var found = try date_at(tokens, at, form)
+  found.dates.retain(date => date.is_real())
+  if found.dates.is_empty() { none } else { found }
 }
 
 fn date_at(tokens: [Token], at: Size, form: Form) -> Found? {
@@ -163,6 +167,8 @@ fn day_at(tokens: [Token], at: Int) -> (Int, Int)? {
 fn skip_time(tokens: [Token], start: Int) -> Int {
   at = if is_word_at(tokens, start, ["t", "at"]) { start + 1 } else { start }
   first = number_at(tokens, at) else return start
+  long_forms = [Form.long_year_first, Form.long_year_last]
+  if long_forms.any(form => real_date_at(tokens, at, form) is not none) { return start }
   if tokens[at].text.size is 4 | 6 and not is_glued_at(tokens, at + 1) { return at + 1 }
 
   minutes = if is_word_at(tokens, at + 1, ["h"]) { at + 2 } else { at + 1 }

@@ -1,4 +1,5 @@
 // Finds a season and episode that a name spells out, as S01E02, 1x02 and "Special 2" do.
+import ./quotes { Quote, is_in_title }
 import ./span { Number, Span, specials }
 import ./tokens { Token, is_glued_at, is_word_at, mark_used, number_at }
 
@@ -15,24 +16,38 @@ data Mention { season: Number, episode: Number, end: Int }
 
 type Style = lettered | crossed | special
 
-// Marks the tokens that it reads as used. Titles start at `title_starts`, so the 12 of
-// "S01E11 12 Angry Men" needn't be taken for a second episode.
-pub fn take_marked(edit tokens: [Token], title_starts: [Size] = []) -> Marked? {
+// Marks the tokens that it reads as used. A number in one of the name's `titles`, as in
+// "S01E11 12 Angry Men", is only a further episode if it's plainly joined to the one before.
+pub fn take_marked(edit tokens: [Token], titles: [Quote] = []) -> Marked? {
   // The styles are tried in order, so that a title such as "4x4" can't hide S01E02.
   for style in Style.all {
     for start in 0..tokens.size {
       first = mention_at(tokens, start, style) else continue
-      var mentions: List<Mention> = [first], last = first
-      while continuation(tokens, last, style, title_starts) is some(next) {
-        if (next.season, next.episode) != (last.season, last.episode) { mentions.push(next) }
+      var episodes = Set.of([(first.season, first.episode)]), last = first
+      mark_used(edit tokens[start..first.end])
+      while next_mention(tokens, last, style, titles) is some((from, next)) {
+        mark_used(edit tokens[from..next.end])
+        episodes.add((next.season, next.episode))
         last = next
       }
 
-      mark_used(edit tokens[start..last.end])
-      is_one_season = mentions.all(mention => mention.season == first.season)
-      span = Span.of(first.season, mentions.map(mention => mention.episode))
+      is_one_season = episodes.all(((season, _)) => season == first.season)
+      span = Span.of(first.season, episodes.map(((_, episode)) => episode))
       return Marked { span: if is_one_season { span } else { none }, start, end: last.end }
     }
+  }
+
+  none
+}
+
+// Returns where it starts too, since words may come between, as in "1x01 Arrival & 1x02 Low Tide".
+fn next_mention(tokens: [Token], last: Mention, style: Style, titles: [Quote]) -> (Int, Mention)? {
+  if continuation(tokens, last, style, titles) is some(next) { return (last.end, next) }
+  for at in last.end..tokens.size {
+    next = mention_at(tokens, at, style) else continue
+    may_be_shape =  // as 4x3 and 16x9 are
+      style == :crossed and next.season != last.season and tokens[at + 2].text.size == 1
+    if not may_be_shape and not is_in_title(titles, at) { return (at, next) }
   }
 
   none
@@ -72,8 +87,9 @@ fn is_cross_at(tokens: [Token], at: Int) -> Bool {
 }
 
 // Reads a further episode, as in S01E01E02, S01E01-02, 1x01x02 or "1x01 and 1x02".
-fn continuation(tokens: [Token], last: Mention, style: Style, title_starts: [Size]) -> Mention? {
-  has_conjunction = is_word_at(tokens, last.end, ["and", "to"]) and tokens[last.end].gap.size <= 1
+fn continuation(tokens: [Token], last: Mention, style: Style, titles: [Quote]) -> Mention? {
+  has_conjunction = is_word_at(tokens, last.end, ["and", "to", "thru", "through"])
+    and tokens[last.end].gap.trim_prefix(",").size <= 1
   at = if has_conjunction { last.end + 1 } else { last.end }
   if mention_at(tokens, at, style) is some(repeated) { return repeated }
 
@@ -88,14 +104,17 @@ fn continuation(tokens: [Token], last: Mention, style: Style, title_starts: [Siz
 
   episode = try token.number()
   if is_glued_at(tokens, at + 1) { return none }  // S01E02-720p
-  follows_on = episode == last.episode + 1
-    and token.gap.size == 1
-    and token.text.size == tokens[at - 1].text.size
-    and not title_starts.any(start => start == at)
-  if is_joined or follows_on { Mention { ..last, episode, end: at + 1 } } else { none }
+  extra_digits = token.text.size - tokens[at - 1].text.size
+  follows_on = episode == last.episode + 1 and token.gap.size == 1 and extra_digits == 0
+  is_listed = extra_digits is 0 | 1
+    and (token.gap.trim() == "," or (token.gap == " - " and says_episodes(tokens[..at])))
+  is_further = is_joined or ((follows_on or is_listed) and not is_in_title(titles, at))
+  if is_further { Mention { ..last, episode, end: at + 1 } } else { none }
 }
+
+fn says_episodes(tokens: [Token]) -> Bool { tokens.any(token => token.text is "episodes" | "eps") }
 
 // A dash with spaces around it doesn't count, since that's what comes before a title.
 pub fn joins_numbers(gap: Str) -> Bool {
-  gap is "-" | "–" | "," or gap.trim_chars(ascii_set(" ._")) is "&" | "+"
+  gap is "-" | "–" | "—" | "~" | ".." | "," or gap.trim_chars(ascii_set(" ._")) is "&" | "+"
 }

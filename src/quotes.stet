@@ -11,8 +11,8 @@ pub data Quote { span: Span, start: Size, end: Size }
 pub fn Quote.holds_part(self, part_end: Int) -> Bool { @start < part_end <= @end }
 
 // A title of one token may be just a number, and says nothing about what that number is.
-pub fn title_starts(quotes: [Quote]) -> List<Size> {
-  quotes.filter(quote => quote.end > quote.start + 1).map(quote => quote.start)
+pub fn is_in_title(quotes: [Quote], at: Int) -> Bool {
+  quotes.any(quote => quote.end > quote.start + 1 and quote.start <= at < quote.end)
 }
 
 // Whether some of a title was taken for the series, a date or a spelled-out number. It has to hold

@@ -4,7 +4,7 @@ import ./guide { Guide }
 import ./marked { Marked, take_marked }
 import ./marks { is_mark, without_regions }
 import ./numbers { Run, find_runs }
-import ./quotes { title_starts, with_hidden_titles }
+import ./quotes { with_hidden_titles }
 import ./seasons { mentions_season, mentions_specials, take_season }
 import ./series { series_words, take_series }
 import ./span { Number, Span, specials }
@@ -90,7 +90,7 @@ pub fn read_name(guide: Guide, stem: Str, context: Context = Context {}) -> Read
   quotes = guide.titles.quotes(tokens)
   series_end = take_series(guide, edit tokens)
   dates = take_dates(edit tokens)
-  found = take_marked(edit tokens, title_starts(quotes))
+  found = take_marked(edit tokens, quotes)
   own_season = take_season(edit tokens)
   part_ends = dates.map(date => date.end) + [found?.end else 0]
   var hidden = quotes.filter(quote => quote.is_hidden(tokens, series_end else 0, part_ends))
@@ -120,6 +120,10 @@ pub fn read_name(guide: Guide, stem: Str, context: Context = Context {}) -> Read
     hits: hits + titled.faint,
     series_end: series_end else 0,
     number_end: found?.end else runs.last()?.end else 0,
+  }
+
+  if titled.is_too_wide {
+    for edit reading in readings.all { reading.doubt = :several_titles }
   }
 
   if season is some(named) { readings.favor_season(named) }

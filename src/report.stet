@@ -147,6 +147,7 @@ fn reason(doubt: Doubt) -> Text {
     :may_be_range => "its numbers may be a range of more than two episodes"
     :may_be_year => "its number may be a year"
     :several_numbers => "it has several numbers, and any of them may be the episode's"
+    :several_titles => "its titles are neither one episode nor two consecutive ones"
     :loose_title => "it has words that aren't in the title that it resembles"
     :outside_season(season) => "its name or its folder says season {season}"
     :unknown_words(words) =>

@@ -24,7 +24,12 @@ data Fit { span: Span, matched: Set<Size>, closeness: Closeness, covers_half: Bo
 
 // `explained` has the positions of the words that are surely a title's. The `faint` hits are too
 // weak to be readings.
-pub data Matches { hits: List<Hit> = [], faint: List<Hit> = [], explained: Set<Size> = Set() }
+pub data Matches {
+  hits: List<Hit> = [],
+  faint: List<Hit> = [],
+  explained: Set<Size> = Set(),
+  is_too_wide: Bool,  // true if the name lists titles that aren't one episode or a double
+}
 
 pub fn Titles.new(episodes: [(Span, Text)]) -> Titles {
   all = episodes.map(((span, title)) => Title {
@@ -66,7 +71,11 @@ pub fn Titles.quotes(self, tokens: [Token]) -> List<Quote> {
 pub fn Titles.find(self, words: [Word]) -> Matches {
   fits = without_outdone(with_doubles(@fits(words)))
   whole = Set.of(fits.filter(fit => fit.closeness == :whole).map(fit => fit.positions()))
-  var matches = Matches {}
+  listed = listed_words(words, fits)
+  var matches = Matches {
+    is_too_wide: not listed.is_empty() and not fits.any(fit => fit.matched.has_all(listed)),
+  }
+
   for fit in fits {
     strays = words.count(word => not word.is_aside and not fit.matched.has(word.position))
 
@@ -94,6 +103,21 @@ pub fn Titles.find(self, words: [Word]) -> Matches {
   }
 
   matches
+}
+
+// The positions of the titles' words that have a joiner between them, as in "Arrival & Salvage".
+fn listed_words(words: [Word], fits: [Fit]) -> Set<Size> {
+  telling = fits.filter(fit => fit.has_telling_word(words))
+  var listed = Set<Size>(), previous: Size? = none, is_joined = false
+  for word in words {
+    is_joined = is_joined or word.follows_joiner
+    if not telling.any(fit => fit.matched.has(word.position)) { continue }
+    if is_joined and previous is some(before) { listed.extend([before, word.position]) }
+    previous = word.position
+    is_joined = false
+  }
+
+  listed
 }
 
 fn Titles.fits(self, words: [Word]) -> List<Fit> {

@@ -54,6 +54,7 @@ pub type Doubt =
   | may_be_range
   | may_be_year
   | several_numbers
+  | several_titles
   | loose_title
   | outside_season(Number)
   | unknown_words(Text)

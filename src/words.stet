@@ -1,11 +1,13 @@
 // Picks out the words of a name or a title that are worth comparing.
-import ./marked { episode_words, season_words, special_words }
+import ./marked { episode_words, joins_numbers, season_words, special_words }
 import ./tokens { Spelling, Token, is_glued_at, is_word_at, tokenize }
 
 pub data Word {
   text: Spelling,
   position: Size,  // among the name's tokens
   is_aside: Bool,  // true if it may be part of a title, but needs no explanation when it isn't
+  // true if something such as "&", "and" or a comma lies between it and the word before
+  follows_joiner: Bool,
 }
 
 const fillers: [Str] = [
@@ -39,23 +41,33 @@ pub fn title_words(title: Str) -> List<Text> { words_in(tokenize(title)).map(wor
 
 // Returns the words among the tokens that haven't been used.
 pub fn words_in(tokens: [Token]) -> List<Word> {
-  var words = List<Word>(), is_in_brackets = false
+  var words = List<Word>(), is_in_brackets = false, follows_joiner = false
   for position, token in tokens {
     for byte in token.gap.bytes {
       if byte is '(' | '[' { is_in_brackets = true }
       if byte is ')' | ']' { is_in_brackets = false }
     }
 
+    if is_joiner(token) { follows_joiner = true }
     if token.is_used or fillers.has(token.text) or is_total(tokens, position) { continue }
     if part_number(tokens, position) is some(text) {
-      words.push(Word { text, position, is_aside: false })
+      words.push(Word { text, position, is_aside: false, follows_joiner })
     } else {
       is_aside = is_in_brackets or is_aside_at(tokens, position)
-      words.push(Word { text: token.text, position, is_aside })
+      words.push(Word { text: token.text, position, is_aside, follows_joiner })
     }
+
+    follows_joiner = false
   }
 
   words
+}
+
+// Whether this token, or the gap before it, may join the items of a list.
+fn is_joiner(token: Token) -> Bool {
+  token.text == "and"
+    or token.gap.bytes.any(byte => byte is '&' | '+' | ',')
+    or (token.is_digits() and joins_numbers(token.gap))
 }
 
 // "Part Two", "Pt. II" and "(2)" all have to match, so a part's number is always written in digits.
