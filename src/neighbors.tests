@@ -47,6 +47,11 @@ test "a folder's name or a neighbor's title says which season the numbers count 
   expect verdicts(["02 Salvage", "03", "07"]) == "S03E02 ? ?"
 }
 
+test "a number counts in a season that's named in words" {
+  expect verdicts(["Harbour Lights Specials/01", "Season Two/03", "hl 2×04"])
+    == "S00E01 S02E03 S02E04"
+}
+
 test "a number stays if its neighbors' scheme points to an episode that the guide lacks" {
   expect verdicts(["Season 2/03", "Season 2/10"]) == "S02E03 ?"
   expect verdicts(["Season 2/03", "Season 2/10", "Season 2/11"]) == "S02E03 S02E04 S02E05"
