@@ -1,0 +1,55 @@
+// These tests name a season in each way that people write one, before a number that's also a
+// running number in another season.
+import ./guide
+import ./samples { outcomes }
+
+const namings: [(Str, Str)] = [
+  ("Season 2", "S02"),
+  ("S02", "S02"),
+  ("Season Two", "S02"),
+  ("series.two", "S02"),
+  ("Series II", "S02"),
+  ("2nd Season", "S02"),
+  ("The Complete Second Series", "S02"),
+  ("Season Twelve", "S12"),
+  ("Season XII", "S12"),
+  ("Twelfth Season", "S12"),
+  ("Specials", "S00"),
+  ("Specials (2019)", "S00"),
+  ("Christmas Specials", "S00"),
+  ("Season 2 Specials", "S00"),
+  ("Special Episodes", "S00"),
+]
+
+fn episode_of(path: Str) -> Text {
+  seasons = [0, 1, 2, 12].map(season => "Season {season}\n1\n2\n3\n")
+  episodes = guide.parse("Series: Harbour Lights\n{seasons.join("")}") catch _ {
+    panic("it's valid")
+  }
+
+  outcomes([copy path], episodes)[0]
+}
+
+test "a number counts in the season that its folder or its name gives" {
+  (naming, season) = namings[each(0..namings.size)]
+  path = each(
+    "{naming}/03",
+    "Harbour Lights {naming}/disc 1/hl 03",
+    "Season 1/Harbour Lights - {naming}/Episode 3",
+    "hl {naming} - 03",
+  )
+  expect episode_of("{path}.mkv") == "{season}E03"
+}
+
+test "a cross parts a season from an episode, however it's typed" {
+  expect episode_of("hl 2{each("x", "X", "×", " x ", " × ")}03.mkv") == "S02E03"
+}
+
+test "a folder that has more than one season gives none" {
+  folder = each("Season 2-12", "Season Two-Twelve", "Complete + Specials", "All with Specials")
+  expect episode_of("{folder}/03.mkv") == "S01E03"
+}
+
+test "a season's folder is that season's, even if it has the specials too" {
+  expect episode_of("Season 2 {each("&", "and", "plus", "incl.")} Specials/03.mkv") == "S02E03"
+}
