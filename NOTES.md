@@ -50,6 +50,8 @@
   uses its scheme, or if more neighbors use a scheme in which it's an episode that the guide lacks.
 - A bare number or a title isn't enough to leave the season that the name or its folder gives, except
   for a special's title.
+- A season may be named in digits, or up to twenty in English words or Roman numerals. A folder with
+  the word Specials holds specials, unless it adds them to something, as `Season 2 + Specials` does.
 - A recording that already has its consistent name, in any case of letters, keeps its number. If the
   guide's title changes, it's renamed with its subtitles.
 - A subtitle stays if its recording stays or isn't there. A second one with the same marks gets a

@@ -46,7 +46,7 @@ fn next_mention(tokens: [Token], last: Mention, style: Style, titles: [Quote]) -
   for at in last.end..tokens.size {
     next = mention_at(tokens, at, style) else continue
     may_be_shape =  // as 4x3 and 16x9 are
-      style == :crossed and next.season != last.season and tokens[at + 2].text.size == 1
+      style == :crossed and next.season != last.season and tokens[next.end - 1].text.size == 1
     if not may_be_shape and not is_in_title(titles, at) { return (at, next) }
   }
 
@@ -63,12 +63,12 @@ fn mention_at(tokens: [Token], at: Int, style: Style) -> Mention? {
         end: at + 4,
       }
     }
-    :crossed if is_cross_at(tokens, at + 1) and is_glued_at(tokens, at + 1) => {
+    :crossed if after_cross(tokens, at + 1) is some(after) => {
       if tokens[at].text.size > 2 { return none }  // 1920x1080 is a picture's size.
       Mention {
         season: try number_at(tokens, at),
-        episode: try number_at(tokens, at + 2),
-        end: at + 3,
+        episode: try number_at(tokens, after),
+        end: after + 1,
       }
     }
     :special if is_word_at(tokens, at, special_words) => {
@@ -82,8 +82,14 @@ fn mention_at(tokens: [Token], at: Int, style: Style) -> Mention? {
   }
 }
 
-fn is_cross_at(tokens: [Token], at: Int) -> Bool {
-  is_word_at(tokens, at, ["x"]) and is_glued_at(tokens, at + 1)
+// Returns the position after the cross of 1x02, 1×02 or 1 x 02, if there's one here.
+fn after_cross(tokens: [Token], at: Int) -> Int? {
+  token = try tokens.get(at)
+  if token.gap.trim() == "×" { return at }
+  if not is_word_at(tokens, at, ["x"]) { return none }
+  next = try tokens.get(at + 1)
+  is_spaced = token.gap == " " and next.gap == " " and next.text.size == 2
+  if (token.is_glued and next.is_glued) or is_spaced { at + 1 } else { none }
 }
 
 // Reads a further episode, as in S01E01E02, S01E01-02, 1x01x02 or "1x01 and 1x02".
@@ -93,11 +99,14 @@ fn continuation(tokens: [Token], last: Mention, style: Style, titles: [Quote]) -
   at = if has_conjunction { last.end + 1 } else { last.end }
   if mention_at(tokens, at, style) is some(repeated) { return repeated }
 
+  if style == :crossed and after_cross(tokens, at) is some(after) {
+    return Mention { ..last, episode: try number_at(tokens, after), end: after + 1 }
+  }
+
   token = try tokens.get(at)
   is_joined = has_conjunction or joins_numbers(token.gap)
   has_prefix = is_word_at(tokens, at, ["e"])
     or (is_word_at(tokens, at, episode_words) and (is_joined or token.is_glued))
-    or (style == :crossed and token.is_glued and is_cross_at(tokens, at))
   if has_prefix {
     return Mention { ..last, episode: try number_at(tokens, at + 1), end: at + 2 }
   }
