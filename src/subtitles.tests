@@ -1,5 +1,6 @@
 // These tests build folders whose subtitles are known to belong to one recording, with certain
 // marks, and check that the plan agrees.
+import ./guide
 import ./plan { Listing, make_plan }
 import ./samples { after_moves, outcomes, sample_guide }
 
@@ -174,6 +175,15 @@ test "an unknown language that makes a title doubtful doesn't part a subtitle fr
 
 test "a language alone belongs to the nearest recording" {
   expect_outcome("French/Dutch.srt", ["French/6.mkv", "2.mkv"], "S01E06.Dutch.srt")
+}
+
+test "a language isn't read as a title or a date" {
+  expect_outcome("S01E06 Low German.srt", ["S01E06.mkv"], "S01E06.Low.German.srt")
+  expect_outcome("S01E06/Low German.srt", ["S01E06/6.mkv", "2.mkv"], "no_reading")
+  expect not outcomes(["hl 4.mar.srt", "Arrival.mkv"])[0].starts_with("S")
+
+  episodes = guide.parse("Series: X\nSeason 1\n1 Pilot\n2 The English")
+  expect outcomes(["a/English.srt", "a/1.mkv", "2.mkv"], episodes)[0] == "S01E01.English.srt"
 }
 
 test "a language alone in a season's folder counts the recordings that are on their way there" {
