@@ -186,6 +186,49 @@ test "a language isn't read as a title or a date" {
   expect outcomes(["a/English.srt", "a/1.mkv", "2.mkv"], episodes)[0] == "S01E01.English.srt"
 }
 
+const lookalike_guide: Str = """
+  Series: Harbour Lights
+  Season 1
+  1 2019-03-04 The English
+  2 2019-05-04 Commentary
+  3 Ice
+  4 Salvage
+  5 Low Tide
+  6 Traditional Values
+  7 The Swiss Cottage
+  """
+
+test "a subtitle's language never takes it to another episode, or parts it from its namesake" {
+  language = each(
+    "English",
+    "English.forced",
+    "Commentary",
+    "ice",
+    "Low German",
+    "Low Saxon",
+    "Chinese Traditional",
+    "Swiss German",
+    "mar",
+    "may",
+    "may.sdh",
+  )
+  (start, is_namesake) = each(
+    ("a/S01E04.", true),
+    ("a/S01E04 ", true),
+    ("a/Subs/S01E04.", true),
+    ("hl 4.", false),
+    ("a/", false),
+    ("a/Subs/", false),
+    ("a/Subs/S01E04/", false),
+  )
+  others: List<Text> = ["a/S01E04.mkv", "{each("a/", "")}sample.mkv"]
+  rivals = [1, 2, 3, 5, 6, 7].map(number => "S01E0{number}.mkv")
+
+  found = outcomes(["{start}{language}.srt"] + others + rivals, guide.parse(lookalike_guide))[0]
+  expect found.replace(" ", ".") == "S01E04.{language.replace(" ", ".")}.srt"
+    or (not is_namesake and not found.starts_with("S"))
+}
+
 test "a language alone in a season's folder counts the recordings that are on their way there" {
   subtitle = "Season 01/{each("", "Subs/")}Dutch.srt"
   expect_outcome(subtitle, ["1.mkv", "{each("", "Season 01/")}2.mkv"], "no_reading")
