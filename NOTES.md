@@ -63,7 +63,8 @@
   as they may with `102`, it stays.
 - A subtitle whose name is only known marks, such as `Dutch.srt`, belongs to the recording beside it
   or above its Subs folder, if there's just one. That counts any that were shelved from there, or
-  are on their way there.
+  are on their way there. It's never placed by a title such as The English, and nor is `4.mar.srt`
+  by its date, since that may be episode 4 in Marathi.
 - If two shelved recordings once had the same name, a late subtitle of that name goes with the one
   that was moved last.
 - The name of the folder that's being shelved can make it one episode's own.

@@ -44,6 +44,14 @@ fn is_language(word: Str) -> Bool { languages.has(word) }
 
 pub fn is_mark(word: Str) -> Bool { is_language(word) or flags.has(word) }
 
+// True of the Low in "Low German" and of the Traditional in "Chinese Traditional".
+pub fn qualifies_language(word: Str, neighbor: Str) -> Bool {
+  qualifiers.has(word) and neighbor.size > 3 and is_language(neighbor)
+}
+
+// "4.mar.srt" may be in Marathi, and "4.may.srt" in Malay, though they can be read as dates.
+pub fn is_code_or_month(word: Str) -> Bool { word is "mar" | "may" }
+
 pub fn has_language(text: Str) -> Bool { segments(text).any(segment => is_language(segment.key)) }
 
 // Leaves out the 419 of es-419 and the like, which would be read as part of the episode.

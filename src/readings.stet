@@ -2,7 +2,7 @@
 import ./dates { take_dates }
 import ./guide { Guide }
 import ./marked { Marked, take_marked }
-import ./marks { is_mark, without_regions }
+import ./marks { is_code_or_month, is_mark, is_only_marks, qualifies_language, without_regions }
 import ./numbers { Run, find_runs }
 import ./quotes { with_hidden_titles }
 import ./seasons { mentions_season, mentions_specials, take_season }
@@ -112,7 +112,8 @@ pub fn read_name(guide: Guide, stem: Str, context: Context = Context {}) -> Read
     read_bare_numbers(guide, runs, season, context.counted_seasons, others)
   }
 
-  hits = with_hidden_titles(number.hits + others, hidden, words)
+  var hits = with_hidden_titles(number.hits + others, hidden, words)
+  if context.is_subtitle { doubt_languages(edit hits, stem, tokens) }
   var readings = Readings {
     all: combine(hits),
     misses: number.misses,
@@ -153,8 +154,28 @@ fn name_words(guide: Guide, tokens: [Token], context: Context) -> List<Word> {
   known = series_words(guide)
   words_in(tokens).map(word => Word {
     ..word,
-    is_aside: word.is_aside or known.has(word.text) or (context.is_subtitle and is_mark(word.text)),
+    is_aside: word.is_aside
+      or known.has(word.text)
+      or (context.is_subtitle and is_in_mark(tokens, word.position)),
   })
+}
+
+fn is_in_mark(tokens: [Token], at: Size) -> Bool {
+  word = tokens[at].text
+  is_mark(word)
+    or [at - 1, at + 1].any(
+      beside => tokens.get(beside) is some(token) and qualifies_language(word, token.text)
+    )
+}
+
+// Keeps "English.srt" from the episode called The English, and "4.mar.srt" from that of 4 March.
+fn doubt_languages(edit hits: [Hit], stem: Str, tokens: [Token]) {
+  has_only_marks = is_only_marks(stem)
+  for edit hit in hits {
+    last = tokens[hit.end - 1]
+    may_be_code = hit.scheme is :date(_) and last.gap == "." and is_code_or_month(last.text)
+    if has_only_marks or may_be_code { hit.doubt = :may_be_language }
+  }
 }
 
 // Keeps "holiday 2" and "Other Show S01E02" from being shelved for their numbers alone.

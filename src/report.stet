@@ -146,6 +146,7 @@ fn reason(doubt: Doubt) -> Text {
     :too_wide => "its numbers are neither one episode nor two consecutive ones"
     :may_be_range => "its numbers may be a range of more than two episodes"
     :may_be_year => "its number may be a year"
+    :may_be_language => "what looks like its title or its month may be its language"
     :several_numbers => "it has several numbers, and any of them may be the episode's"
     :several_titles => "its titles are neither one episode nor two consecutive ones"
     :loose_title => "it has words that aren't in the title that it resembles"

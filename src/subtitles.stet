@@ -4,7 +4,9 @@ part owners, pairing_terms
 import ./file_names { File, path_key, split_path }
 import ./guide { Guide }
 import ./history { History }
-import ./marks { has_language, is_only_marks, marks_in, rest_with_tag, without_regions }
+import ./marks {
+  has_language, is_code_or_month, is_only_marks, marks_in, rest_with_tag, without_regions,
+}
 import ./readings { Readings, read_name, spells_episode }
 import ./recordings { Recording }
 import ./seasons { season_of_folder }
@@ -15,7 +17,7 @@ import ./subtitle_folders {
   above_subs_folders, is_language_folder, is_subs, is_subtitle_folder, is_within, mentions_subs,
   recording_folders, with_folder_marks,
 }
-import ./tokens { is_word_at, tokenize }
+import ./tokens { tokenize }
 import ./verdict { Doubt, is_clear, is_tie }
 
 pub type Pairing = follows(recording: Size, marks: Text) | stay(Doubt)
@@ -235,8 +237,7 @@ fn cuts(stem: Str) -> List<(Str, Str)> {
 fn rest_points_to_episode(start: Str, rest: Str, readings: Readings) -> Bool {
   if is_only_marks(rest) { return false }
 
-  // "4.mar.srt" is in Marathi, and "4.may.srt" in Malay, though they can be read as dates.
-  is_code = is_word_at(tokenize(rest), 0, ["mar", "may"])
+  is_code = tokenize(rest).first() is some(token) and is_code_or_month(token.text)
   readings.depends_on_more_than(
     tokenize(without_regions(start)).size + (if is_code { 1 } else { 0 })
   )

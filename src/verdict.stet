@@ -53,6 +53,7 @@ pub type Doubt =
   | too_wide
   | may_be_range
   | may_be_year
+  | may_be_language
   | several_numbers
   | several_titles
   | loose_title
