@@ -26,6 +26,10 @@ test "numbers that aren't an episode's are passed over" {
   expect read_alone("Harbour Lights {extra}") == "no_reading"
 }
 
+test "a repeat's channel or hour isn't its episode" {
+  expect read_alone("hl 2023-06-01 {each("BBC 2", "9 pm")}") == "no_reading"
+}
+
 test "a number that two schemes explain has both readings" {
   expect read_alone("102") == "tie S03E03 S01E02"
   expect read_alone("01-02") == "tie S01E01-E02 S01E02"
