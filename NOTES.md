@@ -46,6 +46,7 @@
 - A number in a title isn't an episode's, even if other words make that title doubtful. A whole title
   that has the series' name or a date in it is a reading too, so `The 4th of July` is a tie if
   another episode was shown that day.
+- The numbers in `BBC 2`, `9 pm`, `21:30` and `DTS 5.1` aren't an episode's.
 - A bare number isn't enough if the name has another, if it may be a year or a range and no neighbor
   uses its scheme, or if more neighbors use a scheme in which it's an episode that the guide lacks.
 - A bare number or a title isn't enough to leave the season that the name or its folder gives, except

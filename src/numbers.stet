@@ -4,6 +4,7 @@ import ./marked { episode_words, joins_numbers }
 import ./span { Number, Span }
 import ./tokens { Token, is_glued_at, is_word_at, number_at }
 import ./verdict { Hit, Scheme }
+import ./words { channels }
 
 // Numbers that stand side by side.
 pub data Run {
@@ -16,6 +17,9 @@ pub data Run {
 
 // What follows these counts something other than episodes.
 const counter_words: [Str] = ["part", "pt", "cd", "disc", "disk", "copy", "channel", "of", "h", "x"]
+
+// A single digit right after one of these is part of a sound format, as in "DTS 5.1".
+const sound_words: [Str] = ["aac", "atmos", "dd", "ddp", "dts", "flac"]
 
 // A number such as 2019 is only tried as an episode if there's no other.
 pub fn find_runs(tokens: [Token]) -> List<Run> {
@@ -58,8 +62,28 @@ fn bare_number(tokens: [Token], at: Size) -> Number? {
   is_copy_counter = token.gap.ends_with("(")
   is_in_word = is_glued_at(tokens, at + 1) and not is_word_at(tokens, at + 1, episode_words)
   if is_copy_counter or is_in_word or belongs_to_word_before(tokens, at) { return none }
+  if is_in_time(tokens, at) { return none }
 
   number
+}
+
+// True of all the digits in "9 pm", "9.30 pm" and "21:30".
+fn is_in_time(tokens: [Token], at: Size) -> Bool {
+  is_half_of_day_at(tokens, at + 1) or is_minutes_at(tokens, at) or is_minutes_at(tokens, at + 1)
+}
+
+fn is_minutes_at(tokens: [Token], at: Int) -> Bool {
+  token = tokens.get(at) else return false
+  token.text.size == 2
+    and number_at(tokens, at) is not none
+    and number_at(tokens, at - 1) is not none
+    and (token.gap == ":" or (token.gap == "." and is_half_of_day_at(tokens, at + 1)))
+}
+
+// After a dot, "am" may be a language.
+fn is_half_of_day_at(tokens: [Token], at: Int) -> Bool {
+  (is_word_at(tokens, at, ["pm"]) and tokens[at].gap.size <= 1)
+    or (is_word_at(tokens, at, ["am"]) and tokens[at].gap is "" | " ")
 }
 
 fn looks_like_year(tokens: [Token], at: Size, number: Number) -> Bool {
@@ -70,13 +94,17 @@ fn looks_like_year(tokens: [Token], at: Size, number: Number) -> Bool {
   tokens[at].text.size == 4 and 1900 <= number <= 2099 and not is_counted
 }
 
-// True of all the digits in "x264", "DD5.1" and "Part 1 & 2".
+// True of all the digits in "x264", "DD5.1", "BBC 2" and "Part 1 & 2".
 fn belongs_to_word_before(tokens: [Token], at: Size) -> Bool {
   if at == 0 or tokens[at - 1].is_used { return false }
   token = tokens[at]
   before = tokens[at - 1]
   if before.is_digits() {
     token.text.size == 1 and belongs_to_word_before(tokens, at - 1)
+  } else if (channels + sound_words).has(before.text)
+      and token.text.size == 1
+      and token.gap.size == 1 {
+    true
   } else {
     counter_words.has(before.text) or (token.is_glued and not episode_words.has(before.text))
   }

@@ -14,7 +14,7 @@ const fillers: [Str] = [
   "a", "an", "and", "at", "for", "in", "of", "on", "part", "parts", "pt", "the", "to",
 ]
 
-const channels: [Str] = ["bbc", "channel", "itv"]
+pub const channels: [Str] = ["bbc", "channel", "itv"]
 
 // What recorders, encoders and people add to a name without saying anything about the episode.
 const noise: Set<Text> = Set.of(
