@@ -23,6 +23,10 @@ test "running numbers count doubles and gaps, but not specials or an episode 0" 
     == [none, 1, 2, 5, none, 6]
 }
 
+test "the second half of a double 0-1 has a running number" {
+  expect parse("Series: X\nSeason 1\n0-1\nSeason 2\n1").find_running(1) == (1, 1)
+}
+
 test "after a missing season, running numbers are unknown until one is typed" {
   expect running_numbers("Season 1\n1\nSeason 3\n1\nSeason 4\n1\n2 #40\n3\nSeason 5\n1")
     == [1, none, none, 40, 41, 42]
