@@ -27,6 +27,23 @@ test "the second half of a double 0-1 has a running number" {
   expect parse("Series: X\nSeason 1\n0-1\nSeason 2\n1").find_running(1) == (1, 1)
 }
 
+test "running numbers count each episode from 1 on, however the lines group them" {
+  // A season's lines, and its last episode.
+  shapes = [("0", 0), ("1", 1), ("0\n1", 1), ("0-1", 1), ("0-1\n2", 2), ("0\n1-2\n3", 3)]
+  var text = "Series: X", counted = List<(Int, Int)>()
+  for season in 1..=3 {
+    (lines, last) = shapes[each(0..shapes.size)]
+    text.add("\nSeason {season}\n{lines}")
+    for number in 1..=last { counted.push((season, number)) }
+  }
+
+  guide = parse(text)
+  for running in 1..=counted.size + 1 {
+    found = guide.find_running(running).map(((season, number)) => (Int(season), Int(number)))
+    expect found == counted.get(running - 1)
+  }
+}
+
 test "after a missing season, running numbers are unknown until one is typed" {
   expect running_numbers("Season 1\n1\nSeason 3\n1\nSeason 4\n1\n2 #40\n3\nSeason 5\n1")
     == [1, none, none, 40, 41, 42]
