@@ -174,7 +174,7 @@ fn count_running_numbers(edit lines: List<Line>) -> List<Text> {
       }
 
       offset = typed - span.first
-    } else if span.first == 0 {
+    } else if span.last() == 0 {
       continue  // An episode 0 comes before the count.
     }
 
@@ -219,7 +219,8 @@ fn index_by_running(episodes: [Episode]) -> Map<Int, (Number, Number)> {
     running = episode.running else continue
     span = episode.span
     for number in Int(span.first)..=span.last() {
-      index[running + number - span.first] = (span.season, number)
+      // The 0 of a double 0-1 comes before the count, so it doesn't take the last season's number.
+      _ = index.get_or_insert(running + number - span.first, (span.season, number))
     }
   }
 
