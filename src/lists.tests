@@ -70,6 +70,7 @@ test "one episode isn't a list" {
     "S01E02, 720p",
     "S01E02 - 002 - Low Tide",
     "S01E02 Low Tide (S01E02)",
+    "S01E02 Low Tide (aired as S01E03)",
     "1x02 Low Tide 4x3",
     "Low Tide, from Dave, S01E02",
     "2019-03-22 2019",

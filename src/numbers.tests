@@ -25,8 +25,10 @@ test "a channel, a time of day or a sound format never changes which episode a n
     ("hl 2023-06-01 Thursday", "no_reading"),
     ("hl 42", "S02E12"),
     ("hl S03E07", "S03E07"),
+    ("hl S03E19", "S03E19"),
+    ("hl Season 3 Episode 8", "S03E08"),
   )
-  expect outcomes(["{stem} - {remark}.mkv"], long_guide()) == [expected]
+  expect outcomes(["{stem}{each(" - ", " ", ", ")}{remark}.mkv"], long_guide()) == [expected]
 }
 
 test "a number that's only near such a word is still an episode's" {
