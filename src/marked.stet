@@ -1,4 +1,5 @@
 // Finds a season and episode that a name spells out, as S01E02, 1x02 and "Special 2" do.
+import ./hours { is_in_time }
 import ./quotes { Quote, is_in_title }
 import ./span { Number, Span, specials }
 import ./tokens { Token, is_glued_at, is_word_at, mark_used, number_at }
@@ -43,7 +44,10 @@ pub fn take_marked(edit tokens: [Token], titles: [Quote] = []) -> Marked? {
 // Returns where it starts too, since words may come between, as in "1x01 Arrival & 1x02 Low Tide".
 fn next_mention(tokens: [Token], last: Mention, style: Style, titles: [Quote]) -> (Int, Mention)? {
   if continuation(tokens, last, style, titles) is some(next) { return (last.end, next) }
+  var is_in_brackets = false  // as "(aired as 1x03)" is
   for at in last.end..tokens.size {
+    is_in_brackets = tokens[at].is_in_brackets(is_in_brackets)
+    if is_in_brackets { continue }
     next = mention_at(tokens, at, style) else continue
     may_be_shape =  // as 4x3 and 16x9 are
       style == :crossed and next.season != last.season and tokens[next.end - 1].text.size == 1
@@ -117,7 +121,8 @@ fn continuation(tokens: [Token], last: Mention, style: Style, titles: [Quote]) -
   follows_on = episode == last.episode + 1 and token.gap.size == 1 and extra_digits == 0
   is_listed = extra_digits is 0 | 1
     and (token.gap.trim() == "," or (token.gap == " - " and says_episodes(tokens[..at])))
-  is_further = is_joined or ((follows_on or is_listed) and not is_in_title(titles, at))
+  is_explained = is_in_title(titles, at) or is_in_time(tokens, at)
+  is_further = is_joined or ((follows_on or is_listed) and not is_explained)
   if is_further { Mention { ..last, episode, end: at + 1 } } else { none }
 }
 

@@ -1,5 +1,6 @@
 // Reads the numbers that don't say which scheme they follow, such as 27, 102 and 1-02.
 import ./guide { Guide }
+import ./hours { is_in_time }
 import ./marked { episode_words, joins_numbers }
 import ./span { Number, Span }
 import ./tokens { Token, is_glued_at, is_word_at, number_at }
@@ -65,25 +66,6 @@ fn bare_number(tokens: [Token], at: Size) -> Number? {
   if is_in_time(tokens, at) { return none }
 
   number
-}
-
-// True of all the digits in "9 pm", "9.30 pm" and "21:30".
-fn is_in_time(tokens: [Token], at: Size) -> Bool {
-  is_half_of_day_at(tokens, at + 1) or is_minutes_at(tokens, at) or is_minutes_at(tokens, at + 1)
-}
-
-fn is_minutes_at(tokens: [Token], at: Int) -> Bool {
-  token = tokens.get(at) else return false
-  token.text.size == 2
-    and number_at(tokens, at) is not none
-    and number_at(tokens, at - 1) is not none
-    and (token.gap == ":" or (token.gap == "." and is_half_of_day_at(tokens, at + 1)))
-}
-
-// After a dot, "am" may be a language.
-fn is_half_of_day_at(tokens: [Token], at: Int) -> Bool {
-  (is_word_at(tokens, at, ["pm"]) and tokens[at].gap.size <= 1)
-    or (is_word_at(tokens, at, ["am"]) and tokens[at].gap is "" | " ")
 }
 
 fn looks_like_year(tokens: [Token], at: Size, number: Number) -> Bool {

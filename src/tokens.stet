@@ -20,6 +20,12 @@ pub fn Token.number(self) -> Number? {
   if @is_used { none } else { parse_number(@text) }
 }
 
+// `was_in_brackets` says whether the token before it was.
+pub fn Token.is_in_brackets(self, was_in_brackets: Bool) -> Bool {
+  bracket = @gap.bytes.last_where(byte => byte is '(' | '[' | ')' | ']') else return was_in_brackets
+  bracket is '(' | '['
+}
+
 pub fn tokenize(name: Str) -> List<Token> {
   var tokens = List<Token>(), gap = "", run = ""
   composed = unicode.nfkc(name)

@@ -43,11 +43,7 @@ pub fn title_words(title: Str) -> List<Text> { words_in(tokenize(title)).map(wor
 pub fn words_in(tokens: [Token]) -> List<Word> {
   var words = List<Word>(), is_in_brackets = false, follows_joiner = false
   for position, token in tokens {
-    for byte in token.gap.bytes {
-      if byte is '(' | '[' { is_in_brackets = true }
-      if byte is ')' | ']' { is_in_brackets = false }
-    }
-
+    is_in_brackets = token.is_in_brackets(is_in_brackets)
     if is_joiner(token) { follows_joiner = true }
     if token.is_used or fillers.has(token.text) or is_total(tokens, position) { continue }
     if part_number(tokens, position) is some(text) {
