@@ -1,6 +1,25 @@
 # Notes
 
 ## Open questions about the spec
+- Should a subfolder's unknown words keep its files where they are? For now only a file's own name
+  can, so `Other Show/S01E03.mkv`, `Extras/02.mkv` and `Holiday/2.mkv` are shelved as episodes. So is
+  a spin-off's `Harbour Lights Revisited S01E02.mkv`. The alternative would hold back `tapes/02.mkv`.
+- Should `Staffel 2/03.mkv` and `2/03.mkv` be in season 2? For now those folders give no season, so
+  both are running number 3. Folders such as `2` may as well be tapes.
+- In an episode's own folder, should `2.eng.srt`, `2 English.srt` and `English_2.srt` be tracks too?
+  For now only `2.srt` and `2_English.srt` are, so `S01E06/Subs/2.eng.srt` goes to episode 2.
+- Should a folder place a subtitle in an unknown language, or give it that language? For now
+  `Subs/hl 6/Farsi.srt` stays, and `Farsi/hl 2.srt` and `hl Farsi S01E02.srt` arrive with no mark. The
+  alternative would make marks of words such as `downloads` too.
+- Should a namesake win when the rest of a name could be either marks or an episode? For now the
+  episode does, so `Storm.war.srt` (Waray) leaves `Storm.mkv` for Storm Warning, and `hl 1.3.eng.srt`
+  leaves `hl 1.mkv` for S01E03.
+- Should old names stop counting when a new batch arrives in the same folder? For now they don't, so
+  after `02 Salvage` and `03` were shelved in season 3, a later `01.mkv` is read in season 3 too, and
+  a later `03.srt` follows the old `03.mkv`.
+- Is `hl 2019-03.mkv` a month, or episode 3 after the series' year? For now it's episode 3.
+- Should FOLDER be refused if it's one of the shelf's own season folders? For now it gets a
+  `Season 01/Season 01` inside it.
 - `x264-GRP` has to go and an unknown language has to stay, but `x264-farsi` could be either. For now
   it's an encoder's name unless it's a known mark, begins a tag or is written as `Farsi` is.
 - In an episode's own folder, does `02_en.srt` go with a `02.mkv` beside it, or with the recording
@@ -36,6 +55,8 @@
 - A name whose parts point to different episodes, one against one, stays whatever its neighbors do.
 - A spelled-out number that the guide lacks, or that covers more than a double, keeps the file where
   it is even if its title matches. A date that the guide lacks is ignored, since it may be a repeat's.
+- Two episodes that a name spells out are a double even with words between them, unless the second
+  is in brackets, as in `S01E02 Low Tide (aired as S01E03)`.
 - A name that lists titles stays unless they're one double, even if it has the number of one. Titles
   are a list if `&`, `+`, `and` or a comma joins them. `S01E01 - 02` is one episode, since a running
   number or a title often follows that dash, but `Episodes 1 - 2` is a double.
