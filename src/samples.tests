@@ -32,6 +32,28 @@ pub fn sample_guide() -> Guide {
   guide.parse(guide_text) catch _ { panic("the sample is valid") }
 }
 
+// Its titles have pieces that are also subtitles' marks: Signs, Latin and the code war.
+pub const signs_text: Str = """
+  Series: Harbour Lights
+  Season 1
+  1 The Arrival
+  2 Low Tide
+  3 Vital Signs
+  4 Latin Lover
+  6 Storm Warning
+  7 Storm
+  Season 2
+  1 #101 Homecoming
+  2 Salvage
+  3 Night Watch
+  Specials
+  1 A Harbour Christmas
+  """
+
+pub fn signs_guide() -> Guide {
+  guide.parse(signs_text) catch _ { panic("the sample is valid") }
+}
+
 // What becomes of each file, in a word or two. A subtitle's is its new name, less series and title.
 pub fn outcomes(files: [Text], episodes: Guide = sample_guide()) -> List<Text> {
   plan = make_plan(episodes, Listing { files })

@@ -2,7 +2,7 @@
 // marks, and check that the plan agrees.
 import ./guide
 import ./plan { Listing, make_plan }
-import ./samples { after_moves, outcomes, sample_guide }
+import ./samples { after_moves, outcomes, sample_guide, signs_guide }
 
 // Checks a subtitle's outcome, and that it's the same however far an earlier run has got.
 fn expect_outcome(subtitle: Str, others: [Text], expected: Str) {
@@ -52,6 +52,18 @@ test "a track goes with its folder's recording, whatever its number and whatever
   }
 
   expect_outcome("{folder.path}{inside}/{stem}.srt", others, expected)
+}
+
+test "a track's number may come before or after its words, or be missing" {
+  tracks: List<Text> = ["2 French", "2.eng", "German_2", "hl 2.en"]
+  files = tracks.map(stem => "S01E06/Subs/{stem}.srt") + ["S01E02.mkv", "S01E06/S01E06.mkv"]
+  expect outcomes(files, signs_guide())[..4]
+    == ["S01E06.French.srt", "S01E06.eng.srt", "S01E06.German.srt", "S01E02.en.srt"]
+
+  expect outcomes(
+    ["Subs/hl 6/Farsi.srt", "S01E03/Tigrinya forced.srt", "hl 6.mkv", "S01E03/S01E03.mkv"],
+    signs_guide(),
+  ) == ["S01E06.Farsi.srt", "S01E03.Tigrinya.forced.srt", "S01E06", "S01E03"]
 }
 
 test "a track may lie deeper in its episode's Subs folder" {
