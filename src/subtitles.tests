@@ -66,6 +66,56 @@ test "a track's number may come before or after its words, or be missing" {
   ) == ["S01E06.Farsi.srt", "S01E03.Tigrinya.forced.srt", "S01E06", "S01E03"]
 }
 
+// Words that point to no episode. "4 mar" is also a date, and pt is also short for part.
+const track_words: [Str] = [
+  "eng", "Farsi", "Tigrinya forced", "Low German", "es-419", "ckb-IQ", "pt", "mar", "Track",
+]
+
+test "words that point to no episode go with their folder's recording, wherever their number is" {
+  folder = each(OwnFolder.all)
+  words = track_words[each(0..track_words.size)]
+  stem = each("W", "2.W", "Subs/03 W", "4.W", "Subs/W_2", "W-47", "W (2)").replace("W", words)
+
+  others = folder.recordings.split(',').map(path => copy path) + ["hl 2.mkv", "hl 3.mkv"]
+  ending = if folder.outcome.starts_with("S") { ".{words.replace(" ", ".")}.srt" } else { "" }
+  expect outcomes(["{folder.path}/{stem}.srt"] + others)[0] == folder.outcome + ending
+}
+
+test "a name that tells an episode is no track, even in another episode's folder" {
+  stem = each(
+    "hl 2",
+    "2 Harbour Lights",
+    "Episode 2",
+    "E02",
+    "#2",
+    "002",
+    "S1 02",
+    "Low Tide",
+    "2 Low Tide",
+    "11 March",
+  )
+  subtitle = "S01E06/{each("", "Subs/")}{stem}{each(".", "_")}en.srt"
+  expect_outcome(subtitle, ["S01E06/6.mkv", "S01E02.mkv"], "S01E02.en.srt")
+}
+
+test "a track's marks leave out the series, technical words and its number, but not a part's" {
+  (stem, marks) = each(
+    ("Harbour Lights Farsi", ".Farsi"),
+    ("Farsi - Harbour Lights", ".Farsi"),
+    ("2 Farsi 720p", ".Farsi"),
+    ("Farsi-2-Pashto", ".Farsi.Pashto"),
+    ("English Part 2", ".English.Part.2"),
+  )
+  expect_outcome("S01E06/{stem}.srt", ["S01E06/6.mkv", "2.mkv"], "S01E06{marks}.srt")
+}
+
+test "a track's namesake comes first, beside it or above its Subs folder" {
+  others: [Text] = ["S01E06/S01E06.mkv", "S01E06/02.mkv", "S01E06/video.mkv"]
+  folder = each("S01E06", "S01E06/Subs")
+  expect_outcome("{folder}/02{each(".Farsi", " [Farsi]")}.srt", others, "S01E02.Farsi.srt")
+  expect_outcome("{folder}/video{each(".en", ".2.en")}.srt", others, "recording_stays")
+}
+
 test "a track may lie deeper in its episode's Subs folder" {
   folder = each("S01E06/Subs/Farsi", "S01E06/Farsi Subs", "S01E06/Subs/English")
   expect_outcome("{folder}/2_en.srt", ["S01E06/6.mkv", "2.mkv"], "S01E06.en.srt")
