@@ -6,8 +6,6 @@
   a spin-off's `Harbour Lights Revisited S01E02.mkv`. The alternative would hold back `tapes/02.mkv`.
 - Should `Staffel 2/03.mkv` and `2/03.mkv` be in season 2? For now those folders give no season, so
   both are running number 3. Folders such as `2` may as well be tapes.
-- In an episode's own folder, should `2.eng.srt`, `2 English.srt` and `English_2.srt` be tracks too?
-  For now only `2.srt` and `2_English.srt` are, so `S01E06/Subs/2.eng.srt` goes to episode 2.
 - Should a folder place a subtitle in an unknown language, or give it that language? For now
   `Subs/hl 6/Farsi.srt` stays, and `Farsi/hl 2.srt` and `hl Farsi S01E02.srt` arrive with no mark. The
   alternative would make marks of words such as `downloads` too.

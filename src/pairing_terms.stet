@@ -50,10 +50,20 @@ spec fn Owners.owns_folder(self, at: Int, folder: Str, readings: Readings) -> Bo
   @is_alone_in(at, folder) or @is_called(at, @folder_name(folder)) or @is_read_as(at, readings)
 }
 
-spec fn Owners.starts_name_beside(self, at: Int, file: File) -> Bool {
+spec fn Owners.starts_name_in(self, at: Int, folder: Str, stem: Str) -> Bool {
   any start: Text, rest: Text {
-    is_cut(file.stem, start, rest) and has_key(@aliases, at, stem_key(file.folder, start))
+    is_cut(stem, start, rest) and has_key(@aliases, at, stem_key(folder, start))
   }
+}
+
+// Whether a track is named after a recording beside it, or after one above it unless it has a name
+// such as 2_English.
+spec fn Owners.starts_name_near(self, at: Int, file: File) -> Bool {
+  @starts_name_in(at, file.folder, file.stem)
+    or (not is_track_number(file.stem.cut('_').0)
+      and (any above: Text {
+        is_within(file.folder, above) and @starts_name_in(at, above, file.stem)
+      }))
 }
 
 // Whether a recording in this folder is called `start`, and none there has a longer start of the

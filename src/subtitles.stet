@@ -18,29 +18,29 @@ import ./subtitle_folders {
   recording_folders, with_folder_marks,
 }
 import ./tokens { tokenize }
+import ./tracks { is_track_number, track_marks }
 import ./verdict { Doubt, is_clear, is_tie }
 
 pub type Pairing = follows(recording: Size, marks: Text) | stay(Doubt)
 
-// A subtitle such as 2_English.srt in `folder`, which is one episode's own.
+// A subtitle such as 2_English.srt or Farsi.srt in `folder`, which is one episode's own.
 data Track { folder: Text, marks: Text }
 
 fn Owners.track(self, guide: Guide, file: File) -> Track? {
   claim if result is some(track) { is_within(file.folder, track.folder) }
   claim if result is some(track)
+      and is_track_number(file.stem.cut('_').0)
       and file.stem.cut('_').1 is some(rest)
       and starts_mark(rest.bytes) {
     track.marks.bytes == ".".bytes + rest.bytes
   }
 
-  (number, rest) = file.stem.cut('_')
-  if not is_track_number(number) { return none }
   candidates = recording_folders(file.folder) + above_subs_folders(file.folder)
   folder = try candidates.first_where(candidate => @is_episodes_own(guide, candidate))
-  Track { folder, marks: as_written(rest else "") }
+  (number, rest) = file.stem.cut('_')
+  if is_track_number(number) { return Track { folder, marks: as_written(rest else "") } }
+  Track { folder, marks: try track_marks(guide, file.stem) }
 }
-
-fn is_track_number(text: Str) -> Bool { text.size <= 2 and text.parse_digits(10) is not none }
 
 fn as_written(rest: Str) -> Text {
   claim if is_dotted(rest) { result == rest }
@@ -87,7 +87,7 @@ pub fn Owners.unpack(self, guide: Guide, file: File) -> File {
 pub fn Owners.pair(self, guide: Guide, file: File, readings: Readings) -> Pairing {
   claim if result is :follows(at, _) {
     if @track(guide, file) is some(track) {
-      @starts_name_beside(at, file) or @owns_folder(at, track.folder, readings)
+      @starts_name_near(at, file) or @owns_folder(at, track.folder, readings)
     } else {
       @is_namesake(at, file.stem, readings) or @may_follow(at, @unpack(guide, file), readings)
     }
@@ -107,17 +107,24 @@ pub fn Owners.pair(self, guide: Guide, file: File, readings: Readings) -> Pairin
     }
   }
 
-  // A track keeps what follows its number, unless a recording beside it is named by that number.
+  // A track keeps its marks, unless it's named after a recording. For a name such as 2_English,
+  // that has to lie beside it.
   claim if @track(guide, file) is some(track) and result is :follows(at, marks) {
-    marks.ends_with(track.marks) or @starts_name_beside(at, file)
+    marks.ends_with(track.marks) or @starts_name_near(at, file)
   }
 
   pairing = if @track(guide, file) is some(track) {
+    is_numbered = is_track_number(file.stem.cut('_').0)
     if @longest_named(file.folder, file.stem) is some((at, rest)) {
-      return :follows(at, as_written(rest))
+      marks = if is_numbered { as_written(rest) } else { @marks_for(guide, at, file.stem, rest) }
+      return :follows(at, marks)
     }
 
-    @pair_track(track, readings)
+    if not is_numbered and @nearest_named(file) is some((at, rest)) {
+      Pairing.follows(at, @marks_for(guide, at, file.stem, rest))
+    } else {
+      @pair_track(track, readings)
+    }
   } else {
     if @namesake(guide, file.folder, file.stem, readings) is some((at, marks)) {
       return :follows(at, marks)
@@ -156,6 +163,25 @@ fn Owners.longest_named(self, folder: Str, stem: Str) -> (Size, Text)? {
   }
 
   none
+}
+
+// The same in the nearest folder that has one, looking up through folders such as Subs.
+fn Owners.nearest_named(self, file: File) -> (Size, Text)? {
+  claim if result is some((at, _)) {
+    any folder: Text {
+      is_within(file.folder, folder) and @starts_name_in(at, folder, file.stem)
+    }
+  }
+
+  for folder in recording_folders(file.folder) {
+    if @longest_named(folder, file.stem) is some(found) { return found }
+  }
+
+  none
+}
+
+fn Owners.marks_for(self, guide: Guide, at: Size, stem: Str, rest: Str) -> Text {
+  marks_after(guide, @recordings[at], stem, stem.size - rest.size)
 }
 
 fn Owners.pair_track(self, track: Track, readings: Readings) -> Pairing {

@@ -140,8 +140,8 @@ test "in any other folder, a number is an episode" {
   expect_outcome("{folder}2_English.srt", ["hl 2.mkv", "hl 6.mkv"], "S01E02.English.srt")
 }
 
-test "only one or two digits, alone or before an underscore, are a track's number" {
-  stem = each("002_en", "2.en", "2 en", "hl 2_en")
+test "only one or two bare digits are a track's number" {
+  stem = each("002_en", "hl 2_en")
   expect_outcome("S01E06/{stem}.srt", ["S01E06/6.mkv", "2.mkv"], "S01E02.en.srt")
 }
 
@@ -241,7 +241,7 @@ test "a language alone belongs to the nearest recording" {
 
 test "a language isn't read as a title or a date" {
   expect_outcome("S01E06 Low German.srt", ["S01E06.mkv"], "S01E06.Low.German.srt")
-  expect_outcome("S01E06/Low German.srt", ["S01E06/6.mkv", "2.mkv"], "no_reading")
+  expect_outcome("S01E06/Low German.srt", ["S01E06/6.mkv", "2.mkv"], "S01E06.Low.German.srt")
   expect not outcomes(["hl 4.mar.srt", "Arrival.mkv"])[0].starts_with("S")
 
   episodes = guide.parse("Series: X\nSeason 1\n1 Pilot\n2 The English")
