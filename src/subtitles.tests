@@ -196,6 +196,19 @@ test "words that point to an episode, alone or with the name before them, untie 
   expect_outcome("S01E02-E09.und.srt", ["S01E02.mkv"], "too_wide")
 }
 
+test "a piece of a title, or a number after a dot, doesn't part a subtitle from its namesake" {
+  (name, rest, label) = each(
+    ("S01E01", ".en.Signs", "S01E01"),
+    ("S01E01", ".es.Latin", "S01E01"),
+    ("S01E02", ".03.eng", "S01E02"),
+    ("Storm", ".war", "S01E07"),
+    ("hl 1", ".3.eng", "S01E01"),
+  )
+  files: List<Text> = ["{name}{rest}.srt", "{name}.mkv", "hl 3.mkv", "hl 6.mkv"]
+  expect outcomes(files, signs_guide())[0] == "{label}{rest}.srt"
+  expect outcomes(["S01E01 Low Tide.srt", "S01E01.mkv"], signs_guide())[0] == "tie"
+}
+
 test "a name that means something else in another folder ties nothing" {
   expect_outcome("Season 2/03.srt", ["Season 1/03.mkv"], "no_recording")
   expect_outcome("03.srt", ["Season 2/03.mkv", "hl 3.mkv"], "S01E03.srt")
