@@ -209,6 +209,51 @@ test "a piece of a title, or a number after a dot, doesn't part a subtitle from 
   expect outcomes(["S01E01 Low Tide.srt", "S01E01.mkv"], signs_guide())[0] == "tie"
 }
 
+// Names in each scheme, of recordings that move and of ones that stay, next to "3x02.mkv".
+const pointing_names: [Str] = [
+  "S01E01", "1x01-02", "hl 1", "6", "2.1", "Storm", "lighthouse", "Wrecked Part 1", "2019-03-11",
+  "S01E02 Low Tide", "tide", "102", "S01E09", "hl 47", "Salvage",
+]
+
+// Pieces of titles, short numbers and languages. No two in a row make a whole title or a date.
+const harmless_parts: [Str] = [
+  "war", "Tide", "daughter", "Society", "Scenes", "salv", "2", "03", "7", "en", "Farsi",
+]
+
+test "a subtitle moves or stays with the namesake beside it, whatever pieces and numbers follow" {
+  name = pointing_names[each(0..pointing_names.size)]
+  part = harmless_parts[each(0..harmless_parts.size)]
+  rest = each(".{part}", ".{part}.eng", ".es.{part}", ".{part}.Connection.12")
+
+  found = outcomes(["{name}.mkv", "{name}{rest}.srt", "3x02.mkv", "S03E04.mkv"])
+  expect found[1]
+    == if found[0].starts_with("S") { "{found[0]}{rest}.srt" } else { "recording_stays" }
+}
+
+test "a whole title, a date or a spelled-out number still parts a subtitle from its namesake" {
+  name = each("1x01", "hl 1", "Arrival")
+  rest = each(
+    " Low Tide",
+    ".Low.Tide",
+    ".LowTide",
+    ".Wrecked.Part.2",
+    ".11.03.2019",
+    ".11.March",
+    ".S01E03",
+  )
+  found = outcomes(["{name}{rest}{each("", ".en")}.srt", "{name}.mkv"])[0]
+  expect not found.starts_with("S") and found != "recording_stays"
+}
+
+test "its own episode's title may come among the pieces" {
+  expect_outcome("hl 6.3.Storm Warning.srt", ["hl 6.mkv", "3.mkv"], "S01E06.3.Storm Warning.srt")
+}
+
+test "a piece or a number does count if the namesake points to no episode, or isn't beside it" {
+  expect_outcome("hl.{each("3", "daughter")}.srt", ["hl.mkv", "3.mkv"], "S01E03.srt")
+  expect_outcome("{each("Subs", "b")}/S01E01.daughter.srt", ["S01E01.mkv"], "tie")
+}
+
 test "a name that means something else in another folder ties nothing" {
   expect_outcome("Season 2/03.srt", ["Season 1/03.mkv"], "no_recording")
   expect_outcome("03.srt", ["Season 2/03.mkv", "hl 3.mkv"], "S01E03.srt")
