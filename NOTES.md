@@ -9,9 +9,6 @@
 - Should a folder place a subtitle in an unknown language, or give it that language? For now
   `Subs/hl 6/Farsi.srt` stays, and `Farsi/hl 2.srt` and `hl Farsi S01E02.srt` arrive with no mark. The
   alternative would make marks of words such as `downloads` too.
-- Should a namesake win when the rest of a name could be either marks or an episode? For now the
-  episode does, so `Storm.war.srt` (Waray) leaves `Storm.mkv` for Storm Warning, and `hl 1.3.eng.srt`
-  leaves `hl 1.mkv` for S01E03.
 - Should old names stop counting when a new batch arrives in the same folder? For now they don't, so
   after `02 Salvage` and `03` were shelved in season 3, a later `01.mkv` is read in season 3 too, and
   a later `03.srt` follows the old `03.mkv`.

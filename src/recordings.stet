@@ -5,7 +5,7 @@ import ./marked { take_marked }
 import ./readings { Readings }
 import ./span { Span }
 import ./tokens { tokenize }
-import ./verdict { Doubt, Reading, is_clear, is_tie }
+import ./verdict { Doubt, Reading, is_clear, is_tie, judge }
 
 pub type Outcome = in_place(Span) | shelve(Span) | stay(Doubt)
 
@@ -58,6 +58,11 @@ pub fn Recording.span(self) -> Span? {
     :in_place(span) | :shelve(span) => span
     :stay(_) => none
   }
+}
+
+// The episode that it surely is, even if it's held back.
+pub fn Recording.episode(self) -> Span? {
+  if judge(@readings) is :sure(span) { span } else { @span() }
 }
 
 // A consistent name is recognized as a whole, so that nothing in its title can be misread.

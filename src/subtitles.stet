@@ -9,6 +9,7 @@ import ./marks {
 }
 import ./readings { Readings, read_name, spells_episode }
 import ./recordings { Recording }
+import ./rests { adds_no_episode }
 import ./seasons { season_of_folder }
 import ./segments { separators }
 import ./series { initials, series_names }
@@ -89,7 +90,9 @@ pub fn Owners.pair(self, guide: Guide, file: File, readings: Readings) -> Pairin
     if @track(guide, file) is some(track) {
       @starts_name_near(at, file) or @owns_folder(at, track.folder, readings)
     } else {
-      @is_namesake(at, file.stem, readings) or @may_follow(at, @unpack(guide, file), readings)
+      @is_namesake(at, file.stem, readings)
+        or @is_held_by(guide, at, file)
+        or @may_follow(at, @unpack(guide, file), readings)
     }
   }
 
@@ -107,15 +110,22 @@ pub fn Owners.pair(self, guide: Guide, file: File, readings: Readings) -> Pairin
     }
   }
 
+  // Nor does a piece of a title or a number after a dot, if NAME points to an episode.
+  claim if @longest_named(file.folder, file.stem) is some((at, rest))
+      and @adds_nothing(guide, at, file.stem, rest) {
+    result is :follows(owner, marks) and owner == at and (not is_dotted(rest) or marks == rest)
+  }
+
   // A track keeps its marks, unless it's named after a recording. For a name such as 2_English,
   // that has to lie beside it.
   claim if @track(guide, file) is some(track) and result is :follows(at, marks) {
     marks.ends_with(track.marks) or @starts_name_near(at, file)
   }
 
+  beside = @longest_named(file.folder, file.stem)
   pairing = if @track(guide, file) is some(track) {
     is_numbered = is_track_number(file.stem.cut('_').0)
-    if @longest_named(file.folder, file.stem) is some((at, rest)) {
+    if beside is some((at, rest)) {
       marks = if is_numbered { as_written(rest) } else { @marks_for(guide, at, file.stem, rest) }
       return :follows(at, marks)
     }
@@ -126,6 +136,11 @@ pub fn Owners.pair(self, guide: Guide, file: File, readings: Readings) -> Pairin
       @pair_track(track, readings)
     }
   } else {
+    if beside is some((at, rest))
+        and (is_only_marks(rest) or @adds_nothing(guide, at, file.stem, rest)) {
+      return :follows(at, @marks_for(guide, at, file.stem, rest))
+    }
+
     if @namesake(guide, file.folder, file.stem, readings) is some((at, marks)) {
       return :follows(at, marks)
     }
@@ -178,6 +193,10 @@ fn Owners.nearest_named(self, file: File) -> (Size, Text)? {
   }
 
   none
+}
+
+fn Owners.adds_nothing(self, guide: Guide, at: Size, stem: Str, rest: Str) -> Bool {
+  adds_no_episode(guide, stem[..stem.size - rest.size], rest, @recordings[at].episode())
 }
 
 fn Owners.marks_for(self, guide: Guide, at: Size, stem: Str, rest: Str) -> Text {

@@ -21,8 +21,7 @@ pub fn track_marks(guide: Guide, stem: Str) -> Text? {
 
   readings = read_name(guide, stem, Context { is_subtitle: true })
   has_title = readings.all.any(reading => reading.schemes.has(:title))
-  has_date = readings.hits.any(hit => hit.scheme is :date(_) and hit.doubt != :may_be_language)
-  if has_title or has_date { return none }
+  if has_title or readings.hits.any(hit => hit.is_surely_date()) { return none }
   if readings.series_end == 0 { return marks_in(words) }
   marks_in(stem, series_names(guide) + [initials(guide) else ""])
 }

@@ -36,6 +36,9 @@ pub data Hit {
   doubt: Doubt? = none,
 }
 
+// The date of "4.mar.srt" isn't, since that may be a number and a language.
+pub fn Hit.is_surely_date(self) -> Bool { @scheme is :date(_) and @doubt != :may_be_language }
+
 // How good a reading is. Each field only counts when those before it are equal.
 pub data Merit {
   parts: Int,                        // how many of the name's number, date and title agree with it
