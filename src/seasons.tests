@@ -1,7 +1,7 @@
 // These tests name a season in each way that people write one, before a number that's also a
 // running number in another season.
 import ./guide
-import ./samples { outcomes }
+import ./samples { outcomes, signs_guide }
 
 const namings: [(Str, Str)] = [
   ("Season 2", "S02"),
@@ -52,4 +52,9 @@ test "a folder that has more than one season gives none" {
 
 test "a season's folder is that season's, even if it has the specials too" {
   expect episode_of("Season 2 {each("&", "and", "plus", "incl.")} Specials/03.mkv") == "S02E03"
+}
+
+test "a season's folder may be named in another language, but not by a number alone" {
+  files: List<Text> = ["Staffel 2/03.mkv", "Staffel 2/03.de.srt", "Säsong 2/01.mkv", "2/02.mkv"]
+  expect outcomes(files, signs_guide()) == ["S02E03", "S02E03.de.srt", "S02E01", "S01E02"]
 }
