@@ -58,3 +58,53 @@ test "a season's folder may be named in another language, but not by a number al
   files: List<Text> = ["Staffel 2/03.mkv", "Staffel 2/03.de.srt", "Säsong 2/01.mkv", "2/02.mkv"]
   expect outcomes(files, signs_guide()) == ["S02E03", "S02E03.de.srt", "S02E01", "S01E02"]
 }
+
+// The last two are a Mac's spelling of an accent, and capitals.
+const other_languages: [Str] = [
+  "Staffel",
+  "Saison",
+  "Temporada",
+  "Stagione",
+  "Seizoen",
+  "Säsong",
+  "Sæson",
+  "Sesong",
+  "Sezon",
+  "Sa\u{308}song",
+  "SÆSON",
+]
+
+// Every place where the word Season counts. Each file is tried beside S02E03.avi.
+const season_places: [Str] = [
+  "Season 2/03.mkv",
+  "Harbour.Lights.Season02.720p/disc 1/3.mkv",
+  "Season 2 + Specials/03.mkv",
+  "Season 1-2/03.mkv",
+  "Season 2/Arrival.mkv",
+  "Season 2 - 01.mkv",
+  "Season 2 Episode 1.mkv",
+  "Season 2 E01-E02.mkv",
+  "Season 1 Episode 1 & Season 2 Episode 2.mkv",
+  "Season 2/03.srt",
+  "Season 2 Episode 3/2.en.srt",
+  "S02E03 Season 2 Farsi.srt",
+  "S02E03 Season2 Farsi.srt",
+]
+
+test "before digits, another language's word for a season does all that Season does" {
+  word = other_languages[each(0..other_languages.size)]
+  path = season_places[each(0..season_places.size)]
+  expect outcomes([path.replace("Season", word), "a/S02E03.avi"])
+    == outcomes([copy path, "a/S02E03.avi"])
+}
+
+test "it heads a season in the guide too, and may be part of a title" {
+  word = other_languages[each(0..other_languages.size)]
+  episodes = guide.parse("Series: X\nSeason 1\n1 The {word} 2 Ticket\n{word} 2\n1")
+  expect outcomes(["The {word} 2 Ticket.mkv", "2x01.mkv"], episodes) == ["S01E01", "S02E01"]
+}
+
+test "without digits after it, it's a word like any other" {
+  expect episode_of("{each("Staffel Two", "Saison II", "2nd Staffel")}/03.mkv") == "S01E03"
+  expect episode_of("2. Staffel.mkv") == "unknown_words"
+}
