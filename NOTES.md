@@ -4,8 +4,6 @@
 - Should a subfolder's unknown words keep its files where they are? For now only a file's own name
   can, so `Other Show/S01E03.mkv`, `Extras/02.mkv` and `Holiday/2.mkv` are shelved as episodes. So is
   a spin-off's `Harbour Lights Revisited S01E02.mkv`. The alternative would hold back `tapes/02.mkv`.
-- Should `Staffel 2/03.mkv` and `2/03.mkv` be in season 2? For now those folders give no season, so
-  both are running number 3. Folders such as `2` may as well be tapes.
 - Should a folder place a subtitle in an unknown language, or give it that language? For now
   `Subs/hl 6/Farsi.srt` stays, and `Farsi/hl 2.srt` and `hl Farsi S01E02.srt` arrive with no mark. The
   alternative would make marks of words such as `downloads` too.

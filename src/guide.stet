@@ -1,6 +1,8 @@
 // Reads the episode guide that the user typed. README.md describes its format.
+import text_search
 import time { Date }
 import unicode
+import ./marked { foreign_season_words }
 import ./span { Number, Span, parse_number, specials }
 import ./titles { Titles }
 
@@ -94,6 +96,7 @@ fn parse_heading(line: Str) -> Number? {
   match unicode.words(heading) {
     ["specials"] => specials
     ["season" | "series", digits] => parse_number(digits)
+    [word, digits] if foreign_season_words.has(text_search.fold(word)) => parse_number(digits)
     else => none
   }
 }

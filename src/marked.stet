@@ -8,6 +8,11 @@ pub const season_words: [Str] = ["s", "season", "series"]
 pub const episode_words: [Str] = ["e", "ep", "eps", "episode", "episodes"]
 pub const special_words: [Str] = ["sp", "special", "specials"]
 
+// These only name a season before digits. They're spelled as tokens are, so Säsong is sasong.
+pub const foreign_season_words: [Str] = [
+  "saeson", "saison", "sasong", "seizoen", "sesong", "sezon", "staffel", "stagione", "temporada",
+]
+
 // There's no span for a name such as S01E01-E03, whose numbers aren't one episode or a double.
 // `start` is the position of its first token, and `end` that of the token after it.
 pub data Marked { span: Span?, start: Size, end: Int }
@@ -60,7 +65,8 @@ fn next_mention(tokens: [Token], last: Mention, style: Style, titles: [Quote]) -
 fn mention_at(tokens: [Token], at: Int, style: Style) -> Mention? {
   match style {
     :lettered
-        if is_word_at(tokens, at, season_words) and is_word_at(tokens, at + 2, episode_words) => {
+        if (is_word_at(tokens, at, season_words) or is_word_at(tokens, at, foreign_season_words))
+          and is_word_at(tokens, at + 2, episode_words) => {
       Mention {
         season: try number_at(tokens, at + 1),
         episode: try number_at(tokens, at + 3),

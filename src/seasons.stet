@@ -1,5 +1,5 @@
 // Finds a season that's named without an episode, as in "Season 2/03.mkv" or "S2 Homecoming".
-import ./marked { joins_numbers, season_words, special_words }
+import ./marked { foreign_season_words, joins_numbers, season_words, special_words }
 import ./span { Number, specials }
 import ./tokens { Token, is_glued_at, is_word_at, mark_used, number_at, tokenize }
 
@@ -34,8 +34,13 @@ pub fn take_season(edit tokens: [Token]) -> Number? {
   if seasons is [only] { only } else { none }
 }
 
-// Reads S2, "Season Two", "Series II", "2nd Season" or "Second Series", by its word for a season.
+// Reads S2, "Season Two", "Series II", "2nd Season", "Second Series" or "Staffel 2", by its word
+// for a season.
 fn naming_at(tokens: [Token], at: Int) -> Naming? {
+  if is_word_at(tokens, at, foreign_season_words) {
+    return Naming { season: try number_at(tokens, at + 1), start: at, end: at + 2 }
+  }
+
   if not is_word_at(tokens, at, season_words) { return none }
   if tokens[at].text == "s" {
     if not is_glued_at(tokens, at + 1) { return none }
@@ -69,7 +74,7 @@ fn place_among(tokens: [Token], at: Int, words: [Str]) -> Number? {
 }
 
 pub fn mentions_season(tokens: [Token]) -> Bool {
-  tokens.any(token => season_words.has(token.text))
+  tokens.any(token => season_words.has(token.text) or foreign_season_words.has(token.text))
 }
 
 pub fn mentions_specials(tokens: [Token]) -> Bool {

@@ -100,7 +100,7 @@ test "before digits, another language's word for a season does all that Season d
 
 test "it heads a season in the guide too, and may be part of a title" {
   word = other_languages[each(0..other_languages.size)]
-  episodes = guide.parse("Series: X\nSeason 1\n1 The {word} 2 Ticket\n{word} 2\n1")
+  episodes = guide.parse("Series: Lost\nSeason 1\n1 The {word} 2 Ticket\n{word} 2\n1")
   expect outcomes(["The {word} 2 Ticket.mkv", "2x01.mkv"], episodes) == ["S01E01", "S02E01"]
 }
 

@@ -1,5 +1,6 @@
 // Tells technical words, such as those of 720p.HDTV.x264-GRP, from words that may be a language.
 import ./dates { month_named }
+import ./marked { foreign_season_words }
 import ./segments { Segment }
 import ./tokens { tokenize }
 import ./words { is_noise }
@@ -13,8 +14,8 @@ const codecs: [Str] = ["264", "265", "avc", "divx", "h264", "h265", "hevc", "x26
 
 pub fn is_technical(all: [Segment], at: Size) -> Bool {
   key = all[at].key
-  goes_with_number =
-    (month_named(key) is not none or key == "of") and (all.get(at + 1)?.is_number() else false)
+  takes_number = month_named(key) is not none or key == "of" or foreign_season_words.has(key)
+  goes_with_number = takes_number and (all.get(at + 1)?.is_number() else false)
   (is_technical_word(key) or goes_with_number or is_group(all, at)) and not starts_tag(all, at)
 }
 
@@ -27,6 +28,7 @@ fn is_technical_word(key: Str) -> Bool {
         or token.text.size <= 2
         or is_noise(token.text)
         or units.has(token.text)
+        or foreign_season_words.has(token.text)
     )
 }
 
