@@ -2,7 +2,7 @@
 
 ## Open questions about the spec
 - Should a subfolder's unknown words keep its files where they are? For now only a file's own name
-  can, so `Other Show/S01E03.mkv`, `Extras/02.mkv` and `Holiday/2.mkv` are shelved as episodes. So is
+  can, so `Other Show/S01E03.mkv` and `Holiday/2.mkv` are shelved as episodes. So is
   a spin-off's `Harbour Lights Revisited S01E02.mkv`. The alternative would hold back `tapes/02.mkv`.
 - Should a folder place a subtitle in an unknown language, or give it that language? For now
   `Subs/hl 6/Farsi.srt` stays, and `Farsi/hl 2.srt` and `hl Farsi S01E02.srt` arrive with no mark. The
@@ -39,9 +39,11 @@
    ties it to.
 9. A language mark that ends a subtitle's name is never cut or split, whether or not the program
    knows that language.
+10. An extra is never shelved as an episode, and never keeps the real one off the shelf.
 
 ## Other rules that a user would notice
-- One more neighbor is enough to favor a numbering scheme.
+- One more neighbor is enough to favor a numbering scheme. A name with the word sample or trailer
+  doesn't count as one.
 - A file that names one number of a double in the guide is the whole double. Someone who recorded
   the halves apart lists them on two lines of the guide.
 - Two recordings of one episode both stay.
@@ -78,7 +80,7 @@
   as they may with `102`, it stays.
 - A subtitle whose name is only known marks, such as `Dutch.srt`, belongs to the recording beside it
   or above its Subs folder, if there's just one. That counts any that were shelved from there, or
-  are on their way there. It's never placed by a title such as The English, and nor is `4.mar.srt`
+  are on their way there, but extras only in a folder for extras that has nothing else. It's never placed by a title such as The English, and nor is `4.mar.srt`
   by its date, since that may be episode 4 in Marathi.
 - If two shelved recordings once had the same name, a late subtitle of that name goes with the one
   that was moved last.

@@ -110,22 +110,24 @@ fn outcome_in(series: Str, path: Str) -> Text {
 }
 
 test outcome_in {
-  "Trailer Park", "Trailer.Park.S01E01"             => "S01E01"
-  "Trailer Park", "TrailerPark/TrailerPark 1"       => "S01E01"
-  "Trailer Park", "Trailer Park S01E02 trailer"     => "extra"
-  "Trailer Park", "Trailer Park S01E03 The Trailer" => "S01E03"
-  "Lost", "blood sample"                            => "S01E02"
-  "Lost", "S01E02 The Last Blood Sample"            => "S01E02"
-  "Lost", "S01E02 The Last Blood Sample sample"     => "extra"
-  "Lost", "S01E02 sample"                           => "extra"
-  "Lost", "Sample/Blood Sample"                     => "extra"
-  "Lost", "trailer"                                 => "S01E03"
-  "Lost", "S01E03 The Trailer (trailer)"            => "extra"
-  "Sample", "Sample 1x01"                           => "S01E01"
-  "Sample", "Sample 1x01 sample"                    => "extra"
-  "Extras", "Extras/Season 1/Extras 1x01"           => "S01E01"
-  "Extras", "Extras/Extras/1x01"                    => "extra"
-  "Extras", "Bonus/1x01"                            => "extra"
+  "Trailer Park", "Trailer.Park.S01E01"               => "S01E01"
+  "Trailer Park", "TrailerPark/TrailerPark 1"         => "S01E01"
+  "Trailer Park", "Trailer Park S01E02 trailer"       => "tie"
+  "Trailer Park", "Trailer Park S01E01 sample"        => "extra"
+  "Trailer Park", "Trailer Park S01E01 Pilot trailer" => "extra"
+  "Trailer Park", "Trailer Park S01E03 The Trailer"   => "S01E03"
+  "Lost", "blood sample"                              => "S01E02"
+  "Lost", "S01E02 The Last Blood Sample"              => "S01E02"
+  "Lost", "S01E02 The Last Blood Sample sample"       => "extra"
+  "Lost", "S01E02 sample"                             => "extra"
+  "Lost", "Sample/Blood Sample"                       => "extra"
+  "Lost", "trailer"                                   => "S01E03"
+  "Lost", "S01E03 The Trailer (trailer)"              => "extra"
+  "Sample", "Sample 1x01"                             => "S01E01"
+  "Sample", "Sample 1x01 sample"                      => "extra"
+  "Extras", "Extras/Season 1/Extras 1x01"             => "S01E01"
+  "Extras", "Extras/Extras/1x01"                      => "extra"
+  "Extras", "Bonus/1x01"                              => "extra"
 }
 
 test "a subtitle with a name that's only an extra's stays with it, wherever it lies" {

@@ -1,4 +1,5 @@
 // Reads the names of a whole folder together, favoring the scheme that explains the most of them.
+import ./extras { is_clip_name }
 import ./guide { Guide }
 import ./readings { Context, Readings, read_name }
 import ./seasons { season_of_folder }
@@ -9,8 +10,11 @@ pub data Name { folder: Text, stem: Text, is_subtitle: Bool = false }
 
 // Returns the readings of each name, in the same order.
 pub fn read_together(guide: Guide, names: [Name]) -> List<Readings> {
-  var all = read_with_seasons(guide, names)
-  ballots = all.map(readings => explaining_schemes(readings))
+  // A sample or a trailer has no say in how the episodes around it are read.
+  may_vote = names.map(name => not is_clip_name(guide, name.stem))
+  var all = read_with_seasons(guide, names, may_vote)
+  ballots =
+    List.filled_by(all.size, at => if may_vote[at] { explaining_schemes(all[at]) } else { Set() })
   var votes = Map<(Text, Scheme), Int>()
   for at, name in names {
     for scheme in ballots[at] { votes.increment((name.folder, scheme)) }
@@ -45,10 +49,10 @@ pub fn read_together(guide: Guide, names: [Name]) -> List<Readings> {
 }
 
 // If "02 Salvage" shows that a folder counts from the start of season 3, so may its "03".
-fn read_with_seasons(guide: Guide, names: [Name]) -> List<Readings> {
+fn read_with_seasons(guide: Guide, names: [Name], may_vote: [Bool]) -> List<Readings> {
   var contexts = Map<Text, Context>()
   var all = List<Readings>()
-  for name in names {
+  for at, name in names {
     edit context = contexts.get_or_insert_by(name.folder, () => Context {
       folder_season: season_of_folder(name.folder),
     })
@@ -59,7 +63,9 @@ fn read_with_seasons(guide: Guide, names: [Name]) -> List<Readings> {
     })
 
     for scheme in explaining_schemes(readings) {
-      if scheme is :in_season(season) { _ = context.counted_seasons.push_unique(season) }
+      if may_vote[at] and scheme is :in_season(season) {
+        _ = context.counted_seasons.push_unique(season)
+      }
     }
 
     all.push(readings)

@@ -188,14 +188,31 @@ fn Owners.named(self, stem: Str, folders: [Text]) -> Size? {
   none
 }
 
+fn Owners.is_extra(self, at: Size) -> Bool { @recordings[at].is_extra() }
+
+// Any others there are extras. So an extra is never alone in a folder that has a real recording.
 spec fn Owners.is_alone_in(self, at: Int, folder: Str) -> Bool {
   has_folder(@aliases, at, folder)
-    and (every alias in @aliases { alias.file.folder != folder or alias.owner == at })
+    and (every alias in @aliases {
+      alias.file.folder != folder or alias.owner == at or @is_extra(alias.owner)
+    })
 }
 
-fn Owners.only_recording(self, folder: Str) -> Size? {
+// The recordings in a folder. Extras only count in a folder for extras that has nothing else.
+fn Owners.residents(self, guide: Guide, folder: Str) -> List<Size> {
+  claim every at in result { has_folder(@aliases, at, folder) }
+  claim every alias in @aliases {
+    alias.file.folder != folder or result.has(alias.owner) or @is_extra(alias.owner)
+  }
+
+  all = @by_folder.get(folder)?.keys() else return []
+  real = all.filter(at => not @is_extra(at))
+  if real.is_empty() and is_for_extras(guide, folder) { all } else { real }
+}
+
+fn Owners.only_recording(self, guide: Guide, folder: Str) -> Size? {
   claim if result is some(at) { @is_alone_in(at, folder) }
 
-  all = try @by_folder.get(folder)
-  if all.size == 1 { all.keys()[0] } else { none }
+  all = @residents(guide, folder)
+  if all.size == 1 { all[0] } else { none }
 }

@@ -18,9 +18,10 @@ pub data Readings {
   all: List<Reading> = [],
   misses: List<Hit> = [],
   objection: Doubt? = none,
-  hits: List<Hit> = [],  // all that the name's parts point to, however faintly
-  series_end: Int = 0,   // the position of the token after the series' name
-  number_end: Int = 0,   // and after its last number
+  hits: List<Hit> = [],           // all that the name's parts point to, however faintly
+  series_end: Int = 0,            // the position of the token after the series' name
+  number_end: Int = 0,            // and after its last number
+  has_stray_words: Bool = false,  // as "Low Tide interview" does
 }
 
 // Whether the name has a number, or resembles anything in the guide.
@@ -52,6 +53,13 @@ pub fn Readings.allows(self, span: Span?) -> Bool {
   if @objection is not none { return false }
   best = @all.find_max_by(reading => reading.merit) else return true
   @all[best].span == span and judge(@all) != :unsure(:tie)
+}
+
+// Whether one of the name's best readings has this episode.
+pub fn Readings.favors(self, span: Span) -> Bool {
+  @all.any(
+    reading => reading.span.contains(span) and @all.all(other => other.merit <= reading.merit)
+  )
 }
 
 // Whether the name could well be this episode, but is surely another.
@@ -121,6 +129,9 @@ pub fn read_name(guide: Guide, stem: Str, context: Context = Context {}) -> Read
     hits: hits + titled.faint,
     series_end: series_end else 0,
     number_end: found?.end else runs.last()?.end else 0,
+    has_stray_words: words.any(
+      word => not word.is_aside and not titled.explained.has(word.position)
+    ),
   }
 
   if titled.is_too_wide {

@@ -1,11 +1,12 @@
 // Decides what becomes of each recording.
+import ./extras { is_extra }
 import ./file_names { File, is_named_for, path_key, shelf_place }
 import ./guide { Guide }
 import ./marked { take_marked }
 import ./readings { Readings }
 import ./span { Span }
 import ./tokens { tokenize }
-import ./verdict { Doubt, Reading, is_clear, is_tie, judge }
+import ./verdict { Doubt, Reading, Verdict, is_clear, is_tie, judge }
 
 pub type Outcome = in_place(Span) | shelve(Span) | stay(Doubt)
 
@@ -29,6 +30,11 @@ pub fn Recording.new(guide: Guide, take file: File, take readings: Readings) -> 
   claim result.outcome is :in_place(_) or result.readings == readings.all
   claim if is_tie(readings.all) { result.outcome is not :shelve(_) }
 
+  // An extra stays and takes no number.
+  claim result.outcome is :in_place(_)
+    or not is_extra(guide, file, readings.verdict())
+    or result.is_extra()
+
   // It only counts as being on the shelf if it has its consistent name.
   claim if result.outcome is :in_place(span) {
     path_key(shelf_place(guide, span, file.extension).path()) == path_key(file.path())
@@ -38,7 +44,8 @@ pub fn Recording.new(guide: Guide, take file: File, take readings: Readings) -> 
     return Recording { file, home: file, readings: [], outcome: :in_place(span) }
   }
 
-  match readings.verdict() {
+  verdict = readings.verdict()
+  match if is_extra(guide, file, verdict) { Verdict.unsure(:extra) } else { verdict } {
     :sure(span) => {
       home = shelf_place(guide, span, file.extension)
       Recording { file, home, readings: readings.all, outcome: :shelve(span) }
@@ -51,6 +58,8 @@ pub fn Recording.hold_back(edit self, take doubt: Doubt) {
   @outcome = :stay(doubt)
   @home = @file
 }
+
+pub fn Recording.is_extra(self) -> Bool { @outcome is :stay(:extra) }
 
 // The numbers that it has on the shelf, or is about to have.
 pub fn Recording.span(self) -> Span? {

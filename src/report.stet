@@ -143,6 +143,7 @@ fn reason(doubt: Doubt) -> Text {
   match doubt {
     :no_reading => "nothing in its name matches the guide"
     :tie => "its best readings are equally good"
+    :extra => "it's an extra, not an episode"
     :too_wide => "its numbers are neither one episode nor two consecutive ones"
     :may_be_range => "its numbers may be a range of more than two episodes"
     :may_be_year => "its number may be a year"

@@ -1,13 +1,14 @@
 // Finds the recording that each subtitle belongs to, and its language marks.
 part owners, pairing_terms
 
+import ./extras { is_clip_name, is_for_extras }
 import ./file_names { File, path_key, split_path }
 import ./guide { Guide }
 import ./history { History }
 import ./marks {
   has_language, is_code_or_month, is_only_marks, marks_in, rest_with_tag, without_regions,
 }
-import ./readings { Readings, read_name, spells_episode }
+import ./readings { Context, Readings, read_name, spells_episode }
 import ./recordings { Recording }
 import ./rests { adds_no_episode }
 import ./seasons { season_of_folder }
@@ -16,7 +17,7 @@ import ./series { initials, series_names }
 import ./span { Number, Span }
 import ./subtitle_folders {
   above_subs_folders, is_language_folder, is_subs, is_subtitle_folder, is_within, mentions_subs,
-  recording_folders, with_folder_marks,
+  outermost_recording_folder, recording_folders, with_folder_marks,
 }
 import ./tokens { tokenize }
 import ./tracks { is_track_number, track_marks }
@@ -87,7 +88,9 @@ pub fn Owners.unpack(self, guide: Guide, file: File) -> File {
 // of its episode. The readings are those of its unpacked name.
 pub fn Owners.pair(self, guide: Guide, file: File, readings: Readings) -> Pairing {
   claim if result is :follows(at, _) {
-    if @track(guide, file) is some(track) {
+    if @named_extra(guide, file) is some(extra) {
+      at == extra
+    } else if @track(guide, file) is some(track) {
       @starts_name_near(at, file) or @owns_folder(at, track.folder, readings)
     } else {
       @is_namesake(at, file.stem, readings)
@@ -99,9 +102,10 @@ pub fn Owners.pair(self, guide: Guide, file: File, readings: Readings) -> Pairin
   claim names_tie(result, readings)
 
   // Nothing takes NAME.srt or NAME.MARKS.srt from the recording NAME beside it, or changes its
-  // marks.
+  // marks, unless it's named after an extra.
   claim every start: Text, rest: Text {
     if is_cut(file.stem, start, rest)
+        and @named_extra(guide, file) is none
         and @is_longest_name(file.folder, file.stem, start)
         and not rest_points_to_episode(start, rest, readings) {
       result is :follows(at, marks)
@@ -112,6 +116,7 @@ pub fn Owners.pair(self, guide: Guide, file: File, readings: Readings) -> Pairin
 
   // Nor does a piece of a title or a number after a dot, if NAME points to an episode.
   claim if @longest_named(file.folder, file.stem) is some((at, rest))
+      and @named_extra(guide, file) is none
       and @adds_nothing(guide, at, file.stem, rest) {
     result is :follows(owner, marks) and owner == at and (not is_dotted(rest) or marks == rest)
   }
@@ -119,9 +124,10 @@ pub fn Owners.pair(self, guide: Guide, file: File, readings: Readings) -> Pairin
   // A track keeps its marks, unless it's named after a recording. For a name such as 2_English,
   // that has to lie beside it.
   claim if @track(guide, file) is some(track) and result is :follows(at, marks) {
-    marks.ends_with(track.marks) or @starts_name_near(at, file)
+    marks.ends_with(track.marks) or @starts_name_near(at, file) or @is_extra(at)
   }
 
+  if @named_extra(guide, file) is some(at) { return :follows(at, "") }  // It keeps its name.
   beside = @longest_named(file.folder, file.stem)
   pairing = if @track(guide, file) is some(track) {
     is_numbered = is_track_number(file.stem.cut('_').0)
@@ -133,7 +139,7 @@ pub fn Owners.pair(self, guide: Guide, file: File, readings: Readings) -> Pairin
     if not is_numbered and @nearest_named(file) is some((at, rest)) {
       Pairing.follows(at, @marks_for(guide, at, file.stem, rest))
     } else {
-      @pair_track(track, readings)
+      @pair_track(guide, track, readings)
     }
   } else {
     if beside is some((at, rest))
@@ -155,6 +161,36 @@ pub fn Owners.pair(self, guide: Guide, file: File, readings: Readings) -> Pairin
   // French/S01E02.srt is French, even if its recording lies there too under another name.
   name = split_path(file.folder).1
   :follows(at, if is_language_folder(name) { with_folder_marks(name, marks) } else { marks })
+}
+
+// Finds an extra in any folder by a name that couldn't be the real episode's, as "S01E02 trailer"
+// and "Low Tide interview" couldn't.
+fn Owners.named_extra(self, guide: Guide, file: File) -> Size? {
+  claim if result is some(at) {
+    @is_extra(at)
+      and (any start: Text, rest: Text { is_cut(file.stem, start, rest) and @is_called(at, start) })
+  }
+
+  for (start, rest) in cuts(file.stem) {
+    found = (@by_name.get(path_key(start)) else continue).map(((at, _)) => at)
+    if not found.all(at => @is_extra(at)) { return none }
+
+    context = Context { is_subtitle: true }
+    alone = read_name(guide, start, context)
+    is_apart = is_clip_name(guide, file.stem) or (alone.has_clue() and alone.has_stray_words)
+    if not is_apart or rest_points_to_episode(start, rest, read_name(guide, file.stem, context)) {
+      continue
+    }
+
+    // Many folders may each have a "sample".
+    near = outermost_recording_folder(file.folder)
+    return found.min_by(at => {
+      folder = @recordings[at].file.folder
+      (folder != file.folder, folder != near, not folder.starts_with("{near}/"))
+    })
+  }
+
+  none
 }
 
 // The recording whose name is the longest start of this stem, and the rest of the stem.
@@ -203,14 +239,14 @@ fn Owners.marks_for(self, guide: Guide, at: Size, stem: Str, rest: Str) -> Text 
   marks_after(guide, @recordings[at], stem, stem.size - rest.size)
 }
 
-fn Owners.pair_track(self, track: Track, readings: Readings) -> Pairing {
+fn Owners.pair_track(self, guide: Guide, track: Track, readings: Readings) -> Pairing {
   claim names_tie(result, readings)
   claim if result is :follows(at, marks) {
     marks == track.marks and @owns_folder(at, track.folder, readings)
   }
 
   places = [track.folder] + recording_folders(split_path(track.folder).0)
-  at = @only_recording(track.folder)
+  at = @only_recording(guide, track.folder)
     else @named(@folder_name(track.folder), places)
     else match readings.verdict() {
       :sure(span) => @by_span.get(span) else return :stay(:no_recording(span))
@@ -236,8 +272,10 @@ fn Owners.pair_by_name(self, guide: Guide, name: File, readings: Readings) -> Pa
     :unsure(doubt) => {
       // "English.srt" belongs to the nearest recording, if there's just one.
       if not is_only_marks(name.stem) { return :stay(doubt) }
-      nearest = folders.first_where(folder => @by_folder.has(folder)) else return :stay(doubt)
-      return :follows(@only_recording(nearest) else return :stay(doubt), marks_in(name.stem))
+      nearest = folders.first_where(folder => not @residents(guide, folder).is_empty())
+        else return :stay(doubt)
+      only = @only_recording(guide, nearest) else return :stay(doubt)
+      return :follows(only, marks_in(name.stem))
     }
   }
 
@@ -365,7 +403,12 @@ fn Owners.distant_namesake(self, guide: Guide, name: File, readings: Readings) -
 
     season = season_of_folder(name.folder)
     suits_any_season = season is none and means_same_in_any_season(alone)
-    found = everywhere.filter(((_, theirs)) => theirs == season or suits_any_season)
+    var found = everywhere.filter(((_, theirs)) => theirs == season or suits_any_season)
+
+    // Sample/S01E02.mkv only has the subtitles in other folders if no real recording could.
+    has_real = found.any(((at, _)) => not @is_extra(at))
+      or (readings.verdict() is :sure(own) and @by_span.has(own))
+    if has_real { found.retain(((at, _)) => not @is_extra(at)) }
     (first, _) = found.first() else continue
 
     // If the recordings of one name go different ways, only the subtitle's readings can choose.

@@ -68,6 +68,12 @@ pub fn Titles.quotes(self, tokens: [Token]) -> List<Quote> {
   quotes
 }
 
+// The episode and the words of each title that has this word.
+pub fn Titles.with_word(self, word: Str) -> List<(Span, List<Text>)> {
+  found = @by_start.get(word.first_bytes(min_prefix_bytes)) else return []
+  found.map(at => (@all[at].span, @all[at].words)).filter(((_, words)) => words.has(word))
+}
+
 pub fn Titles.find(self, words: [Word]) -> Matches {
   fits = without_outdone(with_doubles(@fits(words)))
   whole = Set.of(fits.filter(fit => fit.closeness == :whole).map(fit => fit.positions()))

@@ -53,6 +53,7 @@ pub Merit is Ordered
 pub type Doubt =
   | no_reading
   | tie
+  | extra
   | too_wide
   | may_be_range
   | may_be_year
