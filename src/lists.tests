@@ -77,3 +77,14 @@ test "one episode isn't a list" {
   )
   expect outcomes(["hl {stem}.mkv"], list_guide()) == ["S01E02"]
 }
+
+fn parts_guide() -> Guide {
+  parts = [1, 2, 3, 4].map(part => "\n{part + 2} Wrecked Part {part}")
+  text = "Series: Harbour Lights\nSeason 1\n1 The Arrival\n2 Low Tide{parts.join("")}"
+  guide.parse(text) catch _ { panic("it's valid") }
+}
+
+test "three parts aren't a double, even with only spaces between them" {
+  expect outcomes(["Wrecked Part 1{each(" 2 3", ", 2, 3")}.mkv"], parts_guide())
+    == ["several_titles"]
+}
