@@ -88,3 +88,23 @@ test "three parts aren't a double, even with only spaces between them" {
   expect outcomes(["Wrecked Part 1{each(" 2 3", ", 2, 3")}.mkv"], parts_guide())
     == ["several_titles"]
 }
+
+const gaps: [Str] = [" ", ".", "_", " - ", "-", ", ", " & "]
+
+test "three parts or titles are never shelved as fewer, whatever is between them" {
+  (first, second) = (gaps[each(0..gaps.size)], gaps[each(0..gaps.size)])
+  for [a, b, c] in [[1, 2, 3], [2, 3, 4], [1, 2, 4], [1, 3, 4]] {
+    for start in ["Wrecked Part ", "hl Wrecked ", "S01E0{a + 2}E0{a + 3} Wrecked Part "] {
+      stem = "{start}{a}{first}{b}{second}{c}"
+      expect (stem, outcomes(["{stem}.mkv"], parts_guide())[0].starts_with("S")) == (stem, false)
+    }
+  }
+
+  stem = "{each("hl", "S01E01E02", "S01E02E03")} Arrival{first}Low Tide{second}Salvage"
+  expect not outcomes(["{stem}.mkv"], list_guide())[0].starts_with("S")
+}
+
+test "two parts are still a double" {
+  stem = "Wrecked Part 1{gaps[each(0..gaps.size)]}2"
+  expect outcomes(["{stem}.mkv"], parts_guide()) == ["S01E03-E04"]
+}
