@@ -53,7 +53,8 @@
 - Two episodes that a name spells out are a double even with words between them, unless the second
   is in brackets, as in `S01E02 Low Tide (aired as S01E03)`.
 - A name that lists titles stays unless they're one double, even if it has the number of one. Titles
-  are a list if `&`, `+`, `and` or a comma joins them. `S01E01 - 02` is one episode, since a running
+  are a list if `&`, `+`, `and` or a comma joins them, or if three are whole, as in
+  `Wrecked Part 1 2 3`. `S01E01 - 02` is one episode, since a running
   number or a title often follows that dash, but `Episodes 1 - 2` is a double.
 - A number or a date isn't enough if the name has unknown words and not the series' name, as in
   "holiday 2". Words after S01E02 don't count as unknown.

@@ -75,9 +75,10 @@ pub fn Titles.with_word(self, word: Str) -> List<(Span, List<Text>)> {
 }
 
 pub fn Titles.find(self, words: [Word]) -> Matches {
-  fits = without_outdone(with_doubles(@fits(words)))
+  singles = @fits(words)
+  fits = without_outdone(with_doubles(singles))
   whole = Set.of(fits.filter(fit => fit.closeness == :whole).map(fit => fit.positions()))
-  listed = listed_words(words, fits)
+  listed = listed_words(words, fits).union(words_of_many(words, singles))
   var matches = Matches {
     is_too_wide: not listed.is_empty() and not fits.any(fit => fit.matched.has_all(listed)),
   }
@@ -124,6 +125,14 @@ fn listed_words(words: [Word], fits: [Fit]) -> Set<Size> {
   }
 
   listed
+}
+
+// The positions of the whole titles' words if there are three or more, as in "Wrecked Part 1 2 3".
+// Those are a list even with no joiner.
+fn words_of_many(words: [Word], singles: [Fit]) -> Set<Size> {
+  whole = singles.filter(fit => fit.closeness == :whole and fit.has_telling_word(words))
+  distinct = Set.of(without_outdone(whole).map(fit => fit.positions())).keys()
+  if distinct.size > 2 { Set.of(distinct.flat_map(positions => positions)) } else { Set() }
 }
 
 fn Titles.fits(self, words: [Word]) -> List<Fit> {
