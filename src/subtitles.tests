@@ -419,6 +419,11 @@ test "a tag arrives whole, even if the recording's name ends with the start of i
   expect_outcome(subtitle, ["{name}{start}.mkv"], "S01E02.{tag}.srt")
 }
 
+test "a language in wide brackets leaves them behind" {
+  expect outcomes(["S01E02【中文】.srt", "S01E02（日本語）.srt", "S01E02.mkv"])
+    == ["S01E02.中文.srt", "S01E02.日本語.srt", "S01E02"]
+}
+
 type Letters = List<u8> where 1 <= it.size <= 8
 type Tag = List<Letters> where 1 <= it.size <= 3
 type Tags = List<Tag> where 1 <= it.size <= 3
