@@ -424,6 +424,30 @@ test "a language in wide brackets leaves them behind" {
     == ["S01E02.中文.srt", "S01E02.日本語.srt", "S01E02"]
 }
 
+const brackets: [Str] = [
+  "()",
+  "[]",
+  "\{}",
+  "（）",
+  "［］",
+  "\u{ff5b}\u{ff5d}",
+  "【】",
+  "〔〕",
+  "「」",
+  "『』",
+  "《》",
+  "〈〉",
+]
+
+test "marks arrive whole and without their brackets, whichever kind those are" {
+  pair = brackets[each(0..brackets.size)].char_list()
+  start = each("S01E02", "S01E02 ", "hl 2", "1x02 Low Tide", "S01E02/2", "S01E02/")
+  marks: List<Str> = each(["中文"], ["Farsi"], ["zh-Hans"], ["繁體", "forced"])
+
+  stem = start + marks.map(mark => "{pair[0]}{mark}{pair[1]}").join("")
+  expect outcomes(["{stem}.srt", "S01E02.mkv"])[0] == "S01E02.{marks.join(".")}.srt"
+}
+
 type Letters = List<u8> where 1 <= it.size <= 8
 type Tag = List<Letters> where 1 <= it.size <= 3
 type Tags = List<Tag> where 1 <= it.size <= 3
