@@ -202,7 +202,7 @@ fn is_quoted(all: [Segment], at: Size, phrases: [List<Text>]) -> Bool {
 }
 
 fn may_be_unlisted_mark(segment: Segment, phrases: [List<Text>]) -> Bool {
-  (segment.gap == "." or segment.gap.has('(') or segment.gap.has('['))
+  (segment.gap == "." or segment.opens_brackets())
     and not segment.key.is_empty()
     and not segment.key.bytes.any(byte => byte.is_digit())
     and not is_noise(segment.key)

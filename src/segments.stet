@@ -8,18 +8,24 @@ pub const separators = ascii_set(" ._-,()[]")
 pub data Segment { gap: Text, text: Text, key: Text }
 
 pub fn segments(stem: Str) -> List<Segment> {
-  var all = List<Segment>(), gap_start = 0, start = 0
-  for text in stem.split_in(separators) {
-    if not text.is_empty() {
-      key = tokenize(text).map(token => token.text).join("")
-      all.push(Segment { gap: stem[gap_start..start], text, key })
-      gap_start = start + text.size
-    }
-
-    start += text.size + 1
+  var all = List<Segment>(), rest = stem
+  loop {
+    (gap, after_gap) = unicode.split_prefix_where(rest, c => parts_words(c))
+    (text, after) = unicode.split_prefix_where(after_gap, c => not parts_words(c))
+    if text.is_empty() { return all }
+    all.push(Segment { gap, text, key: tokenize(text).map(token => token.text).join("") })
+    rest = after
   }
+}
 
-  all
+// True of the separators, and of every script's brackets.
+fn parts_words(c: Char) -> Bool {
+  (u8.of(Int(c)) is some(byte) and separators.has(byte))
+    or unicode.category(c) is :open_punctuation | :close_punctuation
+}
+
+pub fn Segment.opens_brackets(self) -> Bool {
+  @gap.char_list().any(c => unicode.category(c) == :open_punctuation)
 }
 
 // Cuts "S01E02Farsi" in two after `count` tokens. Returns it whole if it has no more than that.
