@@ -16,6 +16,7 @@ pub type Owners {
   by_folder: Map<Text, Set<Size>>,
   by_span: Map<Span, Size>,
 }
+  claim every alias in @aliases { alias.owner < @recordings.size }
   claim indexes_stems(@by_stem, @aliases)
   claim indexes_names(@by_name, @aliases)
   claim indexes_folders(@by_folder, @aliases)

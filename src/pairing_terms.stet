@@ -63,6 +63,10 @@ spec fn Owners.starts_name_in(self, at: Int, folder: Str, stem: Str) -> Bool {
   }
 }
 
+spec fn Owners.starts_name_anywhere(self, at: Int, stem: Str) -> Bool {
+  any start: Text, rest: Text { is_cut(stem, start, rest) and @is_called(at, start) }
+}
+
 // Whether a track is named after a recording beside it, or after one above it unless it has a name
 // such as 2_English.
 spec fn Owners.starts_name_near(self, at: Int, file: File) -> Bool {

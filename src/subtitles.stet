@@ -166,37 +166,41 @@ pub fn Owners.pair(self, guide: Guide, file: File, readings: Readings) -> Pairin
 // Finds an extra in any folder by a name that couldn't be the real episode's, as "S01E02 trailer"
 // and "Low Tide interview" couldn't.
 fn Owners.named_extra(self, guide: Guide, file: File) -> Size? {
-  claim if result is some(at) {
-    @is_extra(at)
-      and (any start: Text, rest: Text { is_cut(file.stem, start, rest) and @is_called(at, start) })
-  }
+  claim if result is some(at) { @is_extra(at) and @starts_name_anywhere(at, file.stem) }
 
   for (start, rest) in cuts(file.stem) {
-    found = (@by_name.get(path_key(start)) else continue).map(((at, _)) => at)
-    if not found.all(at => @is_extra(at)) { return none }
-
-    context = Context { is_subtitle: true }
-    alone = read_name(guide, start, context)
-    is_apart = is_clip_name(guide, file.stem) or (alone.has_clue() and alone.has_stray_words)
-    if not is_apart or rest_points_to_episode(start, rest, read_name(guide, file.stem, context)) {
-      continue
-    }
+    found = @by_name.get(path_key(start)) else continue
+    if not found.all(((at, _)) => @is_extra(at)) { return none }
+    if not is_extras_own_name(guide, file.stem, start, rest) { continue }
 
     // Many folders may each have a "sample".
-    near = outermost_recording_folder(file.folder)
-    return found.min_by(at => {
-      folder = @recordings[at].file.folder
-      (folder != file.folder, folder != near, not folder.starts_with("{near}/"))
-    })
+    (nearest, _) = try found.min_by(((at, _)) => distance(file.folder, @recordings[at].file.folder))
+    prove has_stem(@aliases, nearest, path_key(start))
+    prove is_cut(file.stem, start, rest) and @is_called(nearest, start)
+    return nearest
   }
 
   none
 }
 
+fn is_extras_own_name(guide: Guide, stem: Str, start: Str, rest: Str) -> Bool {
+  context = Context { is_subtitle: true }
+  alone = read_name(guide, start, context)
+  (is_clip_name(guide, stem) or (alone.has_clue() and alone.has_stray_words))
+    and not rest_points_to_episode(start, rest, read_name(guide, stem, context))
+}
+
+// Orders the folders that a subtitle's recording may be in: its own, the one above its Subs folder,
+// those below that, and then all others.
+fn distance(subtitle_folder: Str, folder: Str) -> Int {
+  above = outermost_recording_folder(subtitle_folder)
+  [folder == subtitle_folder, folder == above, folder.starts_with("{above}/")].find(true) else 3
+}
+
 // The recording whose name is the longest start of this stem, and the rest of the stem.
 fn Owners.longest_named(self, folder: Str, stem: Str) -> (Size, Text)? {
   claim if result is some((at, rest)) {
-    any start: Text {
+    at < @recordings.size and any start: Text {
       is_cut(stem, start, rest) and has_key(@aliases, at, stem_key(folder, start))
     }
   }
