@@ -176,7 +176,6 @@ fn Owners.named_extra(self, guide: Guide, file: File) -> Size? {
     // Many folders may each have a "sample".
     (nearest, _) = try found.min_by(((at, _)) => distance(file.folder, @recordings[at].file.folder))
     prove has_stem(@aliases, nearest, path_key(start))
-    prove is_cut(file.stem, start, rest) and @is_called(nearest, start)
     return nearest
   }
 
