@@ -36,6 +36,9 @@ fn extras_folders(guide: Guide, folder: Str) -> List<Text> {
 
 // Whether a name has the word sample or trailer, other than in the series' name or a title.
 pub fn is_clip_name(guide: Guide, stem: Str) -> Bool {
+  lower = stem.lower_ascii()
+  if not clip_words.any(clip => lower.contains(clip)) { return false }  // This is much quicker.
+
   words = title_words(stem)
   clip_words.any(clip => words.has(clip) and has_unquoted(guide, stem, words, clip))
 }

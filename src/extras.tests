@@ -151,3 +151,12 @@ test "so do the subtitles and tracks of an extra's own folder" {
   )
   expect outcomes(["{subtitle}.srt", "{extra}.mkv", "S01E03.mkv"])[0] == "recording_stays"
 }
+
+test "of several extras with one name, a subtitle stays with the nearest" {
+  subtitle = "b/{each("", "Subs/")}sample.srt"
+  nearest = "b/{each("", "Sample/")}sample.mkv"
+  files: List<Text> = ["a/sample.mkv", "bc/sample.mkv", nearest, "c/sample.mkv", subtitle]
+  staying = make_plan(sample_guide(), Listing { files }).staying
+  expect staying.first_where(entry => entry.file.path() == subtitle)?.doubt
+    == :recording_stays(nearest)
+}

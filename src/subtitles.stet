@@ -174,7 +174,8 @@ fn Owners.named_extra(self, guide: Guide, file: File) -> Size? {
     if not is_extras_own_name(guide, file.stem, start, rest) { continue }
 
     // Many folders may each have a "sample".
-    (nearest, _) = try found.min_by(((at, _)) => distance(file.folder, @recordings[at].file.folder))
+    above = outermost_recording_folder(file.folder)
+    (nearest, _) = try found.min_by(((at, _)) => distance(@recordings[at].file.folder, file, above))
     prove has_stem(@aliases, nearest, path_key(start))
     return nearest
   }
@@ -189,11 +190,11 @@ fn is_extras_own_name(guide: Guide, stem: Str, start: Str, rest: Str) -> Bool {
     and not rest_points_to_episode(start, rest, read_name(guide, stem, context))
 }
 
-// Orders the folders that a subtitle's recording may be in: its own, the one above its Subs folder,
-// those below that, and then all others.
-fn distance(subtitle_folder: Str, folder: Str) -> Int {
-  above = outermost_recording_folder(subtitle_folder)
-  [folder == subtitle_folder, folder == above, folder.starts_with("{above}/")].find(true) else 3
+// Orders the folders that a subtitle's recording may be in: its own, the one `above` its Subs
+// folder, those below that, and then all others.
+fn distance(folder: Str, subtitle: File, above: Str) -> Int {
+  is_below = folder.starts_with(above) and folder.get(above.size) is some('/')
+  [folder == subtitle.folder, folder == above, is_below].find(true) else 3
 }
 
 // The recording whose name is the longest start of this stem, and the rest of the stem.
