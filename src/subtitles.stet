@@ -142,9 +142,12 @@ pub fn Owners.pair(self, guide: Guide, file: File, readings: Readings) -> Pairin
       @pair_track(guide, track, readings)
     }
   } else {
-    if beside is some((at, rest))
-        and (is_only_marks(rest) or @adds_nothing(guide, at, file.stem, rest)) {
-      return :follows(at, @marks_for(guide, at, file.stem, rest))
+    if beside is some((at, rest)) {
+      start = file.stem[..file.stem.size - rest.size]
+      if not rest_points_to_episode(start, rest, readings)
+          or @adds_nothing(guide, at, file.stem, rest) {
+        return :follows(at, @marks_for(guide, at, file.stem, rest))
+      }
     }
 
     if @namesake(guide, file.folder, file.stem, readings) is some((at, marks)) {
