@@ -1,30 +1,11 @@
 # Notes
 
 ## Open questions about the spec
-- Should a subfolder's unknown words keep its files where they are? For now only a file's own name
-  can, so `Other Show/S01E03.mkv` and `Holiday/2.mkv` are shelved as episodes. So is
-  a spin-off's `Harbour Lights Revisited S01E02.mkv`. The alternative would hold back `tapes/02.mkv`.
-- Should a folder place a subtitle in an unknown language, or give it that language? For now
-  `Subs/hl 6/Farsi.srt` stays, and `Farsi/hl 2.srt` and `hl Farsi S01E02.srt` arrive with no mark. The
-  alternative would make marks of words such as `downloads` too.
-- Should old names stop counting when a new batch arrives in the same folder? For now they don't, so
-  after `02 Salvage` and `03` were shelved in season 3, a later `01.mkv` is read in season 3 too, and
-  a later `03.srt` follows the old `03.mkv`.
-- Is `hl 2019-03.mkv` a month, or episode 3 after the series' year? For now it's episode 3.
-- Should FOLDER be refused if it's one of the shelf's own season folders? For now it gets a
-  `Season 01/Season 01` inside it.
-- `x264-GRP` has to go and an unknown language has to stay, but `x264-farsi` could be either. For now
-  it's an encoder's name unless it's a known mark, begins a tag or is written as `Farsi` is.
-- In an episode's own folder, does `02_en.srt` go with a `02.mkv` beside it, or with the recording
-  that the folder names? For now it's `02.mkv`, as for `02.srt`, since it has that whole name.
-- Does `French/S01E02.srt` get its folder's language if `French/hl 2.mkv` is beside it? For now it
-  does, since a stray mark is better than a lost one. `French/hl 2.srt` doesn't.
-- Is a language that's also in the recording's name, as in `1x02.FRENCH.mkv` and `1x02.FRENCH.srt`,
-  the subtitle's mark? For now it isn't, since it may be the sound's.
-- If `a/102.mkv` is one episode by its neighbors and `b/102.srt` another by its own, does the
-  subtitle follow its namesake or its reading? For now it stays, since either may be wrong.
-- Is `102.srt`, a tie by itself, settled by a `102.mkv` that its neighbors have settled? For now it
-  follows that recording, since subtitles have to end up beside theirs.
+- Should a piece of a title count in a track's name? For now it does, so `S01E06/Subs/English Signs.srt`
+  goes to an episode called Vital Signs. The alternative would make a track of `S01E06/lighthouse.srt`.
+- Should a namesake above a `Subs` folder hold a subtitle as firmly as one beside it? For now it
+  doesn't, so `Subs/hl 1.3.eng.srt` leaves `hl 1.mkv` for S01E03, and `Subs/S01E01.en.Signs.srt`
+  is a tie.
 
 ## Rules that must always hold
 1. None of my files is ever overwritten or deleted.
@@ -54,8 +35,8 @@
   is in brackets, as in `S01E02 Low Tide (aired as S01E03)`.
 - A name that lists titles stays unless they're one double, even if it has the number of one. Titles
   are a list if `&`, `+`, `and` or a comma joins them, or if three are whole, as in
-  `Wrecked Part 1 2 3`. `S01E01 - 02` is one episode, since a running
-  number or a title often follows that dash, but `Episodes 1 - 2` is a double.
+  `Wrecked Part 1 2 3`. `S01E01 - 02` is one episode, since a running number or a title often follows
+  that dash, but `Episodes 1 - 2` is a double.
 - A number or a date isn't enough if the name has unknown words and not the series' name, as in
   "holiday 2". Words after S01E02 don't count as unknown.
 - A piece of a title isn't enough if the name has other unknown words. A whole title is, if it has
@@ -72,6 +53,11 @@
   the word Specials holds specials, unless it adds them to something, as `Season 2 + Specials` does.
 - A recording that already has its consistent name, in any case of letters, keeps its number. If the
   guide's title changes, it's renamed with its subtitles.
+- An earlier batch's old names still count when a new one arrives in the same folder. So after
+  `02 Salvage` and `03` were shelved in season 3, a later `01.mkv` is read in season 3 too, and a later
+  `03.srt` follows the old `03.mkv`.
+- `hl 2019-03.mkv` is episode 3, and not a month.
+- `102.srt`, a tie by itself, follows a `102.mkv` that its neighbors have settled.
 - A subtitle stays if its recording stays or isn't there. A second one with the same marks gets a
   number, as in `.2.en.srt`. So does one whose path only differs from its new one in the case of the
   folder's name.
@@ -81,8 +67,9 @@
   as they may with `102`, it stays.
 - A subtitle whose name is only known marks, such as `Dutch.srt`, belongs to the recording beside it
   or above its Subs folder, if there's just one. That counts any that were shelved from there, or
-  are on their way there, but extras only in a folder for extras that has nothing else. It's never placed by a title such as The English, and nor is `4.mar.srt`
-  by its date, since that may be episode 4 in Marathi.
+  are on their way there, but extras only in a folder for extras that has nothing else. It's never
+  placed by a title such as The English, and nor is `4.mar.srt` by its date, since that may be
+  episode 4 in Marathi.
 - If two shelved recordings once had the same name, a late subtitle of that name goes with the one
   that was moved last.
 - The name of the folder that's being shelved can make it one episode's own.
