@@ -1,11 +1,13 @@
 # Notes
 
 ## Open questions about the spec
-- Should a piece of a title count in a track's name? For now it does, so `S01E06/Subs/English Signs.srt`
-  goes to an episode called Vital Signs. The alternative would make a track of `S01E06/lighthouse.srt`.
-- Should a namesake above a `Subs` folder hold a subtitle as firmly as one beside it? For now it
-  doesn't, so `Subs/hl 1.3.eng.srt` leaves `hl 1.mkv` for S01E03, and `Subs/S01E01.en.Signs.srt`
-  is a tie.
+- Should an undo take along a subtitle that had the recording's name on the shelf before the
+  recording did? Rules 11 and 12 disagree. For now 11 wins: it stays, and isn't listed.
+- Is `HL 1.srt` in the way of `hl 1.srt` if both were there before the batch? The ticket says "in any
+  case of letters", and rule 11 says no. For now 11 wins. A history from before batches records
+  neither this nor the last, so there the subtitle comes along and the other spelling is in the way.
+- Is a path taken if the same undo takes its file away? For now it isn't, or else running the
+  command again would move more, against rule 13. Two files that need each other's paths both stay.
 
 ## Rules that must always hold
 1. None of my files is ever overwritten or deleted.
@@ -21,6 +23,12 @@
 9. A language mark that ends a subtitle's name is never cut or split, whether or not the program
    knows that language.
 10. An extra is never shelved as an episode, and never keeps the real one off the shelf.
+11. If I shelve and then undo that batch, with nothing changed in between, every file is exactly
+    where it was, and a preview says what it said before.
+12. An undo never leaves a recording's subtitles behind. They go back together or all stay.
+13. If an undo is cut short, the same command finishes it. Once it's done, that command moves
+    nothing.
+14. No batch number is used twice.
 
 ## Other rules that a user would notice
 - One more neighbor is enough to favor a numbering scheme. A name with the word sample or trailer
@@ -77,4 +85,14 @@
 - Subfolders are searched. Hidden files, links, other kinds of file and emptied folders are left
   alone. Recordings and subtitles are known by their extensions.
 - If a power cut leaves a file with both its old and its new name, the old one is reported and kept.
+  After an undo, that's the one on the shelf.
 - Seasons and episodes have at most nine digits.
+- A run that's cut short and the run that finishes it are two batches, if each moves something. A run
+  whose moves all fail takes no number.
+- In an undo, a subtitle has a recording's name in any case of letters. One that I added belongs to
+  the recording with the longest such name. If a .ts and its converted .mkv are both there, the
+  subtitles go back with the one that the batch moved.
+- A subtitle that was shelved without its recording goes back alone, even if that's been converted.
+- `PATH is in the way` gives the path that's needed, the recording's before its subtitles'. A file or
+  a link where a folder is needed is in the way too. Files that wait for a later batch want no path.
+- A file that's gone is forgotten by the next batch or `--undo` with `--apply`, even if it comes back.
