@@ -34,10 +34,10 @@ pub fn list(path: Path, folder: io.Folder) -> Listing {
 fn find_second_names(entries: [io.Entry], history: History) -> Map<Text, Text> {
   stats = Map.of(entries, entry => (entry.name, entry.stat))
   var found = Map<Text, Text>()
-  for path, former_paths in history.former_paths {
+  for path, trail in history.trails {
     stat = stats.get(path) else continue
-    for former in former_paths {
-      if former != path and stats.get(former) == stat { found[former] = path }
+    for step in trail.steps {
+      if step.from != path and stats.get(step.from) == stat { found[step.from] = path }
     }
   }
 
@@ -51,8 +51,8 @@ fn read_history(folder: io.Folder) -> History {
 
 // A run that was killed may have left its last move unsynced, and this run is about to rely on it.
 pub fn sync_earlier_moves(folder: io.Folder, listing: Listing) {
-  moved = listing.history.former_paths
-  paths = moved.keys() + moved.values().flat_map(former => former)
+  moved = listing.history.trails
+  paths = moved.keys() + moved.values().flat_map(trail => trail.steps.map(step => step.from))
   for path in Set.of(paths.map(path => copy split_path(path).0)) {
     if path.is_empty() or listing.others.has(path) { folder.sync(path) }
   }
@@ -60,6 +60,16 @@ pub fn sync_earlier_moves(folder: io.Folder, listing: Listing) {
 
 pub fn save_history(folder: io.Folder, history: History) {
   folder.save(history_name, json.pretty(json.encode(history)))
+}
+
+// Records which of the moves that were entered have been made, so that a file that's later put at
+// one of their paths isn't taken for the one that was there.
+pub fn settle_history(path: Path, folder: io.Folder) {
+  listing = list(path, folder)
+  settled = listing.history.settled(listing.files)
+  if settled == listing.history { return }
+  sync_earlier_moves(folder, listing)
+  save_history(folder, settled)
 }
 
 fn is_hidden(path: Str) -> Bool {

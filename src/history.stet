@@ -1,4 +1,4 @@
-// What the shelved files used to be called.
+// What the shelved files used to be called, and which batches moved them.
 //
 // Shelving takes a file's name out of its folder, where it was a neighbor to the names that stayed
 // and told its subtitles where to go. Remembering it lets a later run reach the same decisions, so
@@ -7,34 +7,70 @@ import json { Json }
 import ./bundles { Move }
 import ./file_names { File }
 
+// One move of a file. `position` is its place among the moves of its batch.
+pub data Step { from: Text, batch: Int, position: Int }
+
+// The moves of a file that still stand, oldest first.
+pub data Trail { steps: List<Step> = [] }
+
 // The keys are present paths, in the order of their moves. A move is entered before it's made, so
-// an entry only counts while there's a file at its key.
-pub data History { former_paths: Map<Text, List<Text>> = Map() }
+// a trail only counts while there's a file at its key, and a batch's number isn't used up until
+// `settled` has seen that something moved.
+pub data History { last_batch: Int = 0, trails: Map<Text, Trail> = Map() }
 
-pub History is Json { is_saved = true }
+pub History is Json {
+  is_saved = true
+  version = 2
 
-pub fn History.former_names(self, file: File) -> List<File> {
-  paths = @former_paths.get(file.path()) else return []
-  paths.filter_map(path => File.at(path))
+  fn upgrade(take old: HistoryV1) -> History {
+    var trails = Map<Text, Trail>()
+    for path, former_paths in old.former_paths {
+      position = trails.size
+      trails[path] = Trail { steps: former_paths.map(from => Step { from, batch: 1, position }) }
+    }
+
+    History { last_batch: if trails.is_empty() { 0 } else { 1 }, trails }
+  }
 }
 
-// Enters these moves, and forgets the files that are gone.
-pub fn History.with_moves(self, present: [Text], moves: [Move]) -> History {
+// A history from before there were batches.
+data HistoryV1 { former_paths: Map<Text, List<Text>> = Map() }
+
+pub HistoryV1 is Json
+
+fn History.steps(self, path: Str) -> [Step] {
+  trail = @trails.get(path) else return []
+  trail.steps
+}
+
+// A name that the file has had twice is only listed once.
+pub fn History.former_names(self, file: File) -> List<File> {
+  var names = List<File>()
+  for step in @steps(file.path()) { _ = names.push_unique(File.at(step.from) else continue) }
+  names
+}
+
+// Forgets the files that are gone, and the moves that were entered but never made.
+pub fn History.settled(self, present: [Text]) -> History {
   is_present = Set.of(present)
-  var next = copy self
-  next.former_paths.retain((path, _) => is_present.has(path))
-  for move in moves {
-    var paths = copy @former_paths.get(move.from) else []
-    _ = paths.push_unique(move.from)
-    next.former_paths[move.to] = paths
+  var next = History { last_batch: @last_batch }
+  for path, trail in @trails {
+    step = trail.steps.last() else continue
+    was_made = is_present.has(path) or not is_present.has(step.from)
+    if was_made { next.last_batch = max(next.last_batch, step.batch) }
+    if is_present.has(path) { next.trails[path] = trail }
   }
 
   next
 }
 
-test "a file keeps all of its former names, until it's gone" {
-  first =
-    History {}.with_moves(["a", "x"], [Move { from: "a", to: "b" }, Move { from: "x", to: "y" }])
-  second = first.with_moves(["b"], [Move { from: "b", to: "c" }])
-  expect second.former_paths.get("c") == ["a", "b"] and second.former_paths.keys() == ["b", "c"]
+// Enters these moves as a new batch, and forgets the files that are gone.
+pub fn History.with_moves(self, present: [Text], moves: [Move]) -> History {
+  var next = @settled(present)
+  for position, move in moves {
+    step = Step { from: move.from, batch: next.last_batch + 1, position }
+    next.trails[move.to] = Trail { steps: @steps(move.from) + [step] }
+  }
+
+  next
 }

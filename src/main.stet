@@ -54,6 +54,13 @@ spec fn was_printed(plan: Plan) -> Bool {
 
 fn complain(message: Str) { Log.line("shelve: {system.unquoted_line(message)}") }
 
+// A failure here isn't the run's, since the history that was saved before the moves still works.
+fn settle_history(path: Path, folder: io.Folder) {
+  disk.settle_history(path, folder) catch io.Error(cause) {
+    complain("couldn't tidy the history: {cause}")
+  }
+}
+
 fn preview(episodes: Guide, path: Path) -> u8 {
   claim never uses files except [files.read, io.Folder.open_to_read, io.Folder.lock]
 
@@ -101,6 +108,7 @@ fn apply(episodes: Guide, path: Path) -> u8 {
     shelved.push(bundle)
   }
 
+  if not plan.bundles.is_empty() { settle_history(path, folder) }
   io.write_stdout(report.apply_summary(plan, shelved))
   if shelved.size == plan.bundles.size { 0 } else { 1 }
 }

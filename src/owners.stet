@@ -100,7 +100,7 @@ fn aliases_of(recordings: [Recording], history: History) -> List<Alias> {
   present = List.filled_by(recordings.size, at => Alias { file: recordings[at].file, owner: at })
   by_path = Map.of(present, alias => (alias.file.path(), alias.owner))
   var former = List<Alias>()
-  for path, _ in history.former_paths {
+  for path, _ in history.trails {
     invariant every alias in former { is_alias(alias, recordings, history) }
 
     owner = by_path.get(path) else continue
