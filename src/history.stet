@@ -38,9 +38,16 @@ data HistoryV1 { former_paths: Map<Text, List<Text>> = Map() }
 
 pub HistoryV1 is Json
 
-fn History.steps(self, path: Str) -> [Step] {
+pub fn History.steps(self, path: Str) -> [Step] {
   trail = @trails.get(path) else return []
   trail.steps
+}
+
+// The move that took this file from where it was before a batch. In an older history, batch 1 may
+// have moved a file several times, and even back to its first path, which leaves nothing to undo.
+pub fn History.move_in(self, path: Str, batch: Int) -> Step? {
+  step = try @steps(path).first_where(step => step.batch == batch)
+  if step.from == path { none } else { step }
 }
 
 // A name that the file has had twice is only listed once.

@@ -1,9 +1,11 @@
 // shelve GUIDE FOLDER [--apply]
+// shelve GUIDE FOLDER --batches
 //
 // Exits with 1 if a file couldn't be moved, and with 2 if it couldn't do its work at all.
 import cli
 import io
 import system
+import ./batches { list_batches }
 import ./bundles { Bundle }
 import ./disk
 import ./guide { Guide }
@@ -15,7 +17,8 @@ data Options {
   guide: cli.File,   // the episode guide
   folder: cli.File,  // the folder of recordings
   apply: Bool,       // move the confident matches, and don't just preview them
-}
+  batches: Bool,     // list the batches that can be undone
+} where not (batches and apply), "--batches can't be used with --undo or --apply"
 
 Options is cli.Cli { guide as "GUIDE", folder as "FOLDER" }
 
@@ -71,6 +74,15 @@ fn preview(episodes: Guide, path: Path) -> u8 {
   0
 }
 
+fn show_batches(path: Path) -> u8 {
+  claim never uses files except [files.read, io.Folder.open_to_read, io.Folder.lock]
+
+  folder = io.Folder.open_to_read(path)
+  _lock = folder.lock(shared: true)
+  io.write_stdout(report.describe_batches(list_batches(disk.list(path, folder))))
+  0
+}
+
 fn apply(episodes: Guide, path: Path) -> u8 {
   // It only reports success if every bundle of the plan was shelved.
   claim if succeeds and result == 0 {
@@ -121,8 +133,9 @@ fn run(options: Options) -> u8 {
       and io.Folder.make_folders never called
   }
 
-  episodes = guide.parse(io.read_text(options.guide.path()))
   path = options.folder.path()
+  if options.batches { return show_batches(path) }
+  episodes = guide.parse(io.read_text(options.guide.path()))
   if options.apply { apply(episodes, path) } else { preview(episodes, path) }
 }
 

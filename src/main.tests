@@ -1,6 +1,6 @@
 // These tests run the real main on a simulated machine.
 import server/scenarios {
-  CommandResult, check_concurrent, main_host, read_file, run_command, write_file,
+  CommandResult, check_concurrent, main_host, read_file, remove_file, run_command, write_file,
 }
 import ./samples { guide_text }
 
@@ -433,5 +433,52 @@ test "a subtitle's folders give it their marks" with scenarios {
 
         """,
     }
+  })
+}
+
+// Adds these files to the folder, and shelves it.
+fn shelve_more(names: [Str]) {
+  for name in names { write_file("tv/{name}", name) }
+  expect run_command("guide tv --apply").exit_code == 0
+}
+
+fn batches_listed() -> Text {
+  listed = run_command("no-guide tv --batches")
+  expect listed.exit_code == 0
+  listed.stdout
+}
+
+test "each run that moves something is a batch, and no number is used twice" with scenarios {
+  too_long = "2.{"x".repeat(240)}.srt"
+  with_files(["2.mkv", too_long], () => {
+    expect run_command("guide tv --apply").exit_code == 1
+    expect batches_listed() == "Nothing to undo.\n"
+
+    remove_file("tv/{too_long}")
+    shelve_more(["Subs/2.en.srt", "1x06\u{1b}.mkv"])
+    shelve_more([])
+    shelve_more(["2.de.srt"])
+    remove_file("tv/{low_tide}.de.srt")
+    shelve_more(["2.de.srt"])
+    expect batches_listed() == """
+      Batch 1: 2 recordings and 1 subtitle, such as 1x06\u{fffd}.mkv
+      Batch 3: 0 recordings and 1 subtitle, such as 2.de.srt
+
+      """
+  })
+}
+
+test "a renamed file counts in both of its batches, and one that takes its path in neither"
+    with scenarios {
+  with_files(["2.mkv"], () => {
+    shelve_more([])
+    write_file("guide", guide_text.replace("Low Tide", "Ebb"))
+    shelve_more([])
+    write_file("tv/{low_tide}.mkv", "another")
+    expect batches_listed() == """
+      Batch 1: 1 recording and 0 subtitles, such as 2.mkv
+      Batch 2: 1 recording and 0 subtitles, such as {low_tide}.mkv
+
+      """
   })
 }

@@ -63,9 +63,9 @@ fn Listing.parsed(self) -> List<File> {
   @files.filter(path => not @second_names.has(path)).filter_map(path => File.at(path))
 }
 
-fn Listing.recordings(self) -> List<File> { @parsed().filter(file => file.is_recording()) }
+pub fn Listing.recordings(self) -> List<File> { @parsed().filter(file => file.is_recording()) }
 
-fn Listing.subtitles(self) -> List<File> { @parsed().filter(file => file.is_subtitle()) }
+pub fn Listing.subtitles(self) -> List<File> { @parsed().filter(file => file.is_subtitle()) }
 
 // The files in the same order, and after them their former names, which are neighbors too.
 fn Listing.with_former(self, files: [File]) -> List<File> {

@@ -1,5 +1,6 @@
 // Words the plan for the user.
 import printf
+import ./batches { Batch }
 import ./bundles { Bundle }
 import ./guide { Guide }
 import ./plan { Plan, Staying }
@@ -8,10 +9,20 @@ import ./verdict { Doubt, Reading, Scheme }
 
 // The season folders with what goes in them, and then the files that stay.
 pub fn describe(guide: Guide, plan: Plan) -> Text {
-  sections = [season_lines(guide, plan), staying_lines(guide, plan)]
+  printable(season_lines(guide, plan) + staying_lines(guide, plan))
+}
 
-  // File names come from elsewhere, and mustn't be able to control the terminal.
-  sections.flat_map(lines => lines.map(line => printf.replace_control_chars(line) + "\n")).join("")
+// File names come from elsewhere, and mustn't be able to control the terminal.
+fn printable(lines: [Text]) -> Text {
+  lines.map(line => printf.replace_control_chars(line) + "\n").join("")
+}
+
+pub fn describe_batches(batches: [Batch]) -> Text {
+  if batches.is_empty() { return "Nothing to undo.\n" }
+  printable(batches.map(batch => {
+    counts = count_kinds(batch.recordings, batch.subtitles)
+    "Batch {batch.number}: {counts}, such as {batch.example}"
+  }))
 }
 
 pub fn preview_summary(plan: Plan) -> Text {
@@ -30,7 +41,10 @@ fn count_rest(plan: Plan) -> Text {
 
 fn count_files(bundles: [Bundle]) -> Text {
   recordings = bundles.count(bundle => bundle.recording.outcome is :shelve(_))
-  subtitles = bundles.sum(bundle => bundle.subtitles.size)
+  count_kinds(recordings, bundles.sum(bundle => bundle.subtitles.size))
+}
+
+fn count_kinds(recordings: Int, subtitles: Int) -> Text {
   "{recordings.with_noun("recording", "recordings")} and {subtitles.with_noun("subtitle", "subtitles")}"
 }
 
