@@ -24,6 +24,7 @@ pub fn list(path: Path, folder: io.Folder) -> Listing {
     if is_hidden(entry.name) { continue }
     edit names = if entry.stat.kind is :file { listing.files } else { listing.others }
     names.push(entry.name)
+    if entry.stat.kind is :folder { listing.folders.add(entry.name) }
   }
 
   listing.second_names = find_second_names(entries, listing.history)

@@ -6,9 +6,15 @@
 import json { Json }
 import ./bundles { Move }
 import ./file_names { File }
+import ./namesakes { Namesakes }
 
-// One move of a file. `position` is its place among the moves of its batch.
-pub data Step { from: Text, batch: Int, position: Int }
+// One move of a file.
+pub data Step {
+  from: Text,
+  batch: Int,
+  position: Int,                 // its place among the moves of its batch
+  with_recording: Bool = false,  // it's a subtitle, and the batch moved its recording too
+}
 
 // The moves of a file that still stand, oldest first.
 pub data Trail { steps: List<Step> = [] }
@@ -23,10 +29,16 @@ pub History is Json {
   version = 2
 
   fn upgrade(take old: HistoryV1) -> History {
+    moved = recordings_among(old.former_paths.filter_map((path, former_paths) => {
+      if former_paths.first() == path { none } else { path }
+    }))
+
     var trails = Map<Text, Trail>()
     for path, former_paths in old.former_paths {
       position = trails.size
-      trails[path] = Trail { steps: former_paths.map(from => Step { from, batch: 1, position }) }
+      with_recording = not recordings_of(path, moved).is_empty()
+      steps = former_paths.map(from => Step { from, batch: 1, position, with_recording })
+      trails[path] = Trail { steps }
     }
 
     History { last_batch: if trails.is_empty() { 0 } else { 1 }, trails }
@@ -73,11 +85,28 @@ pub fn History.settled(self, present: [Text]) -> History {
 
 // Enters these moves as a new batch, and forgets the files that are gone.
 pub fn History.with_moves(self, present: [Text], moves: [Move]) -> History {
+  moved = recordings_among(moves.map(move => move.to))
   var next = @settled(present)
   for position, move in moves {
-    step = Step { from: move.from, batch: next.last_batch + 1, position }
+    step = Step {
+      from: move.from,
+      batch: next.last_batch + 1,
+      position,
+      with_recording: not recordings_of(move.to, moved).is_empty(),
+    }
+
     next.trails[move.to] = Trail { steps: @steps(move.from) + [step] }
   }
 
   next
+}
+
+fn recordings_among(paths: [Text]) -> Namesakes {
+  Namesakes(paths.filter_map(path => File.at(path)).filter(file => file.is_recording()))
+}
+
+// The paths of those recordings that this file is a subtitle of.
+fn recordings_of(path: Str, recordings: Namesakes) -> List<Text> {
+  file = File.at(path) else return []
+  if file.is_subtitle() { recordings.of(file).map(namesake => namesake.recording) } else { [] }
 }

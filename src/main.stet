@@ -1,5 +1,6 @@
 // shelve GUIDE FOLDER [--apply]
 // shelve GUIDE FOLDER --batches
+// shelve GUIDE FOLDER --undo N
 //
 // Exits with 1 if a file couldn't be moved, and with 2 if it couldn't do its work at all.
 import cli
@@ -11,6 +12,7 @@ import ./disk
 import ./guide { Guide }
 import ./plan { Plan, make_plan }
 import ./report
+import ./undo { NoBatch, plan_undo }
 
 // Matches recordings to an episode guide, and previews season folders for them.
 data Options {
@@ -18,7 +20,10 @@ data Options {
   folder: cli.File,  // the folder of recordings
   apply: Bool,       // move the confident matches, and don't just preview them
   batches: Bool,     // list the batches that can be undone
-} where not (batches and apply), "--batches can't be used with --undo or --apply"
+  undo: Int?,        // put the files of batch N back where they were
+}
+  where not (batches and (apply or undo is not none)),
+    "--batches can't be used with --undo or --apply"
 
 Options is cli.Cli { guide as "GUIDE", folder as "FOLDER" }
 
@@ -83,6 +88,16 @@ fn show_batches(path: Path) -> u8 {
   0
 }
 
+fn preview_undo(batch: Int, path: Path) -> u8 {
+  claim never uses files except [files.read, io.Folder.open_to_read, io.Folder.lock]
+
+  folder = io.Folder.open_to_read(path)
+  _lock = folder.lock(shared: true)
+  plan = plan_undo(disk.list(path, folder), batch)
+  io.write_stdout(report.describe_undo(plan) + report.undo_preview_summary(plan))
+  0
+}
+
 fn apply(episodes: Guide, path: Path) -> u8 {
   // It only reports success if every bundle of the plan was shelved.
   claim if succeeds and result == 0 {
@@ -135,6 +150,7 @@ fn run(options: Options) -> u8 {
 
   path = options.folder.path()
   if options.batches { return show_batches(path) }
+  if options.undo is some(batch) { return preview_undo(batch, path) }
   episodes = guide.parse(io.read_text(options.guide.path()))
   if options.apply { apply(episodes, path) } else { preview(episodes, path) }
 }
@@ -148,6 +164,7 @@ fn main() -> u8 {
       guide.BadGuide(bad) => for mistake in bad.mistakes { complain("in the guide, {mistake}") }
       disk.DamagedHistory(damage) =>
         complain("{disk.history_name} is damaged, so mend or remove it: {damage.cause}")
+      NoBatch(missing) => complain("no batch {missing.number}")
       io.Error(error) => {
         if error.reason is :closed { return 141 }  // as after `| head`
         complain("{error}")

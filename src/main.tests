@@ -482,3 +482,34 @@ test "a renamed file counts in both of its batches, and one that takes its path 
       """
   })
 }
+
+test "--undo previews what would go back, and needs no guide" with scenarios {
+  with_files(["2\u{1b}.mkv"], () => {
+    shelve_more([])
+    before = (whereabouts(), read_file("tv/.shelve-history.json"))
+    expect run_command("no-guide tv --undo 1") == CommandResult {
+      stdout: """
+        Going back
+          2\u{fffd}.mkv
+            from  {low_tide}.mkv
+
+        Would put back 1 recording and 0 subtitles, and 0 files stay.
+        Nothing has moved yet: add --apply.
+
+        """,
+    }
+
+    expect (whereabouts(), read_file("tv/.shelve-history.json")) == before
+    expect run_command("guide tv --undo 2")
+      == CommandResult { exit_code: 2, stderr: "shelve: no batch 2\n" }
+  })
+}
+
+test "--batches goes with no other option" with scenarios {
+  with_files(["2.mkv"], () => {
+    refused = run_command("guide tv --batches {each("--apply", "--undo 1")}")
+    expect refused.exit_code == 2
+      and refused.stdout == ""
+      and refused.stderr.contains("--batches can't be used")
+  })
+}

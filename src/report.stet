@@ -2,10 +2,16 @@
 import printf
 import ./batches { Batch }
 import ./bundles { Bundle }
+import ./file_names { File }
+import ./groups { Group }
 import ./guide { Guide }
 import ./plan { Plan, Staying }
 import ./span { label_of }
+import ./undo { Undo }
 import ./verdict { Doubt, Reading, Scheme }
+
+const nothing_moved: Str = "Nothing has moved yet: add --apply.\n"
+const staying_heading: Str = "Staying where they are"
 
 // The season folders with what goes in them, and then the files that stay.
 pub fn describe(guide: Guide, plan: Plan) -> Text {
@@ -27,16 +33,45 @@ pub fn describe_batches(batches: [Batch]) -> Text {
 
 pub fn preview_summary(plan: Plan) -> Text {
   counts = "Would shelve {count_files(plan.bundles)}. {count_rest(plan)}\n"
-  if plan.bundles.is_empty() { counts } else { "{counts}Nothing has moved yet: add --apply.\n" }
+  if plan.bundles.is_empty() { counts } else { counts + nothing_moved }
 }
 
 pub fn apply_summary(plan: Plan, shelved: [Bundle]) -> Text {
   "Shelved {count_files(shelved)}. {count_rest(plan)}\n"
 }
 
+// The files that go back, and then those that stay.
+pub fn describe_undo(undo: Undo) -> Text {
+  moves = undo.going.flat_map(group => group.moves()).sorted_by(move => move.from)
+  going = moves.map(move => (move.to, "from  {move.from}"))
+  staying =
+    undo.staying.sorted_by(held => held.path).map(held => (held.path, "why   {reason(held.doubt)}"))
+  printable(section_lines("Going back", going) + section_lines(staying_heading, staying))
+}
+
+fn section_lines(heading: Str, entries: [(Text, Text)]) -> List<Text> {
+  if entries.is_empty() { return [] }
+  var lines: List<Text> = [heading]
+  for (path, detail) in entries { lines += ["  {path}", "    {detail}"] }
+  lines + [""]
+}
+
+pub fn undo_preview_summary(undo: Undo) -> Text {
+  counts = "Would put back {count_undo(undo, undo.going)}.\n"
+  if undo.going.is_empty() { counts } else { counts + nothing_moved }
+}
+
+fn count_undo(undo: Undo, groups: [Group]) -> Text {
+  moves = groups.flat_map(group => group.moves())
+  recordings = moves.count(move => File.at(move.from) is some(file) and file.is_recording())
+  "{count_kinds(recordings, moves.size - recordings)}, and {count_staying(undo.staying.size)}"
+}
+
+fn count_staying(count: Int) -> Text { count.with_noun("file stays", "files stay") }
+
 fn count_rest(plan: Plan) -> Text {
   in_place = plan.in_place.with_noun("recording was", "recordings were")
-  "{in_place} already in place, and {plan.staying.size.with_noun("file stays", "files stay")}."
+  "{in_place} already in place, and {count_staying(plan.staying.size)}."
 }
 
 fn count_files(bundles: [Bundle]) -> Text {
@@ -100,7 +135,7 @@ fn staying_lines(guide: Guide, plan: Plan) -> List<Text> {
   claim every staying in plan.staying { shows(result, staying) }
 
   if plan.staying.is_empty() { return [] }
-  var lines: List<Text> = ["Staying where they are"]
+  var lines: List<Text> = [staying_heading]
   for staying in plan.staying {
     lines.push("  {staying.file.path()}")
     lines.push("    why   {reason(staying.doubt)}")
@@ -176,5 +211,6 @@ fn reason(doubt: Doubt) -> Text {
     :no_recording(span) => "no recording of {span.label()} is on the shelf or on its way there"
     :unlike_namesake(span) => "a recording with its name in another folder is {span.label()}"
     :recording_stays(path) => "it stays with its recording, {path}"
+    :later_batch(number) => "undo batch {number} first"
   }
 }

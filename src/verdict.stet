@@ -71,6 +71,7 @@ pub type Doubt =
   | no_recording(Span)
   | unlike_namesake(Span)
   | recording_stays(path: Text)
+  | later_batch(Int)
 
 // An episode that a name could mean. A reading with a doubt is shown, but never acted on.
 pub data Reading { span: Span, schemes: List<Scheme>, merit: Merit, doubt: Doubt? = none }

@@ -1,0 +1,78 @@
+// Works out which files of a batch go back, without touching the disk.
+import ./bundles { Move }
+import ./file_names { path_key, split_path }
+import ./groups { Group, Held, group_batch }
+import ./history { History }
+import ./plan { Listing }
+import ./verdict { Doubt }
+
+pub data Undo { going: List<Group> = [], staying: List<Held> = [] }
+
+pub data NoBatch { number: Int }
+
+pub fn plan_undo(listing: Listing, batch: Int) -> Undo {
+  if not (1 <= batch <= listing.history.settled(listing.files).last_batch) {
+    fail NoBatch { number: batch }
+  }
+
+  grouping = group_batch(listing, batch)
+  ready = grouping.groups.filter(group => later_batch(listing.history, group, batch) is none)
+  wanted = ready.flat_map(group => group.moves().map(move => move.to))
+  spellings = (listing.files + listing.others + wanted).group_by(path => path_key(path))
+  var undo = Undo { staying: grouping.held }
+  for group in grouping.groups {
+    if later_batch(listing.history, group, batch) is some(later) {
+      undo.staying += hold(group, :later_batch(later))
+    } else if path_in_the_way(listing, spellings, group) is some(path) {
+      undo.staying += hold(group, :name_taken(path))
+    } else {
+      undo.going.push(group)
+    }
+  }
+
+  undo
+}
+
+fn hold(group: Group, doubt: Doubt) -> List<Held> {
+  recording = group.leader.from
+  group.subtitles.map(move => Held { path: move.from, doubt: :recording_stays(recording) })
+    + [Held { path: recording, doubt }]
+}
+
+// The latest batch after this one that has moved any of the group's files.
+fn later_batch(history: History, group: Group, batch: Int) -> Int? {
+  var latest = batch
+  for move in group.moves() {
+    for step in history.steps(move.from) { latest = max(latest, step.batch) }
+  }
+
+  if latest > batch { latest } else { none }
+}
+
+// Every path that's taken or wanted, by its key. One that's both, or is wanted twice, is there
+// twice.
+type Spellings = Map<Text, List<Text>>
+
+fn path_in_the_way(listing: Listing, spellings: Spellings, group: Group) -> Text? {
+  for move in [group.leader] + group.subtitles {
+    if folder_in_the_way(listing, spellings, move.to) is some(folder) { return folder }
+    if spellings[path_key(move.to)].size > 1 { return move.to }
+  }
+
+  none
+}
+
+// A missing folder above this path, whose name a file or a link has.
+fn folder_in_the_way(listing: Listing, spellings: Spellings, path: Str) -> Text? {
+  var folder = split_path(path).0
+  while not folder.is_empty() and not listing.folders.has(folder) {
+    if spellings.get(path_key(folder)) is some(paths)
+        and paths.any(other => not listing.folders.has(other)) {
+      return folder
+    }
+
+    folder = split_path(folder).0
+  }
+
+  none
+}
