@@ -3,6 +3,7 @@ import io
 import json
 import ./bundles { Bundle, Move }
 import ./file_names { split_path }
+import ./groups { Group }
 import ./history { History }
 import ./plan { Listing }
 
@@ -82,8 +83,8 @@ spec fn was_renamed(from: Str, to: Str) -> Bool {
   any io.Folder.rename_new(_, source, target, _, _) returned _ { source == from and target == to }
 }
 
-// `was_undone` is false if some of the bundle's files couldn't be put back.
-pub data NotShelved { cause: io.Error, was_undone: Bool }
+// `was_taken_back` is false if some of the moves that were made couldn't be taken back.
+pub data NotMoved { cause: io.Error, was_taken_back: Bool }
 
 // Moves a recording and its subtitles. If one of them can't be moved, it puts the others back.
 pub fn shelve(folder: io.Folder, bundle: Bundle) {
@@ -97,24 +98,38 @@ pub fn shelve(folder: io.Folder, bundle: Bundle) {
   }
 
   folder.make_folders(bundle.recording.home.folder) catch cause {
-    fail NotShelved { cause, was_undone: true }
+    fail NotMoved { cause, was_taken_back: true }
   }
 
-  moves = bundle.moves()
+  move_together(folder, bundle.moves())
+}
+
+// Moves a group back to its old paths. If one file can't be moved, the others return to the shelf.
+pub fn put_back(folder: io.Folder, group: Group) {
+  moves = group.moves()
+  for path in Set.of(moves.map(move => copy split_path(move.to).0)) {
+    if path.is_empty() { continue }
+    folder.make_folders(path) catch cause { fail NotMoved { cause, was_taken_back: true } }
+  }
+
+  move_together(folder, moves)
+}
+
+fn move_together(folder: io.Folder, moves: [Move]) {
   for at, move in moves {
     folder.rename_new(move.from, move.to) catch cause {
       // A failing disk may report an error for a rename that it has made.
       may_have_moved = cause.reason is :other
-      fail NotShelved {
+      fail NotMoved {
         cause,
-        was_undone: undo(folder, moves[..at], if may_have_moved { move } else { none }),
+        was_taken_back: take_back(folder, moves[..at], if may_have_moved { move } else { none }),
       }
     }
   }
 }
 
 // Stops at the first failure, which leaves what a run that was cut short would have left.
-fn undo(folder: io.Folder, made: [Move], uncertain: Move?) -> Bool {
+fn take_back(folder: io.Folder, made: [Move], uncertain: Move?) -> Bool {
   {
     if uncertain is some(move) and not folder.exists(move.from) {
       folder.rename_new(move.to, move.from)

@@ -101,6 +101,21 @@ pub fn History.with_moves(self, present: [Text], moves: [Move]) -> History {
   next
 }
 
+// Enters these moves, which undo a batch. Each file gets back the trail that it had before, and its
+// place in the order.
+pub fn History.with_undone(self, present: [Text], moves: [Move], batch: Int) -> History {
+  var next = @settled(present)
+  for move in moves {
+    next.trails[move.to] = Trail { steps: @steps(move.from).filter(step => step.batch < batch) }
+  }
+
+  in_order = next.trails.entry_list().sorted_by(
+    entry => entry.value.steps.last().map(step => (step.batch, step.position)) else (0, 0)
+  )
+  next.trails = Map.of(in_order, entry => (entry.key, entry.value))
+  next
+}
+
 fn recordings_among(paths: [Text]) -> Namesakes {
   Namesakes(paths.filter_map(path => File.at(path)).filter(file => file.is_recording()))
 }

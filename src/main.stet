@@ -1,6 +1,6 @@
 // shelve GUIDE FOLDER [--apply]
 // shelve GUIDE FOLDER --batches
-// shelve GUIDE FOLDER --undo N
+// shelve GUIDE FOLDER --undo N [--apply]
 //
 // Exits with 1 if a file couldn't be moved, and with 2 if it couldn't do its work at all.
 import cli
@@ -9,6 +9,7 @@ import system
 import ./batches { list_batches }
 import ./bundles { Bundle }
 import ./disk
+import ./groups { Group }
 import ./guide { Guide }
 import ./plan { Plan, make_plan }
 import ./report
@@ -18,7 +19,7 @@ import ./undo { NoBatch, plan_undo }
 data Options {
   guide: cli.File,   // the episode guide
   folder: cli.File,  // the folder of recordings
-  apply: Bool,       // move the confident matches, and don't just preview them
+  apply: Bool,       // move the files, and don't just preview that
   batches: Bool,     // list the batches that can be undone
   undo: Int?,        // put the files of batch N back where they were
 }
@@ -61,6 +62,11 @@ spec fn was_printed(plan: Plan) -> Bool {
 }
 
 fn complain(message: Str) { Log.line("shelve: {system.unquoted_line(message)}") }
+
+fn complain_of_move(action: Str, failure: disk.NotMoved) {
+  advice = if failure.was_taken_back { "" } else { " (run this again to bring its files together)" }
+  complain("couldn't {action}: {failure.cause}{advice}")
+}
 
 // A failure here isn't the run's, since the history that was saved before the moves still works.
 fn settle_history(path: Path, folder: io.Folder) {
@@ -127,8 +133,7 @@ fn apply(episodes: Guide, path: Path) -> u8 {
     }
 
     disk.shelve(folder, bundle) catch e {
-      advice = if e.was_undone { "" } else { " (run this again to bring its files together)" }
-      complain("couldn't shelve {bundle.recording.file.path()}: {e.cause}{advice}")
+      complain_of_move("shelve {bundle.recording.file.path()}", e)
       continue
     }
 
@@ -138,6 +143,33 @@ fn apply(episodes: Guide, path: Path) -> u8 {
   if not plan.bundles.is_empty() { settle_history(path, folder) }
   io.write_stdout(report.apply_summary(plan, shelved))
   if shelved.size == plan.bundles.size { 0 } else { 1 }
+}
+
+fn apply_undo(batch: Int, path: Path) -> u8 {
+  folder = io.Folder.open_to_edit(path)
+  _lock = folder.lock()
+  listing = disk.list(path, folder)
+  plan = plan_undo(listing, batch)
+  disk.sync_earlier_moves(folder, listing)
+  io.write_stdout(report.describe_undo(plan))
+  if not plan.going.is_empty() {
+    moves = plan.going.flat_map(group => group.moves())
+    disk.save_history(folder, listing.history.with_undone(listing.files, moves, batch))
+  }
+
+  var done = List<Group>()
+  for group in plan.going {
+    disk.put_back(folder, group) catch e {
+      complain_of_move("put back {group.leader.from}", e)
+      continue
+    }
+
+    done.push(group)
+  }
+
+  settle_history(path, folder)
+  io.write_stdout(report.undo_summary(plan, done))
+  if done.size == plan.going.size { 0 } else { 1 }
 }
 
 fn run(options: Options) -> u8 {
@@ -150,7 +182,10 @@ fn run(options: Options) -> u8 {
 
   path = options.folder.path()
   if options.batches { return show_batches(path) }
-  if options.undo is some(batch) { return preview_undo(batch, path) }
+  if options.undo is some(batch) {
+    return if options.apply { apply_undo(batch, path) } else { preview_undo(batch, path) }
+  }
+
   episodes = guide.parse(io.read_text(options.guide.path()))
   if options.apply { apply(episodes, path) } else { preview(episodes, path) }
 }

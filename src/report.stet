@@ -61,6 +61,8 @@ pub fn undo_preview_summary(undo: Undo) -> Text {
   if undo.going.is_empty() { counts } else { counts + nothing_moved }
 }
 
+pub fn undo_summary(undo: Undo, done: [Group]) -> Text { "Put back {count_undo(undo, done)}.\n" }
+
 fn count_undo(undo: Undo, groups: [Group]) -> Text {
   moves = groups.flat_map(group => group.moves())
   recordings = moves.count(move => File.at(move.from) is some(file) and file.is_recording())

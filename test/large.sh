@@ -1,5 +1,5 @@
 #!/bin/sh
-# Shelves a series of 4,000 episodes, named in four ways, each with a subtitle.
+# Shelves a series of 4,000 episodes, named in four ways, each with a subtitle, and undoes that.
 set -eu
 
 mkdir tv
@@ -33,8 +33,14 @@ awk 'BEGIN {
 "$PROGRAM" guide.txt tv 2> errors | head -n 1 > /dev/null
 test ! -s errors
 
+"$PROGRAM" guide.txt tv > preview
 "$PROGRAM" guide.txt tv --apply > applied
 grep -q '^Shelved 4,000 recordings and 4,000 subtitles' applied
 
 # Each file holds the episode that it really is.
 test "$(grep -H . tv/Season*/* | grep -c ' - \(S[0-9]*E[0-9]*\) - .*:\1$')" = 8000
+
+"$PROGRAM" guide.txt tv --batches | grep -q '^Batch 1: 4,000 recordings and 4,000 subtitles'
+"$PROGRAM" guide.txt tv --undo 1 --apply > undone
+grep -q '^Put back 4,000 recordings and 4,000 subtitles' undone
+"$PROGRAM" guide.txt tv | cmp preview -

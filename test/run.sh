@@ -33,3 +33,19 @@ grep -qx salvage elsewhere/1x03.mkv
 ls -AR tv > before
 "$PROGRAM" guide.txt tv --apply > applied
 ls -AR tv | diff before -
+
+# An undo needs no guide. It follows no link, and makes missing folders.
+mkdir -p tv/old/tapes
+echo salvage > tv/old/tapes/1x03.mkv
+"$PROGRAM" guide.txt tv --apply > applied
+rm -r guide.txt tv/old
+ln -s ../elsewhere tv/old
+"$PROGRAM" guide.txt tv --undo 2 --apply > undone
+grep -qx '    why   old is in the way' undone
+
+rm tv/old
+"$PROGRAM" guide.txt tv --undo 2 --apply > undone
+"$PROGRAM" guide.txt tv --undo 1 --apply > undone
+grep -qx salvage tv/old/tapes/1x03.mkv
+grep -qx arrival "tv/$(printf 'hl 1 \351').mkv"
+grep -qx subtitle "tv/$(printf 'hl 1 \351').pt-BR.srt"
