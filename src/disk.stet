@@ -38,6 +38,15 @@ fn find_second_names(entries: [io.Entry], history: History) -> Map<Text, Text> {
   var found = Map<Text, Text>()
   for path, trail in history.trails {
     stat = stats.get(path) else continue
+    for from in trail.undone_from {
+      if from != path and stats.get(from) == stat { found[from] = path }
+    }
+  }
+
+  // If an undo has left both names, the move that it took back mustn't make a spare of the other.
+  for path, trail in history.trails {
+    stat = stats.get(path) else continue
+    if found.has(path) { continue }
     for step in trail.steps {
       if step.from != path and stats.get(step.from) == stat { found[step.from] = path }
     }

@@ -16,8 +16,11 @@ pub data Step {
   with_recording: Bool = false,  // it's a subtitle, and the batch moved its recording too
 }
 
-// The moves of a file that still stand, oldest first.
-pub data Trail { steps: List<Step> = [] }
+pub data Trail {
+  steps: List<Step> = [],  // the file's moves that still stand, oldest first
+  // the paths that an undo took it from, until they're seen to be free
+  undone_from: List<Text> = [],
+}
 
 // The keys are present paths, in the order of their moves. A move is entered before it's made, so
 // a trail only counts while there's a file at its key, and a batch's number isn't used up until
@@ -74,10 +77,13 @@ pub fn History.settled(self, present: [Text]) -> History {
   is_present = Set.of(present)
   var next = History { last_batch: @last_batch }
   for path, trail in @trails {
-    step = trail.steps.last() else continue
-    was_made = is_present.has(path) or not is_present.has(step.from)
-    if was_made { next.last_batch = max(next.last_batch, step.batch) }
-    if is_present.has(path) { next.trails[path] = trail }
+    if trail.steps.last() is some(step)
+        and (is_present.has(path) or not is_present.has(step.from)) {
+      next.last_batch = max(next.last_batch, step.batch)
+    }
+
+    kept = Trail { ..trail, undone_from: trail.undone_from.filter(from => is_present.has(from)) }
+    if is_present.has(path) and kept != Trail {} { next.trails[path] = kept }
   }
 
   next
@@ -95,7 +101,9 @@ pub fn History.with_moves(self, present: [Text], moves: [Move]) -> History {
       with_recording: not recordings_of(move.to, moved).is_empty(),
     }
 
-    next.trails[move.to] = Trail { steps: @steps(move.from) + [step] }
+    var trail = copy next.trails.get(move.from) else Trail {}
+    trail.steps.push(step)
+    next.trails[move.to] = trail
   }
 
   next
@@ -106,7 +114,10 @@ pub fn History.with_moves(self, present: [Text], moves: [Move]) -> History {
 pub fn History.with_undone(self, present: [Text], moves: [Move], batch: Int) -> History {
   var next = @settled(present)
   for move in moves {
-    next.trails[move.to] = Trail { steps: @steps(move.from).filter(step => step.batch < batch) }
+    var trail = copy next.trails.get(move.from) else Trail {}
+    trail.steps.retain(step => step.batch < batch)
+    trail.undone_from.push(move.from)
+    next.trails[move.to] = trail
   }
 
   in_order = next.trails.entry_list().sorted_by(

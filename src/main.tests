@@ -1,6 +1,7 @@
 // These tests run the real main on a simulated machine.
 import server/scenarios {
-  CommandResult, check_concurrent, main_host, read_file, remove_file, run_command, write_file,
+  CommandResult, check_concurrent, main_host, power_loss, read_file, remove_file, run_command,
+  write_file,
 }
 import ./samples { guide_text }
 
@@ -725,5 +726,53 @@ test "an undo and another run at once act as if one ran after the other" with sc
     shelve_more([])
     other = each("--undo 1 --apply", "--undo 1", "--batches", "--apply")
     check_concurrent("guide tv --undo 1 --apply", "guide tv {other}")
+  })
+}
+
+test "whatever fails in an undo, no subtitle is left behind, and the same command finishes it"
+    with scenarios {
+  shelved: Map<Text, Text> = Map.of_pairs([
+    ("tapes/2.mkv", "{low_tide}.mkv"),
+    ("1x02.en.srt", "{low_tide}.en.srt"),
+    ("tapes/2.de.srt", "{low_tide}.de.srt"),
+    ("1x01.srt", "{arrival}.srt"),
+  ])
+  with_files(["1x01.mkv"], () => {
+    shelve_more([])
+    shelve_more(["tapes/2.mkv", "1x02.en.srt", "1x01.srt"])
+    write_file("tv/{low_tide}.de.srt", "tapes/2.de.srt")
+    simulate(() => { _ = run_command("guide tv --undo 2 --apply") })
+    expect whereabouts().size == 5
+    if read_file("tv/tapes/2.mkv") is not none {
+      expect read_file("tv/tapes/2.de.srt") is not none and read_file("tv/1x02.en.srt") is not none
+    }
+
+    again = run_command("guide tv --undo 2 --apply")
+    power_loss()
+    expect again.exit_code == 0 and whereabouts().size == 5
+    for name, place in shelved {
+      expect read_file("tv/{name}") == name
+      is_reported = again.stdout.contains("  {place}\n    why   it's a second name for {name}")
+      expect is_reported == (read_file("tv/{place}") is not none)
+    }
+
+    expect run_command("guide tv --undo 2 --apply").stdout
+      .contains("Put back 0 recordings and 0 subtitles")
+    expect batches_listed() == "Batch 1: 1 recording and 0 subtitles, such as 1x01.mkv\n"
+    expect not run_command("guide tv").stdout.contains("second name for Season 01")
+  })
+}
+
+test "whatever fails in a run, it's a batch just if it moved something, and that can be undone"
+    with scenarios {
+  with_files(["2.mkv", "2.en.srt"], () => {
+    simulate(() => { _ = run_command("guide tv --apply") })
+    has_moved = read_file("tv/{low_tide}.mkv") is not none
+    has_both_names =
+      ["mkv", "en.srt"].any(end => read_file("tv/2.{end}") == read_file("tv/{low_tide}.{end}"))
+    undone = run_command("guide tv --undo 1 --apply")
+    expect undone.exit_code == if has_moved { 0 } else { 2 }
+    expect undone.stdout.contains("is in the way") == has_both_names
+    expect has_both_names or whereabouts().all((name, place) => name == place)
   })
 }

@@ -19,7 +19,7 @@ pub fn plan_undo(listing: Listing, batch: Int) -> Undo {
   ready = grouping.groups.filter(group => later_batch(listing.history, group, batch) is none)
   wanted = ready.flat_map(group => group.moves().map(move => move.to))
   spellings = (listing.files + listing.others + wanted).group_by(path => path_key(path))
-  var undo = Undo { staying: grouping.held }
+  var undo = Undo { staying: grouping.held + second_names(listing) }
   for group in grouping.groups {
     if later_batch(listing.history, group, batch) is some(later) {
       undo.staying += hold(group, :later_batch(later))
@@ -31,6 +31,14 @@ pub fn plan_undo(listing: Listing, batch: Int) -> Undo {
   }
 
   undo
+}
+
+// The names on the shelf that are left over from any undo that was cut short.
+fn second_names(listing: Listing) -> List<Held> {
+  listing.second_names.filter_map((path, other) => {
+    trail = try listing.history.trails.get(other)
+    if trail.undone_from.has(path) { Held { path, doubt: :second_name(other) } } else { none }
+  })
 }
 
 fn hold(group: Group, doubt: Doubt) -> List<Held> {
