@@ -50,7 +50,7 @@ type Role =
   | unrelated
 
 fn role_of(history: History, batch: Int, path: Str, namesakes: [Namesake]) -> Role {
-  step = history.move_in(path, batch) else return role_of_added(history, batch, namesakes)
+  step = history.move_in(path, batch) else return role_of_added(history, batch, path, namesakes)
   own = namesakes.first_where(namesake => history.move_in(namesake.recording, batch) is not none)
   if own is some(namesake) { return :follows(namesake.recording, step.from) }
   if step.with_recording and namesakes.first() is some(other) {
@@ -60,11 +60,14 @@ fn role_of(history: History, batch: Int, path: Str, namesakes: [Namesake]) -> Ro
   :alone(step.from)
 }
 
-// A subtitle that the batch didn't move belongs to the recording with the longest name.
-fn role_of_added(history: History, batch: Int, namesakes: [Namesake]) -> Role {
+// A subtitle that the batch didn't move belongs to the recording with the longest name, unless it
+// was there first.
+fn role_of_added(history: History, batch: Int, path: Str, namesakes: [Namesake]) -> Role {
+  has_moved_since = history.steps(path).any(step => step.batch > batch)
   for namesake in namesakes {
     if namesakes.any(other => other.rest.size < namesake.rest.size) { continue }
     step = history.move_in(namesake.recording, batch) else continue
+    if step.subtitles_found.has(path) and not has_moved_since { continue }
     return :follows(namesake.recording, "{step.from.cut_last('.').0}.{namesake.rest}")
   }
 

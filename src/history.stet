@@ -5,7 +5,7 @@
 // a run that was cut short needs no other recovery.
 import json { Json }
 import ./bundles { Move }
-import ./file_names { File }
+import ./file_names { File, path_key }
 import ./namesakes { Namesakes }
 
 // One move of a file.
@@ -14,6 +14,10 @@ pub data Step {
   batch: Int,
   position: Int,                 // its place among the moves of its batch
   with_recording: Bool = false,  // it's a subtitle, and the batch moved its recording too
+  // the other paths at that time that only differed from the old one in case
+  other_spellings: List<Text> = [],
+  // the subtitles that have a recording's new name, but were there first or were put back there
+  subtitles_found: List<Text> = [],
 }
 
 pub data Trail {
@@ -89,9 +93,16 @@ pub fn History.settled(self, present: [Text]) -> History {
   next
 }
 
-// Enters these moves as a new batch, and forgets the files that are gone.
+// Enters these moves as a new batch, and forgets the files that are gone. `present` has every path
+// that's in use.
 pub fn History.with_moves(self, present: [Text], moves: [Move]) -> History {
   moved = recordings_among(moves.map(move => move.to))
+  spellings = present.group_by(path => path_key(path))
+  var found = Map<Text, List<Text>>()
+  for path in present {
+    for recording in recordings_of(path, moved) { found.get_or_insert(recording, []).push(path) }
+  }
+
   var next = @settled(present)
   for position, move in moves {
     step = Step {
@@ -99,6 +110,8 @@ pub fn History.with_moves(self, present: [Text], moves: [Move]) -> History {
       batch: next.last_batch + 1,
       position,
       with_recording: not recordings_of(move.to, moved).is_empty(),
+      other_spellings: spellings[path_key(move.from)].filter(path => path != move.from),
+      subtitles_found: found.get(move.to) else [],
     }
 
     var trail = copy next.trails.get(move.from) else Trail {}
@@ -112,8 +125,17 @@ pub fn History.with_moves(self, present: [Text], moves: [Move]) -> History {
 // Enters these moves, which undo a batch. Each file gets back the trail that it had before, and its
 // place in the order.
 pub fn History.with_undone(self, present: [Text], moves: [Move], batch: Int) -> History {
+  recordings = recordings_among(present)
   var next = @settled(present)
   for move in moves {
+    // Once "a.720p.en.srt" is back, it mustn't be taken for a subtitle that was added to "a.mkv".
+    for recording in recordings_of(move.to, recordings) {
+      edit theirs = next.trails.get(recording) else continue
+      for edit step in theirs.steps {
+        if step.batch == batch { _ = step.subtitles_found.push_unique(move.to) }
+      }
+    }
+
     var trail = copy next.trails.get(move.from) else Trail {}
     trail.steps.retain(step => step.batch < batch)
     trail.undone_from.push(move.from)

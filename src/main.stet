@@ -121,7 +121,10 @@ fn apply(episodes: Guide, path: Path) -> u8 {
   plan = make_plan(episodes, listing)
   io.write_stdout(report.describe(episodes, plan))
   if not plan.bundles.is_empty() {
-    disk.save_history(folder, listing.history.with_moves(listing.files, plan.moves()))
+    disk.save_history(
+      folder,
+      listing.history.with_moves(listing.files + listing.others, plan.moves()),
+    )
   }
 
   var shelved = List<Bundle>()

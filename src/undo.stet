@@ -23,7 +23,7 @@ pub fn plan_undo(listing: Listing, batch: Int) -> Undo {
   for group in grouping.groups {
     if later_batch(listing.history, group, batch) is some(later) {
       undo.staying += hold(group, :later_batch(later))
-    } else if path_in_the_way(listing, spellings, group) is some(path) {
+    } else if path_in_the_way(listing, spellings, group, batch) is some(path) {
       undo.staying += hold(group, :name_taken(path))
     } else {
       undo.going.push(group)
@@ -61,10 +61,13 @@ fn later_batch(history: History, group: Group, batch: Int) -> Int? {
 // twice.
 type Spellings = Map<Text, List<Text>>
 
-fn path_in_the_way(listing: Listing, spellings: Spellings, group: Group) -> Text? {
+fn path_in_the_way(listing: Listing, spellings: Spellings, group: Group, batch: Int) -> Text? {
   for move in [group.leader] + group.subtitles {
     if folder_in_the_way(listing, spellings, move.to) is some(folder) { return folder }
-    if spellings[path_key(move.to)].size > 1 { return move.to }
+
+    // Two spellings that were side by side before the batch can be so again.
+    allowed = listing.history.move_in(move.from, batch)?.other_spellings else []
+    if spellings[path_key(move.to)].count(path => not allowed.has(path)) > 1 { return move.to }
   }
 
   none

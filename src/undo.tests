@@ -1,4 +1,9 @@
 import json
+import random
+import ./guide
+import ./plan { make_plan }
+import ./report
+import ./samples { guide_text }
 
 // Plays these events on an empty folder: "+a" adds a file, "-a" removes one, and "a>b,c>d" is a
 // batch, whose files are added first if they're missing.
@@ -71,6 +76,14 @@ test undoing {
   1, "t/u/a.ts>E.ts +T"                                => "E.ts needs t"
   1, "+F.ts a.ts>E.ts,A.srt>F.srt +E.srt"              => "E.srt with E.ts, E.ts needs a.srt, F.srt needs A.srt"
 
+  // What was there before the batch
+  1, "+E.srt a.ts>E.ts +E.de.srt"                      => "E.de.srt>a.de.srt, E.ts>a.ts"
+  2, "a.ts>E.ts,a.srt>E.srt -E.ts b.mkv>E.mkv"         => "E.mkv>b.mkv"
+  1, "+E.srt a.ts>E.ts -E.srt b.srt>E.srt"             => "E.srt with E.ts, E.ts waits for 2"
+  1, "+A.ts a.ts>E.ts"                                 => "E.ts>a.ts"
+  1, "+A.ts a.ts>E.ts +a.TS"                           => "E.ts needs a.ts"
+  1, "a.ts>E.ts,A.ts>F.ts"                             => "E.ts>a.ts, F.ts>A.ts"
+
   // Files that are gone
   1, "a.ts>E.ts,a.srt>E.srt -E.ts -E.srt +F.ts +F.srt" => ""
 }
@@ -92,4 +105,103 @@ test undoing_older {
   `"E.srt": ["a.srt"]`, "E.mkv E.srt"                          => "E.srt>a.srt"
   `"E.ts": ["E.ts", "F.ts"], "E.srt": ["a.srt"]`, "E.ts E.srt" => "E.srt>a.srt"
   `"E.ts": []`, "E.ts"                                         => ""
+}
+
+// Makes these moves, and checks that none of them lands on a file.
+fn moved(files: [Text], moves: [Move]) -> List<Text> {
+  var paths = copy files
+  for move in moves {
+    expect not paths.has(move.to)
+    at = paths.find(move.from) else panic("only a file that's there is moved")
+    paths[at] = move.to
+  }
+
+  paths
+}
+
+// A run that's cut short after `count` moves. Each file keeps its position in the listing.
+fn after_undo(listing: Listing, batch: Int, count: Int = Int.max_value()) -> Listing {
+  moves = plan_undo(listing, batch).going.flat_map(group => group.moves())
+  files = moved(listing.files, moves.first_items(count))
+  entered = listing.history.with_undone(listing.files, moves, batch)
+  Listing { files, history: if count > moves.size { entered.settled(files) } else { entered } }
+}
+
+// Shelves the folder, and checks that an undo would restore it.
+fn shelve_and_check(listing: Listing, text: Str) -> Listing {
+  episodes = guide.parse(text)
+  before = make_plan(episodes, listing)
+  if before.bundles.is_empty() { return listing }
+  files = moved(listing.files, before.moves())
+  history = listing.history.with_moves(listing.files, before.moves()).settled(files)
+  shelved = Listing { files, history }
+
+  undone = after_undo(shelved, history.last_batch)
+  expect undone.files == listing.files
+  expect report.describe(episodes, make_plan(episodes, undone)) == report.describe(episodes, before)
+  expect undone.history.trails.entry_list()
+    == listing.history.settled(listing.files).trails.entry_list()
+  shelved
+}
+
+// Undoes a batch, and checks that it ends the same wherever it's cut short.
+fn undo_and_check(listing: Listing, batch: Int) -> Listing {
+  undone = after_undo(listing, batch)
+  expect after_undo(undone, batch) == undone
+  for count in 0..=listing.files.size {
+    expect after_undo(after_undo(listing, batch, count), batch) == undone
+  }
+
+  undone
+}
+
+const arrivals: [Str] = [
+  "2.ts",
+  "2.mkv",
+  "2.en.srt",
+  "2.EN.srt",
+  "t/hl 2.ts",
+  "t/Subs/hl 2/2_English.srt",
+  "1x02.srt",
+  "101.ts",
+  "102.ts",
+  "106.ts",
+  "106.srt",
+  "Dutch.srt",
+  "02 Salvage.ts",
+  "03.ts",
+  "03.srt",
+  "Season 01/Harbour Lights - S01E02 - Low Tide.en.srt",
+  "Season 01/Harbour Lights - S01E02 - Low.ts",
+]
+
+// Shelves and undoes in a drawn order, while files come and go and a title changes.
+fn play(seed: u64) {
+  var rng = random.new(seed), listing = Listing { files: [] }, text = copy guide_text
+  for _ in 0..40 {
+    pick = rng.choice(listing.files) else "2.ts"
+    stem = copy pick.cut_last('.').0
+    match rng.below(12) {
+      0..=3 => _ = listing.files.push_unique(arrivals[rng.below(arrivals.size)])
+      4 => _ = listing.files.push_unique("{stem}.{["en.srt", "srt", "mkv"][rng.below(3)]}")
+      5 => listing.files.retain(path => path != pick)
+      6 => text = guide_text.replace("Low Tide", ["Low", "Low.en", "Low Tide"][rng.below(3)])
+      7..=9 => listing = shelve_and_check(listing, text)
+      else => if listing.history.last_batch > 0 {
+        listing = undo_and_check(listing, 1 + rng.below(listing.history.last_batch))
+      }
+    }
+  }
+}
+
+test "an undo restores the folder, ends the same if it's cut short, and then moves nothing" (
+  seed: u64,
+) {
+  play(seed)
+}
+
+test "a subtitle only goes back once, even if its old name starts with its recording's new one" {
+  listing = after_events("E.720p.ts>E.ts +E.en.srt")
+  expect undo_and_check(listing, 1).files == ["E.720p.ts", "E.720p.en.srt"]
+  play(4428245408766160180)
 }
