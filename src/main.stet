@@ -155,24 +155,24 @@ fn apply_undo(batch: Int, path: Path) -> u8 {
   plan = plan_undo(listing, batch)
   disk.sync_earlier_moves(folder, listing)
   io.write_stdout(report.describe_undo(plan))
-  if not plan.going.is_empty() {
-    moves = plan.going.flat_map(group => group.moves())
-    disk.save_history(folder, listing.history.with_undone(listing.files, moves, batch))
-  }
+  var done = List<Group>(), has_failed = false
+  for round in plan.rounds {
+    if has_failed { break }  // This round may need a path that's still taken.
+    disk.save_history(folder, round.history)
+    for group in round.groups {
+      disk.put_back(folder, group) catch e {
+        complain_of_move("put back {group.leader.from}", e)
+        has_failed = true
+        continue
+      }
 
-  var done = List<Group>()
-  for group in plan.going {
-    disk.put_back(folder, group) catch e {
-      complain_of_move("put back {group.leader.from}", e)
-      continue
+      done.push(group)
     }
-
-    done.push(group)
   }
 
   settle_history(path, folder)
   io.write_stdout(report.undo_summary(plan, done))
-  if done.size == plan.going.size { 0 } else { 1 }
+  if has_failed { 1 } else { 0 }
 }
 
 fn run(options: Options) -> u8 {

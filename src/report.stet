@@ -42,7 +42,7 @@ pub fn apply_summary(plan: Plan, shelved: [Bundle]) -> Text {
 
 // The files that go back, and then those that stay.
 pub fn describe_undo(undo: Undo) -> Text {
-  moves = undo.going.flat_map(group => group.moves()).sorted_by(move => move.from)
+  moves = undo.going().flat_map(group => group.moves()).sorted_by(move => move.from)
   going = moves.map(move => (move.to, "from  {move.from}"))
   staying =
     undo.staying.sorted_by(held => held.path).map(held => (held.path, "why   {reason(held.doubt)}"))
@@ -57,8 +57,8 @@ fn section_lines(heading: Str, entries: [(Text, Text)]) -> List<Text> {
 }
 
 pub fn undo_preview_summary(undo: Undo) -> Text {
-  counts = "Would put back {count_undo(undo, undo.going)}.\n"
-  if undo.going.is_empty() { counts } else { counts + nothing_moved }
+  counts = "Would put back {count_undo(undo, undo.going())}.\n"
+  if undo.going().is_empty() { counts } else { counts + nothing_moved }
 }
 
 pub fn undo_summary(undo: Undo, done: [Group]) -> Text { "Put back {count_undo(undo, done)}.\n" }

@@ -6,7 +6,13 @@ import ./history { History }
 import ./plan { Listing }
 import ./verdict { Doubt }
 
-pub data Undo { going: List<Group> = [], staying: List<Held> = [] }
+// Groups that can go back in any order, and the history to save before they do.
+pub data Round { groups: List<Group>, history: History }
+
+// A round after the first has the groups that need a path which the one before it frees.
+pub data Undo { rounds: List<Round>, staying: List<Held> }
+
+pub fn Undo.going(self) -> List<Group> { @rounds.flat_map(round => round.groups) }
 
 pub data NoBatch { number: Int }
 
@@ -15,22 +21,40 @@ pub fn plan_undo(listing: Listing, batch: Int) -> Undo {
     fail NoBatch { number: batch }
   }
 
+  var now = copy listing, rounds = List<Round>()
+  loop {
+    decided = decide(now, batch)
+    if decided.going.is_empty() { return Undo { rounds, staying: decided.staying } }
+
+    moves = decided.going.flat_map(group => group.moves())
+    history = now.history.with_undone(now.files, moves, batch)
+    targets = Map.of(moves, move => (move.from, move.to))
+    now.files = now.files.map(path => targets.get(path) else path)
+    now.history = history.settled(now.files)
+    rounds.push(Round { groups: decided.going, history })
+  }
+}
+
+data Decided { going: List<Group> = [], staying: List<Held> }
+
+// Finds the groups that can go back as the folder is now.
+fn decide(listing: Listing, batch: Int) -> Decided {
   grouping = group_batch(listing, batch)
   ready = grouping.groups.filter(group => later_batch(listing.history, group, batch) is none)
   wanted = ready.flat_map(group => group.moves().map(move => move.to))
   spellings = (listing.files + listing.others + wanted).group_by(path => path_key(path))
-  var undo = Undo { staying: grouping.held + second_names(listing) }
+  var decided = Decided { staying: grouping.held + second_names(listing) }
   for group in grouping.groups {
     if later_batch(listing.history, group, batch) is some(later) {
-      undo.staying += hold(group, :later_batch(later))
+      decided.staying += hold(group, :later_batch(later))
     } else if path_in_the_way(listing, spellings, group, batch) is some(path) {
-      undo.staying += hold(group, :name_taken(path))
+      decided.staying += hold(group, :name_taken(path))
     } else {
-      undo.going.push(group)
+      decided.going.push(group)
     }
   }
 
-  undo
+  decided
 }
 
 // The names on the shelf that are left over from any undo that was cut short.

@@ -31,7 +31,7 @@ fn after_events(events: Str) -> Listing {
 }
 
 fn summary(undo: Undo) -> Text {
-  going = undo.going.flat_map(group => group.moves()).map(move => "{move.from}>{move.to}")
+  going = undo.going().flat_map(group => group.moves()).map(move => "{move.from}>{move.to}")
   staying = undo.staying.map(held => match held.doubt {
     :later_batch(batch) => "{held.path} waits for {batch}"
     :name_taken(path) => "{held.path} needs {path}"
@@ -95,10 +95,14 @@ test "only a number that a batch has had can be undone" {
 
 fn undoing_older(former_paths: Text, files: Text) -> Text {
   history = json.decode<History>("\{\"former_paths\": \{{former_paths}}}")
-  summary(plan_undo(Listing { files: files.split(' ').map(path => copy path), history }, 1))
+  listing = Listing { files: files.split(' ').map(path => copy path), history }
+  _ = undo_and_check(listing, 1)
+  summary(plan_undo(listing, 1))
 }
 
 test undoing_older {
+  `"F.ts": ["E.ts"], "E.ts": ["a.ts"]`, "F.ts E.ts"            => "E.ts>a.ts, F.ts>E.ts"
+  `"F.ts": ["E.ts"], "E.ts": ["F.ts"]`, "E.ts F.ts"            => "E.ts needs F.ts, F.ts needs E.ts"
   `"E.ts": ["a.ts"], "F.ts": ["a.ts", "E.ts"]`, "F.ts"         => "F.ts>a.ts"
   `"E.ts": ["a.ts"], "F.ts": ["a.ts"]`, "E.ts F.ts"            => "E.ts needs a.ts, F.ts needs a.ts"
   `"E.ts": ["a.ts"], "E.srt": ["a.srt"]`, "E.mkv E.srt"        => "E.srt with E.mkv"
@@ -121,10 +125,15 @@ fn moved(files: [Text], moves: [Move]) -> List<Text> {
 
 // A run that's cut short after `count` moves. Each file keeps its position in the listing.
 fn after_undo(listing: Listing, batch: Int, count: Int = Int.max_value()) -> Listing {
-  moves = plan_undo(listing, batch).going.flat_map(group => group.moves())
-  files = moved(listing.files, moves.first_items(count))
-  entered = listing.history.with_undone(listing.files, moves, batch)
-  Listing { files, history: if count > moves.size { entered.settled(files) } else { entered } }
+  var now = copy listing, left = count
+  for round in plan_undo(listing, batch).rounds {
+    moves = round.groups.flat_map(group => group.moves())
+    now = Listing { files: moved(now.files, moves.first_items(left)), history: round.history }
+    if left <= moves.size { return now }
+    left -= moves.size
+  }
+
+  Listing { ..now, history: now.history.settled(now.files) }
 }
 
 // Shelves the folder, and checks that an undo would restore it.
