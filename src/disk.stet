@@ -115,6 +115,15 @@ pub fn shelve(folder: io.Folder, bundle: Bundle) {
 
 // Moves a group back to its old paths. If one file can't be moved, the others return to the shelf.
 pub fn put_back(folder: io.Folder, group: Group) {
+  claim before io.Folder.rename_new(_, from, to, _, _) {
+    group.has_move(from, to) or (io.Folder.rename_new failed _ and group.has_move(to, from))
+  }
+
+  claim if succeeds {
+    io.Folder.rename_new never failed
+      and (every move in group.moves() { was_renamed(move.from, move.to) })
+  }
+
   moves = group.moves()
   for path in Set.of(moves.map(move => copy split_path(move.to).0)) {
     if path.is_empty() { continue }

@@ -65,6 +65,14 @@ pub fn History.steps(self, path: Str) -> [Step] {
 // The move that took this file from where it was before a batch. In an older history, batch 1 may
 // have moved a file several times, and even back to its first path, which leaves nothing to undo.
 pub fn History.move_in(self, path: Str, batch: Int) -> Step? {
+  claim if result is some(step) {
+    any at in 0..@steps(path).size {
+      @steps(path)[at] == step
+        and step.batch == batch
+        and (every i in 0..at { @steps(path)[i].batch != batch })
+    }
+  }
+
   step = try @steps(path).first_where(step => step.batch == batch)
   if step.from == path { none } else { step }
 }

@@ -13,7 +13,7 @@ import ./groups { Group }
 import ./guide { Guide }
 import ./plan { Plan, make_plan }
 import ./report
-import ./undo { NoBatch, plan_undo }
+import ./undo { NoBatch, Undo, plan_undo }
 
 // Matches recordings to an episode guide, and previews season folders for them.
 data Options {
@@ -47,11 +47,25 @@ claim before io.Folder.rename_new(_, _, _, _, _) { io.Folder.save returned _ }
 
 // Each rename is a move of the plan that was printed, or takes one back after a rename has failed.
 claim before io.Folder.rename_new(_, from, to, _, _) {
-  any make_plan(_, _) returned plan {
+  (any make_plan(_, _) returned plan {
     was_printed(plan)
       and (any bundle in plan.bundles {
         bundle.has_move(from, to) or (io.Folder.rename_new failed _ and bundle.has_move(to, from))
       })
+  })
+    or (any plan_undo(_, _) returned plan {
+      was_undo_printed(plan)
+        and (any round in plan.rounds {
+          any group in round.groups {
+            group.has_move(from, to) or (io.Folder.rename_new failed _ and group.has_move(to, from))
+          }
+        })
+    })
+}
+
+spec fn was_undo_printed(plan: Undo) -> Bool {
+  any report.describe_undo(described) returned text {
+    described == plan and (any io.write_stdout(printed) returned _ { printed == text.bytes })
   }
 }
 
@@ -148,7 +162,20 @@ fn apply(episodes: Guide, path: Path) -> u8 {
   if shelved.size == plan.bundles.size { 0 } else { 1 }
 }
 
+spec fn were_put_back(groups: [Group]) -> Bool {
+  every group in groups {
+    any disk.put_back(_, moved) returned _ { moved == group }
+  }
+}
+
 fn apply_undo(batch: Int, path: Path) -> u8 {
+  // It only reports success if every group of the plan was put back.
+  claim if succeeds and result == 0 {
+    disk.put_back never failed and any plan_undo(_, number) returned plan {
+      number == batch and (every round in plan.rounds { were_put_back(round.groups) })
+    }
+  }
+
   folder = io.Folder.open_to_edit(path)
   _lock = folder.lock()
   listing = disk.list(path, folder)
@@ -156,10 +183,14 @@ fn apply_undo(batch: Int, path: Path) -> u8 {
   disk.sync_earlier_moves(folder, listing)
   io.write_stdout(report.describe_undo(plan))
   var done = List<Group>(), has_failed = false
-  for round in plan.rounds {
+  for rounds_done, round in plan.rounds {
+    invariant has_failed or (every i in 0..rounds_done { were_put_back(plan.rounds[i].groups) })
+
     if has_failed { break }  // This round may need a path that's still taken.
     disk.save_history(folder, round.history)
-    for group in round.groups {
+    for at, group in round.groups {
+      invariant has_failed or were_put_back(round.groups[..at])
+
       disk.put_back(folder, group) catch e {
         complain_of_move("put back {group.leader.from}", e)
         has_failed = true
@@ -183,6 +214,8 @@ fn run(options: Options) -> u8 {
       and io.Folder.make_folders never called
   }
 
+  claim if options.batches or options.undo is not none { guide.parse never called }
+
   path = options.folder.path()
   if options.batches { return show_batches(path) }
   if options.undo is some(batch) {
@@ -195,6 +228,7 @@ fn run(options: Options) -> u8 {
 
 fn main() -> u8 {
   claim if result == 0 and apply called { apply returned 0 }
+  claim if result == 0 and apply_undo called { apply_undo returned 0 }
 
   options = cli.read<Options>("shelve") catch e { return cli.report(e) }
   run(options) catch e {

@@ -37,14 +37,40 @@ pub fn plan_undo(listing: Listing, batch: Int) -> Undo {
 
 data Decided { going: List<Group> = [], staying: List<Held> }
 
+spec fn is_unmoved_since(history: History, group: Group, batch: Int) -> Bool {
+  every move in group.moves() {
+    every step in history.steps(move.from) { step.batch <= batch }
+  }
+}
+
+spec fn lists(staying: [Held], group: Group) -> Bool {
+  (any held in staying { held.path == group.leader.from })
+    and (every move in group.subtitles {
+      any held in staying { held.path == move.from }
+    })
+}
+
 // Finds the groups that can go back as the folder is now.
 fn decide(listing: Listing, batch: Int) -> Decided {
+  claim every group in result.going {
+    group.retraces(listing.history, batch) and is_unmoved_since(listing.history, group, batch)
+  }
+
+  // Each group goes back whole, or all of its files are listed as staying.
+  claim any group_batch(_, _) returned grouping {
+    every group in grouping.groups { result.going.has(group) or lists(result.staying, group) }
+  }
+
   grouping = group_batch(listing, batch)
   ready = grouping.groups.filter(group => later_batch(listing.history, group, batch) is none)
   wanted = ready.flat_map(group => group.moves().map(move => move.to))
   spellings = (listing.files + listing.others + wanted).group_by(path => path_key(path))
-  var decided = Decided { staying: grouping.held + second_names(listing) }
-  for group in grouping.groups {
+  var decided = Decided { staying: second_names(listing) + grouping.held[..] }
+  for at, group in grouping.groups {
+    invariant every i in 0..at {
+      decided.going.has(grouping.groups[i]) or lists(decided.staying, grouping.groups[i])
+    }
+
     if later_batch(listing.history, group, batch) is some(later) {
       decided.staying += hold(group, :later_batch(later))
     } else if path_in_the_way(listing, spellings, group, batch) is some(path) {
@@ -66,6 +92,8 @@ fn second_names(listing: Listing) -> List<Held> {
 }
 
 fn hold(group: Group, doubt: Doubt) -> List<Held> {
+  claim lists(result, group)
+
   recording = group.leader.from
   group.subtitles.map(move => Held { path: move.from, doubt: :recording_stays(recording) })
     + [Held { path: recording, doubt }]
@@ -73,6 +101,8 @@ fn hold(group: Group, doubt: Doubt) -> List<Held> {
 
 // The latest batch after this one that has moved any of the group's files.
 fn later_batch(history: History, group: Group, batch: Int) -> Int? {
+  claim if result is none { is_unmoved_since(history, group, batch) }
+
   var latest = batch
   for move in group.moves() {
     for step in history.steps(move.from) { latest = max(latest, step.batch) }
