@@ -1,13 +1,12 @@
 # Notes
 
 ## Open questions about the spec
-- Should an undo take along a subtitle that had the recording's name on the shelf before the
-  recording did? Rules 11 and 12 disagree. For now 11 wins: it stays, and isn't listed.
-- Is `HL 1.srt` in the way of `hl 1.srt` if both were there before the batch? The ticket says "in any
-  case of letters", and rule 11 says no. For now 11 wins. A history from before batches records
-  neither this nor the last, so there the subtitle comes along and the other spelling is in the way.
-- Is a path taken if the same undo takes its file away? For now it isn't, or else running the
-  command again would move more, against rule 13. Two files that need each other's paths both stay.
+- What should skipping one of the shelf's own folders do, as `Skip: Season 01` or `Skip: Specials`
+  does? The ticket treats its files as not there, which would break rules 1, 5, 6 and 7. For now those
+  win. New recordings still go there, and no path there is taken twice. A recording that's shelved
+  there (it has its consistent name, or a batch put it there) keeps its number and gets its
+  subtitles, and the old names of shelved files still count as neighbors. Nothing there is moved,
+  counted or listed, except in the reason why another file stays.
 
 ## Rules that must always hold
 1. None of my files is ever overwritten or deleted.
@@ -29,6 +28,9 @@
 13. If an undo is cut short, the same command finishes it. Once it's done, that command moves
     nothing.
 14. No batch number is used twice.
+15. Shelving never moves or renames a file that's in a skipped folder, not even a subtitle whose
+    recording moves.
+16. A guide with no `Skip:` line skips nothing.
 
 ## Other rules that a user would notice
 - One more neighbor is enough to favor a numbering scheme. A name with the word sample or trailer
@@ -96,3 +98,11 @@
 - `PATH is in the way` gives the path that's needed, the recording's before its subtitles'. A file or
   a link where a folder is needed is in the way too. Files that wait for a later batch want no path.
 - A file that's gone is forgotten by the next batch or `--undo` with `--apply`, even if it comes back.
+- A subtitle that had the recording's name on the shelf before the recording did isn't listed by an
+  undo, and rule 12 doesn't cover it. With a history from before batches, it comes along.
+- In an undo, `HL 1.srt` isn't in the way of `hl 1.srt` if both were there before the batch, unless the
+  history is from before batches.
+- A path isn't taken if the same undo takes its file away. Two files that need each other's paths both
+  stay.
+- Spaces inside a `Skip:` path count, even next to a `/`, and `\` is part of a name.
+- A skipped folder that can't be read doesn't stop shelving, unless it's one of the shelf's own.
