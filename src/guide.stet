@@ -3,6 +3,7 @@ import text_search
 import time { Date }
 import unicode
 import ./marked { foreign_season_words }
+import ./skips { Skips }
 import ./span { Number, Span, parse_number, specials }
 import ./titles { Titles }
 
@@ -13,6 +14,7 @@ pub data Episode { span: Span, running: Int? = none, date: Date? = none, title: 
 pub type Guide {
   pub readonly series: Text,
   pub readonly other_names: List<Text>,
+  pub readonly skips: Skips,
   pub readonly episodes: List<Episode>,
   pub readonly titles: Titles,
   by_running: Map<Int, (Number, Number)>,
@@ -22,8 +24,9 @@ pub type Guide {
 pub data BadGuide { mistakes: List<Text> }
 
 table Mistake     | message: Str {
-  unknown_line    | "expected \"Series: NAME\", \"Also: NAME\", \"Season N\", \"Specials\" or an episode"
+  unknown_line    | "expected \"Series: NAME\", \"Also: NAME\", \"Skip: FOLDER\", \"Season N\", \"Specials\" or an episode"
   second_series   | "a guide is for one series, and that's already named"
+  bad_skip        | "expected a subfolder such as Old/Tapes, with no \"/\" first and no empty name, \".\" or \"..\""
   no_season       | "an episode needs a \"Season N\" or \"Specials\" line above it"
   bad_number      | "expected an episode number such as 5, or 5-6 for a double"
   bad_double      | "a double episode takes exactly two consecutive numbers, as in 5-6"
@@ -37,6 +40,7 @@ data Line { number: Int, episode: Episode }
 data Draft {
   series: Text = "",
   other_names: List<Text> = [],
+  skips: Skips = Skips(),
   season: Number? = none,
   lines: List<Line> = [],
 }
@@ -61,6 +65,7 @@ pub fn parse(text: Str) -> Guide {
   Guide {
     series: draft.series,
     other_names: draft.other_names,
+    skips: draft.skips,
     episodes,
     titles: Titles(episodes.map(episode => (episode.span, episode.title))),
     by_running: index_by_running(episodes),
@@ -74,11 +79,13 @@ fn Draft.add(edit self, number: Int, line: Str) {
   if line[0].is_digit() {
     season = @season else fail Mistake.no_season
     @lines.push(Line { number, episode: parse_episode(season, line) })
-  } else if value_of("series", line) is some(name) {
+  } else if value_of("series", line) is some(name) and not name.is_empty() {
     if not @series.is_empty() { fail Mistake.second_series }
     @series = name
-  } else if value_of("also", line) is some(name) {
+  } else if value_of("also", line) is some(name) and not name.is_empty() {
     @other_names.push(name)
+  } else if value_of("skip", line) is some(path) {
+    if not @skips.add(path) { fail Mistake.bad_skip }
   } else {
     @season = parse_heading(line) else fail Mistake.unknown_line
   }
@@ -88,7 +95,7 @@ fn Draft.add(edit self, number: Int, line: Str) {
 fn value_of(key: Str, line: Str) -> Str? {
   (before, after) = line.cut(':')
   value = unicode.trim(try after)
-  if before.trim().equals_no_case_ascii(key) and not value.is_empty() { value } else { none }
+  if before.trim().equals_no_case_ascii(key) { value } else { none }
 }
 
 fn parse_heading(line: Str) -> Number? {

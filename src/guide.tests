@@ -67,6 +67,23 @@ test "every mistake is reported with its line" {
     == ["line 4: the running number has to be above 2"]
 }
 
+test "a Skip line is written and placed like an Also line" {
+  guide = parse("Skip: a\nSeries: X\nSeason 1\n1\n  SKIP :b/ \n2\nskip: .c/..d/...")
+  expect guide.episodes.size == 2
+  expect ["a", "b", ".c/..d/..."].all(folder => guide.skips.covers(folder))
+}
+
+test "a skipped path has to lead down from the folder" {
+  path = each("", " ", "/", "//", "/a", "a//b", "a//", ".", "./a", "a/.", "..", "../a", "a/../b/")
+  expect mistakes("Series: X\nSkip:{path}\nSeason 1\n1") == ["line 2: {Mistake.bad_skip.message}"]
+}
+
+test "the message for an unknown line mentions Skip" {
+  expect mistakes("Series: X\n{each("Skip Old", "Skip", "Also:", "Series:")}") == [
+    `line 2: expected "Series: NAME", "Also: NAME", "Skip: FOLDER", "Season N", "Specials" or an episode`,
+  ]
+}
+
 test "any text is either a guide or a list of mistakes" (lines: List<Text>) {
   _ = mistakes("Series: X\nSeason 1\n{lines.join("\n1")}")
 }

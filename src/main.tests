@@ -776,3 +776,136 @@ test "whatever fails in a run, it's a batch just if it moved something, and that
     expect has_both_names or whereabouts().all((name, place) => name == place)
   })
 }
+
+fn write_guide_with(lines: Str) {
+  season = "Season 1\n1 The Arrival\n2 Low Tide\n3 Vital Signs\n4 Latin Lover\n"
+  write_file("guide", "Series: Harbour Lights\n{lines}\n{season}")
+}
+
+test "files in skipped folders aren't listed or counted, and hold nothing back" with scenarios {
+  names: [Str] = [
+    "hl S01E01.mkv",
+    "hl S01E02.mkv",
+    "hl S01E02.en.srt",
+    "Originals/hl S01E01.ts",
+    "Originals/hl S01E02.ts",
+    "Originals/hl S01E02.de.srt",
+    "Deleted Scenes/03.mkv",
+    "Revisited/Harbour Lights Revisited S01E04.mkv",
+    "Revisited/interview.mkv",
+  ]
+  with_files(names, () => {
+    write_guide_with("Skip: Originals\nSkip: Deleted Scenes\nSkip: Revisited")
+    expect run_command("guide tv") == CommandResult {
+      stdout: """
+        Season 01/
+          Harbour Lights - S01E01 - The Arrival.mkv
+            from  hl S01E01.mkv
+            as    S01E01 The Arrival (by season and episode, like 1 neighbor)
+          Harbour Lights - S01E02 - Low Tide.mkv
+            from  hl S01E02.mkv
+            as    S01E02 Low Tide (by season and episode, like 1 neighbor)
+          Harbour Lights - S01E02 - Low Tide.en.srt
+            from  hl S01E02.en.srt
+
+        Would shelve 2 recordings and 1 subtitle. 0 recordings were already in place, and 0 files stay.
+        Nothing has moved yet: add --apply.
+
+        """,
+    }
+  })
+}
+
+test "a Skip line matches whole names from the top, in any case" with scenarios {
+  names: [Str] = [
+    "old/deep/hl S01E01.mkv",
+    "Older/hl S01E02.mkv",
+    "Rec/Old/hl S01E03.mkv",
+    "Rec/Raw/hl S01E04.ts",
+    "Rec/hl S01E04.mkv",
+  ]
+  with_files(names, () => {
+    write_guide_with("Skip: Old/\nskip: Rec/Raw\nSkip: Nowhere\nSkip: Old*")
+    expect run_command("guide tv") == CommandResult {
+      stdout: """
+        Season 01/
+          Harbour Lights - S01E02 - Low Tide.mkv
+            from  Older/hl S01E02.mkv
+            as    S01E02 Low Tide (by season and episode)
+          Harbour Lights - S01E03 - Vital Signs.mkv
+            from  Rec/Old/hl S01E03.mkv
+            as    S01E03 Vital Signs (by season and episode)
+          Harbour Lights - S01E04 - Latin Lover.mkv
+            from  Rec/hl S01E04.mkv
+            as    S01E04 Latin Lover (by season and episode)
+
+        Would shelve 3 recordings and 0 subtitles. 0 recordings were already in place, and 0 files stay.
+        Nothing has moved yet: add --apply.
+
+        """,
+    }
+  })
+}
+
+test "a bad Skip line stops the run" with scenarios {
+  with_files(["hl S01E01.mkv"], () => {
+    write_guide_with("Skip: Originals\nSkip: ../tv/Old")
+    refused = run_command("guide tv --apply")
+    expect refused.exit_code == 2 and refused.stdout == ""
+    expect refused.stderr.starts_with("shelve: in the guide, line 3: expected a subfolder")
+    expect read_file("tv/hl S01E01.mkv") is not none
+  })
+}
+
+test "an undo can put a file back into a skipped folder, where it then stays" with scenarios {
+  with_files(["Tapes/hl S01E01.mkv", "Originals/hl S01E01.ts"], () => {
+    write_guide_with("Skip: Originals")
+    expect run_command("guide tv --apply") == CommandResult {
+      stdout: """
+        Season 01/
+          Harbour Lights - S01E01 - The Arrival.mkv
+            from  Tapes/hl S01E01.mkv
+            as    S01E01 The Arrival (by season and episode)
+
+        Shelved 1 recording and 0 subtitles. 0 recordings were already in place, and 0 files stay.
+
+        """,
+    }
+
+    write_guide_with("Skip: Originals\nSkip: Tapes")
+    for name in ["Tapes/hl S01E02.mkv", "hl S01E03.mkv"] { write_file("tv/{name}", name) }
+    expect run_command("guide tv --apply") == CommandResult {
+      stdout: """
+        Season 01/
+          Harbour Lights - S01E03 - Vital Signs.mkv
+            from  hl S01E03.mkv
+            as    S01E03 Vital Signs (by season and episode)
+
+        Shelved 1 recording and 0 subtitles. 1 recording was already in place, and 0 files stay.
+
+        """,
+    }
+
+    expect run_command("guide tv --undo 1 --apply") == CommandResult {
+      stdout: """
+        Going back
+          Tapes/hl S01E01.mkv
+            from  Season 01/Harbour Lights - S01E01 - The Arrival.mkv
+
+        Put back 1 recording and 0 subtitles, and 0 files stay.
+
+        """,
+    }
+
+    expect run_command("guide tv") == CommandResult {
+      stdout: """
+        Would shelve 0 recordings and 0 subtitles. 1 recording was already in place, and 0 files stay.
+
+        """,
+    }
+
+    for name in ["Tapes/hl S01E01.mkv", "Tapes/hl S01E02.mkv", "Originals/hl S01E01.ts"] {
+      expect read_file("tv/{name}") == name
+    }
+  })
+}

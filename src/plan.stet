@@ -32,24 +32,36 @@ pub data Plan { bundles: List<Bundle> = [], staying: List<Staying> = [], in_plac
 pub fn Plan.moves(self) -> List<Move> { @bundles.flat_map(bundle => bundle.moves()) }
 
 pub fn make_plan(guide: Guide, listing: Listing) -> Plan {
-  // Every recording and subtitle in the folder gets a decision, and the plan carries those out.
+  // Every recording and subtitle that isn't skipped gets a decision, and the plan carries those
+  // out.
   claim any plan_recordings(_, _, _) returned recordings {
     any pair_subtitles(_, _, _) returned subtitles {
       carries_out(result, recordings, subtitles)
         and have_own_numbers(recordings)
-        and recordings.map(recording => recording.file) == listing.recordings()
-        and subtitles.map(subtitle => subtitle.file) == listing.subtitles()
+        and recordings.map(recording => recording.file)
+          == listing.without_skipped(guide).recordings()
+        and subtitles.map(subtitle => subtitle.file) == listing.without_skipped(guide).subtitles()
     }
   }
 
   var taken = Set.of((listing.files + listing.others).map(path => path_key(path)))
-  recordings = plan_recordings(guide, listing, taken)
-  subtitles = pair_subtitles(guide, listing, recordings)
+  seen = listing.without_skipped(guide)
+  recordings = plan_recordings(guide, seen, taken)
+  subtitles = pair_subtitles(guide, seen, recordings)
   Plan {
     bundles: bundle_up(recordings, subtitles, edit taken),
-    staying: list_staying(listing, recordings, subtitles),
+    staying: list_staying(seen, recordings, subtitles),
     in_place: recordings.count(recording => recording.outcome is :in_place(_)),
   }
+}
+
+fn Listing.without_skipped(self, guide: Guide) -> Listing {
+  var seen = copy self
+  seen.files.retain(path => not guide.skips.covers_file(path))
+  seen.second_names.retain(
+    (spare, path) => not guide.skips.covers_file(spare) and not guide.skips.covers_file(path)
+  )
+  seen
 }
 
 fn Listing.parsed(self) -> List<File> {

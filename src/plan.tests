@@ -1,5 +1,5 @@
 import random
-import ./samples { after_moves, outcomes, sample_guide }
+import ./samples { after_moves, guide_skipping, outcomes, sample_guide }
 
 test "a season and episode has to be in the guide" {
   expect outcomes(["1x02.mkv", "1x09.mkv", "S01E01-E03.ts", "holiday.mp4"])
@@ -206,4 +206,15 @@ test "subtitles never change what becomes of a recording" (seed: u64) {
   files = tangled_folder(seed).files.sorted_by(path => path.ends_with(".srt"))
   count = files.count(path => not path.ends_with(".srt"))
   expect outcomes(files)[..count] == outcomes(files[..count])
+}
+
+test "skipping folders gives the same plan as taking them away" (seed: u64) {
+  listing = tangled_folder(seed)
+  var rng = random.new(seed +% 1)
+  choices: List<Text> = ["a", "subs", "subs/2", "season", "season 2", "s01e02", "season 01/subs"]
+  skipped = List.filled_by(rng.below(4), _ => choices[rng.below(choices.size)])
+  files = listing.files.filter(
+    path => not skipped.any(folder => path.lower_ascii().starts_with("{folder}/"))
+  )
+  expect make_plan(guide_skipping(skipped), listing) == make_plan(sample_guide(), Listing { files })
 }

@@ -32,6 +32,12 @@ pub fn sample_guide() -> Guide {
   guide.parse(guide_text) catch _ { panic("the sample is valid") }
 }
 
+// The sample guide, with a "Skip:" line for each of these folders.
+pub fn guide_skipping(folders: [Text]) -> Guide {
+  lines = folders.map(folder => "\nSkip: {folder}").join("")
+  guide.parse(guide_text + lines) catch _ { panic("the paths are valid") }
+}
+
 // Its titles have pieces that are also subtitles' marks: Signs, Latin and the code war.
 pub const signs_text: Str = """
   Series: Harbour Lights
