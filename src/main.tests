@@ -909,3 +909,16 @@ test "an undo can put a file back into a skipped folder, where it then stays" wi
     }
   })
 }
+
+test "a batch can still be undone after a run that skipped its files" with scenarios {
+  with_files(["1x02.mkv", "1x02.en.srt"], () => {
+    shelve_more([])
+    write_file("guide", "{guide_text}\nSkip: Season 01")
+    shelve_more(["1x03.mkv", "2x01.mkv"])
+    for batch in 1..=2 {
+      expect run_command("guide tv --undo {batch} --apply").exit_code == 0
+    }
+
+    expect whereabouts().size == 4 and whereabouts().all((name, path) => path == name)
+  })
+}

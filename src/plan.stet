@@ -6,7 +6,7 @@ import ./file_names { File, path_key }
 import ./guide { Guide }
 import ./history { History }
 import ./neighbors { Name, read_together }
-import ./recordings { Recording, have_own_numbers, settle_clashes }
+import ./recordings { Recording, consistent_span, have_own_numbers, settle_clashes, shelved_as }
 import ./subtitle_folders { outermost_recording_folder }
 import ./subtitles { Owners, Pairing }
 import ./verdict { Doubt, Reading }
@@ -36,32 +36,47 @@ pub fn make_plan(guide: Guide, listing: Listing) -> Plan {
   // out.
   claim any plan_recordings(_, _, _) returned recordings {
     any pair_subtitles(_, _, _) returned subtitles {
-      carries_out(result, recordings, subtitles)
+      carries_out(result, recordings, not_skipped(guide, subtitles))
         and have_own_numbers(recordings)
-        and recordings.map(recording => recording.file)
-          == listing.without_skipped(guide).recordings()
-        and subtitles.map(subtitle => subtitle.file) == listing.without_skipped(guide).subtitles()
+        and recordings.map(recording => recording.file) == listing.seen_by(guide).recordings()
+        and subtitles.map(subtitle => subtitle.file) == listing.seen_by(guide).subtitles()
     }
   }
 
   var taken = Set.of((listing.files + listing.others).map(path => path_key(path)))
-  seen = listing.without_skipped(guide)
+  seen = listing.seen_by(guide)
   recordings = plan_recordings(guide, seen, taken)
-  subtitles = pair_subtitles(guide, seen, recordings)
+  subtitles = not_skipped(guide, pair_subtitles(guide, seen, recordings))
   Plan {
     bundles: bundle_up(recordings, subtitles, edit taken),
     staying: list_staying(seen, recordings, subtitles),
-    in_place: recordings.count(recording => recording.outcome is :in_place(_)),
+    in_place: recordings.count(
+      recording => recording.outcome is :in_place(_)
+        and not guide.skips.covers(recording.file.folder)
+    ),
   }
 }
 
-fn Listing.without_skipped(self, guide: Guide) -> Listing {
+// Leaves out the files in skipped folders, apart from any that are on the shelf. A skipped season
+// folder still gets new files, so without those it could get an episode twice, and a run that was
+// cut short would lose track of what it had moved.
+fn Listing.seen_by(self, guide: Guide) -> Listing {
   var seen = copy self
-  seen.files.retain(path => not guide.skips.covers_file(path))
+  seen.files.retain(path => @is_seen(guide, path))
   seen.second_names.retain(
-    (spare, path) => not guide.skips.covers_file(spare) and not guide.skips.covers_file(path)
+    (spare, path) => not guide.skips.covers_file(spare) and @is_seen(guide, path)
   )
   seen
+}
+
+fn Listing.is_seen(self, guide: Guide, path: Str) -> Bool {
+  if not guide.skips.covers_file(path) { return true }
+
+  file = File.at(path) else return false
+  is_from_batch = not @history.steps(path).is_empty()
+  if not file.is_recording() { return is_from_batch }
+  span = if is_from_batch { shelved_as(guide, file) } else { consistent_span(guide, file) }
+  span is not none
 }
 
 fn Listing.parsed(self) -> List<File> {
@@ -116,6 +131,10 @@ fn plan_recordings(guide: Guide, listing: Listing, taken: Set<Text>) -> List<Rec
 
 // What was decided for a subtitle.
 data Paired { file: File, pairing: Pairing, readings: List<Reading> }
+
+fn not_skipped(guide: Guide, subtitles: [Paired]) -> List<Paired> {
+  subtitles.filter(subtitle => not guide.skips.covers(subtitle.file.folder))
+}
 
 fn pair_subtitles(guide: Guide, listing: Listing, recordings: [Recording]) -> List<Paired> {
   claim result.map(subtitle => subtitle.file) == listing.subtitles()

@@ -218,3 +218,28 @@ test "skipping folders gives the same plan as taking them away" (seed: u64) {
   )
   expect make_plan(guide_skipping(skipped), listing) == make_plan(sample_guide(), Listing { files })
 }
+
+test "a run into a skipped season moves nothing there, and ends the same if it's cut short" (
+  seed: u64,
+  picks: Picks,
+  cut: u8,
+) {
+  episodes = guide_skipping(["Season 01"])
+  for listing in [tangled_folder(seed), messy_folder(picks)] {
+    count = make_plan(episodes, listing).moves().size
+    finished = after_moves(listing, count, episodes)
+    expect listing.files.all(path => finished.files.has(path) or not path.starts_with("Season 01/"))
+    expect make_plan(episodes, finished).moves() == []
+
+    begun = after_moves(listing, cut % (count + 1), episodes)
+    expect after_moves(begun, listing.files.size, episodes).files == finished.files
+  }
+}
+
+test "a subtitle that has moved into a skipped season is still a neighbor to the next" {
+  episodes = guide_skipping(["Season 01"])
+  listing = Listing { files: ["101 Arrival.srt", "102.srt", "Arrival.mkv", "Low Tide.mkv"] }
+  moves = make_plan(episodes, listing).moves()
+  expect moves.size == 4
+  expect make_plan(episodes, after_moves(listing, 2, episodes)).moves() == moves[2..]
+}

@@ -35,8 +35,8 @@ pub fn Recording.new(guide: Guide, take file: File, take readings: Readings) -> 
     or not is_extra(guide, file, readings.verdict())
     or result.is_extra()
 
-  // It only counts as being on the shelf if it has its consistent name.
-  claim if result.outcome is :in_place(span) {
+  // It only counts as being on the shelf if it has its consistent name, or is skipped.
+  claim if result.outcome is :in_place(span) and not guide.skips.covers(file.folder) {
     path_key(shelf_place(guide, span, file.extension).path()) == path_key(file.path())
   }
 
@@ -74,12 +74,15 @@ pub fn Recording.episode(self) -> Span? {
   if judge(@readings) is :sure(span) { span } else { @span() }
 }
 
+// Nothing in a skipped folder is renamed, so there the name that an earlier guide gave it will do.
+pub fn shelved_as(guide: Guide, file: File) -> Span? {
+  consistent_span(guide, file)
+    else if guide.skips.covers(file.folder) { marked_spans(file.stem).first() } else { none }
+}
+
 // A consistent name is recognized as a whole, so that nothing in its title can be misread.
-fn shelved_as(guide: Guide, file: File) -> Span? {
-  for piece in file.stem.split_text(" - ") {
-    var found = tokenize(piece)
-    marked = take_marked(edit found) else continue
-    span = marked.span else continue
+pub fn consistent_span(guide: Guide, file: File) -> Span? {
+  for span in marked_spans(file.stem) {
     place = shelf_place(guide, span, file.extension)
     if guide.resolve(span) == span and path_key(place.path()) == path_key(file.path()) {
       return span
@@ -87,6 +90,14 @@ fn shelved_as(guide: Guide, file: File) -> Span? {
   }
 
   none
+}
+
+// The episodes that the pieces of a name such as "Series - S01E02 - Title" spell out.
+fn marked_spans(stem: Str) -> List<Span> {
+  stem.split_text(" - ").filter_map(piece => {
+    var found = tokenize(piece)
+    (try take_marked(edit found)).span
+  })
 }
 
 pub spec fn have_own_numbers(recordings: [Recording]) -> Bool {

@@ -84,8 +84,8 @@ pub fn outcomes(files: [Text], episodes: Guide = sample_guide()) -> List<Text> {
 }
 
 // Makes the first `count` moves as a run would, and checks that none of them lands on a file.
-pub fn after_moves(listing: Listing, count: Int) -> Listing {
-  moves = make_plan(sample_guide(), listing).moves()
+pub fn after_moves(listing: Listing, count: Int, episodes: Guide = sample_guide()) -> Listing {
+  moves = make_plan(episodes, listing).moves()
   var files = listing.files
   for move in moves.first_items(count) {
     expect not files.any(path => path.equals_no_case_ascii(move.to))
