@@ -2,10 +2,11 @@
 import io
 import json
 import ./bundles { Bundle, Move }
-import ./file_names { split_path }
+import ./file_names { is_shelf_folder, split_path }
 import ./groups { Group }
 import ./history { History }
 import ./plan { Listing }
+import ./skips { Skips }
 
 pub const history_name: Str = ".shelve-history.json"
 
@@ -13,14 +14,20 @@ pub data DamagedHistory { cause: json.Error }
 
 // Hidden files and folders are left out. Among them are the "._" files that a Mac leaves beside
 // each recording, and the folders that hold a disk's trash.
-pub fn list(path: Path, folder: io.Folder) -> Listing {
+//
+// Skipped folders are listed if they can be read, since the history mustn't take their files for
+// gone. Only those that files are shelved in have to be readable.
+pub fn list(path: Path, folder: io.Folder, skipped: Skips = Skips()) -> Listing {
   var listing = Listing {
     name: split_path(io.real_path(path)).1,
     files: [],
     history: read_history(folder),
   }
 
-  entries = folder.walk(enter: below => not is_hidden(below))
+  entries = folder.walk(enter: below => not is_hidden(below), on_failure: (below, cause) => {
+    if not skipped.covers(below) or is_shelf_folder(below) { fail cause }
+  })
+
   for entry in entries {
     if is_hidden(entry.name) { continue }
     edit names = if entry.stat.kind is :file { listing.files } else { listing.others }
@@ -75,8 +82,8 @@ pub fn save_history(folder: io.Folder, history: History) {
 
 // Records which of the moves that were entered have been made, so that a file that's later put at
 // one of their paths isn't taken for the one that was there.
-pub fn settle_history(path: Path, folder: io.Folder) {
-  listing = list(path, folder)
+pub fn settle_history(path: Path, folder: io.Folder, skipped: Skips) {
+  listing = list(path, folder, skipped)
   settled = listing.history.settled(listing.files)
   if settled == listing.history { return }
   sync_earlier_moves(folder, listing)

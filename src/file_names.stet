@@ -1,7 +1,7 @@
 // Takes paths apart, and builds the consistent names. Every path is relative to the user's folder.
 import unicode
 import ./guide { Guide }
-import ./span { Span, label_of, specials }
+import ./span { Span, label_of, parse_number, specials }
 
 // A name may have 255 bytes on most disks. These leave room for language marks and an extension.
 const max_stem_bytes = 180
@@ -85,6 +85,13 @@ pub fn shelf_place(guide: Guide, span: Span, extension: Str) -> File {
     stem,
     extension: extension.lower_ascii(),
   }
+}
+
+// Whether this is one of the folders that `shelf_place` uses.
+pub fn is_shelf_folder(path: Str) -> Bool {
+  key = path_key(path)
+  digits = key.strip_prefix("season ") else return key == "specials"
+  parse_number(digits) is some(season) and season != specials and season.zero_pad(2) == digits
 }
 
 // Leaves out what some disks don't allow in a name.

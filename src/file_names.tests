@@ -69,3 +69,6 @@ test "a name is the series, the label and the title, made portable and cut short
   expect shelf_place(episodes, span, "mkv").stem
     == plain_stem(episodes.series, span.label(), episodes.episodes[0].title)
 }
+
+expect ["Specials", "season 01", "Season 100"].all(path => is_shelf_folder(path))
+expect not ["Old", "Season 1", "Season 00", "Season 01/Raw"].any(path => is_shelf_folder(path))

@@ -13,6 +13,7 @@ import ./groups { Group }
 import ./guide { Guide }
 import ./plan { Plan, make_plan }
 import ./report
+import ./skips { Skips }
 import ./undo { NoBatch, Undo, plan_undo }
 
 // Matches recordings to an episode guide, and previews season folders for them.
@@ -83,8 +84,8 @@ fn complain_of_move(action: Str, failure: disk.NotMoved) {
 }
 
 // A failure here isn't the run's, since the history that was saved before the moves still works.
-fn settle_history(path: Path, folder: io.Folder) {
-  disk.settle_history(path, folder) catch io.Error(cause) {
+fn settle_history(path: Path, folder: io.Folder, skipped: Skips = Skips()) {
+  disk.settle_history(path, folder, skipped) catch io.Error(cause) {
     complain("couldn't tidy the history: {cause}")
   }
 }
@@ -94,7 +95,7 @@ fn preview(episodes: Guide, path: Path) -> u8 {
 
   folder = io.Folder.open_to_read(path)
   _lock = folder.lock(shared: true)
-  plan = make_plan(episodes, disk.list(path, folder))
+  plan = make_plan(episodes, disk.list(path, folder, episodes.skips))
   io.write_stdout(report.describe(episodes, plan) + report.preview_summary(plan))
   0
 }
@@ -130,7 +131,7 @@ fn apply(episodes: Guide, path: Path) -> u8 {
 
   folder = io.Folder.open_to_edit(path)
   _lock = folder.lock()
-  listing = disk.list(path, folder)
+  listing = disk.list(path, folder, episodes.skips)
   disk.sync_earlier_moves(folder, listing)
   plan = make_plan(episodes, listing)
   io.write_stdout(report.describe(episodes, plan))
@@ -157,7 +158,7 @@ fn apply(episodes: Guide, path: Path) -> u8 {
     shelved.push(bundle)
   }
 
-  if not plan.bundles.is_empty() { settle_history(path, folder) }
+  if not plan.bundles.is_empty() { settle_history(path, folder, episodes.skips) }
   io.write_stdout(report.apply_summary(plan, shelved))
   if shelved.size == plan.bundles.size { 0 } else { 1 }
 }

@@ -1,4 +1,5 @@
 // These tests run the real main on a simulated machine.
+import file_details
 import server/scenarios {
   CommandResult, check_concurrent, main_host, power_loss, read_file, remove_file, run_command,
   write_file,
@@ -920,5 +921,29 @@ test "a batch can still be undone after a run that skipped its files" with scena
     }
 
     expect whereabouts().size == 4 and whereabouts().all((name, path) => path == name)
+  })
+}
+
+test "a folder that can't be read stops the run, unless it's skipped and isn't the shelf's"
+    with scenarios {
+  (skipped, denied, exit_code) = each(
+    ("Old", "Old", 0),
+    ("Old", "Old/deep", 0),
+    ("Old", "Older", 2),
+    ("Season 01", "Season 01", 2),
+  )
+  with_files(["1x02.mkv", "{denied}/1x02.ts"], () => {
+    write_guide_with("Skip: {skipped}")
+    main_host().edit_disk(fake => {
+      with Fs, Disk, FileInfo, FileControl = edit fake {
+        file_details.chmod(system.any_path("tv/{denied}"), 0)
+      }
+    })
+
+    applied = run_command("guide tv --apply")
+    expect applied.exit_code == exit_code
+    expect applied.stderr
+      == if exit_code == 0 { "" } else { "shelve: \"tv/{denied}\": access is denied\n" }
+    expect whereabouts()["1x02.mkv"] == if exit_code == 0 { "{low_tide}.mkv" } else { "1x02.mkv" }
   })
 }
