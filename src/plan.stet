@@ -43,6 +43,13 @@ pub fn make_plan(guide: Guide, listing: Listing) -> Plan {
     }
   }
 
+  // Nothing in a skipped folder moves.
+  claim every bundle in result.bundles {
+    (bundle.recording.outcome is not :shelve(_)
+        or not guide.skips.covers(bundle.recording.file.folder))
+      and (every move in bundle.subtitles { not guide.skips.covers(move.from.folder) })
+  }
+
   var taken = Set.of((listing.files + listing.others).map(path => path_key(path)))
   seen = listing.seen_by(guide)
   recordings = plan_recordings(guide, seen, taken)
@@ -61,6 +68,15 @@ pub fn make_plan(guide: Guide, listing: Listing) -> Plan {
 // folder still gets new files, so without those it could get an episode twice, and a run that was
 // cut short would lose track of what it had moved.
 fn Listing.seen_by(self, guide: Guide) -> Listing {
+  // Only what's skipped is left out.
+  claim every path in @files { guide.skips.covers_file(path) or result.files.has(path) }
+  claim if guide.skips.keys.is_empty() { result == self }
+
+  // A skipped recording that's kept is on the shelf, so it won't move.
+  claim every file in result.recordings() {
+    not guide.skips.covers(file.folder) or shelved_as(guide, file) is not none
+  }
+
   var seen = copy self
   seen.files.retain(path => @is_seen(guide, path))
   seen.second_names.retain(
@@ -110,6 +126,10 @@ fn Listing.name_of(self, file: File) -> Name {
 fn plan_recordings(guide: Guide, listing: Listing, taken: Set<Text>) -> List<Recording> {
   claim have_own_numbers(result)
   claim result.map(recording => recording.file) == listing.recordings()
+  claim every recording in result {
+    recording.outcome is :in_place(_) or shelved_as(guide, recording.file) is none
+  }
+
   claim any read_together(_, _) returned readings {
     every at, recording in result {
       recording.outcome is :in_place(_)

@@ -40,6 +40,9 @@ pub fn Recording.new(guide: Guide, take file: File, take readings: Readings) -> 
     path_key(shelf_place(guide, span, file.extension).path()) == path_key(file.path())
   }
 
+  // Once it's on the shelf, it isn't moved.
+  claim result.outcome is :in_place(_) or shelved_as(guide, file) is none
+
   if shelved_as(guide, file) is some(span) {
     return Recording { file, home: file, readings: [], outcome: :in_place(span) }
   }
