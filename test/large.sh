@@ -1,5 +1,6 @@
 #!/bin/sh
 # Shelves a series of 4,000 episodes, named in four ways, each with a subtitle, and undoes that.
+# Then it shelves them again, beside a skipped folder of the same size.
 set -eu
 
 mkdir tv
@@ -44,3 +45,10 @@ test "$(grep -H . tv/Season*/* | grep -c ' - \(S[0-9]*E[0-9]*\) - .*:\1$')" = 80
 "$PROGRAM" guide.txt tv --undo 1 --apply > undone
 grep -q '^Put back 4,000 recordings and 4,000 subtitles' undone
 "$PROGRAM" guide.txt tv | cmp preview -
+
+# A skipped copy of every file changes nothing, and stays as it is.
+cp -R tv originals
+cp -R originals tv/Originals
+awk 'BEGIN { for (n = 1; n <= 4000; n++) print "Skip: Tapes/" n; print "Skip: originals" }' >> guide.txt
+"$PROGRAM" guide.txt tv --apply | cmp applied -
+diff -r originals tv/Originals
