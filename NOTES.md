@@ -6,7 +6,8 @@
   win. New recordings still go there, and no path there is taken twice. A recording that's shelved
   there (it has its consistent name, or a batch put it there) keeps its number and gets its
   subtitles, and the old names of shelved files still count as neighbors. Nothing there is moved,
-  counted or listed, except in the reason why another file stays.
+  counted or listed, except in the reason why another file stays. But a recording that has just gone
+  there is put back as usual if its subtitle can't follow.
 
 ## Rules that must always hold
 1. None of my files is ever overwritten or deleted.
