@@ -72,6 +72,15 @@ fn Listing.seen_by(self, guide: Guide) -> Listing {
   claim every path in @files { guide.skips.covers_file(path) or result.files.has(path) }
   claim if guide.skips.keys.is_empty() { result == self }
 
+  // A recording that has its consistent name is never overlooked, so its number stays taken.
+  claim every path in @files {
+    if File.at(path) is some(file)
+        and file.is_recording()
+        and consistent_span(guide, file) is not none {
+      result.files.has(path)
+    }
+  }
+
   // A skipped recording that's kept is on the shelf, so it won't move.
   claim every file in result.recordings() {
     not guide.skips.covers(file.folder) or shelved_as(guide, file) is not none
