@@ -947,3 +947,112 @@ test "a folder that can't be read stops the run, unless it's skipped and isn't t
     expect whereabouts()["1x02.mkv"] == if exit_code == 0 { "{low_tide}.mkv" } else { "1x02.mkv" }
   })
 }
+
+const two_parters: Str = """
+  Series: Harbour Lights
+  Season 1
+  1 Wrecked Part 1
+  2 Wrecked Part 2
+  3 Salvage Part 1
+  4 Salvage Part 2
+  """
+
+test "a sound format's digits aren't a part's" with scenarios {
+  names: [Str] = [
+    "Harbour.Lights.S01E01.Wrecked.Part.1.720p.AAC2.0.mkv",
+    "Harbour.Lights.S01E02.Wrecked.Part.2.DD5.1.mkv",
+    "Harbour.Lights.S01E02.Wrecked.Part.2.DD5.1.en.srt",
+    "Harbour.Lights.S01E03E04.Salvage.Parts.1.and.2.DD5.1.mkv",
+  ]
+  with_files(names, () => {
+    write_file("guide", two_parters)
+    expect run_command("guide tv") == CommandResult {
+      stdout: """
+        Season 01/
+          Harbour Lights - S01E01 - Wrecked Part 1.mkv
+            from  Harbour.Lights.S01E01.Wrecked.Part.1.720p.AAC2.0.mkv
+            as    S01E01 Wrecked Part 1 (by season and episode + title, like 2 neighbors)
+          Harbour Lights - S01E02 - Wrecked Part 2.mkv
+            from  Harbour.Lights.S01E02.Wrecked.Part.2.DD5.1.mkv
+            as    S01E02 Wrecked Part 2 (by season and episode + title, like 2 neighbors)
+          Harbour Lights - S01E02 - Wrecked Part 2.en.srt
+            from  Harbour.Lights.S01E02.Wrecked.Part.2.DD5.1.en.srt
+          Harbour Lights - S01E03-E04 - Salvage Part 1 & Salvage Part 2.mkv
+            from  Harbour.Lights.S01E03E04.Salvage.Parts.1.and.2.DD5.1.mkv
+            as    S01E03-E04 Salvage Part 1 & Salvage Part 2 (by season and episode + title, like 2 neighbors)
+
+        Would shelve 3 recordings and 1 subtitle. 0 recordings were already in place, and 0 files stay.
+        Nothing has moved yet: add --apply.
+
+        """,
+    }
+  })
+}
+
+test "nor is a channel's number" with scenarios {
+  names: [Str] = ["Wrecked Part 1 - BBC 2.ts", "Salvage - BBC2.ts"]
+  with_files(names, () => {
+    write_file("guide", two_parters)
+    expect run_command("guide tv") == CommandResult {
+      stdout: """
+        Season 01/
+          Harbour Lights - S01E01 - Wrecked Part 1.ts
+            from  Wrecked Part 1 - BBC 2.ts
+            as    S01E01 Wrecked Part 1 (by title)
+
+        Staying where they are
+          Salvage - BBC2.ts
+            why   its best readings are equally good
+            maybe S01E03 Salvage Part 1 (by title)
+            maybe S01E04 Salvage Part 2 (by title)
+
+        Would shelve 1 recording and 0 subtitles. 0 recordings were already in place, and 1 file stays.
+        Nothing has moved yet: add --apply.
+
+        """,
+    }
+  })
+}
+
+const web_guide: Str = """
+  Series: Harbour Lights
+  Season 1
+  1 The Web
+  2 Low Tide
+  3 Salvage
+  9 Homecoming
+  10 The Storm
+  """
+
+test "a source isn't a title, and a bit depth isn't a second episode" with scenarios {
+  names: [Str] = [
+    "The Web.mkv",
+    "Harbour.Lights.S01E02.Low.Tide.720p.WEB-DL.mkv",
+    "Harbour.Lights.S01E03.720p.WEB-DL.mkv",
+    "hl S01E09.10-bit.x265.mkv",
+  ]
+  with_files(names, () => {
+    write_file("guide", web_guide)
+    expect run_command("guide tv") == CommandResult {
+      stdout: """
+        Season 01/
+          Harbour Lights - S01E01 - The Web.mkv
+            from  The Web.mkv
+            as    S01E01 The Web (by title)
+          Harbour Lights - S01E02 - Low Tide.mkv
+            from  Harbour.Lights.S01E02.Low.Tide.720p.WEB-DL.mkv
+            as    S01E02 Low Tide (by season and episode + title, like 2 neighbors)
+          Harbour Lights - S01E03 - Salvage.mkv
+            from  Harbour.Lights.S01E03.720p.WEB-DL.mkv
+            as    S01E03 Salvage (by season and episode, like 2 neighbors)
+          Harbour Lights - S01E09 - Homecoming.mkv
+            from  hl S01E09.10-bit.x265.mkv
+            as    S01E09 Homecoming (by season and episode, like 2 neighbors)
+
+        Would shelve 4 recordings and 0 subtitles. 0 recordings were already in place, and 0 files stay.
+        Nothing has moved yet: add --apply.
+
+        """,
+    }
+  })
+}
