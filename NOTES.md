@@ -55,7 +55,12 @@
 - A number in a title isn't an episode's, even if other words make that title doubtful. A whole title
   that has the series' name or a date in it is a reading too, so `The 4th of July` is a tie if
   another episode was shown that day.
-- The numbers in `BBC 2`, `9 pm`, `21:30` and `DTS 5.1` aren't an episode's.
+- The numbers in `9 pm` and `21:30` aren't an episode's.
+- A technical word that a title has too is the title's, unless it's in capitals among small letters,
+  or comes after a picture's size or before a codec. So `hl Web` is The Web, and `hl WEB` isn't. After
+  `the` or another word of that title it's always the title's, except in a word such as `WEB-DL`.
+- With no format's name before it, `5.1` is only sound after a picture's size, a codec, a source or a
+  part's number, or before `ch`. The 4 of `BBC 4 March` is the date's.
 - A bare number isn't enough if the name has another, if it may be a year or a range and no neighbor
   uses its scheme, or if more neighbors use a scheme in which it's an episode that the guide lacks.
 - A bare number or a title isn't enough to leave the season that the name or its folder gives, except

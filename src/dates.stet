@@ -35,6 +35,10 @@ pub fn take_dates(edit tokens: [Token]) -> List<Written> {
   dates
 }
 
+pub fn starts_date(tokens: [Token], at: Size) -> Bool {
+  Form.all.any(form => real_date_at(tokens, at, form) is not none)
+}
+
 pub fn Written.hits(self, guide: Guide) -> List<Hit> {
   guide.broadcast_on(@month, @day).filter_map(episode => {
     year = (try episode.date).year.zero_pad(4)

@@ -93,7 +93,7 @@ fn mention_at(tokens: [Token], at: Int, style: Style) -> Mention? {
 }
 
 // Returns the position after the cross of 1x02, 1×02 or 1 x 02, if there's one here.
-fn after_cross(tokens: [Token], at: Int) -> Int? {
+pub fn after_cross(tokens: [Token], at: Int) -> Int? {
   token = try tokens.get(at)
   if token.gap.trim() == "×" { return at }
   if not is_word_at(tokens, at, ["x"]) { return none }

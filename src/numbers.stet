@@ -5,7 +5,6 @@ import ./marked { episode_words, joins_numbers }
 import ./span { Number, Span }
 import ./tokens { Token, is_glued_at, is_word_at, number_at }
 import ./verdict { Hit, Scheme }
-import ./words { channels }
 
 // Numbers that stand side by side.
 pub data Run {
@@ -18,9 +17,6 @@ pub data Run {
 
 // What follows these counts something other than episodes.
 const counter_words: [Str] = ["part", "pt", "cd", "disc", "disk", "copy", "channel", "of", "h", "x"]
-
-// A single digit right after one of these is part of a sound format, as in "DTS 5.1".
-const sound_words: [Str] = ["aac", "atmos", "dd", "ddp", "dts", "flac"]
 
 // A number such as 2019 is only tried as an episode if there's no other.
 pub fn find_runs(tokens: [Token]) -> List<Run> {
@@ -76,17 +72,13 @@ fn looks_like_year(tokens: [Token], at: Size, number: Number) -> Bool {
   tokens[at].text.size == 4 and 1900 <= number <= 2099 and not is_counted
 }
 
-// True of all the digits in "x264", "DD5.1", "BBC 2" and "Part 1 & 2".
+// True of all the digits in "x264", "disc 2" and "Part 1 & 2".
 fn belongs_to_word_before(tokens: [Token], at: Size) -> Bool {
   if at == 0 or tokens[at - 1].is_used { return false }
   token = tokens[at]
   before = tokens[at - 1]
   if before.is_digits() {
     token.text.size == 1 and belongs_to_word_before(tokens, at - 1)
-  } else if (channels + sound_words).has(before.text)
-      and token.text.size == 1
-      and token.gap.size == 1 {
-    true
   } else {
     counter_words.has(before.text) or (token.is_glued and not episode_words.has(before.text))
   }

@@ -18,12 +18,13 @@ pub fn is_in_title(quotes: [Quote], at: Int) -> Bool {
 // Whether some of a title was taken for the series, a date or a spelled-out number. It has to hold
 // all of that part, and to be more than the series' name.
 pub fn Quote.is_hidden(self, tokens: [Token], series_end: Int, part_ends: [Int]) -> Bool {
+  if tokens[@start..@end].any(token => token.is_remark) { return false }
+
   used = tokens[@start..@end].count(token => token.is_used)
   is_series = @end == series_end and used == @end - @start
   cuts_part = [@start, @end].any(
     at => 0 < at < tokens.size
-      and tokens[at - 1].is_used
-      and tokens[at].is_used
+      and tokens[at - 1..at + 1].all(token => token.is_used and not token.is_remark)
       and at != series_end
       and not part_ends.has(at)
   )

@@ -5,6 +5,7 @@ import ./marked { Marked, take_marked }
 import ./marks { is_code_or_month, is_mark, is_only_marks, qualifies_language, without_regions }
 import ./numbers { Run, find_runs }
 import ./quotes { with_hidden_titles }
+import ./remarks { take_remarks }
 import ./seasons { mentions_season, mentions_specials, take_season }
 import ./series { series_words, take_series }
 import ./span { Number, Span, specials }
@@ -97,6 +98,7 @@ pub fn read_name(guide: Guide, stem: Str, context: Context = Context {}) -> Read
   var tokens = if context.is_subtitle { tokenize(without_regions(stem)) } else { tokenize(stem) }
   quotes = guide.titles.quotes(tokens)
   series_end = take_series(guide, edit tokens)
+  take_remarks(guide.titles, edit tokens, quotes)
   dates = take_dates(edit tokens)
   found = take_marked(edit tokens, quotes)
   own_season = take_season(edit tokens)

@@ -46,7 +46,7 @@ const remarks: [Str] = [
   "2ch", "5.1ch", "BluRay.5.1", "DTS.5.1.10-bit", "WEB-DL", "web-dl", "WebRip", "WEB", "Blu-ray",
   "BluRay", "DVD", "DVD Rip", "DVD9", "HDTV", "10-bit", "10bit", "10.Bit", "8 bit", "Hi10P",
   "HDR10", "AV1", "MPEG-2", "4K", "BBC 2", "BBC2", "BBC1HD", "BBC One", "ITV 3", "ITV+1",
-  "Channel 4", "Channel 4 +1", "Channel 10",
+  "Channel 4", "Channel 4 +1", "Channel.4", "Channel 10",
 ]
 
 // Each has a place for a remark, which goes where the _ is.
@@ -77,6 +77,7 @@ const names: [Str] = [
   "hl_ - 11.03.19",
   "hl 2023-06-01_",
   "holiday 7_",
+  "Salvage.x264_-GRP",
 ]
 
 test "a name is read as it is without its sound format, source, bit depth or channel" {
@@ -130,6 +131,7 @@ test read_as {
   "hl BBC2 March 11"             => "S01E06"
   "hl BBC 9:10"                  => "no_reading"
   "hl BBC 2.1"                   => "no_reading"
+  "hl AAC 1-2"                   => "no_reading"
   "hl 5.1 AAC"                   => "S05E01"
   "Dark BBC Scotland"            => "S01E07"
 

@@ -4,9 +4,10 @@ import ./guide { Guide }
 import ./marked { episode_words, take_marked }
 import ./marks { without_regions }
 import ./readings { Context, read_name }
+import ./remarks { take_remarks }
 import ./segments { segments }
 import ./span { Span }
-import ./tokens { tokenize }
+import ./tokens { Token, tokenize }
 import ./tracks { is_track_number }
 import ./words { words_in }
 
@@ -16,14 +17,14 @@ pub fn adds_no_episode(guide: Guide, start: Str, rest: Str, own: Span?) -> Bool 
   if not read_name(guide, start).has_clue() { return false }
 
   count = tokenize(without_regions(start)).size
-  words = without_dotted_numbers(rest)
+  words = without_dotted_numbers(guide, rest)
   plain = read_name(guide, start + words, Context { is_subtitle: true })
   var tokens = tokenize(rest)
   if plain.number_end > count or take_marked(edit tokens) is not none { return false }
 
   // A title may begin in the recording's name, as Storm Warning does in "Storm.Warning".
   titles = plain.hits.filter(hit => hit.end > count and hit.doubt is none)
-    + guide.titles.find(words_in(tokenize(words))).hits
+    + guide.titles.find(words_in(tokens_past_remarks(guide, words))).hits
   whole_titles = titles.filter(hit => hit.closeness == :whole).map(hit => hit.span)
   others = whole_titles + spelled_across_dots(guide, start + rest, count)
   others.all(span => own?.contains(span) else false)
@@ -39,13 +40,22 @@ fn spelled_across_dots(guide: Guide, stem: Str, count: Int) -> List<Span> {
   dates.map(hit => hit.span) + quotes.map(quote => quote.span)
 }
 
-// It keeps those that the word before explains, as in ".Episode.2" and ".Part.2".
-fn without_dotted_numbers(rest: Str) -> Text {
+fn tokens_past_remarks(guide: Guide, text: Str) -> List<Token> {
+  var tokens = tokenize(text)
+  take_remarks(guide.titles, edit tokens, guide.titles.quotes(tokens))
+  tokens
+}
+
+// It keeps those that a word explains, as in ".Episode.2", ".Part.2" and ".10-bit".
+fn without_dotted_numbers(guide: Guide, rest: Str) -> Text {
   all = segments(rest)
-  var kept = ""
+  tokens = tokens_past_remarks(guide, rest)
+  var kept = "", position = 0
   for at, segment in all {
-    is_explained = all.get(at - 1) is some(before)
-      and (episode_words.has(before.key) or before.key is "part" | "pt")
+    is_explained = (tokens.get(position) is some(token) and token.is_used)
+      or (all.get(at - 1) is some(before)
+        and (episode_words.has(before.key) or before.key is "part" | "pt"))
+    position += tokenize(segment.text).size
     is_left_out = segment.gap.ends_with(".") and is_track_number(segment.text) and not is_explained
     if not is_left_out { kept.add("{segment.gap}{segment.text}") }
   }

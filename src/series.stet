@@ -1,6 +1,6 @@
 // Finds the series' own name in a file's name.
 import ./guide { Guide }
-import ./tokens { Token, mark_used, tokenize }
+import ./tokens { Token, count_spelling, mark_used, tokenize }
 import ./words { is_noise, title_words }
 
 // Marks it as used, so that the 5 of "Babylon 5" isn't taken for an episode. Spaces and punctuation
@@ -35,15 +35,4 @@ pub fn initials(guide: Guide) -> Text? {
   words = tokenize(guide.series).filter(token => not token.is_digits())
   letters = words.map(token => token.text.first_chars(1)).join("")
   if words.size >= 2 and not is_noise(letters) { letters } else { none }
-}
-
-// Returns how many of the first tokens spell exactly this.
-fn count_spelling(tokens: [Token], spelling: Str) -> Size? {
-  var rest = spelling
-  for at, token in tokens {
-    rest = try rest.strip_prefix(token.text)
-    if rest.is_empty() { return at + 1 }
-  }
-
-  none
 }

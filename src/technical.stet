@@ -10,7 +10,9 @@ const doubtful_noise: [Str] = ["copy", "edit", "edited", "final", "fixed", "full
 
 const units: [Str] = ["bit", "fps", "kbps"]
 
-const codecs: [Str] = ["264", "265", "avc", "divx", "h264", "h265", "hevc", "x264", "x265", "xvid"]
+pub const codecs: [Str] = [
+  "264", "265", "avc", "divx", "h264", "h265", "hevc", "x264", "x265", "xvid",
+]
 
 pub fn is_technical(all: [Segment], at: Size) -> Bool {
   key = all[at].key

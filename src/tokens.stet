@@ -8,9 +8,11 @@ pub type Spelling = Text where it.size > 0
 
 pub data Token {
   text: Spelling,
-  gap: Text,              // the punctuation and spaces before it
-  is_glued: Bool,         // true if it touches the token before it, as 01 does in S01
-  is_used: Bool = false,  // true once it's been read as a date, a number or the series' name
+  gap: Text,                // the punctuation and spaces before it
+  is_glued: Bool,           // true if it touches the token before it, as 01 does in S01
+  has_lower_case: Bool,     // as it was written
+  is_used: Bool = false,    // true once it's been read as a date, a number or the series' name
+  is_remark: Bool = false,  // true if it was used as part of a remark, such as BBC 2 or WEB-DL
 }
 
 pub fn Token.is_digits(self) -> Bool { @text[0].is_digit() }
@@ -51,7 +53,8 @@ fn push_token(edit tokens: List<Token>, edit gap: Text, run: Str) {
   }
 
   is_glued = gap.is_empty() and not tokens.is_empty()
-  tokens.push(Token { text, gap: replace(edit gap, ""), is_glued })
+  has_lower_case = run.bytes.any(byte => byte is 'a'..='z')
+  tokens.push(Token { text, gap: replace(edit gap, ""), is_glued, has_lower_case })
 }
 
 // A capital starts a new word in "LowTide", but not in "McCoy" or "MacLeod".
@@ -70,6 +73,17 @@ pub fn is_word_at(tokens: [Token], at: Int, words: [Str]) -> Bool {
 pub fn number_at(tokens: [Token], at: Int) -> Number? { (try tokens.get(at)).number() }
 
 pub fn is_glued_at(tokens: [Token], at: Int) -> Bool { tokens.get(at)?.is_glued else false }
+
+// Returns how many of the first tokens spell exactly this.
+pub fn count_spelling(tokens: [Token], spelling: Str) -> Size? {
+  var rest = spelling
+  for at, token in tokens {
+    rest = try rest.strip_prefix(token.text)
+    if rest.is_empty() { return at + 1 }
+  }
+
+  none
+}
 
 pub fn mark_used(edit tokens: [Token]) {
   for edit token in tokens { token.is_used = true }

@@ -5,6 +5,7 @@ import ./marked { episode_words, take_marked }
 import ./marks { is_only_marks, marks_in, without_regions }
 import ./numbers { find_runs }
 import ./readings { Context, read_name }
+import ./remarks { take_remarks }
 import ./seasons { mentions_specials, take_season }
 import ./segments { segments }
 import ./series { initials, series_names, take_series }
@@ -30,6 +31,7 @@ pub fn track_marks(guide: Guide, stem: Str) -> Text? {
 fn has_episodes_number(guide: Guide, stem: Str) -> Bool {
   var tokens = tokenize(without_regions(stem))
   has_series = take_series(guide, edit tokens) is not none
+  take_remarks(guide.titles, edit tokens)
   has_whole_date = take_dates(edit tokens).any(date => not date.year.is_empty())
   if has_whole_date or take_marked(edit tokens) is not none { return true }
 

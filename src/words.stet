@@ -96,10 +96,12 @@ fn is_aside_at(tokens: [Token], at: Size) -> Bool {
   is_encoders_tag = at == tokens.size - 1
     and at > 0
     and token.gap == "-"
-    and (is_noise(tokens[at - 1].text) or is_word_at(tokens, at - 2, ["x", "h"]))
+    and (tokens[at - 1].is_remark
+      or is_noise(tokens[at - 1].text)
+      or is_word_at(tokens, at - 2, ["x", "h"]))
   token.is_digits()
     or is_noise(token.text)
-    or is_word_at(tokens, at - 1, channels)
+    or (tokens.get(at - 1) is some(before) and channels.has(before.text))
     or (touches_digits and token.text.size <= 2)
     or is_encoders_tag
 }
