@@ -1056,3 +1056,62 @@ test "a source isn't a title, and a bit depth isn't a second episode" with scena
     }
   })
 }
+
+const example_guide: Str = """
+  Series: Harbour Lights
+  Also: Harbor Lights
+
+  Season 1
+  1    2019-03-04  The Arrival
+  2    2019-03-11  Low Tide
+  3    2019-04-03  The Lighthouse Keeper's Daughter
+  4-5  2019-04-10  The Storm
+
+  # Season 2 is missing, so the count of running numbers needs a new start.
+  Season 3
+  1  #101  2021-01-04  Homecoming
+  2        2021-01-11  Salvage
+
+  Specials
+  1  2019-12-25  A Harbour Christmas
+  """
+
+test "a bare number and a whole title are a tie, whatever other words there are" with scenarios {
+  names: [Str] = [
+    "a/Harbour Lights - Sky 1 - Salvage.ts",
+    "b/Harbour Lights 1 - Salvage - Dave.ts",
+    "c/Harbour Lights - Sky 1 - 2021-01-11 - Salvage.ts",
+    "d/Harbour Lights 2 - Dave.ts",
+  ]
+  with_files(names, () => {
+    write_file("guide", example_guide)
+    expect run_command("guide tv") == CommandResult {
+      stdout: """
+        Season 01/
+          Harbour Lights - S01E02 - Low Tide.ts
+            from  d/Harbour Lights 2 - Dave.ts
+            as    S01E02 Low Tide (by running number)
+
+        Season 03/
+          Harbour Lights - S03E02 - Salvage.ts
+            from  c/Harbour Lights - Sky 1 - 2021-01-11 - Salvage.ts
+            as    S03E02 Salvage (by date, year first + title)
+            not   S01E01 The Arrival (by running number)
+
+        Staying where they are
+          a/Harbour Lights - Sky 1 - Salvage.ts
+            why   its best readings are equally good
+            maybe S01E01 The Arrival (by running number)
+            maybe S03E02 Salvage (by title)
+          b/Harbour Lights 1 - Salvage - Dave.ts
+            why   its best readings are equally good
+            maybe S01E01 The Arrival (by running number)
+            maybe S03E02 Salvage (by title)
+
+        Would shelve 2 recordings and 0 subtitles. 0 recordings were already in place, and 2 files stay.
+        Nothing has moved yet: add --apply.
+
+        """,
+    }
+  })
+}
