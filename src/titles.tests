@@ -2,6 +2,7 @@
 import ./guide { Guide }
 import ./readings { read_name }
 import ./samples { outcomes }
+import ./span { Number, Span }
 
 test "a title's number isn't an episode's, even among unknown words" {
   expect outcomes(["hl Room 101 from Dave.mkv", each("hl 6.mkv", "hl 106.mkv")])[0] == "loose_title"
@@ -73,4 +74,62 @@ test "the series' name and a spelled-out number aren't taken for a title that's 
   episodes = guide.parse("Series: Harbour Lights\nSeason 1\n2 2019-03-11\n3 \"{title}\"")
   stem = each("Season 1 Episode 2", "1x02", "2019-03-11")
   expect outcomes(["Harbour Lights {stem}.mkv"], episodes) == ["S01E02"]
+}
+
+// Episodes 11 and on of season 2. Some are part of a longer title, or have the series or a date.
+const whole_titles: List<Text> = [
+  "Salvage",
+  "Low Tide",
+  "Salvage of the Old Sky Blue Ferry Boat",
+  "Lost and Found",
+  "The 4th of July",
+  "Room 101",
+  "Wrecked Part 1",
+  "Wrecked Part 2",
+  "Homecoming",
+  "Friday Night Dinner Party",
+]
+
+fn whole_guide() -> Guide {
+  var text = "Series: Lost\nSeason 1\n1\n2\n3\nSeason 2"
+  for at, title in whole_titles { text.add("\n{11 + at} {title}") }
+  guide.parse(text) catch _ { panic("it's valid") }
+}
+
+test "a bare number never beats a whole title, whatever other words and neighbors there are" {
+  episodes = whole_guide()
+  number = each("Sky 1", "RTE 2", "2", "Ep 3", "103", "1.02", "2-3")
+  others = each("", " - Dave", " - Friday on Dave's old box", " (repeat) 720p")
+  for at, title in whole_titles {
+    for stem in ["Lost - {number} - {title}{others}", "Lost - {title} - Dave {number}{others}"] {
+      for folder in ["", "Season 1/"] {
+        files: List<Text> = ["{folder}{stem}.ts", "{folder}Lost 3.ts", "{folder}Lost 101.ts"]
+        found = outcomes(files, episodes)[0]
+        if found.starts_with("S") { expect "{stem}: {found}" == "{stem}: S02E{11 + at}" }
+      }
+    }
+  }
+}
+
+test "if they point to different episodes, both are among its best readings" {
+  at = each(0..whole_titles.size)
+  stem =
+    "Lost - {each("RTE 3", "3")} - {whole_titles[at]}{each("", " - Dave", " - Friday on Dave")}"
+  readings = read_name(whole_guide(), stem)
+  expect readings.verdict() == :unsure(:tie)
+  expect readings.favors(Span { season: 1, first: 3 })
+  expect readings.favors(Span { season: 2, first: Number(11 + at) })
+}
+
+fn among_whole_titles(stem: Text) -> Text { outcomes(["Lost {stem}.ts"], whole_guide())[0] }
+
+test among_whole_titles {
+  "S01E03 - Salvage - Dave" => "S01E03"
+  "Sky 3 - Tide - Dave"     => "S01E03"
+  "Sky 3 - Dave"            => "S01E03"
+  "Sky 14 - Salvage - Dave" => "S02E11"
+  "Wrecked Part 1 - 2 pm"   => "tie"
+  "Wrecked Part 2 CD1"      => "tie"
+  "Wrecked Ep 1 & 2"        => "S02E17-E18"
+  "Wrecked 1 Wrecked 2"     => "S02E17-E18"
 }
