@@ -48,6 +48,8 @@
   are a list if `&`, `+`, `and` or a comma joins them, or if three are whole, as in
   `Wrecked Part 1 2 3`. `S01E01 - 02` is one episode, since a running number or a title often follows
   that dash, but `Episodes 1 - 2` is a double.
+- A number that follows some other word, or is a time of day, doesn't make a second part. So
+  `Wrecked Part 2 - Sky 1` is a tie, and `Wrecked Part 1 - 2 pm` is part 1.
 - A number or a date isn't enough if the name has unknown words and not the series' name, as in
   "holiday 2". Words after S01E02 don't count as unknown.
 - A piece of a title isn't enough if the name has other unknown words. A whole title is, if it has

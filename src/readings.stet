@@ -146,6 +146,7 @@ pub fn read_name(guide: Guide, stem: Str, context: Context = Context {}) -> Read
     readings.doubt_unknown(name_words(guide, tokens[..found?.start else tokens.size], context))
   }
 
+  readings.tie_bare_number(hits.filter(hit => hit.closeness == :whole) + titled.outdone)
   if readings.is_contradictory() {
     for edit reading in readings.all { reading.merit = Merit { parts: reading.merit.parts } }
   }
@@ -198,6 +199,28 @@ fn Readings.doubt_unknown(edit self, words: [Word]) {
   for edit reading in @all {
     if reading.doubt is none and not reading.schemes.has(:title) {
       reading.doubt = :unknown_words(unknown.map(word => word.text).join(" "))
+    }
+  }
+}
+
+// Other words make a whole title doubtful, but no more so than a bare number, which may be that of
+// a channel. So if such a number would win by itself, each title of another episode is its equal.
+fn Readings.tie_bare_number(edit self, whole_titles: [Hit]) {
+  parts = @all.map(reading => reading.merit.parts).max() else return
+  leaders = @all.filter(reading => reading.merit.parts == parts)
+  if not leaders.all(leader => leader.schemes.all(scheme => scheme.is_bare_number())) { return }
+
+  for title in whole_titles {
+    if leaders.all(leader => leader.span.contains(title.span)) { continue }
+    if not @all.any(reading => reading.span == title.span) {
+      @all.push(reading_from(title.span, [title]))
+      @hits.push(title)
+    }
+
+    for edit reading in @all {
+      if reading.span != title.span { continue }
+      reading.merit.parts = parts
+      _ = reading.schemes.push_unique(:title)
     }
   }
 }

@@ -1,4 +1,5 @@
 // Matches the words of a name to whole titles and to pieces of them.
+import ./marked { episode_words }
 import ./quotes { Quote }
 import ./span { Span }
 import ./tokens { Token, tokenize }
@@ -23,10 +24,11 @@ pub type Titles {
 data Fit { span: Span, matched: Set<Size>, closeness: Closeness, covers_half: Bool }
 
 // `explained` has the positions of the words that are surely a title's. The `faint` hits are too
-// weak to be readings.
+// weak to be readings. The `outdone` are whole titles that give way to a piece of a longer one.
 pub data Matches {
   hits: List<Hit> = [],
   faint: List<Hit> = [],
+  outdone: List<Hit>,
   explained: Set<Size> = Set(),
   is_too_wide: Bool,  // true if the name lists titles that aren't one episode or a double
 }
@@ -76,10 +78,15 @@ pub fn Titles.with_word(self, word: Str) -> List<(Span, List<Text>)> {
 
 pub fn Titles.find(self, words: [Word]) -> Matches {
   singles = @fits(words)
-  fits = without_outdone(with_doubles(singles))
+  fits = without_outdone(with_doubles(words, singles))
+  outdone = without_outdone(singles.filter(fit => fit.closeness == :whole)).filter(
+    single => not fits.any(fit => fit.closeness == :whole and fit.span.contains(single.span))
+  )
+
   whole = Set.of(fits.filter(fit => fit.closeness == :whole).map(fit => fit.positions()))
   listed = listed_words(words, fits).union(words_of_many(words, singles))
   var matches = Matches {
+    outdone: outdone.map(fit => fit.hit()),
     is_too_wide: not listed.is_empty() and not fits.any(fit => fit.matched.has_all(listed)),
   }
 
@@ -89,7 +96,7 @@ pub fn Titles.find(self, words: [Word]) -> Matches {
     // Words that the title doesn't explain may be another title, unless they're in the minority.
     is_sure =
       strays == 0 or (fit.closeness == :whole and fit.matched.size > strays and whole.size == 1)
-    hit = Hit { span: fit.span, scheme: :title, end: fit.end(), closeness: fit.closeness }
+    hit = fit.hit()
     if is_sure {
       matches.hits.push(hit)
       if fit.has_telling_word(words) { matches.explained.add_all(fit.matched) }
@@ -195,18 +202,19 @@ fn Fit.has_telling_word(self, words: [Word]) -> Bool {
 
 fn Fit.positions(self) -> List<Size> { @matched.keys().sorted() }
 
-fn Fit.end(self) -> Int {
-  1 + (@matched.keys().max() else panic("a fit has matched a word"))
+fn Fit.hit(self) -> Hit {
+  last = @matched.keys().max() else panic("a fit has matched a word")
+  Hit { span: @span, scheme: :title, end: last + 1, closeness: @closeness }
 }
 
 // Adds a double wherever two consecutive titles each explain something that the other doesn't.
-fn with_doubles(take fits: List<Fit>) -> List<Fit> {
+fn with_doubles(words: [Word], take fits: List<Fit>) -> List<Fit> {
   var doubles = List<Fit>()
   for at in 1..fits.size {
     (a, b) = (fits[at - 1], fits[at])
     if a.span.is_double or b.span.is_double or a.span.season != b.span.season { continue }
     span = Span.of(a.span.season, [a.span.first, b.span.first]) else continue
-    if a.matched.has_all(b.matched) or b.matched.has_all(a.matched) { continue }
+    if not a.adds_to(b, words) or not b.adds_to(a, words) { continue }
     doubles.push(Fit {
       span,
       matched: a.matched.union(b.matched),
@@ -216,6 +224,24 @@ fn with_doubles(take fits: List<Fit>) -> List<Fit> {
   }
 
   fits + doubles
+}
+
+// Whether it explains a word that the other doesn't. The 1 of "Wrecked Part 2 - Sky 1" doesn't
+// count, since it goes with a word that isn't in the titles, and nor does that of "1 pm".
+fn Fit.adds_to(self, other: Fit, words: [Word]) -> Bool {
+  for at, word in words {
+    if not @matched.has(word.position) or other.matched.has(word.position) { continue }
+    if not word.is_aside or not word.text[0].is_digit() { return true }
+
+    is_listed = word.follows_joiner or (words.get(at + 1)?.follows_joiner else false)
+    follows_stray = words.get(at - 1) is some(before)
+      and not before.text[0].is_digit()
+      and not episode_words.has(before.text)
+      and not words.any(own => own.text == before.text and @matched.has(own.position))
+    if not word.is_time and (is_listed or not follows_stray) { return true }
+  }
+
+  false
 }
 
 // "Storm Warning" isn't "The Storm" if another title explains both of its words.

@@ -100,12 +100,12 @@ test "a bare number never beats a whole title, whatever other words and neighbor
   episodes = whole_guide()
   number = each("Sky 1", "RTE 2", "2", "Ep 3", "103", "1.02", "2-3")
   others = each("", " - Dave", " - Friday on Dave's old box", " (repeat) 720p")
-  for at, title in whole_titles {
+  for title in whole_titles {
     for stem in ["Lost - {number} - {title}{others}", "Lost - {title} - Dave {number}{others}"] {
       for folder in ["", "Season 1/"] {
         files: List<Text> = ["{folder}{stem}.ts", "{folder}Lost 3.ts", "{folder}Lost 101.ts"]
         found = outcomes(files, episodes)[0]
-        if found.starts_with("S") { expect "{stem}: {found}" == "{stem}: S02E{11 + at}" }
+        expect "{stem}: {found}" == "{stem}: tie"
       }
     }
   }
@@ -128,8 +128,8 @@ test among_whole_titles {
   "Sky 3 - Tide - Dave"     => "S01E03"
   "Sky 3 - Dave"            => "S01E03"
   "Sky 14 - Salvage - Dave" => "S02E11"
-  "Wrecked Part 1 - 2 pm"   => "tie"
-  "Wrecked Part 2 CD1"      => "tie"
+  "Wrecked Part 1 - 2 pm"   => "S02E17"
+  "Wrecked Part 2 CD1"      => "S02E18"
   "Wrecked Ep 1 & 2"        => "S02E17-E18"
   "Wrecked 1 Wrecked 2"     => "S02E17-E18"
 }

@@ -24,6 +24,8 @@ pub fn Scheme.part(self) -> Part {
   }
 }
 
+pub fn Scheme.is_bare_number(self) -> Bool { @part() == :number and self != :marked }
+
 // How much of a title a name has, from the least to the most.
 pub type Closeness = absent | cut | piece | whole
 

@@ -1,4 +1,5 @@
 // Picks out the words of a name or a title that are worth comparing.
+import ./hours { is_in_time }
 import ./marked { episode_words, joins_numbers, season_words, special_words }
 import ./tokens { Spelling, Token, is_glued_at, is_word_at, tokenize }
 
@@ -8,6 +9,7 @@ pub data Word {
   is_aside: Bool,  // true if it may be part of a title, but needs no explanation when it isn't
   // true if something such as "&", "and" or a comma lies between it and the word before
   follows_joiner: Bool,
+  is_time: Bool = false,  // as the 9 of "9 pm" is
 }
 
 const fillers: [Str] = [
@@ -50,7 +52,8 @@ pub fn words_in(tokens: [Token]) -> List<Word> {
       words.push(Word { text, position, is_aside: false, follows_joiner })
     } else {
       is_aside = is_in_brackets or is_aside_at(tokens, position)
-      words.push(Word { text: token.text, position, is_aside, follows_joiner })
+      is_time = token.is_digits() and is_in_time(tokens, position)
+      words.push(Word { text: token.text, position, is_aside, follows_joiner, is_time })
     }
 
     follows_joiner = false
