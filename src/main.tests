@@ -1115,3 +1115,49 @@ test "a bare number and a whole title are a tie, whatever other words there are"
     }
   })
 }
+
+const three_episodes: Str = "Series: Harbour Lights\nSeason 1\n1 The Arrival\n2 Low Tide\n3 Salvage"
+
+test "a subtitle stays with a skipped recording, unless it's named after a copy too"
+    with scenarios {
+  names: [Str] = [
+    "hl S01E01 Dave.mkv",
+    "Originals/hl S01E01 Dave.ts",
+    "Subs/hl S01E01 Dave.en.srt",
+    "hl S01E02.mkv",
+    "Extras/Low Tide interview.mkv",
+    "Subs/Low Tide interview.en.srt",
+    "hl S01E03.mkv",
+    "Revisited/Harbour Lights Revisited S01E03.mkv",
+    "Subs/Harbour Lights Revisited S01E03.srt",
+  ]
+  with_files(names, () => {
+    write_file("guide", "{three_episodes}\nSkip: Extras\nSkip: Revisited\nSkip: Originals")
+    expect run_command("guide tv") == CommandResult {
+      stdout: """
+        Season 01/
+          Harbour Lights - S01E01 - The Arrival.mkv
+            from  hl S01E01 Dave.mkv
+            as    S01E01 The Arrival (by season and episode, like 2 neighbors)
+          Harbour Lights - S01E01 - The Arrival.en.srt
+            from  Subs/hl S01E01 Dave.en.srt
+          Harbour Lights - S01E02 - Low Tide.mkv
+            from  hl S01E02.mkv
+            as    S01E02 Low Tide (by season and episode, like 2 neighbors)
+          Harbour Lights - S01E03 - Salvage.mkv
+            from  hl S01E03.mkv
+            as    S01E03 Salvage (by season and episode, like 2 neighbors)
+
+        Staying where they are
+          Subs/Harbour Lights Revisited S01E03.srt
+            why   it stays with its recording, Revisited/Harbour Lights Revisited S01E03.mkv
+          Subs/Low Tide interview.en.srt
+            why   it stays with its recording, Extras/Low Tide interview.mkv
+
+        Would shelve 3 recordings and 1 subtitle. 0 recordings were already in place, and 2 files stay.
+        Nothing has moved yet: add --apply.
+
+        """,
+    }
+  })
+}
