@@ -1,7 +1,8 @@
 // The guide that most tests use. Its running numbers above 100 can also be read as a season and an
 // episode, and two of its dates are each other with the day and the month swapped.
+import ./file_names { split_path }
 import ./guide { Guide }
-import ./plan { Listing, make_plan }
+import ./plan { Listing, Plan, make_plan }
 
 pub const guide_text: Str = """
   Series: Harbour Lights
@@ -81,6 +82,30 @@ pub fn outcomes(files: [Text], episodes: Guide = sample_guide()) -> List<Text> {
   }
 
   files.map(path => found.get(path) else "in place")
+}
+
+// The plan that skipping these folders should give. Their recordings hold subtitles as extras do, so
+// it makes them extras, and then leaves them out of the list. Their other files are taken away.
+pub fn plan_without(skipped: [Text], files: [Text]) -> Plan {
+  var kept = List<Text>(), extras = List<Text>()
+  for path in files {
+    (folder, name) = split_path(path)
+    if not skipped.any(start => path.lower_ascii().starts_with("{start}/")) {
+      kept.push(path)
+    } else if not path.ends_with(".srt") {
+      extras.push("{folder}/Samples/{name}")
+    }
+  }
+
+  var plan = make_plan(sample_guide(), Listing { files: kept + extras })
+  plan.staying.retain(entry => not extras.has(entry.file.path()))
+  for edit entry in plan.staying {
+    if entry.doubt is :recording_stays(path) and extras.has(path) {
+      entry.doubt = :recording_stays(path.replace("/Samples/", "/"))
+    }
+  }
+
+  plan
 }
 
 // Makes the first `count` moves as a run would, and checks that none of them lands on a file.

@@ -1,7 +1,8 @@
+import random
 import ./bundles { Move }
 import ./history { History }
 import ./plan { Listing, Plan, make_plan }
-import ./samples { guide_skipping, outcomes }
+import ./samples { after_moves, guide_skipping, outcomes, plan_without }
 
 fn is_skipped(typed: Text, path: Text) -> Bool { guide_skipping([typed]).skips.covers_file(path) }
 
@@ -70,4 +71,70 @@ test "what a batch put in a skipped season keeps its old title and its number, a
   plan = make_plan(episodes, Listing { files: files + ["1x02.avi"], history })
   expect plan.moves() == []
   expect plan.staying.map(entry => entry.doubt) == [:same_episode("{stem}.mkv")]
+}
+
+// Names that say more than the episode, that say just that, and that say nothing.
+const stems: [Str] = [
+  "Low Tide interview",
+  "Harbour Lights Revisited S01E02",
+  "Other Show 1x03",
+  "S01E02 trailer",
+  "hl S01E03 Dave",
+  "S01E02",
+  "Low Tide",
+  "hl 3",
+  "03",
+  "video",
+]
+
+const places: [Str] = [
+  "NAME.mkv",
+  "a/NAME.mkv",
+  "Extras/NAME.mkv",
+  "Old/NAME.ts",
+  "Old/NAME.ts",
+  "a/Raw/NAME.ts",
+  "Old/Season 2/NAME.ts",
+  "NAME.en.srt",
+  "Subs/NAME.srt",
+  "a/NAME Farsi.srt",
+  "Subs/NAME/2_en.srt",
+  "Old/NAME.de.srt",
+]
+
+test "a subtitle stays with a skipped recording just where it would with an extra" (seed: u64) {
+  var rng = random.new(seed)
+  few = List.filled_by(3, _ => stems[rng.below(stems.size)])
+  drawn = List.filled_by(
+    2 + rng.below(8),
+    _ => places[rng.below(places.size)].replace("NAME", few[rng.below(3)]),
+  )
+  listing = Listing { files: Set.of(drawn).keys().sorted() }
+  skipped: List<Text> = ["old", "a/raw"]
+  episodes = guide_skipping(skipped)
+  expect make_plan(episodes, listing) == plan_without(skipped, listing.files)
+
+  resumed = after_moves(after_moves(listing, rng.below(4), episodes), drawn.size, episodes)
+  expect resumed.files == after_moves(listing, drawn.size, episodes).files
+}
+
+test "skipping a recording never sends a subtitle that's named just after it to another" {
+  stem = stems[each(0..5)]
+  subtitle = "{each("", "Subs/", "a/")}{stem}{each("", ".en", " Farsi")}.srt"
+  files: List<Text> = [
+    subtitle,
+    "{each("Old", "Old/Extras", "Season 01")}/{stem}.ts",
+    "1x02.mkv",
+    "1x03.mkv",
+  ]
+  expect outcomes(files, guide_skipping(["Old", "Season 01"]))[0] == "recording_stays"
+}
+
+test "one that's named after a copy too follows the copy, even once that's in a skipped season" {
+  episodes = guide_skipping(["Old", "Season 01"])
+  var listing = Listing { files: ["Old/hl S01E03 Dave.ts", "hl S01E03 Dave.mkv"] }
+  listing = after_moves(listing, each(0, 1), episodes)
+  listing.files.push("{each("", "Subs/")}hl S01E03 Dave.en.srt")
+  expect make_plan(episodes, listing).moves().last()?.to
+    == "Season 01/Harbour Lights - S01E03 - The Lighthouse Keeper's Daughter.en.srt"
 }
