@@ -1,13 +1,7 @@
 # Notes
 
 ## Open questions about the spec
-- What should skipping one of the shelf's own folders do, as `Skip: Season 01` or `Skip: Specials`
-  does? The ticket treats its files as not there, which would break rules 1, 5, 6 and 7. For now those
-  win. New recordings still go there, and no path there is taken twice. A recording that's shelved
-  there (it has its consistent name, or a batch put it there) keeps its number and gets its
-  subtitles, and the old names of shelved files still count as neighbors. Nothing there is moved,
-  counted or listed, except in the reason why another file stays. But a recording that has just gone
-  there is put back as usual if its subtitle can't follow.
+None.
 
 ## Rules that must always hold
 1. None of my files is ever overwritten or deleted.
@@ -19,7 +13,7 @@
 7. If a run is cut short, running it again finishes the job. Once it's done, another run moves
    nothing.
 8. A subtitle is never shelved beside another recording than the one that its name or its folder
-   ties it to.
+   ties it to, whether or not that one is skipped.
 9. A language mark that ends a subtitle's name is never cut or split, whether or not the program
    knows that language.
 10. An extra is never shelved as an episode, and never keeps the real one off the shelf.
@@ -114,3 +108,6 @@
   stay.
 - Spaces inside a `Skip:` path count, even next to a `/`, and `\` is part of a name.
 - A skipped folder that can't be read doesn't stop shelving, unless it's one of the shelf's own.
+- A recording is shelved in a skipped season folder if it has its consistent name, or a batch put it
+  there. The old names of such files still count as neighbors. One that has just gone there is put back
+  as usual if its subtitle can't follow.

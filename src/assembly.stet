@@ -2,8 +2,15 @@
 part of plan
 
 // Whether the plan does all that was decided for these files, and moves nothing else.
-spec fn carries_out(plan: Plan, recordings: [Recording], subtitles: [Paired]) -> Bool {
-  (every recording in recordings { has_recording(plan, recording) })
+spec fn carries_out(
+  plan: Plan,
+  skips: Skips,
+  recordings: [Recording],
+  subtitles: [Paired],
+) -> Bool {
+  (every recording in recordings {
+    skips.covers(recording.file.folder) or has_recording(plan, recording)
+  })
     and (every subtitle in subtitles { has_subtitle(plan, subtitle, recordings) })
     and (every bundle in plan.bundles { was_decided(bundle, recordings, subtitles) })
 }
@@ -131,9 +138,14 @@ fn followers_of(count: Size, subtitles: [Paired]) -> List<List<Subtitle>> {
   followers
 }
 
-fn list_staying(listing: Listing, recordings: [Recording], subtitles: [Paired]) -> List<Staying> {
+fn list_staying(
+  skips: Skips,
+  listing: Listing,
+  recordings: [Recording],
+  subtitles: [Paired],
+) -> List<Staying> {
   claim every recording in recordings {
-    if recording.outcome is :stay(doubt) {
+    if recording.outcome is :stay(doubt) and not skips.covers(recording.file.folder) {
       lists(result, recording.file, doubt, recording.readings)
     }
   }
@@ -154,6 +166,7 @@ fn list_staying(listing: Listing, recordings: [Recording], subtitles: [Paired]) 
 
   held = recordings.filter_map(recording => {
     :stay(doubt) = recording.outcome else return none
+    if skips.covers(recording.file.folder) { return none }
     Staying { file: recording.file, doubt, readings: recording.readings }
   })
 

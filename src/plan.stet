@@ -7,6 +7,7 @@ import ./guide { Guide }
 import ./history { History }
 import ./neighbors { Name, read_together }
 import ./recordings { Recording, consistent_span, have_own_numbers, settle_clashes, shelved_as }
+import ./skips { Skips }
 import ./subtitle_folders { outermost_recording_folder }
 import ./subtitles { Owners, Pairing }
 import ./verdict { Doubt, Reading }
@@ -34,11 +35,12 @@ pub fn Plan.moves(self) -> List<Move> { @bundles.flat_map(bundle => bundle.moves
 pub fn make_plan(guide: Guide, listing: Listing) -> Plan {
   // Every recording and subtitle that isn't skipped gets a decision, and the plan carries those
   // out.
-  claim any plan_recordings(_, _, _) returned recordings {
+  claim any plan_recordings(_, _, _, _) returned recordings {
     any pair_subtitles(_, _, _) returned subtitles {
-      carries_out(result, recordings, not_skipped(guide, subtitles))
+      carries_out(result, guide.skips, recordings, not_skipped(guide, subtitles))
         and have_own_numbers(recordings)
-        and recordings.map(recording => recording.file) == listing.seen_by(guide).recordings()
+        and recordings.map(recording => recording.file)
+          == listing.seen_by(guide).recordings() + listing.unseen_by(guide)
         and subtitles.map(subtitle => subtitle.file) == listing.seen_by(guide).subtitles()
     }
   }
@@ -52,11 +54,11 @@ pub fn make_plan(guide: Guide, listing: Listing) -> Plan {
 
   var taken = Set.of((listing.files + listing.others).map(path => path_key(path)))
   seen = listing.seen_by(guide)
-  recordings = plan_recordings(guide, seen, taken)
+  recordings = plan_recordings(guide, seen, listing.unseen_by(guide), taken)
   subtitles = not_skipped(guide, pair_subtitles(guide, seen, recordings))
   Plan {
     bundles: bundle_up(recordings, subtitles, edit taken),
-    staying: list_staying(seen, recordings, subtitles),
+    staying: list_staying(guide.skips, seen, recordings, subtitles),
     in_place: recordings.count(
       recording => recording.outcome is :in_place(_)
         and not guide.skips.covers(recording.file.folder)
@@ -92,6 +94,11 @@ fn Listing.seen_by(self, guide: Guide) -> Listing {
     (spare, path) => not guide.skips.covers_file(spare) and @is_seen(guide, path)
   )
   seen
+}
+
+// The recordings that `seen_by` leaves out.
+fn Listing.unseen_by(self, guide: Guide) -> List<File> {
+  @recordings().filter(file => not @is_seen(guide, file.path()))
 }
 
 fn Listing.is_seen(self, guide: Guide, path: Str) -> Bool {
@@ -132,17 +139,25 @@ fn Listing.name_of(self, file: File) -> Name {
   Name { folder: "{@name}/{folder}", stem: file.stem, is_subtitle }
 }
 
-fn plan_recordings(guide: Guide, listing: Listing, taken: Set<Text>) -> List<Recording> {
+// The skipped recordings come last, so that a subtitle prefers any other of the same name.
+fn plan_recordings(
+  guide: Guide,
+  listing: Listing,
+  skipped: [File],
+  taken: Set<Text>,
+) -> List<Recording> {
   claim have_own_numbers(result)
-  claim result.map(recording => recording.file) == listing.recordings()
-  claim every recording in result {
-    recording.outcome is :in_place(_) or shelved_as(guide, recording.file) is none
-  }
-
+  claim result.map(recording => recording.file) == listing.recordings() + skipped
   claim any read_together(_, _) returned readings {
     every at, recording in result {
-      recording.outcome is :in_place(_)
-        or (at < readings.size and recording.readings == readings[at].all)
+      if at < listing.recordings().size {
+        recording.outcome is :in_place(_)
+          or (shelved_as(guide, recording.file) is none
+            and at < readings.size
+            and recording.readings == readings[at].all)
+      } else {
+        recording.is_extra()
+      }
     }
   }
 
@@ -155,7 +170,7 @@ fn plan_recordings(guide: Guide, listing: Listing, taken: Set<Text>) -> List<Rec
     if taken.has(path_key(path)) { recording.hold_back(:name_taken(path)) }
   }
 
-  settle_clashes(recordings)
+  settle_clashes(recordings) + skipped.map(file => Recording.skipped(file))
 }
 
 // What was decided for a subtitle.
@@ -184,7 +199,7 @@ fn pair_subtitles(guide: Guide, listing: Listing, recordings: [Recording]) -> Li
   // Recordings are neighbors to subtitles, but not the other way around, so that a subtitle from
   // elsewhere can't change how a recording is read.
   files = listing.subtitles()
-  neighbors = recordings.map(recording => recording.file)
+  neighbors = listing.recordings()
   owners = Owners(recordings, listing.history, listing.name)
   unpacked = listing.with_former(files).map(file => owners.unpack(guide, file))
   names = (unpacked + listing.with_former(neighbors)).map(file => listing.name_of(file))

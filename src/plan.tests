@@ -1,5 +1,5 @@
 import random
-import ./samples { after_moves, guide_skipping, outcomes, sample_guide }
+import ./samples { after_moves, guide_skipping, outcomes, plan_without, sample_guide }
 
 test "a season and episode has to be in the guide" {
   expect outcomes(["1x02.mkv", "1x09.mkv", "S01E01-E03.ts", "holiday.mp4"])
@@ -208,15 +208,14 @@ test "subtitles never change what becomes of a recording" (seed: u64) {
   expect outcomes(files)[..count] == outcomes(files[..count])
 }
 
-test "skipping folders gives the same plan as taking them away" (seed: u64) {
+test "skipping folders gives the same plan as keeping only their recordings, as extras" (
+  seed: u64,
+) {
   listing = tangled_folder(seed)
   var rng = random.new(seed +% 1)
   choices: List<Text> = ["a", "subs", "subs/2", "season", "season 2", "s01e02", "season 01/subs"]
   skipped = List.filled_by(rng.below(4), _ => choices[rng.below(choices.size)])
-  files = listing.files.filter(
-    path => not skipped.any(folder => path.lower_ascii().starts_with("{folder}/"))
-  )
-  expect make_plan(guide_skipping(skipped), listing) == make_plan(sample_guide(), Listing { files })
+  expect make_plan(guide_skipping(skipped), listing) == plan_without(skipped, listing.files)
 }
 
 test "a run into a skipped season moves nothing there, and ends the same if it's cut short" (

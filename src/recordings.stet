@@ -57,6 +57,12 @@ pub fn Recording.new(guide: Guide, take file: File, take readings: Readings) -> 
   }
 }
 
+// A recording in a skipped folder isn't read. It counts as an extra, so that it keeps its
+// subtitles.
+pub fn Recording.skipped(take file: File) -> Recording {
+  Recording { file, home: file, readings: [], outcome: :stay(:extra) }
+}
+
 pub fn Recording.hold_back(edit self, take doubt: Doubt) {
   @outcome = :stay(doubt)
   @home = @file

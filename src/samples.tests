@@ -84,8 +84,8 @@ pub fn outcomes(files: [Text], episodes: Guide = sample_guide()) -> List<Text> {
   files.map(path => found.get(path) else "in place")
 }
 
-// The plan that skipping these folders should give. Their recordings hold subtitles as extras do, so
-// it makes them extras, and then leaves them out of the list. Their other files are taken away.
+// The plan that skipping these folders should give. Their recordings hold subtitles as extras do,
+// so it makes them extras, and then leaves them out of the list. Their other files are taken away.
 pub fn plan_without(skipped: [Text], files: [Text]) -> Plan {
   var kept = List<Text>(), extras = List<Text>()
   for path in files {

@@ -25,7 +25,7 @@ test is_skipped {
   "a.ts", "a.ts"              => false
 }
 
-test "a skipped file is no rival, neighbor or namesake" {
+test "a skipped file is no rival or neighbor, and takes no subtitle from the real episode" {
   episodes = guide_skipping(["Old", "Subs"])
   expect outcomes(["Low Tide.mkv", "1x02.en.srt", "Old/1x02.ts"], episodes)[..2]
     == ["S01E02", "S01E02.en.srt"]
@@ -49,7 +49,8 @@ fn arriving(path: Text, skipped: Text) -> Text {
 
 test arriving {
   "1x02.mkv", "Season 01/hl - S01E02.ts" => "S01E02"
-  "1x02.srt", "Season 01/1x02.ts"        => "no_recording"
+  "1x02.srt", "Season 01/hl 2.ts"        => "no_recording"
+  "1x02.srt", "Season 01/1x02.ts"        => "recording_stays"
   "1x02.mkv", "{low_tide}.mkv"           => "name_taken"
   "1x02.avi", "{low_tide}.mkv"           => "same_episode"
   "1x02.en.srt", "{low_tide}.mkv"        => "S01E02.en.srt"
