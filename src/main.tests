@@ -1161,3 +1161,66 @@ test "a subtitle stays with a skipped recording, unless it's named after a copy 
     }
   })
 }
+
+test "a shelved recording keeps its number from a newcomer once the guide is corrected"
+    with scenarios {
+  with_files([], () => {
+    write_file("guide", "Series: Harbour Lights\nSeason 1\n1 The Arrival\n2 Salvage")
+    shelve_more(["Salvage.mkv"])
+    write_file("guide", three_episodes)
+    for name in ["Low Tide.mkv", "Low Tide.en.srt", "The Arrival.mkv"] {
+      write_file("tv/{name}", name)
+    }
+
+    expect run_command("guide tv --apply") == CommandResult {
+      stdout: """
+        Season 01/
+          Harbour Lights - S01E01 - The Arrival.mkv
+            from  The Arrival.mkv
+            as    S01E01 The Arrival (by title)
+
+        Staying where they are
+          Low Tide.en.srt
+            why   it stays with its recording, Low Tide.mkv
+          Low Tide.mkv
+            why   Season 01/Harbour Lights - S01E02 - Salvage.mkv has the same episode
+            maybe S01E02 Low Tide (by title)
+          Season 01/Harbour Lights - S01E02 - Salvage.mkv
+            why   its best readings are equally good
+            maybe S01E02 Low Tide (by season and episode)
+            maybe S01E03 Salvage (by title)
+
+        Shelved 1 recording and 0 subtitles. 0 recordings were already in place, and 3 files stay.
+
+        """,
+    }
+  })
+}
+
+test "so does one in a skipped season, with a title that the guide lacks" with scenarios {
+  names: [Str] = [
+    "Season 01/Harbour Lights - S01E03-E04 - The Storm.mkv",
+    "Salvage.mkv",
+    "Low Tide.mkv",
+  ]
+  with_files(names, () => {
+    write_file("guide", "{three_episodes}\nSkip: Season 01")
+    expect run_command("guide tv") == CommandResult {
+      stdout: """
+        Season 01/
+          Harbour Lights - S01E02 - Low Tide.mkv
+            from  Low Tide.mkv
+            as    S01E02 Low Tide (by title)
+
+        Staying where they are
+          Salvage.mkv
+            why   Season 01/Harbour Lights - S01E03-E04 - The Storm.mkv has the same episode
+            maybe S01E03 Salvage (by title)
+
+        Would shelve 1 recording and 0 subtitles. 0 recordings were already in place, and 1 file stays.
+        Nothing has moved yet: add --apply.
+
+        """,
+    }
+  })
+}
