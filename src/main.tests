@@ -1224,3 +1224,29 @@ test "so does one in a skipped season, with a title that the guide lacks" with s
     }
   })
 }
+
+// Its titles are dates, so each shelved recording follows its own to the next number.
+const dated_guide: Str = """
+  Series: Harbour Lights
+  Season 1
+  1 2019-03-04 4 March
+  2 2019-03-11 11 March
+  3 2019-03-18 18 March
+  """
+
+test "a number is only given once the recording that had it has left" with scenarios {
+  stems: List<Text> = ["Season 01/HL - S01E01 - 11 March", "Season 01/HL - S01E02 - 18 March"]
+  with_files(["{stems[0]}.mkv", "{stems[1]}.mkv", "4 March.mkv"], () => {
+    write_file("guide", dated_guide)
+    too_long = "tv/{stems[1]}.{"x".repeat(225)}.srt"  // Its new name is too long for the disk.
+    write_file(too_long, "subtitle")
+    before = whereabouts()
+    expect run_command("guide tv --apply").exit_code == 1 and whereabouts() == before
+
+    remove_file(too_long)
+    applied = run_command("guide tv --apply")
+    expect applied.exit_code == 0 and applied.stdout.contains("Shelved 3 recordings")
+    lines = applied.stdout.lines().filter(line => line.starts_with("  Harbour"))
+    expect lines.size == 3 and lines.is_sorted()
+  })
+}
