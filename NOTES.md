@@ -8,7 +8,8 @@ None.
 2. A preview changes nothing.
 3. A file with two equally good readings stays where it is, and I'm shown both.
 4. A double episode occupies exactly two consecutive numbers.
-5. No two recordings are shelved under the same episode number.
+5. No recording is shelved under a number that another has on the shelf, however the guide has
+   changed.
 6. My subtitles end up beside their recording, with their language marks intact.
 7. If a run is cut short, running it again finishes the job. Once it's done, another run moves
    nothing.
@@ -65,6 +66,8 @@ None.
   the word Specials holds specials, unless it adds them to something, as `Season 2 + Specials` does.
 - A recording that already has its consistent name, in any case of letters, keeps its number. If the
   guide's title changes, it's renamed with its subtitles.
+- A shelved recording that's being renumbered moves before the one that gets its old number. If it
+  can't be moved, that one isn't either. Two that need each other's numbers both stay.
 - An earlier batch's old names still count when a new one arrives in the same folder. So after
   `02 Salvage` and `03` were shelved in season 3, a later `01.mkv` is read in season 3 too, and a later
   `03.srt` follows the old `03.mkv`.

@@ -66,8 +66,13 @@ spec fn is_paired(subtitles: [Paired], file: File, owner: Int, marks: Str) -> Bo
   }
 }
 
+spec fn are_in_turn(bundles: [Bundle]) -> Bool {
+  every i in 0..bundles.size, j in 0..i { bundles[j].recording.turn <= bundles[i].recording.turn }
+}
+
 // Returns a bundle for each recording that has anything to move.
 fn bundle_up(recordings: [Recording], subtitles: [Paired], edit taken: Set<Text>) -> List<Bundle> {
+  claim are_in_turn(result)
   claim every bundle in result { was_decided(bundle, recordings, subtitles) }
   claim every recording in recordings {
     if recording.outcome is :shelve(_) {
@@ -104,16 +109,15 @@ fn bundle_up(recordings: [Recording], subtitles: [Paired], edit taken: Set<Text>
     if recording.outcome is :shelve(_) or not bundle.subtitles.is_empty() { bundles.push(bundle) }
   }
 
-  in_guide_order(bundles)
+  in_moving_order(bundles)
 }
 
-fn in_guide_order(bundles: [Bundle]) -> List<Bundle> {
+fn in_moving_order(bundles: [Bundle]) -> List<Bundle> {
   claim every bundle in bundles { result.has(bundle) }
   claim every bundle in result { bundles.has(bundle) }
+  claim are_in_turn(result)
 
-  bundles.sorted_by(
-    bundle => bundle.recording.span().map(span => (span.season, span.first)) else (0, 0)
-  )
+  bundles.sorted_by(bundle => (bundle.recording.turn, bundle.place_in_guide()))
 }
 
 // Returns the subtitles of each of `count` recordings.

@@ -1,6 +1,7 @@
 // Names a recording's subtitles after it, so that they can all be moved together.
 import ./file_names { File, path_key }
 import ./recordings { Recording }
+import ./span { Number }
 
 pub data Subtitle { file: File, marks: Text }
 
@@ -119,6 +120,10 @@ fn place_beside(home: File, subtitle: Subtitle, number: Int) -> File {
 
 fn is_blocked(from: File, to: File, taken: Set<Text>) -> Bool {
   taken.has(path_key(to.path())) and not from.is_at(to)
+}
+
+pub fn Bundle.place_in_guide(self) -> (Number, Number) {
+  @recording.span().map(span => (span.season, span.first)) else (0, 0)
 }
 
 pub data Move { from: Text, to: Text }

@@ -12,6 +12,7 @@ import ./disk
 import ./groups { Group }
 import ./guide { Guide }
 import ./plan { Plan, make_plan }
+import ./recordings { Recording }
 import ./report
 import ./skips { Skips }
 import ./undo { NoBatch, Undo, plan_undo }
@@ -142,7 +143,7 @@ fn apply(episodes: Guide, path: Path) -> u8 {
     )
   }
 
-  var shelved = List<Bundle>()
+  var shelved = List<Bundle>(), unmoved = List<Recording>()
   for at, bundle in plan.bundles {
     invariant if shelved.size == at {
       disk.shelve never failed and every i in 0..at {
@@ -150,8 +151,16 @@ fn apply(episodes: Guide, path: Path) -> u8 {
       }
     }
 
+    action = "shelve {bundle.recording.file.path()}"
+    if unmoved.first_where(other => bundle.recording.waits_for(other)) is some(holder) {
+      complain("couldn't {action}: {holder.file.path()} has the same episode")
+      unmoved.push(bundle.recording)
+      continue
+    }
+
     disk.shelve(folder, bundle) catch e {
-      complain_of_move("shelve {bundle.recording.file.path()}", e)
+      complain_of_move(action, e)
+      unmoved.push(bundle.recording)
       continue
     }
 

@@ -6,8 +6,12 @@ import ./file_names { File, path_key }
 import ./guide { Guide }
 import ./history { History }
 import ./neighbors { Name, read_together }
-import ./recordings { Recording, consistent_span, have_own_numbers, settle_clashes, shelved_as }
+import ./recordings {
+  Recording, consistent_span, have_own_numbers, held_span, settle_clashes, settle_turns, shelved_as,
+  wait_their_turns,
+}
 import ./skips { Skips }
+import ./span { Span }
 import ./subtitle_folders { outermost_recording_folder }
 import ./subtitles { Owners, Pairing }
 import ./verdict { Doubt, Reading }
@@ -26,7 +30,7 @@ pub data Listing {
 
 pub data Staying { file: File, doubt: Doubt, readings: List<Reading> = [] }
 
-// Each bundle has something to move, and they're in the guide's order. `in_place` counts
+// Each bundle has something to move, and they're in the order to move them. `in_place` counts
 // recordings.
 pub data Plan { bundles: List<Bundle> = [], staying: List<Staying> = [], in_place: Int = 0 }
 
@@ -39,11 +43,15 @@ pub fn make_plan(guide: Guide, listing: Listing) -> Plan {
     any pair_subtitles(_, _, _) returned subtitles {
       carries_out(result, guide.skips, recordings, not_skipped(guide, subtitles))
         and have_own_numbers(recordings)
+        and wait_their_turns(recordings)
         and recordings.map(recording => recording.file)
           == listing.seen_by(guide).recordings() + listing.unseen_by(guide)
         and subtitles.map(subtitle => subtitle.file) == listing.seen_by(guide).subtitles()
     }
   }
+
+  // A recording that waits for another moves after it.
+  claim are_in_turn(result.bundles)
 
   // Nothing in a skipped folder moves.
   claim every bundle in result.bundles {
@@ -132,6 +140,10 @@ fn Listing.with_former(self, files: [File]) -> List<File> {
   files + files.flat_map(file => @history.former_names(file))
 }
 
+fn Listing.held_by(self, guide: Guide, file: File) -> Span? {
+  held_span(guide, file, is_from_batch: not @history.steps(file.path()).is_empty())
+}
+
 fn Listing.name_of(self, file: File) -> Name {
   // A subtitle is read as if it lay among the recordings, and not in a folder such as Subs/English.
   is_subtitle = file.is_subtitle()
@@ -146,7 +158,8 @@ fn plan_recordings(
   skipped: [File],
   taken: Set<Text>,
 ) -> List<Recording> {
-  claim have_own_numbers(result)
+  claim have_own_numbers(result) and wait_their_turns(result)
+  claim every recording in result { recording.held == listing.held_by(guide, recording.file) }
   claim result.map(recording => recording.file) == listing.recordings() + skipped
   claim any read_together(_, _) returned readings {
     every at, recording in result {
@@ -163,14 +176,18 @@ fn plan_recordings(
 
   files = listing.recordings()
   readings = read_together(guide, listing.with_former(files).map(file => listing.name_of(file)))
-  var recordings = List.filled_by(files.size, at => Recording(guide, files[at], readings[at]))
+  var recordings = List.filled_by(
+    files.size,
+    at => Recording(guide, files[at], readings[at], listing.held_by(guide, files[at])),
+  )
   for edit recording in recordings {
     if recording.outcome is not :shelve(_) { continue }
     path = recording.home.path()
     if taken.has(path_key(path)) { recording.hold_back(:name_taken(path)) }
   }
 
-  settle_clashes(recordings) + skipped.map(file => Recording.skipped(file))
+  unread = skipped.map(file => Recording.skipped(file, listing.held_by(guide, file)))
+  settle_turns(settle_clashes(recordings) + unread)
 }
 
 // What was decided for a subtitle.

@@ -1,6 +1,6 @@
 // Decides what becomes of each recording.
-import ./extras { is_extra }
-import ./file_names { File, is_named_for, path_key, shelf_place }
+import ./extras { is_clip_name, is_extra }
+import ./file_names { File, is_named_for, is_shelf_folder, path_key, shelf_place }
 import ./guide { Guide }
 import ./marked { take_marked }
 import ./readings { Readings }
@@ -10,12 +10,15 @@ import ./verdict { Doubt, Reading, Verdict, is_clear, is_tie, judge }
 
 pub type Outcome = in_place(Span) | shelve(Span) | stay(Doubt)
 
-// `home` is where the file will be once the plan is carried out.
+// `home` is where the file will be once the plan is carried out. `held` has the numbers that its
+// present name holds on the shelf. Recordings move in the order of their turns.
 pub type Recording {
   pub readonly file: File,
   pub readonly home: File,
   pub readonly readings: List<Reading>,
   pub readonly outcome: Outcome,
+  pub readonly held: Span?,
+  pub readonly turn: Size = 0,
 }
   // Only a reading that's better than all the others is acted on.
   claim if @outcome is :shelve(span) { is_clear(@readings, span) }
@@ -23,8 +26,13 @@ pub type Recording {
   // Its new name has that reading's numbers, and without a new name it doesn't move.
   claim if @outcome is :shelve(span) { is_named_for(@home, span) } else { @home == @file }
 
-pub fn Recording.new(guide: Guide, take file: File, take readings: Readings) -> Recording {
-  claim result.file == file
+pub fn Recording.new(
+  guide: Guide,
+  take file: File,
+  take readings: Readings,
+  held: Span?,
+) -> Recording {
+  claim result.file == file and result.held == held
 
   // Unless it's on the shelf already, it keeps all of its readings, and a tie stays.
   claim result.outcome is :in_place(_) or result.readings == readings.all
@@ -44,23 +52,29 @@ pub fn Recording.new(guide: Guide, take file: File, take readings: Readings) -> 
   claim result.outcome is :in_place(_) or shelved_as(guide, file) is none
 
   if shelved_as(guide, file) is some(span) {
-    return Recording { file, home: file, readings: [], outcome: :in_place(span) }
+    return Recording { file, home: file, readings: [], outcome: :in_place(span), held }
   }
 
   verdict = readings.verdict()
   match if is_extra(guide, file, verdict) { Verdict.unsure(:extra) } else { verdict } {
     :sure(span) => {
       home = shelf_place(guide, span, file.extension)
-      Recording { file, home, readings: readings.all, outcome: :shelve(span) }
+      Recording { file, home, readings: readings.all, outcome: :shelve(span), held }
     }
-    :unsure(doubt) => Recording { file, home: file, readings: readings.all, outcome: :stay(doubt) }
+    :unsure(doubt) => Recording {
+      file,
+      home: file,
+      readings: readings.all,
+      outcome: :stay(doubt),
+      held,
+    }
   }
 }
 
 // A recording in a skipped folder isn't read. It counts as an extra, so that it keeps its
 // subtitles.
-pub fn Recording.skipped(take file: File) -> Recording {
-  Recording { file, home: file, readings: [], outcome: :stay(:extra) }
+pub fn Recording.skipped(take file: File, held: Span?) -> Recording {
+  Recording { file, home: file, readings: [], outcome: :stay(:extra), held }
 }
 
 pub fn Recording.hold_back(edit self, take doubt: Doubt) {
@@ -86,7 +100,23 @@ pub fn Recording.episode(self) -> Span? {
 // Nothing in a skipped folder is renamed, so there the name that an earlier guide gave it will do.
 pub fn shelved_as(guide: Guide, file: File) -> Span? {
   consistent_span(guide, file)
-    else if guide.skips.covers(file.folder) { marked_spans(file.stem).first() } else { none }
+    else if guide.skips.covers(file.folder) { labeled_span(file) } else { none }
+}
+
+// The numbers in a name of the shelf's form, "Series - S01E02 - Title", whatever the guide now
+// says. If a batch gave it that name, it's no extra, and its series may have had no letters to
+// write.
+pub fn held_span(guide: Guide, file: File, is_from_batch: Bool) -> Span? {
+  span = try labeled_span(file)
+  has_series = not file.stem.lower_ascii().starts_with(span.label().lower_ascii())
+  if is_from_batch or (has_series and not is_clip_name(guide, file.stem)) { span } else { none }
+}
+
+// The first label that's set off by dashes, in the name of a file in one of the shelf's folders.
+fn labeled_span(file: File) -> Span? {
+  if not is_shelf_folder(file.folder) { return none }
+  name = " - {file.stem} - ".lower_ascii()
+  marked_spans(file.stem).first_where(span => name.contains(" - {span.label()} - ".lower_ascii()))
 }
 
 // A consistent name is recognized as a whole, so that nothing in its title can be misread.
@@ -117,14 +147,16 @@ pub spec fn have_own_numbers(recordings: [Recording]) -> Bool {
   }
 }
 
+spec fn is_same_file(a: Recording, b: Recording) -> Bool {
+  a.file == b.file and a.readings == b.readings and a.held == b.held
+}
+
 // Holds back every recording that would share a number with another.
 pub fn settle_clashes(recordings: [Recording]) -> List<Recording> {
   claim have_own_numbers(result)
 
   claim result.size == recordings.size
-  claim every i in 0..recordings.size {
-    result[i].file == recordings[i].file and result[i].readings == recordings[i].readings
-  }
+  claim every i in 0..recordings.size { is_same_file(result[i], recordings[i]) }
 
   // Only a recording that was going to move can be held back.
   claim every i in 0..recordings.size {
@@ -160,4 +192,101 @@ fn find_rival(spans: [Span?], at: Size) -> Size? {
   }
 
   none
+}
+
+// Whether it's to be given a number that the other holds on the shelf.
+pub fn Recording.waits_for(self, other: Recording) -> Bool {
+  @outcome is :shelve(mine) and other.held is some(theirs) and mine.overlaps(theirs)
+}
+
+pub spec fn wait_their_turns(recordings: [Recording]) -> Bool {
+  every i in 0..recordings.size, j in 0..recordings.size {
+    if i != j and recordings[i].waits_for(recordings[j]) {
+      recordings[j].outcome is :shelve(_) and recordings[j].turn < recordings[i].turn
+    }
+  }
+}
+
+// Gives each recording a later turn than those that hold its new numbers. It's held back if one of
+// them stays, or if they wait for each other.
+pub fn settle_turns(recordings: [Recording]) -> List<Recording> {
+  claim wait_their_turns(result)
+
+  claim result.size == recordings.size
+  claim every i in 0..recordings.size { is_same_file(result[i], recordings[i]) }
+
+  // Only a recording that was waiting for another can be held back.
+  claim every i in 0..recordings.size {
+    result[i].outcome == recordings[i].outcome
+      or (result[i].outcome is :stay(_)
+        and (any j in 0..recordings.size { i != j and recordings[i].waits_for(recordings[j]) }))
+  }
+
+  held = recordings.map(recording => recording.held)
+  holders = List.filled_by(recordings.size, at => {
+    :shelve(span) = recordings[at].outcome else return []
+    holders_of(held, span, at)
+  })
+
+  turns = turns_after(holders, recordings.map(recording => recording.outcome is :shelve(_)))
+  List.filled_by(recordings.size, at => {
+    var recording = recordings[at]
+    if turns[at] is some(turn) {
+      recording.turn = turn
+    } else if recording.outcome is :shelve(_) {
+      holder = holders[at].first_where(other => turns[other] is none)
+        else panic("a recording whose holders have all had a turn gets one")
+      recording.hold_back(:same_episode(recordings[holder].file.path()))
+    }
+
+    recording
+  })
+}
+
+fn holders_of(held: [Span?], span: Span, own: Size) -> List<Size> {
+  claim every at in result {
+    at < held.size and at != own and held[at] is some(theirs) and span.overlaps(theirs)
+  }
+
+  claim every at in 0..held.size {
+    if at != own and held[at] is some(theirs) and span.overlaps(theirs) { result.has(at) }
+  }
+
+  var holders = List<Size>()
+  for at, other in held {
+    if at != own and other is some(theirs) and span.overlaps(theirs) { holders.push(at) }
+  }
+
+  holders
+}
+
+spec fn come_after(turns: [Size?], holders: [List<Size>], is_moving: [Bool]) -> Bool {
+  every at in 0..turns.size {
+    if turns[at] is some(turn) {
+      is_moving.get(at) == true
+        and holders.get(at) is some(others)
+        and (every other in others { turns.get(other) is some(some(earlier)) and earlier < turn })
+    }
+  }
+}
+
+// Each turn goes to those that are moving, and whose holders have all had theirs.
+fn turns_after(holders: [List<Size>], is_moving: [Bool]) -> List<Size?> {
+  claim result.size == holders.size and come_after(result, holders, is_moving)
+
+  var turns: List<Size?> = List.filled(holders.size, none)
+  for turn in 0..holders.size {
+    invariant turns.size == holders.size and come_after(turns, holders, is_moving)
+    invariant every given in turns { given is none or (given is some(earlier) and earlier < turn) }
+
+    next: List<Size?> = List.filled_by(holders.size, at => {
+      is_ready = is_moving[at] and holders[at].all(other => turns[other] is not none)
+      if turns[at] is none and is_ready { turn } else { turns[at] }
+    })
+
+    if next == turns { break }
+    turns = next
+  }
+
+  turns
 }

@@ -87,7 +87,8 @@ fn count_kinds(recordings: Int, subtitles: Int) -> Text {
 
 fn season_lines(guide: Guide, plan: Plan) -> List<Text> {
   var lines = List<Text>()
-  for season in plan.bundles.chunks_by(bundle => bundle.recording.home.folder) {
+  bundles = plan.bundles.sorted_by(bundle => bundle.place_in_guide())
+  for season in bundles.chunks_by(bundle => bundle.recording.home.folder) {
     lines.push("{season[0].recording.home.folder}/")
     for bundle in season { lines += bundle_lines(guide, bundle) }
     lines.push("")

@@ -48,7 +48,8 @@ fn arriving(path: Text, skipped: Text) -> Text {
 }
 
 test arriving {
-  "1x02.mkv", "Season 01/hl - S01E02.ts" => "S01E02"
+  "1x02.mkv", "Season 01/hl S01E02.ts"   => "S01E02"
+  "1x02.mkv", "Season 01/hl - S01E02.ts" => "same_episode"
   "1x02.srt", "Season 01/hl 2.ts"        => "no_recording"
   "1x02.srt", "Season 01/1x02.ts"        => "recording_stays"
   "1x02.mkv", "{low_tide}.mkv"           => "name_taken"
