@@ -1250,3 +1250,22 @@ test "a number is only given once the recording that had it has left" with scena
     expect lines.size == 3 and lines.is_sorted()
   })
 }
+
+test "a skipped folder that can't be read stops no run, even if a batch came from there"
+    with scenarios {
+  with_files(["Old/deep/1x02.mkv"], () => {
+    shelve_more([])
+    write_guide_with("Skip: Old")
+    denied = each("Old", "Old/deep")
+    main_host().edit_disk(fake => {
+      with Fs, Disk, FileInfo, FileControl = edit fake {
+        file_details.chmod(system.any_path("tv/{denied}"), 0)
+      }
+    })
+
+    write_file("tv/1x01.mkv", "1x01.mkv")
+    applied = run_command("guide tv --apply")
+    expect applied.exit_code == 0 and applied.stderr == ""
+    expect whereabouts()["1x01.mkv"] == "{arrival}.mkv"
+  })
+}
