@@ -91,6 +91,8 @@ None.
 - Names lose the characters that some disks refuse, and are cut to 180 bytes before any marks.
 - Subfolders are searched. Hidden files, links, other kinds of file and emptied folders are left
   alone. Recordings and subtitles are known by their extensions.
+- A link stops only the moves that need it, just as a plain file in its place would. It's never
+  followed, so the files behind it count as gone, and hold no number.
 - If a power cut leaves a file with both its old and its new name, the old one is reported and kept.
   After an undo, that's the one on the shelf.
 - Seasons and episodes have at most nine digits.

@@ -24,15 +24,19 @@ pub fn list(path: Path, folder: io.Folder, skipped: Skips = Skips()) -> Listing 
     history: read_history(folder),
   }
 
+  var unreadable = Set<Text>()
   entries = folder.walk(enter: below => not is_hidden(below), on_failure: (below, cause) => {
     if not skipped.covers(below) or is_shelf_folder(below) { fail cause }
+    unreadable.add(below)
   })
 
   for entry in entries {
     if is_hidden(entry.name) { continue }
     edit names = if entry.stat.kind is :file { listing.files } else { listing.others }
     names.push(entry.name)
-    if entry.stat.kind is :folder { listing.folders.add(entry.name) }
+    if entry.stat.kind is :folder and not unreadable.has(entry.name) {
+      listing.folders.add(entry.name)
+    }
   }
 
   listing.second_names = find_second_names(entries, listing.history)
@@ -68,11 +72,12 @@ fn read_history(folder: io.Folder) -> History {
 }
 
 // A run that was killed may have left its last move unsynced, and this run is about to rely on it.
+// A folder that has since become a link, or anything else that can't be entered, counts as gone.
 pub fn sync_earlier_moves(folder: io.Folder, listing: Listing) {
   moved = listing.history.trails
   paths = moved.keys() + moved.values().flat_map(trail => trail.steps.map(step => step.from))
   for path in Set.of(paths.map(path => copy split_path(path).0)) {
-    if path.is_empty() or listing.others.has(path) { folder.sync(path) }
+    if path.is_empty() or listing.folders.has(path) { folder.sync(path) }
   }
 }
 

@@ -22,7 +22,7 @@ pub data Listing {
   name: Text = "",
   files: List<Text>,
   others: List<Text> = [],
-  folders: Set<Text> = Set(),  // those of the others that are folders
+  folders: Set<Text> = Set(),  // those of the others that are folders, and can be read
   history: History = History {},
   // old paths that still lead to the files at these new ones
   second_names: Map<Text, Text> = Map(),
