@@ -45,7 +45,7 @@ pub fn make_plan(guide: Guide, listing: Listing) -> Plan {
         and have_own_numbers(recordings)
         and wait_their_turns(recordings)
         and recordings.map(recording => recording.file)
-          == listing.seen_by(guide).recordings() + listing.unseen_by(guide)
+          == listing.seen_by(guide).recordings() + listing.recordings_beyond(listing.seen_by(guide))
         and subtitles.map(subtitle => subtitle.file) == listing.seen_by(guide).subtitles()
     }
   }
@@ -62,7 +62,7 @@ pub fn make_plan(guide: Guide, listing: Listing) -> Plan {
 
   var taken = Set.of((listing.files + listing.others).map(path => path_key(path)))
   seen = listing.seen_by(guide)
-  recordings = plan_recordings(guide, seen, listing.unseen_by(guide), taken)
+  recordings = plan_recordings(guide, seen, listing.recordings_beyond(seen), taken)
   subtitles = not_skipped(guide, pair_subtitles(guide, seen, recordings))
   Plan {
     bundles: bundle_up(recordings, subtitles, edit taken),
@@ -104,9 +104,11 @@ fn Listing.seen_by(self, guide: Guide) -> Listing {
   seen
 }
 
-// The recordings that `seen_by` leaves out.
-fn Listing.unseen_by(self, guide: Guide) -> List<File> {
-  @recordings().filter(file => not @is_seen(guide, file.path()))
+fn Listing.recordings_beyond(self, seen: Listing) -> List<File> {
+  claim every file in @recordings() { seen.recordings().has(file) or result.has(file) }
+
+  known = Set.of(seen.recordings())
+  @recordings().filter(file => not known.has(file))
 }
 
 fn Listing.is_seen(self, guide: Guide, path: Str) -> Bool {

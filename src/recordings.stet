@@ -222,7 +222,7 @@ pub fn settle_turns(recordings: [Recording]) -> List<Recording> {
         and (any j in 0..recordings.size { i != j and recordings[i].waits_for(recordings[j]) }))
   }
 
-  held = recordings.map(recording => recording.held)
+  held = holdings(recordings)
   holders = List.filled_by(recordings.size, at => {
     :shelve(span) = recordings[at].outcome else return []
     holders_of(held, span, at)
@@ -243,18 +243,36 @@ pub fn settle_turns(recordings: [Recording]) -> List<Recording> {
   })
 }
 
-fn holders_of(held: [Span?], span: Span, own: Size) -> List<Size> {
-  claim every at in result {
-    at < held.size and at != own and held[at] is some(theirs) and span.overlaps(theirs)
+// The position of each recording that holds any numbers, and those numbers.
+fn holdings(recordings: [Recording]) -> List<(Size, Span)> {
+  claim every entry in result {
+    entry.0 < recordings.size and recordings[entry.0].held == entry.1
   }
 
-  claim every at in 0..held.size {
-    if at != own and held[at] is some(theirs) and span.overlaps(theirs) { result.has(at) }
+  claim every at in 0..recordings.size {
+    if recordings[at].held is some(span) { result.has((at, span)) }
+  }
+
+  var found = List<(Size, Span)>()
+  for at, recording in recordings {
+    if recording.held is some(span) { found.push((at, span)) }
+  }
+
+  found
+}
+
+fn holders_of(held: [(Size, Span)], span: Span, own: Size) -> List<Size> {
+  claim every at in result {
+    at != own and (any entry in held { entry.0 == at and span.overlaps(entry.1) })
+  }
+
+  claim every entry in held {
+    if entry.0 != own and span.overlaps(entry.1) { result.has(entry.0) }
   }
 
   var holders = List<Size>()
-  for at, other in held {
-    if at != own and other is some(theirs) and span.overlaps(theirs) { holders.push(at) }
+  for (at, theirs) in held {
+    if at != own and span.overlaps(theirs) { holders.push(at) }
   }
 
   holders
