@@ -54,8 +54,8 @@ None.
   another episode was shown that day.
 - The numbers in `9 pm` and `21:30` aren't an episode's.
 - A technical word that a title has too is the title's, unless it's in capitals among small letters,
-  or comes after a picture's size or before a codec. So `hl Web` is The Web, and `hl WEB` isn't. After
-  `the` or another word of that title it's always the title's, except in a word such as `WEB-DL`.
+  right after another title or a picture's size, or before a codec. So `hl Web` is The Web, and `hl WEB`
+  isn't. After `the` or another word of that title it's the title's, except in a word such as `WEB-DL`.
 - With no format's name before it, `5.1` is only sound after a picture's size, a codec, a source or a
   part's number, or before `ch`. The 4 of `BBC 4 March` is the date's.
 - A bare number isn't enough if the name has another, if it may be a year or a range and no neighbor

@@ -169,13 +169,19 @@ fn Remark.may_be_title(self, titles: Titles, tokens: [Token], quotes: [Quote]) -
     if is_in_phrase or before.text is "the" | "a" | "an" { return true }
   }
 
-  @end == @start + 1 and not is_written_as_remark(tokens, @start)
+  if @end == @start + 1 { return not is_written_as_remark(tokens, @start, quotes) }
+
+  // "Opus 2" may be Opus Part 2.
+  texts: List<Text> = tokens[@start..@end].map(token => token.text)
+  with_first.any(((_, words)) => words == texts)
 }
 
-// True of the last word of "hl 2 WEB" and "hl.2.720p.web", and of the one before a codec.
-fn is_written_as_remark(tokens: [Token], at: Size) -> Bool {
+// True of the last word of "hl 2 WEB", "hl.2.720p.web" and "low.tide.web", and of one before a
+// codec.
+fn is_written_as_remark(tokens: [Token], at: Size, quotes: [Quote]) -> Bool {
   codec_at = if is_word_at(tokens, at + 1, ["h", "x"]) { at + 2 } else { at + 1 }
   (not tokens[at].has_lower_case and tokens.any(token => token.has_lower_case))
     or follows_picture_size(tokens, at)
+    or (tokens[at].gap is " " | "." | "_" and quotes.any(quote => quote.end == at))
     or is_word_at(tokens, codec_at, codecs)
 }

@@ -34,6 +34,7 @@ fn lookalike_guide() -> Guide {
     7 Web 2.0
     8 Two Brothers
     9 Tangled
+    10 Mono Part 2
     Season 5
     1 2010-01-05 Salvage
     """
@@ -116,6 +117,8 @@ test read_as {
   "hl S01E07 The Web"            => "tie"
   "hl The DVD"                   => "S01E14"
   "Opus"                         => "S01E15"
+  "Mono 2"                       => "S02E10"
+  "Low Tide & Web"               => "S01E05-E06"
   "The Channel"                  => "S01E11"
   "Tangled.Web.x264"             => "S02E02"
   "Channel 4 News"               => "S02E03"
@@ -141,6 +144,7 @@ test read_as {
   "hl Episode 10 Bit"            => "tie"
 
   // Words and numbers that only their place shows to be technical
+  "hl.s01e06.low.tide.web"       => "S01E06"
   "hl.s01e07.720p.web"           => "S01E07"
   "hl.s01e07.web.h264-grp"       => "S01E07"
   "Wrecked Part 2 [5.1]"         => "S01E02"
