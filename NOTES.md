@@ -1,7 +1,10 @@
 # Notes
 
 ## Open questions about the spec
-None.
+- Should a late subtitle go by its number in a skipped season folder, once the guide has renumbered
+  that season? Today it does, as the owner settled such folders. So if a batch shelved
+  `S01E02 - Salvage.mkv` there, and episode 2 is now Low Tide, a lone `Low Tide.en.srt` goes beside
+  Salvage. It stays if `Low Tide.mkv` is there too.
 
 ## Rules that must always hold
 1. None of my files is ever overwritten or deleted.

@@ -1,5 +1,7 @@
 # Reviews
 
+Bugs 2, 3, 4 and 7 have since been fixed. The others are open.
+
 ## 2027-01-07, after `Skip:` lines were added
 
 Tried on the built program: about 150 odd names and titles, `Skip:` paths in other cases and scripts,
