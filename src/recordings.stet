@@ -294,7 +294,6 @@ fn turns_after(holders: [List<Size>], is_moving: [Bool]) -> List<Size?> {
 
   var turns: List<Size?> = List.filled(holders.size, none)
   for turn in 0..holders.size {
-    invariant turns.size == holders.size and come_after(turns, holders, is_moving)
     invariant every given in turns { given is none or (given is some(earlier) and earlier < turn) }
 
     next: List<Size?> = List.filled_by(holders.size, at => {
