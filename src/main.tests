@@ -1269,3 +1269,261 @@ test "a skipped folder that can't be read stops no run, even if a batch came fro
     expect whereabouts()["1x01.mkv"] == "{arrival}.mkv"
   })
 }
+
+test "each folder is read by its own scheme, and a name without neighbors stays a tie"
+    with scenarios {
+  names: [Str] = [
+    "a/hl 102.mkv", "a/hl 103.mkv", "b/04-01-2021.ts", "b/04-03-2019.ts", "c/hl 101.mkv",
+  ]
+  with_files(names, () => {
+    write_file("guide", example_guide)
+    expect run_command("guide tv") == CommandResult {
+      stdout: """
+        Season 01/
+          Harbour Lights - S01E01 - The Arrival.ts
+            from  b/04-03-2019.ts
+            as    S01E01 The Arrival (by date, day first, like 1 neighbor)
+            not   S01E03 The Lighthouse Keeper's Daughter (by date, month first)
+          Harbour Lights - S01E02 - Low Tide.mkv
+            from  a/hl 102.mkv
+            as    S01E02 Low Tide (by season and episode in one number, like 1 neighbor)
+            not   S03E02 Salvage (by running number)
+          Harbour Lights - S01E03 - The Lighthouse Keeper's Daughter.mkv
+            from  a/hl 103.mkv
+            as    S01E03 The Lighthouse Keeper's Daughter (by season and episode in one number, like 1 neighbor)
+
+        Season 03/
+          Harbour Lights - S03E01 - Homecoming.ts
+            from  b/04-01-2021.ts
+            as    S03E01 Homecoming (by date, day first, like 1 neighbor)
+
+        Staying where they are
+          c/hl 101.mkv
+            why   its best readings are equally good
+            maybe S03E01 Homecoming (by running number)
+            maybe S01E01 The Arrival (by season and episode in one number)
+
+        Would shelve 4 recordings and 0 subtitles. 0 recordings were already in place, and 1 file stays.
+        Nothing has moved yet: add --apply.
+
+        """,
+    }
+  })
+}
+
+test "a double takes two numbers, and a range, a missing episode and two rivals stay"
+    with scenarios {
+  names: [Str] = [
+    "1x01-02.mkv", "hl 5.avi", "S03E01-E03.mkv", "S03E07.mkv", "a/Salvage.mkv", "b/Salvage.ts",
+  ]
+  with_files(names, () => {
+    write_file("guide", example_guide)
+    expect run_command("guide tv") == CommandResult {
+      stdout: """
+        Season 01/
+          Harbour Lights - S01E01-E02 - The Arrival & Low Tide.mkv
+            from  1x01-02.mkv
+            as    S01E01-E02 The Arrival & Low Tide (by season and episode)
+          Harbour Lights - S01E04-E05 - The Storm.avi
+            from  hl 5.avi
+            as    S01E04-E05 The Storm (by running number)
+
+        Staying where they are
+          S03E01-E03.mkv
+            why   its numbers are neither one episode nor two consecutive ones
+          S03E07.mkv
+            why   the guide has no S03E07
+          a/Salvage.mkv
+            why   b/Salvage.ts has the same episode
+            maybe S03E02 Salvage (by title)
+          b/Salvage.ts
+            why   a/Salvage.mkv has the same episode
+            maybe S03E02 Salvage (by title)
+
+        Would shelve 2 recordings and 0 subtitles. 0 recordings were already in place, and 4 files stay.
+        Nothing has moved yet: add --apply.
+
+        """,
+    }
+  })
+}
+
+test "a corrected title renames a shelved recording, and a second subtitle gets a number"
+    with scenarios {
+  names: [Str] = [
+    "Season 01/Harbour Lights - S01E02 - Lo Tyde.mkv",
+    "Season 01/Harbour Lights - S01E02 - Lo Tyde.en.sub",
+  ]
+  with_files(names, () => {
+    write_file("guide", example_guide)
+    expect run_command("guide tv --apply") == CommandResult {
+      stdout: """
+        Season 01/
+          Harbour Lights - S01E02 - Low Tide.mkv
+            from  Season 01/Harbour Lights - S01E02 - Lo Tyde.mkv
+            as    S01E02 Low Tide (by season and episode)
+          Harbour Lights - S01E02 - Low Tide.en.sub
+            from  Season 01/Harbour Lights - S01E02 - Lo Tyde.en.sub
+
+        Shelved 1 recording and 1 subtitle. 0 recordings were already in place, and 0 files stay.
+
+        """,
+    }
+
+    for name in ["1x02.en.idx", "1x02.en.sub"] { write_file("tv/{name}", name) }
+    expect run_command("guide tv") == CommandResult {
+      stdout: """
+        Season 01/
+          Harbour Lights - S01E02 - Low Tide.2.en.idx
+            from  1x02.en.idx
+          Harbour Lights - S01E02 - Low Tide.2.en.sub
+            from  1x02.en.sub
+
+        Would shelve 0 recordings and 2 subtitles. 1 recording was already in place, and 0 files stay.
+        Nothing has moved yet: add --apply.
+
+        """,
+    }
+  })
+}
+
+test "a skipped season gets new files, and its shelved recording keeps its number and gets a subtitle"
+    with scenarios {
+  names: [Str] = [
+    "Season 01/Harbour Lights - S01E02 - Low Tide.mkv",
+    "Season 01/hl 3.mkv",
+    "Season 01/hl 1.de.srt",
+    "Low Tide.en.srt",
+    "again/1x02.avi",
+    "hl 1.mkv",
+  ]
+  with_files(names, () => {
+    write_file("guide", "{example_guide}\nSkip: Season 01")
+    expect run_command("guide tv") == CommandResult {
+      stdout: """
+        Season 01/
+          Harbour Lights - S01E01 - The Arrival.mkv
+            from  hl 1.mkv
+            as    S01E01 The Arrival (by running number)
+          Harbour Lights - S01E02 - Low Tide.en.srt
+            from  Low Tide.en.srt
+
+        Staying where they are
+          again/1x02.avi
+            why   Season 01/Harbour Lights - S01E02 - Low Tide.mkv has the same episode
+            maybe S01E02 Low Tide (by season and episode)
+
+        Would shelve 1 recording and 1 subtitle. 0 recordings were already in place, and 1 file stays.
+        Nothing has moved yet: add --apply.
+
+        """,
+    }
+  })
+}
+
+test "a renumbered recording makes way for the one that gets its old number" with scenarios {
+  names: [Str] = ["Season 01/Harbour Lights - S01E01 - 11 March.mkv", "4 March.mkv"]
+  with_files(names, () => {
+    write_file("guide", dated_guide)
+    expect run_command("guide tv --apply") == CommandResult {
+      stdout: """
+        Season 01/
+          Harbour Lights - S01E01 - 4 March.mkv
+            from  4 March.mkv
+            as    S01E01 4 March (by date, day first + title)
+          Harbour Lights - S01E02 - 11 March.mkv
+            from  Season 01/Harbour Lights - S01E01 - 11 March.mkv
+            as    S01E02 11 March (by date, day first + title)
+            not   S01E01 4 March (by season and episode)
+
+        Shelved 2 recordings and 0 subtitles. 0 recordings were already in place, and 0 files stay.
+
+        """,
+    }
+  })
+}
+
+test "technical words are passed over, and only those that may be part of a mark are kept"
+    with scenarios {
+  names: [Str] = [
+    "hl 2.mkv",
+    "S01E02 Dutch fixed.srt",
+    "S01E02 Farsi 1080p BluRay 10bit x265-GRP.srt",
+    "Homecoming final copy.mkv",
+    "Salvage VHSRip mono.avi",
+    "Harbour Lights disc 3.mkv",
+  ]
+  with_files(names, () => {
+    write_file("guide", example_guide)
+    expect run_command("guide tv") == CommandResult {
+      stdout: """
+        Season 01/
+          Harbour Lights - S01E02 - Low Tide.mkv
+            from  hl 2.mkv
+            as    S01E02 Low Tide (by running number)
+          Harbour Lights - S01E02 - Low Tide.Dutch.fixed.srt
+            from  S01E02 Dutch fixed.srt
+          Harbour Lights - S01E02 - Low Tide.Farsi.srt
+            from  S01E02 Farsi 1080p BluRay 10bit x265-GRP.srt
+
+        Season 03/
+          Harbour Lights - S03E01 - Homecoming.mkv
+            from  Homecoming final copy.mkv
+            as    S03E01 Homecoming (by title)
+          Harbour Lights - S03E02 - Salvage.avi
+            from  Salvage VHSRip mono.avi
+            as    S03E02 Salvage (by title)
+
+        Staying where they are
+          Harbour Lights disc 3.mkv
+            why   nothing in its name matches the guide
+
+        Would shelve 3 recordings and 2 subtitles. 0 recordings were already in place, and 1 file stays.
+        Nothing has moved yet: add --apply.
+
+        """,
+    }
+  })
+}
+
+test "subtitles in other folders find their recordings by name, by season and by being alone"
+    with scenarios {
+  names: [Str] = [
+    "a/102.mkv", "a/103.mkv", "b/102.en.srt", "Season 3/02.mkv", "Season 1/02.fr.srt",
+    "c/Homecoming.mkv", "c/Subs/Dutch.srt",
+  ]
+  with_files(names, () => {
+    write_file("guide", example_guide)
+    expect run_command("guide tv") == CommandResult {
+      stdout: """
+        Season 01/
+          Harbour Lights - S01E02 - Low Tide.mkv
+            from  a/102.mkv
+            as    S01E02 Low Tide (by season and episode in one number, like 1 neighbor)
+            not   S03E02 Salvage (by running number)
+          Harbour Lights - S01E02 - Low Tide.fr.srt
+            from  Season 1/02.fr.srt
+          Harbour Lights - S01E02 - Low Tide.en.srt
+            from  b/102.en.srt
+          Harbour Lights - S01E03 - The Lighthouse Keeper's Daughter.mkv
+            from  a/103.mkv
+            as    S01E03 The Lighthouse Keeper's Daughter (by season and episode in one number, like 1 neighbor)
+
+        Season 03/
+          Harbour Lights - S03E01 - Homecoming.mkv
+            from  c/Homecoming.mkv
+            as    S03E01 Homecoming (by title)
+          Harbour Lights - S03E01 - Homecoming.Dutch.srt
+            from  c/Subs/Dutch.srt
+          Harbour Lights - S03E02 - Salvage.mkv
+            from  Season 3/02.mkv
+            as    S03E02 Salvage (by number within season 3)
+            not   S01E02 Low Tide (by running number)
+
+        Would shelve 4 recordings and 3 subtitles. 0 recordings were already in place, and 0 files stay.
+        Nothing has moved yet: add --apply.
+
+        """,
+    }
+  })
+}
