@@ -6,10 +6,8 @@ import ./file_names { File, path_key }
 import ./guide { Guide }
 import ./history { History }
 import ./neighbors { Name, read_together }
-import ./recordings {
-  Recording, consistent_span, have_own_numbers, held_span, settle_clashes, settle_turns, shelved_as,
-  wait_their_turns,
-}
+import ./recordings { Recording, have_own_numbers, settle_clashes, settle_turns, wait_their_turns }
+import ./shelf_names { episode_if_in_place, reserved_numbers, shelved_as }
 import ./skips { Skips }
 import ./span { Span }
 import ./subtitle_folders { outermost_recording_folder }
@@ -86,7 +84,7 @@ fn Listing.seen_by(self, guide: Guide) -> Listing {
   claim every path in @files {
     if File.at(path) is some(file)
         and file.is_recording()
-        and consistent_span(guide, file) is not none {
+        and episode_if_in_place(guide, file) is not none {
       result.files.has(path)
     }
   }
@@ -117,7 +115,8 @@ fn Listing.is_seen(self, guide: Guide, path: Str) -> Bool {
   file = File.at(path) else return false
   is_from_batch = not @history.steps(path).is_empty()
   if not file.is_recording() { return is_from_batch }
-  span = if is_from_batch { shelved_as(guide, file) } else { consistent_span(guide, file) }
+  span = if is_from_batch { shelved_as(guide, file) } else { episode_if_in_place(guide, file) }
+
   span is not none
 }
 
@@ -142,8 +141,8 @@ fn Listing.with_former(self, files: [File]) -> List<File> {
   files + files.flat_map(file => @history.former_names(file))
 }
 
-fn Listing.held_by(self, guide: Guide, file: File) -> Span? {
-  held_span(guide, file, is_from_batch: not @history.steps(file.path()).is_empty())
+fn Listing.reserved_by(self, guide: Guide, file: File) -> Span? {
+  reserved_numbers(guide, file, is_from_batch: not @history.steps(file.path()).is_empty())
 }
 
 fn Listing.name_of(self, file: File) -> Name {
@@ -161,7 +160,10 @@ fn plan_recordings(
   taken: Set<Text>,
 ) -> List<Recording> {
   claim have_own_numbers(result) and wait_their_turns(result)
-  claim every recording in result { recording.held == listing.held_by(guide, recording.file) }
+  claim every recording in result {
+    recording.reserved == listing.reserved_by(guide, recording.file)
+  }
+
   claim result.map(recording => recording.file) == listing.recordings() + skipped
   claim any read_together(_, _) returned readings {
     every at, recording in result {
@@ -180,7 +182,7 @@ fn plan_recordings(
   readings = read_together(guide, listing.with_former(files).map(file => listing.name_of(file)))
   var recordings = List.filled_by(
     files.size,
-    at => Recording(guide, files[at], readings[at], listing.held_by(guide, files[at])),
+    at => Recording(guide, files[at], readings[at], listing.reserved_by(guide, files[at])),
   )
   for edit recording in recordings {
     if recording.outcome is not :shelve(_) { continue }
@@ -188,7 +190,7 @@ fn plan_recordings(
     if taken.has(path_key(path)) { recording.hold_back(:name_taken(path)) }
   }
 
-  unread = skipped.map(file => Recording.skipped(file, listing.held_by(guide, file)))
+  unread = skipped.map(file => Recording.skipped(file, listing.reserved_by(guide, file)))
   settle_turns(settle_clashes(recordings) + unread)
 }
 

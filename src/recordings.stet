@@ -1,23 +1,22 @@
 // Decides what becomes of each recording.
-import ./extras { is_clip_name, is_extra }
-import ./file_names { File, is_named_for, is_shelf_folder, path_key, shelf_place }
+import ./extras { is_extra }
+import ./file_names { File, is_named_for, path_key, shelf_place }
 import ./guide { Guide }
-import ./marked { take_marked }
 import ./readings { Readings }
+import ./shelf_names { shelved_as }
 import ./span { Span }
-import ./tokens { tokenize }
 import ./verdict { Doubt, Reading, Verdict, is_clear, is_tie, judge }
 
 pub type Outcome = in_place(Span) | shelve(Span) | stay(Doubt)
 
-// `home` is where the file will be once the plan is carried out. `held` has the numbers that its
-// present name holds on the shelf. Recordings move in the order of their turns.
+// `home` is where the file will be once the plan is carried out. `reserved` has the numbers that
+// its present name keeps from all others. Recordings move in the order of their turns.
 pub type Recording {
   pub readonly file: File,
   pub readonly home: File,
   pub readonly readings: List<Reading>,
   pub readonly outcome: Outcome,
-  pub readonly held: Span?,
+  pub readonly reserved: Span?,
   pub readonly turn: Size = 0,
 }
   // Only a reading that's better than all the others is acted on.
@@ -30,9 +29,9 @@ pub fn Recording.new(
   guide: Guide,
   take file: File,
   take readings: Readings,
-  held: Span?,
+  reserved: Span?,
 ) -> Recording {
-  claim result.file == file and result.held == held
+  claim result.file == file and result.reserved == reserved
 
   // Unless it's on the shelf already, it keeps all of its readings, and a tie stays.
   claim result.outcome is :in_place(_) or result.readings == readings.all
@@ -52,29 +51,29 @@ pub fn Recording.new(
   claim result.outcome is :in_place(_) or shelved_as(guide, file) is none
 
   if shelved_as(guide, file) is some(span) {
-    return Recording { file, home: file, readings: [], outcome: :in_place(span), held }
+    return Recording { file, home: file, readings: [], outcome: :in_place(span), reserved }
   }
 
   verdict = readings.verdict()
   match if is_extra(guide, file, verdict) { Verdict.unsure(:extra) } else { verdict } {
     :sure(span) => {
       home = shelf_place(guide, span, file.extension)
-      Recording { file, home, readings: readings.all, outcome: :shelve(span), held }
+      Recording { file, home, readings: readings.all, outcome: :shelve(span), reserved }
     }
     :unsure(doubt) => Recording {
       file,
       home: file,
       readings: readings.all,
       outcome: :stay(doubt),
-      held,
+      reserved,
     }
   }
 }
 
 // A recording in a skipped folder isn't read. It counts as an extra, so that it keeps its
 // subtitles.
-pub fn Recording.skipped(take file: File, held: Span?) -> Recording {
-  Recording { file, home: file, readings: [], outcome: :stay(:extra), held }
+pub fn Recording.skipped(take file: File, reserved: Span?) -> Recording {
+  Recording { file, home: file, readings: [], outcome: :stay(:extra), reserved }
 }
 
 pub fn Recording.hold_back(edit self, take doubt: Doubt) {
@@ -97,48 +96,6 @@ pub fn Recording.episode(self) -> Span? {
   if judge(@readings) is :sure(span) { span } else { @span() }
 }
 
-// Nothing in a skipped folder is renamed, so there the name that an earlier guide gave it will do.
-pub fn shelved_as(guide: Guide, file: File) -> Span? {
-  consistent_span(guide, file)
-    else if guide.skips.covers(file.folder) { labeled_span(file) } else { none }
-}
-
-// The numbers in a name of the shelf's form, "Series - S01E02 - Title", whatever the guide now
-// says. If a batch gave it that name, it's no extra, and its series may have had no letters to
-// write.
-pub fn held_span(guide: Guide, file: File, is_from_batch: Bool) -> Span? {
-  span = try labeled_span(file)
-  has_series = not file.stem.lower_ascii().starts_with(span.label().lower_ascii())
-  if is_from_batch or (has_series and not is_clip_name(guide, file.stem)) { span } else { none }
-}
-
-// The first label that's set off by dashes, in the name of a file in one of the shelf's folders.
-fn labeled_span(file: File) -> Span? {
-  if not is_shelf_folder(file.folder) { return none }
-  name = " - {file.stem} - ".lower_ascii()
-  marked_spans(file.stem).first_where(span => name.contains(" - {span.label()} - ".lower_ascii()))
-}
-
-// A consistent name is recognized as a whole, so that nothing in its title can be misread.
-pub fn consistent_span(guide: Guide, file: File) -> Span? {
-  for span in marked_spans(file.stem) {
-    place = shelf_place(guide, span, file.extension)
-    if guide.resolve(span) == span and path_key(place.path()) == path_key(file.path()) {
-      return span
-    }
-  }
-
-  none
-}
-
-// The episodes that the pieces of a name such as "Series - S01E02 - Title" spell out.
-fn marked_spans(stem: Str) -> List<Span> {
-  stem.split_text(" - ").filter_map(piece => {
-    var found = tokenize(piece)
-    (try take_marked(edit found)).span
-  })
-}
-
 pub spec fn have_own_numbers(recordings: [Recording]) -> Bool {
   every i in 0..recordings.size, j in 0..recordings.size {
     if i != j and recordings[i].outcome is :shelve(mine) and recordings[j].span() is some(theirs) {
@@ -148,7 +105,7 @@ pub spec fn have_own_numbers(recordings: [Recording]) -> Bool {
 }
 
 spec fn is_same_file(a: Recording, b: Recording) -> Bool {
-  a.file == b.file and a.readings == b.readings and a.held == b.held
+  a.file == b.file and a.readings == b.readings and a.reserved == b.reserved
 }
 
 // Holds back every recording that would share a number with another.
@@ -194,9 +151,9 @@ fn find_rival(spans: [Span?], at: Size) -> Size? {
   none
 }
 
-// Whether it's to be given a number that the other holds on the shelf.
+// Whether it's to be given a number that the other has reserved.
 pub fn Recording.waits_for(self, other: Recording) -> Bool {
-  @outcome is :shelve(mine) and other.held is some(theirs) and mine.overlaps(theirs)
+  @outcome is :shelve(mine) and other.reserved is some(theirs) and mine.overlaps(theirs)
 }
 
 pub spec fn wait_their_turns(recordings: [Recording]) -> Bool {
@@ -207,8 +164,8 @@ pub spec fn wait_their_turns(recordings: [Recording]) -> Bool {
   }
 }
 
-// Gives each recording a later turn than those that hold its new numbers. It's held back if one of
-// them stays, or if they wait for each other.
+// Gives each recording a later turn than the holders of its new numbers, whose names reserve
+// those. It's held back if one of them stays, or if they wait for each other.
 pub fn settle_turns(recordings: [Recording]) -> List<Recording> {
   claim wait_their_turns(result)
 
@@ -222,10 +179,10 @@ pub fn settle_turns(recordings: [Recording]) -> List<Recording> {
         and (any j in 0..recordings.size { i != j and recordings[i].waits_for(recordings[j]) }))
   }
 
-  held = holdings(recordings)
+  reserved = reservations(recordings)
   holders = List.filled_by(recordings.size, at => {
     :shelve(span) = recordings[at].outcome else return []
-    holders_of(held, span, at)
+    holders_of(reserved, span, at)
   })
 
   turns = turns_after(holders, recordings.map(recording => recording.outcome is :shelve(_)))
@@ -243,35 +200,35 @@ pub fn settle_turns(recordings: [Recording]) -> List<Recording> {
   })
 }
 
-// The position of each recording that holds any numbers, and those numbers.
-fn holdings(recordings: [Recording]) -> List<(Size, Span)> {
+// The position of each recording that has reserved any numbers, and those numbers.
+fn reservations(recordings: [Recording]) -> List<(Size, Span)> {
   claim every entry in result {
-    entry.0 < recordings.size and recordings[entry.0].held == entry.1
+    entry.0 < recordings.size and recordings[entry.0].reserved == entry.1
   }
 
   claim every at in 0..recordings.size {
-    if recordings[at].held is some(span) { result.has((at, span)) }
+    if recordings[at].reserved is some(span) { result.has((at, span)) }
   }
 
   var found = List<(Size, Span)>()
   for at, recording in recordings {
-    if recording.held is some(span) { found.push((at, span)) }
+    if recording.reserved is some(span) { found.push((at, span)) }
   }
 
   found
 }
 
-fn holders_of(held: [(Size, Span)], span: Span, own: Size) -> List<Size> {
+fn holders_of(reserved: [(Size, Span)], span: Span, own: Size) -> List<Size> {
   claim every at in result {
-    at != own and (any entry in held { entry.0 == at and span.overlaps(entry.1) })
+    at != own and (any entry in reserved { entry.0 == at and span.overlaps(entry.1) })
   }
 
-  claim every entry in held {
+  claim every entry in reserved {
     if entry.0 != own and span.overlaps(entry.1) { result.has(entry.0) }
   }
 
   var holders = List<Size>()
-  for (at, theirs) in held {
+  for (at, theirs) in reserved {
     if at != own and span.overlaps(theirs) { holders.push(at) }
   }
 
