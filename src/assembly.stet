@@ -2,15 +2,8 @@
 part of plan
 
 // Whether the plan does all that was decided for these files, and moves nothing else.
-spec fn carries_out(
-  plan: Plan,
-  skips: Skips,
-  recordings: [Recording],
-  subtitles: [Paired],
-) -> Bool {
-  (every recording in recordings {
-    skips.covers(recording.file.folder) or has_recording(plan, recording)
-  })
+spec fn carries_out(plan: Plan, recordings: [Recording], subtitles: [Paired]) -> Bool {
+  (every recording in recordings { has_recording(plan, recording) })
     and (every subtitle in subtitles { has_subtitle(plan, subtitle, recordings) })
     and (every bundle in plan.bundles { was_decided(bundle, recordings, subtitles) })
 }
@@ -26,7 +19,7 @@ spec fn has_recording(plan: Plan, recording: Recording) -> Bool {
   match recording.outcome {
     :stay(doubt) => lists(plan.staying, recording.file, doubt, recording.readings)
     :shelve(_) => any bundle in plan.bundles { bundle.recording == recording }
-    :in_place(_) => true
+    :in_place(_) | :skipped(_) => true
   }
 }
 
@@ -34,7 +27,7 @@ spec fn has_subtitle(plan: Plan, subtitle: Paired, recordings: [Recording]) -> B
   match subtitle.pairing {
     :stay(doubt) => lists(plan.staying, subtitle.file, doubt, subtitle.readings)
     :follows(at, _) if at >= recordings.size => false
-    :follows(at, _) if recordings[at].outcome is :stay(_) => any entry in plan.staying {
+    :follows(at, _) if recordings[at].stays() => any entry in plan.staying {
       entry.file == subtitle.file
     }
     :follows(at, marks) =>
@@ -52,7 +45,7 @@ spec fn is_brought(subtitle: Subtitle, recording: Recording, bundles: [Bundle]) 
 spec fn was_decided(bundle: Bundle, recordings: [Recording], subtitles: [Paired]) -> Bool {
   any at in 0..recordings.size {
     bundle.recording == recordings[at]
-      and recordings[at].outcome is not :stay(_)
+      and not recordings[at].stays()
       and (every move in bundle.subtitles { is_paired(subtitles, move.from, at, move.marks) })
   }
 }
@@ -83,7 +76,7 @@ fn bundle_up(recordings: [Recording], subtitles: [Paired], edit taken: Set<Text>
   claim every subtitle in subtitles {
     if subtitle.pairing is :follows(at, marks) {
       at < recordings.size
-        and (recordings[at].outcome is :stay(_)
+        and (recordings[at].stays()
           or is_brought(Subtitle { file: subtitle.file, marks }, recordings[at], result))
     }
   }
@@ -99,12 +92,12 @@ fn bundle_up(recordings: [Recording], subtitles: [Paired], edit taken: Set<Text>
     }
 
     invariant every i in 0..at {
-      if recordings[i].outcome is not :stay(_) {
+      if not recordings[i].stays() {
         every follower in followers[i] { is_brought(follower, recordings[i], bundles) }
       }
     }
 
-    if recording.outcome is :stay(_) { continue }
+    if recording.stays() { continue }
     bundle = Bundle(recording, followers[at], edit taken)
     if recording.outcome is :shelve(_) or not bundle.subtitles.is_empty() { bundles.push(bundle) }
   }
@@ -143,13 +136,12 @@ fn followers_of(count: Size, subtitles: [Paired]) -> List<List<Subtitle>> {
 }
 
 fn list_staying(
-  skips: Skips,
-  listing: Listing,
+  second_names: Map<Text, Text>,
   recordings: [Recording],
   subtitles: [Paired],
 ) -> List<Staying> {
   claim every recording in recordings {
-    if recording.outcome is :stay(doubt) and not skips.covers(recording.file.folder) {
+    if recording.outcome is :stay(doubt) {
       lists(result, recording.file, doubt, recording.readings)
     }
   }
@@ -158,32 +150,31 @@ fn list_staying(
     match subtitle.pairing {
       :stay(doubt) => lists(result, subtitle.file, doubt, subtitle.readings)
       :follows(at, _) => at >= recordings.size
-        or recordings[at].outcome is not :stay(_)
+        or not recordings[at].stays()
         or (any entry in result { entry.file == subtitle.file })
     }
   }
 
-  second_names = listing.second_names.filter_map((path, shelved_path) => Staying {
+  spares = second_names.filter_map((path, shelved_path) => Staying {
     file: try File.at(path),
     doubt: :second_name(shelved_path),
   })
 
-  held = recordings.filter_map(recording => {
+  unshelved = recordings.filter_map(recording => {
     :stay(doubt) = recording.outcome else return none
-    if skips.covers(recording.file.folder) { return none }
     Staying { file: recording.file, doubt, readings: recording.readings }
   })
 
   left = subtitles.filter_map(subtitle => match subtitle.pairing {
     :stay(doubt) => Staying { file: subtitle.file, doubt, readings: subtitle.readings }
-    :follows(at, _) if recordings[at].outcome is :stay(_) => Staying {
+    :follows(at, _) if recordings[at].stays() => Staying {
       file: subtitle.file,
       doubt: :recording_stays(recordings[at].file.path()),
     }
     :follows(_, _) => none
   })
 
-  in_path_order(second_names + held + left)
+  in_path_order(spares + unshelved + left)
 }
 
 fn in_path_order(staying: [Staying]) -> List<Staying> {

@@ -25,6 +25,7 @@ pub data File { folder: Text, stem: Text, extension: Text }
 // Returns none for a name that has no extension.
 pub fn File.at(path: Str) -> File? {
   claim if result is some(file) and not path.starts_with("/") { file.path() == path }
+  claim if result is some(file) and not file.folder.is_empty() { file.path() == path }
 
   (folder, name) = split_path(path)
   (stem, extension) = name.cut_last('.')

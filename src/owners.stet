@@ -110,8 +110,8 @@ fn aliases_of(recordings: [Recording], history: History) -> List<Alias> {
   planned = present
     .filter(alias => recordings[alias.owner].outcome is :shelve(_))
     .map(alias => Alias { file: recordings[alias.owner].home, owner: alias.owner })
-  loose = present.filter(alias => recordings[alias.owner].outcome is not :in_place(_))
-  in_place = present.filter(alias => recordings[alias.owner].outcome is :in_place(_))
+  loose = present.filter(alias => not recordings[alias.owner].is_on_shelf())
+  in_place = present.filter(alias => recordings[alias.owner].is_on_shelf())
   prove every at in 0..recordings.size { loose.has(present[at]) or in_place.has(present[at]) }
   former + planned + loose + in_place
 }
@@ -189,25 +189,25 @@ fn Owners.named(self, stem: Str, folders: [Text]) -> Size? {
   none
 }
 
-fn Owners.is_extra(self, at: Size) -> Bool { @recordings[at].is_extra() }
+fn Owners.is_sidelined(self, at: Size) -> Bool { @recordings[at].is_sidelined() }
 
-// Any others there are extras. So an extra is never alone in a folder that has a real recording.
+// Any others there are sidelined. So an extra is never alone in a folder that has a real recording.
 spec fn Owners.is_alone_in(self, at: Int, folder: Str) -> Bool {
   has_folder(@aliases, at, folder)
     and (every alias in @aliases {
-      alias.file.folder != folder or alias.owner == at or @is_extra(alias.owner)
+      alias.file.folder != folder or alias.owner == at or @is_sidelined(alias.owner)
     })
 }
 
-// The recordings in a folder. Extras only count in a folder for extras that has nothing else.
+// The recordings in a folder. Sidelined ones only count in a folder for extras that has no others.
 fn Owners.residents(self, guide: Guide, folder: Str) -> List<Size> {
   claim every at in result { has_folder(@aliases, at, folder) }
   claim every alias in @aliases {
-    alias.file.folder != folder or result.has(alias.owner) or @is_extra(alias.owner)
+    alias.file.folder != folder or result.has(alias.owner) or @is_sidelined(alias.owner)
   }
 
   all = @by_folder.get(folder)?.keys() else return []
-  real = all.filter(at => not @is_extra(at))
+  real = all.filter(at => not @is_sidelined(at))
   if real.is_empty() and is_for_extras(guide, folder) { all } else { real }
 }
 

@@ -3,11 +3,16 @@ import ./extras { is_extra }
 import ./file_names { File, is_named_for, path_key, shelf_place }
 import ./guide { Guide }
 import ./readings { Readings }
-import ./shelf_names { shelved_as }
+import ./shelf_names { episode_if_in_place }
 import ./span { Span }
 import ./verdict { Doubt, Reading, Verdict, is_clear, is_tie, judge }
 
-pub type Outcome = in_place(Span) | shelve(Span) | stay(Doubt)
+pub type Outcome =
+  | in_place(Span)
+  | shelve(Span)
+  | stay(Doubt)
+  // It isn't moved, listed or counted. It has an episode if it's shelved.
+  | skipped(episode: Span?)
 
 // `home` is where the file will be once the plan is carried out. `reserved` has the numbers that
 // its present name keeps from all others. Recordings move in the order of their turns.
@@ -31,7 +36,7 @@ pub fn Recording.new(
   take readings: Readings,
   reserved: Span?,
 ) -> Recording {
-  claim result.file == file and result.reserved == reserved
+  claim result.file == file and result.reserved == reserved and result.outcome is not :skipped(_)
 
   // Unless it's on the shelf already, it keeps all of its readings, and a tie stays.
   claim result.outcome is :in_place(_) or result.readings == readings.all
@@ -42,15 +47,15 @@ pub fn Recording.new(
     or not is_extra(guide, file, readings.verdict())
     or result.is_extra()
 
-  // It only counts as being on the shelf if it has its consistent name, or is skipped.
-  claim if result.outcome is :in_place(span) and not guide.skips.covers(file.folder) {
+  // It only counts as being on the shelf if it has its consistent name.
+  claim if result.outcome is :in_place(span) {
     path_key(shelf_place(guide, span, file.extension).path()) == path_key(file.path())
   }
 
   // Once it's on the shelf, it isn't moved.
-  claim result.outcome is :in_place(_) or shelved_as(guide, file) is none
+  claim if episode_if_in_place(guide, file) is some(span) { result.outcome == :in_place(span) }
 
-  if shelved_as(guide, file) is some(span) {
+  if episode_if_in_place(guide, file) is some(span) {
     return Recording { file, home: file, readings: [], outcome: :in_place(span), reserved }
   }
 
@@ -70,10 +75,8 @@ pub fn Recording.new(
   }
 }
 
-// A recording in a skipped folder isn't read. It counts as an extra, so that it keeps its
-// subtitles.
-pub fn Recording.skipped(take file: File, reserved: Span?) -> Recording {
-  Recording { file, home: file, readings: [], outcome: :stay(:extra), reserved }
+pub fn Recording.skipped(take file: File, episode: Span?, reserved: Span?) -> Recording {
+  Recording { file, home: file, readings: [], outcome: :skipped(episode), reserved }
 }
 
 pub fn Recording.hold_back(edit self, take doubt: Doubt) {
@@ -83,10 +86,20 @@ pub fn Recording.hold_back(edit self, take doubt: Doubt) {
 
 pub fn Recording.is_extra(self) -> Bool { @outcome is :stay(:extra) }
 
+// An extra is no episode of the series, and nor is a skipped recording unless it's shelved. Such a
+// recording keeps its own subtitles, but takes none from a real one.
+pub fn Recording.is_sidelined(self) -> Bool { @is_extra() or @outcome is :skipped(none) }
+
+pub fn Recording.is_on_shelf(self) -> Bool { @outcome is :in_place(_) | :skipped(some(_)) }
+
+// Whether it neither is on the shelf nor goes there, so that its subtitles don't move either.
+pub fn Recording.stays(self) -> Bool { @outcome is :stay(_) | :skipped(none) }
+
 // The numbers that it has on the shelf, or is about to have.
 pub fn Recording.span(self) -> Span? {
   match @outcome {
     :in_place(span) | :shelve(span) => span
+    :skipped(episode) => episode
     :stay(_) => none
   }
 }

@@ -21,10 +21,10 @@ pub fn episode_if_in_place(guide: Guide, file: File) -> Span? {
   none
 }
 
-// Nothing in a skipped folder is renamed, so there the name that an earlier guide gave it will do.
-pub fn shelved_as(guide: Guide, file: File) -> Span? {
-  episode_if_in_place(guide, file)
-    else if guide.skips.covers(file.folder) { numbers_in_label(file) } else { none }
+// The episode of a recording in a skipped folder. Nothing there is renamed, so the name that a
+// batch gave it under an earlier guide will do too.
+pub fn episode_if_skipped(guide: Guide, file: File, is_from_batch: Bool) -> Span? {
+  episode_if_in_place(guide, file) else if is_from_batch { numbers_in_label(file) } else { none }
 }
 
 // The numbers in a name of the shelf's form, "Series - S01E02 - Title", whatever the guide now

@@ -124,7 +124,7 @@ pub fn Owners.pair(self, guide: Guide, file: File, readings: Readings) -> Pairin
   // A track keeps its marks, unless it's named after a recording. For a name such as 2_English,
   // that has to lie beside it.
   claim if @track(guide, file) is some(track) and result is :follows(at, marks) {
-    marks.ends_with(track.marks) or @starts_name_near(at, file) or @is_extra(at)
+    marks.ends_with(track.marks) or @starts_name_near(at, file) or @is_sidelined(at)
   }
 
   if @named_extra(guide, file) is some(at) { return :follows(at, "") }  // It keeps its name.
@@ -169,11 +169,11 @@ pub fn Owners.pair(self, guide: Guide, file: File, readings: Readings) -> Pairin
 // Finds an extra in any folder by a name that couldn't be the real episode's, as "S01E02 trailer"
 // and "Low Tide interview" couldn't.
 fn Owners.named_extra(self, guide: Guide, file: File) -> Size? {
-  claim if result is some(at) { @is_extra(at) and @starts_name_anywhere(at, file.stem) }
+  claim if result is some(at) { @is_sidelined(at) and @starts_name_anywhere(at, file.stem) }
 
   for (start, rest) in cuts(file.stem) {
     found = @by_name.get(path_key(start)) else continue
-    if not found.all(((at, _)) => @is_extra(at)) { return none }
+    if not found.all(((at, _)) => @is_sidelined(at)) { return none }
     if not is_extras_own_name(guide, file.stem, start, rest) { continue }
 
     // Many folders may each have a "sample".
@@ -413,9 +413,9 @@ fn Owners.distant_namesake(self, guide: Guide, name: File, readings: Readings) -
     var found = everywhere.filter(((_, theirs)) => theirs == season or suits_any_season)
 
     // Sample/S01E02.mkv only has the subtitles in other folders if no real recording could.
-    has_real = found.any(((at, _)) => not @is_extra(at))
+    has_real = found.any(((at, _)) => not @is_sidelined(at))
       or (readings.verdict() is :sure(own) and @by_span.has(own))
-    if has_real { found.retain(((at, _)) => not @is_extra(at)) }
+    if has_real { found.retain(((at, _)) => not @is_sidelined(at)) }
     (first, _) = found.first() else continue
 
     // If the recordings of one name go different ways, only the subtitle's readings can choose.
