@@ -3,7 +3,7 @@ import text_search
 import ./segments { Segment, segments }
 import ./technical { is_technical }
 import ./tokens { tokenize }
-import ./words { is_noise }
+import ./vocabulary { is_noise }
 
 // All of ISO 639-1, and the three-letter codes and the names of the languages most often subtitled.
 const languages: Set<Text> = Set.of(

@@ -5,6 +5,7 @@ import ./marked { episode_words, joins_numbers }
 import ./span { Number, Span }
 import ./tokens { Token, is_glued_at, is_word_at, number_at }
 import ./verdict { Hit, Scheme }
+import ./vocabulary { counter_words }
 
 // Numbers that stand side by side.
 pub data Run {
@@ -14,9 +15,6 @@ pub data Run {
   may_have_season: Bool = false,  // written as in 1.02 or 1-02
   may_be_year: Bool = false,
 }
-
-// What follows these counts something other than episodes.
-const counter_words: [Str] = ["part", "pt", "cd", "disc", "disk", "copy", "channel", "of", "h", "x"]
 
 // A number such as 2019 is only tried as an episode if there's no other.
 pub fn find_runs(tokens: [Token]) -> List<Run> {

@@ -4,26 +4,14 @@ import ./dates { starts_date }
 import ./hours { is_in_time }
 import ./marked { after_cross, episode_words, joins_numbers }
 import ./quotes { Quote, is_in_title }
-import ./technical { codecs }
 import ./titles { Titles }
 import ./tokens { Token, count_spelling, is_glued_at, is_word_at, mark_used, number_at }
-import ./words { channels }
+import ./vocabulary {
+  channels, codec_letters, codecs, one_part_words, sounds, sources_and_pictures,
+}
 
 // The tokens from `start` to the one before `end`.
 data Remark { start: Size, end: Int }
-
-// Each is spelled without its punctuation, so "dtshdma" is DTS-HD.MA.
-const sounds: [Str] = [
-  "aac", "aaclc", "ac3", "atmos", "dd", "ddp", "dolby", "dolbydigital", "dts", "dtshd", "dtshdma",
-  "eac3", "flac", "heaac", "lpcm", "mono", "mp2", "mp3", "opus", "pcm", "stereo", "truehd",
-  "vorbis",
-]
-
-const sources_and_pictures: [Str] = [
-  "amzn", "bd", "bdrip", "bluray", "brrip", "dvb", "dvd", "dvdrip", "hdrip", "hdtv", "nf", "pdtv",
-  "remux", "sdtv", "tvrip", "vhs", "vhsrip", "web", "webdl", "webrip",
-  "4k", "av1", "hdr10", "hi10p", "main10", "mpeg2", "mpeg4", "vc1", "vp9",
-]
 
 const bit_depths: [Str] = ["8", "10", "12", "16", "24"]
 
@@ -136,7 +124,7 @@ fn after_bare_layout(tokens: [Token], at: Size, previous: Remark?) -> Int? {
       and not channels.has(tokens[last.start].text))
     or follows_picture_size(tokens, at)
     or is_word_at(tokens, at - 1, codecs)
-    or (is_word_at(tokens, at - 2, ["part", "pt"]) and number_at(tokens, at - 1) is not none)
+    or (is_word_at(tokens, at - 2, one_part_words) and number_at(tokens, at - 1) is not none)
   if is_usual and is_placed and not starts_date(tokens, at) { end } else { none }
 }
 
@@ -179,7 +167,7 @@ fn Remark.may_be_title(self, titles: Titles, tokens: [Token], quotes: [Quote]) -
 // True of the last word of "hl 2 WEB", "hl.2.720p.web" and "low.tide.web", and of one before a
 // codec.
 fn is_written_as_remark(tokens: [Token], at: Size, quotes: [Quote]) -> Bool {
-  codec_at = if is_word_at(tokens, at + 1, ["h", "x"]) { at + 2 } else { at + 1 }
+  codec_at = if is_word_at(tokens, at + 1, codec_letters) { at + 2 } else { at + 1 }
   (not tokens[at].has_lower_case and tokens.any(token => token.has_lower_case))
     or follows_picture_size(tokens, at)
     or (tokens[at].gap is " " | "." | "_" and quotes.any(quote => quote.end == at))

@@ -9,6 +9,7 @@ import ./segments { segments }
 import ./span { Span }
 import ./tokens { Token, tokenize }
 import ./tracks { is_track_number }
+import ./vocabulary { one_part_words }
 import ./words { words_in }
 
 // Whether `start` points to an episode, and `rest` adds no more to that than pieces of titles and
@@ -54,7 +55,7 @@ fn without_dotted_numbers(guide: Guide, rest: Str) -> Text {
   for at, segment in all {
     is_explained = (tokens.get(position) is some(token) and token.is_used)
       or (all.get(at - 1) is some(before)
-        and (episode_words.has(before.key) or before.key is "part" | "pt"))
+        and (episode_words.has(before.key) or one_part_words.has(before.key)))
     position += tokenize(segment.text).size
     is_left_out = segment.gap.ends_with(".") and is_track_number(segment.text) and not is_explained
     if not is_left_out { kept.add("{segment.gap}{segment.text}") }

@@ -1,7 +1,8 @@
 // Finds the series' own name in a file's name.
 import ./guide { Guide }
 import ./tokens { Token, count_spelling, mark_used, tokenize }
-import ./words { is_noise, title_words }
+import ./vocabulary { is_noise }
+import ./words { title_words }
 
 // Marks it as used, so that the 5 of "Babylon 5" isn't taken for an episode. Spaces and punctuation
 // don't matter. Returns the position of the token after it, if it was there.

@@ -3,16 +3,7 @@ import ./dates { month_named }
 import ./marked { foreign_season_words }
 import ./segments { Segment }
 import ./tokens { tokenize }
-import ./words { is_noise }
-
-// A recording's name can do without these, but they aren't technical, and may be part of a mark.
-const doubtful_noise: [Str] = ["copy", "edit", "edited", "final", "fixed", "full", "new", "sp"]
-
-const units: [Str] = ["bit", "fps", "kbps"]
-
-pub const codecs: [Str] = [
-  "264", "265", "avc", "divx", "h264", "h265", "hevc", "x264", "x265", "xvid",
-]
+import ./vocabulary { codecs, is_noise, possible_marks, units }
 
 pub fn is_technical(all: [Segment], at: Size) -> Bool {
   key = all[at].key
@@ -23,7 +14,7 @@ pub fn is_technical(all: [Segment], at: Size) -> Bool {
 
 // Numbers and stray punctuation count too, since they're no language.
 fn is_technical_word(key: Str) -> Bool {
-  if key.is_empty() or is_noise(key) { return not doubtful_noise.has(key) }
+  if key.is_empty() or is_noise(key) { return not possible_marks.has(key) }
   key.bytes.any(byte => byte.is_digit())
     and tokenize(key).all(
       token => token.is_digits()

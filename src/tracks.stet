@@ -10,6 +10,7 @@ import ./seasons { mentions_specials, take_season }
 import ./segments { segments }
 import ./series { initials, series_names, take_series }
 import ./tokens { is_word_at, tokenize }
+import ./vocabulary { full_part_word }
 
 pub fn is_track_number(text: Str) -> Bool { text.size <= 2 and text.parse_digits(10) is not none }
 
@@ -48,7 +49,7 @@ fn without_track_number(stem: Str) -> Text {
   all = segments(stem)
   var kept = ""
   for at, segment in all {
-    is_left_out = is_track_number(segment.key) and all.get(at - 1)?.key != "part"
+    is_left_out = is_track_number(segment.key) and all.get(at - 1)?.key != full_part_word
     kept.add(if is_left_out { "." } else { segment.gap + segment.text })
   }
 

@@ -1,7 +1,8 @@
 // Picks out the words of a name or a title that are worth comparing.
 import ./hours { is_in_time }
-import ./marked { episode_words, joins_numbers, season_words, special_words }
+import ./marked { joins_numbers }
 import ./tokens { Spelling, Token, is_glued_at, is_word_at, tokenize }
+import ./vocabulary { channels, codec_letters, is_noise, part_words }
 
 pub data Word {
   text: Spelling,
@@ -12,32 +13,9 @@ pub data Word {
   is_time: Bool = false,  // as the 9 of "9 pm" is
 }
 
-const fillers: [Str] = [
-  "a", "an", "and", "at", "for", "in", "of", "on", "part", "parts", "pt", "the", "to",
-]
-
-pub const channels: [Str] = ["bbc", "channel", "itv"]
-
-// What recorders, encoders and people add to a name without saying anything about the episode.
-const noise: Set<Text> = Set.of(
-  """
-    aac abc ac am amzn ard atmos avc bd bdrip blu bluray brrip capture cbc cbs cd copy dd ddp disc
-    disk divx dl dts dvb dvd dvdrip dvr eac edit edited fhd final fixed flac fox full h hbo hd hdr
-    hdtv hevc hq new no nbc nf nr number pbs pdtv pm proper pvr ray rec recorded recording remux
-    repack repeat rerun rip sd sdtv show tape taped tv uhd vcr vhs video web webdl webrip x xvid zdf
-    """.words()
-    .map(word => copy word)
-)
+const fillers: [Str] = part_words + ["a", "an", "and", "at", "for", "in", "of", "on", "the", "to"]
 
 const numerals: [(Str, Str)] = [("one", "i"), ("two", "ii"), ("three", "iii"), ("four", "iv")]
-
-pub fn is_noise(word: Str) -> Bool {
-  noise.has(word)
-    or channels.has(word)
-    or episode_words.has(word)
-    or season_words.has(word)
-    or special_words.has(word)
-}
 
 pub fn title_words(title: Str) -> List<Text> { words_in(tokenize(title)).map(word => word.text) }
 
@@ -71,7 +49,7 @@ fn is_joiner(token: Token) -> Bool {
 
 // "Part Two", "Pt. II" and "(2)" all have to match, so a part's number is always written in digits.
 fn part_number(tokens: [Token], at: Size) -> Spelling? {
-  if not is_word_at(tokens, at - 1, ["part", "parts", "pt"]) { return none }
+  if not is_word_at(tokens, at - 1, part_words) { return none }
   text = tokens[at].text
   if tokens[at].number() is some(number) { return "{number}" }
   "{1 + try numerals.find_where(((word, roman)) => text == word or text == roman)}"
@@ -101,7 +79,7 @@ fn is_aside_at(tokens: [Token], at: Size) -> Bool {
     and token.gap == "-"
     and (tokens[at - 1].is_remark
       or is_noise(tokens[at - 1].text)
-      or is_word_at(tokens, at - 2, ["x", "h"]))
+      or is_word_at(tokens, at - 2, codec_letters))
   token.is_digits()
     or is_noise(token.text)
     or (tokens.get(at - 1) is some(before) and channels.has(before.text))
