@@ -8,7 +8,7 @@ import ./history { History }
 import ./marks {
   has_language, is_code_or_month, is_only_marks, marks_in, rest_with_tag, without_regions,
 }
-import ./readings { Context, Readings, read_name, spells_episode }
+import ./readings { Context, Readings, read_name }
 import ./recordings { Recording }
 import ./rests { adds_no_episode }
 import ./seasons { season_of_folder }
@@ -20,7 +20,7 @@ import ./subtitle_folders {
   outermost_recording_folder, recording_folders, with_folder_marks,
 }
 import ./tokens { tokenize }
-import ./tracks { is_track_number, track_marks }
+import ./tracks { is_track_number, spells_episode, track_marks }
 import ./verdict { Doubt, is_clear, is_tie }
 
 pub type Pairing = follows(recording: Size, marks: Text) | stay(Doubt)

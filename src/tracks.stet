@@ -1,18 +1,23 @@
 // Tells a track's name, such as "German_2", from one that gives an episode, such as "hl 2".
-import ./dates { take_dates }
+import ./dissection { dissect }
 import ./guide { Guide }
-import ./marked { episode_words, take_marked }
+import ./marked { episode_words }
 import ./marks { is_only_marks, marks_in, without_regions }
 import ./numbers { find_runs }
 import ./readings { Context, read_name }
-import ./remarks { take_remarks }
-import ./seasons { mentions_specials, take_season }
+import ./seasons { mentions_specials }
 import ./segments { segments }
-import ./series { initials, series_names, take_series }
-import ./tokens { is_word_at, tokenize }
+import ./series { initials, series_names }
+import ./tokens { is_word_at }
 import ./vocabulary { full_part_word }
 
 pub fn is_track_number(text: Str) -> Bool { text.size <= 2 and text.parse_digits(10) is not none }
+
+// Whether a folder's name spells out a season and one episode or a double, even one that the guide
+// lacks. Such a folder may have tracks.
+pub fn spells_episode(guide: Guide, name: Str) -> Bool {
+  dissect(guide, name, :folder).marked is some(marked) and marked.span is not none
+}
 
 // Returns the marks of a name that has only words that point to no episode, and at most one bare
 // number of one or two digits.
@@ -30,13 +35,13 @@ pub fn track_marks(guide: Guide, stem: Str) -> Text? {
 
 // Whether it has any number but a short one that nothing says is an episode's.
 fn has_episodes_number(guide: Guide, stem: Str) -> Bool {
-  var tokens = tokenize(without_regions(stem))
-  has_series = take_series(guide, edit tokens) is not none
-  take_remarks(guide.titles, edit tokens)
-  has_whole_date = take_dates(edit tokens).any(date => not date.year.is_empty())
-  if has_whole_date or take_marked(edit tokens) is not none { return true }
+  name = dissect(guide, without_regions(stem), :track)
+  has_whole_date = name.dates.any(date => not date.year.is_empty())
+  if has_whole_date or name.marked is not none { return true }
 
-  has_season = take_season(edit tokens) is not none or mentions_specials(tokens)
+  tokens = name.tokens
+  has_series = name.series_end is not none
+  has_season = name.season is not none or mentions_specials(tokens)
   runs = find_runs(tokens)
   [run] = runs else return runs.size > 1
   at = run.end - 1
