@@ -75,13 +75,14 @@ pub fn Bundle.new(
   for at, twins in groups {
     invariant every i in 0..at { bring_all(moves, groups[i], recording.home) }
 
-    moves += move_together(recording.home, twins, edit taken)
+    moves += name_twins(recording.home, twins, edit taken)
   }
 
   Bundle { recording, subtitles: moves }
 }
 
-fn move_together(home: File, twins: [Subtitle], edit taken: Set<Text>) -> List<SubtitleMove> {
+// Gives them all the first number at which none of their new names is taken.
+fn name_twins(home: File, twins: [Subtitle], edit taken: Set<Text>) -> List<SubtitleMove> {
   claim end_beside(result, home) and bring_all(result, twins, home) and bring_only(result, twins)
 
   var number = 1

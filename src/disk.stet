@@ -122,7 +122,7 @@ pub fn shelve(folder: io.Folder, bundle: Bundle) {
     fail NotMoved { cause, was_taken_back: true }
   }
 
-  move_together(folder, bundle.moves())
+  rename_all_or_none(folder, bundle.moves())
 }
 
 // Moves a group back to its old paths. If one file can't be moved, the others return to the shelf.
@@ -142,10 +142,11 @@ pub fn put_back(folder: io.Folder, group: Group) {
     folder.make_folders(path) catch cause { fail NotMoved { cause, was_taken_back: true } }
   }
 
-  move_together(folder, moves)
+  rename_all_or_none(folder, moves)
 }
 
-fn move_together(folder: io.Folder, moves: [Move]) {
+// If a rename fails, it takes back those before it, as far as it can.
+fn rename_all_or_none(folder: io.Folder, moves: [Move]) {
   for at, move in moves {
     folder.rename_new(move.from, move.to) catch cause {
       // A failing disk may report an error for a rename that it has made.

@@ -2,8 +2,8 @@
 import ./bundles { Move }
 import ./file_names { File }
 import ./history { History }
-import ./namesakes { Namesake, Namesakes }
 import ./plan { Listing }
+import ./undo_partners { Partner, Partners }
 import ./verdict { Doubt }
 
 // The leader is a recording, or a subtitle that goes back alone.
@@ -42,11 +42,11 @@ pub fn group_batch(listing: Listing, batch: Int) -> Grouping {
   claim every group in result.groups { group.retraces(listing.history, batch) }
 
   // No subtitle that follows a recording of the batch is left out of its group.
-  claim any Namesakes.new(given) returned namesakes {
+  claim any Partners.new(given) returned partners {
     given == listing.recordings()
       and (every subtitle in listing.subtitles(), recording in given {
         if listing.history.move_in(recording.path(), batch) is not none
-            and role_of(listing.history, batch, subtitle.path(), namesakes.of(subtitle))
+            and role_of(listing.history, batch, subtitle.path(), partners.of(subtitle))
               is :follows(path, _)
             and path == recording.path() {
           any group in result.groups {
@@ -57,7 +57,7 @@ pub fn group_batch(listing: Listing, batch: Int) -> Grouping {
   }
 
   recordings = listing.recordings()
-  namesakes = Namesakes(recordings)
+  partners = Partners(recordings)
   var grouping = Grouping {}, followers = Map<Text, List<Move>>()
   subtitles = listing.subtitles()
   for at, subtitle in subtitles {
@@ -67,14 +67,14 @@ pub fn group_batch(listing: Listing, batch: Int) -> Grouping {
     }
 
     invariant every i in 0..at {
-      if role_of(listing.history, batch, subtitles[i].path(), namesakes.of(subtitles[i]))
+      if role_of(listing.history, batch, subtitles[i].path(), partners.of(subtitles[i]))
           is :follows(recording, _) {
         followers.get(recording) is some(moves) and takes(moves, subtitles[i])
       }
     }
 
     from = subtitle.path()
-    match role_of(listing.history, batch, from, namesakes.of(subtitle)) {
+    match role_of(listing.history, batch, from, partners.of(subtitle)) {
       :follows(recording, to) => followers.get_or_insert(recording, []).push(Move { from, to })
       :alone(to) => grouping.groups.push(Group { leader: Move { from, to } })
       :taken_over(recording) =>
@@ -110,7 +110,7 @@ type Role =
   | taken_over(recording: Text)
   | unrelated
 
-fn role_of(history: History, batch: Int, path: Str, namesakes: [Namesake]) -> Role {
+fn role_of(history: History, batch: Int, path: Str, partners: [Partner]) -> Role {
   claim if result is :alone(to) {
     history.move_in(path, batch) is some(step) and to == step.from
   }
@@ -120,31 +120,29 @@ fn role_of(history: History, batch: Int, path: Str, namesakes: [Namesake]) -> Ro
   }
 
   // A subtitle of just one recording follows it if the batch moved that, unless it was there first.
-  claim if namesakes.size == 1
-      and history.move_in(namesakes[0].recording, batch) is some(step)
+  claim if partners.size == 1
+      and history.move_in(partners[0].recording, batch) is some(step)
       and not step.subtitles_found.has(path) {
-    result is :follows(recording, _) and recording == namesakes[0].recording
+    result is :follows(recording, _) and recording == partners[0].recording
   }
 
-  step = history.move_in(path, batch) else return role_of_added(history, batch, path, namesakes)
-  own = namesakes.first_where(namesake => history.move_in(namesake.recording, batch) is not none)
-  if own is some(namesake) { return :follows(namesake.recording, step.from) }
-  if step.with_recording and namesakes.first() is some(other) {
-    return :taken_over(other.recording)
-  }
+  step = history.move_in(path, batch) else return role_of_added(history, batch, path, partners)
+  own = partners.first_where(partner => history.move_in(partner.recording, batch) is not none)
+  if own is some(partner) { return :follows(partner.recording, step.from) }
+  if step.with_recording and partners.first() is some(other) { return :taken_over(other.recording) }
 
   :alone(step.from)
 }
 
 // A subtitle that the batch didn't move belongs to the recording with the longest name, unless it
 // was there first.
-fn role_of_added(history: History, batch: Int, path: Str, namesakes: [Namesake]) -> Role {
+fn role_of_added(history: History, batch: Int, path: Str, partners: [Partner]) -> Role {
   has_moved_since = history.steps(path).any(step => step.batch > batch)
-  for namesake in namesakes {
-    if namesakes.any(other => other.rest.size < namesake.rest.size) { continue }
-    step = history.move_in(namesake.recording, batch) else continue
+  for partner in partners {
+    if partners.any(other => other.rest.size < partner.rest.size) { continue }
+    step = history.move_in(partner.recording, batch) else continue
     if step.subtitles_found.has(path) and not has_moved_since { continue }
-    return :follows(namesake.recording, "{step.from.cut_last('.').0}.{namesake.rest}")
+    return :follows(partner.recording, "{step.from.cut_last('.').0}.{partner.rest}")
   }
 
   :unrelated

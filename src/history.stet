@@ -6,7 +6,7 @@
 import json { Json }
 import ./bundles { Move }
 import ./file_names { File, path_key }
-import ./namesakes { Namesakes }
+import ./undo_partners { Partners }
 
 // One move of a file.
 pub data Step {
@@ -157,12 +157,12 @@ pub fn History.with_undone(self, present: [Text], moves: [Move], batch: Int) -> 
   next
 }
 
-fn recordings_among(paths: [Text]) -> Namesakes {
-  Namesakes(paths.filter_map(path => File.at(path)).filter(file => file.is_recording()))
+fn recordings_among(paths: [Text]) -> Partners {
+  Partners(paths.filter_map(path => File.at(path)).filter(file => file.is_recording()))
 }
 
 // The paths of those recordings that this file is a subtitle of.
-fn recordings_of(path: Str, recordings: Namesakes) -> List<Text> {
+fn recordings_of(path: Str, recordings: Partners) -> List<Text> {
   file = File.at(path) else return []
-  if file.is_subtitle() { recordings.of(file).map(namesake => namesake.recording) } else { [] }
+  if file.is_subtitle() { recordings.of(file).map(partner => partner.recording) } else { [] }
 }

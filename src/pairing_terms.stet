@@ -20,7 +20,7 @@ spec fn Owners.is_namesake(self, at: Int, stem: Str, readings: Readings) -> Bool
 }
 
 // Whether it's the subtitle's longest namesake beside it, and the rest adds no episode to its name.
-spec fn Owners.is_held_by(self, guide: Guide, at: Size, file: File) -> Bool {
+spec fn Owners.is_bound_beside(self, guide: Guide, at: Size, file: File) -> Bool {
   @longest_name_in(file.folder, file.stem) is some((found, rest))
     and found == at
     and @adds_nothing(guide, at, file.stem, rest)

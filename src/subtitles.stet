@@ -95,7 +95,7 @@ pub fn Owners.pair(self, guide: Guide, file: File, readings: Readings) -> Pairin
       @starts_name_near(at, file) or @owns_folder(at, track.folder, readings)
     } else {
       @is_namesake(at, file.stem, readings)
-        or @is_held_by(guide, at, file)
+        or @is_bound_beside(guide, at, file)
         or @may_follow(at, @unpack(guide, file), readings)
     }
   }
