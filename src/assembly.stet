@@ -11,7 +11,7 @@ spec fn carries_out(plan: Plan, recordings: [Recording], subtitles: [Paired]) ->
 // A file that stays is listed with its reason and all of its readings.
 spec fn lists(staying: [Staying], file: File, doubt: Doubt, readings: [Reading]) -> Bool {
   any entry in staying {
-    entry.file == file and entry.doubt == doubt and entry.readings == readings
+    entry.path == file.path() and entry.doubt == doubt and entry.readings == readings
   }
 }
 
@@ -28,7 +28,7 @@ spec fn has_subtitle(plan: Plan, subtitle: Paired, recordings: [Recording]) -> B
     :stay(doubt) => lists(plan.staying, subtitle.file, doubt, subtitle.readings)
     :follows(at, _) if at >= recordings.size => false
     :follows(at, _) if recordings[at].stays() => any entry in plan.staying {
-      entry.file == subtitle.file
+      entry.path == subtitle.file.path()
     }
     :follows(at, marks) =>
       is_brought(Subtitle { file: subtitle.file, marks }, recordings[at], plan.bundles)
@@ -151,24 +151,24 @@ fn list_staying(
       :stay(doubt) => lists(result, subtitle.file, doubt, subtitle.readings)
       :follows(at, _) => at >= recordings.size
         or not recordings[at].stays()
-        or (any entry in result { entry.file == subtitle.file })
+        or (any entry in result { entry.path == subtitle.file.path() })
     }
   }
 
   spares = second_names.filter_map((path, shelved_path) => Staying {
-    file: try File.at(path),
+    path: (try File.at(path)).path(),
     doubt: :second_name(shelved_path),
   })
 
   unshelved = recordings.filter_map(recording => {
     :stay(doubt) = recording.outcome else return none
-    Staying { file: recording.file, doubt, readings: recording.readings }
+    Staying { path: recording.file.path(), doubt, readings: recording.readings }
   })
 
   left = subtitles.filter_map(subtitle => match subtitle.pairing {
-    :stay(doubt) => Staying { file: subtitle.file, doubt, readings: subtitle.readings }
+    :stay(doubt) => Staying { path: subtitle.file.path(), doubt, readings: subtitle.readings }
     :follows(at, _) if recordings[at].stays() => Staying {
-      file: subtitle.file,
+      path: subtitle.file.path(),
       doubt: :recording_stays(recordings[at].file.path()),
     }
     :follows(_, _) => none
@@ -180,5 +180,5 @@ fn list_staying(
 fn in_path_order(staying: [Staying]) -> List<Staying> {
   claim every entry in staying { result.has(entry) }
 
-  staying.sorted_by(entry => entry.file.path())
+  staying.sorted_by(entry => entry.path)
 }

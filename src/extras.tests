@@ -157,6 +157,5 @@ test "of several extras with one name, a subtitle stays with the nearest" {
   nearest = "b/{each("", "Sample/")}sample.mkv"
   files: List<Text> = ["a/sample.mkv", "bc/sample.mkv", nearest, "c/sample.mkv", subtitle]
   staying = make_plan(sample_guide(), Listing { files }).staying
-  expect staying.first_where(entry => entry.file.path() == subtitle)?.doubt
-    == :recording_stays(nearest)
+  expect staying.first_where(entry => entry.path == subtitle)?.doubt == :recording_stays(nearest)
 }

@@ -2,9 +2,8 @@
 import ./bundles { Move }
 import ./file_names { File }
 import ./history { History }
-import ./plan { Listing }
+import ./plan { Listing, Staying }
 import ./undo_partners { Partner, Partners }
-import ./verdict { Doubt }
 
 // The leader is a recording, or a subtitle that goes back alone.
 pub data Group { leader: Move, subtitles: List<Move> = [] }
@@ -29,10 +28,8 @@ spec fn is_true_to(move: Move, history: History, batch: Int) -> Bool {
   if history.move_in(move.from, batch) is some(step) { move.to == step.from } else { true }
 }
 
-pub data Held { path: Text, doubt: Doubt }
-
-// `held` are the batch's subtitles that another recording has taken over.
-pub data Grouping { groups: List<Group> = [], held: List<Held> = [] }
+// `staying` has the batch's subtitles that another recording has taken over.
+pub data Grouping { groups: List<Group> = [], staying: List<Staying> = [] }
 
 spec fn takes(moves: [Move], file: File) -> Bool {
   any move in moves { move.from == file.path() }
@@ -78,7 +75,7 @@ pub fn group_batch(listing: Listing, batch: Int) -> Grouping {
       :follows(recording, to) => followers.get_or_insert(recording, []).push(Move { from, to })
       :alone(to) => grouping.groups.push(Group { leader: Move { from, to } })
       :taken_over(recording) =>
-        grouping.held.push(Held { path: from, doubt: :recording_stays(recording) })
+        grouping.staying.push(Staying { path: from, doubt: :recording_stays(recording) })
       :unrelated => {}
     }
   }

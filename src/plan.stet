@@ -25,7 +25,8 @@ pub data Listing {
   second_names: Map<Text, Text> = Map(),
 }
 
-pub data Staying { file: File, doubt: Doubt, readings: List<Reading> = [] }
+// A file that a run or an undo leaves where it is. An undo reads no names, so it gives no readings.
+pub data Staying { path: Text, doubt: Doubt, readings: List<Reading> = [] }
 
 // Each bundle has something to move, and they're in the order to move them. `in_place` counts
 // recordings.

@@ -191,7 +191,7 @@ test "a tangled folder ends the same way wherever a run is cut short" (seed: u64
 
 test "after a run, every subtitle is beside a recording, or was reported as staying" (seed: u64) {
   listing = tangled_folder(seed)
-  staying = make_plan(sample_guide(), listing).staying.map(entry => entry.file.path())
+  staying = make_plan(sample_guide(), listing).staying.map(entry => entry.path)
   finished = after_moves(listing, listing.files.size).files
   expect staying.all(path => finished.has(path))
 

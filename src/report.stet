@@ -44,8 +44,9 @@ pub fn apply_summary(plan: Plan, shelved: [Bundle]) -> Text {
 pub fn describe_undo(undo: Undo) -> Text {
   moves = undo.going().flat_map(group => group.moves()).sorted_by(move => move.from)
   going = moves.map(move => (move.to, "from  {move.from}"))
-  staying =
-    undo.staying.sorted_by(held => held.path).map(held => (held.path, "why   {reason(held.doubt)}"))
+  staying = undo.staying
+    .sorted_by(entry => entry.path)
+    .map(entry => (entry.path, "why   {reason(entry.doubt)}"))
   printable(section_lines("Going back", going) + section_lines(staying_heading, staying))
 }
 
@@ -127,7 +128,7 @@ spec fn offers(lines: [Text], reading: Reading) -> Bool {
 spec fn shows(lines: [Text], staying: Staying) -> Bool {
   any at in 0..lines.size {
     at + 2 + staying.readings.size <= lines.size
-      and lines[at].bytes == "  ".bytes + staying.file.path().bytes
+      and lines[at].bytes == "  ".bytes + staying.path.bytes
       and (every reading in staying.readings {
         offers(lines[at + 2..at + 2 + staying.readings.size], reading)
       })
@@ -140,7 +141,7 @@ fn staying_lines(guide: Guide, plan: Plan) -> List<Text> {
   if plan.staying.is_empty() { return [] }
   var lines: List<Text> = [staying_heading]
   for staying in plan.staying {
-    lines.push("  {staying.file.path()}")
+    lines.push("  {staying.path}")
     lines.push("    why   {reason(staying.doubt)}")
     lines += maybe_lines(guide, staying.readings)
   }

@@ -5,7 +5,7 @@ import ./samples { sample_guide }
 fn shown_for(paths: Str) -> Text {
   files = paths.split(',').map(path => copy path)
   staying = make_plan(sample_guide(), Listing { files }).staying
-  plan = Plan { staying: staying.filter(entry => entry.file.path() == files[0]) }
+  plan = Plan { staying: staying.filter(entry => entry.path == files[0]) }
   text = describe(sample_guide(), plan)
   lines = text.lines()
   grounds = lines[3..lines.size - 1].map(line => line[line.find_or_end('(')..])

@@ -66,7 +66,7 @@ pub fn outcomes(files: [Text], episodes: Guide = sample_guide()) -> List<Text> {
   plan = make_plan(episodes, Listing { files })
   var found = Map<Text, Text>()
   for staying in plan.staying {
-    found[staying.file.path()] = "{staying.doubt}".trim_prefix(":").cut('(').0
+    found[staying.path] = "{staying.doubt}".trim_prefix(":").cut('(').0
   }
 
   for bundle in plan.bundles {
@@ -98,7 +98,7 @@ pub fn plan_without(skipped: [Text], files: [Text]) -> Plan {
   }
 
   var plan = make_plan(sample_guide(), Listing { files: kept + extras })
-  plan.staying.retain(entry => not extras.has(entry.file.path()))
+  plan.staying.retain(entry => not extras.has(entry.path))
   for edit entry in plan.staying {
     if entry.doubt is :recording_stays(path) and extras.has(path) {
       entry.doubt = :recording_stays(path.replace("/Samples/", "/"))

@@ -1,16 +1,16 @@
 // Works out which files of a batch go back, without touching the disk.
 import ./bundles { Move }
 import ./file_names { path_key, split_path }
-import ./groups { Group, Held, group_batch }
+import ./groups { Group, group_batch }
 import ./history { History }
-import ./plan { Listing }
+import ./plan { Listing, Staying }
 import ./verdict { Doubt }
 
 // Groups that can go back in any order, and the history to save before they do.
 pub data Round { groups: List<Group>, history: History }
 
 // A round after the first has the groups that need a path which the one before it frees.
-pub data Undo { rounds: List<Round>, staying: List<Held> }
+pub data Undo { rounds: List<Round>, staying: List<Staying> }
 
 pub fn Undo.going(self) -> List<Group> { @rounds.flat_map(round => round.groups) }
 
@@ -35,7 +35,7 @@ pub fn plan_undo(listing: Listing, batch: Int) -> Undo {
   }
 }
 
-data Decided { going: List<Group> = [], staying: List<Held> }
+data Decided { going: List<Group> = [], staying: List<Staying> }
 
 spec fn is_unmoved_since(history: History, group: Group, batch: Int) -> Bool {
   every move in group.moves() {
@@ -43,10 +43,10 @@ spec fn is_unmoved_since(history: History, group: Group, batch: Int) -> Bool {
   }
 }
 
-spec fn lists(staying: [Held], group: Group) -> Bool {
-  (any held in staying { held.path == group.leader.from })
+spec fn lists(staying: [Staying], group: Group) -> Bool {
+  (any entry in staying { entry.path == group.leader.from })
     and (every move in group.subtitles {
-      any held in staying { held.path == move.from }
+      any entry in staying { entry.path == move.from }
     })
 }
 
@@ -65,16 +65,16 @@ fn decide(listing: Listing, batch: Int) -> Decided {
   ready = grouping.groups.filter(group => later_batch(listing.history, group, batch) is none)
   wanted = ready.flat_map(group => group.moves().map(move => move.to))
   spellings = (listing.files + listing.others + wanted).group_by(path => path_key(path))
-  var decided = Decided { staying: second_names(listing) + grouping.held[..] }
+  var decided = Decided { staying: second_names(listing) + grouping.staying[..] }
   for at, group in grouping.groups {
     invariant every i in 0..at {
       decided.going.has(grouping.groups[i]) or lists(decided.staying, grouping.groups[i])
     }
 
     if later_batch(listing.history, group, batch) is some(later) {
-      decided.staying += hold(group, :later_batch(later))
+      decided.staying += all_staying(group, :later_batch(later))
     } else if path_in_the_way(listing, spellings, group, batch) is some(path) {
-      decided.staying += hold(group, :name_taken(path))
+      decided.staying += all_staying(group, :name_taken(path))
     } else {
       decided.going.push(group)
     }
@@ -84,19 +84,19 @@ fn decide(listing: Listing, batch: Int) -> Decided {
 }
 
 // The names on the shelf that are left over from any undo that was cut short.
-fn second_names(listing: Listing) -> List<Held> {
+fn second_names(listing: Listing) -> List<Staying> {
   listing.second_names.filter_map((path, other) => {
     trail = try listing.history.trails.get(other)
-    if trail.undone_from.has(path) { Held { path, doubt: :second_name(other) } } else { none }
+    if trail.undone_from.has(path) { Staying { path, doubt: :second_name(other) } } else { none }
   })
 }
 
-fn hold(group: Group, doubt: Doubt) -> List<Held> {
+fn all_staying(group: Group, doubt: Doubt) -> List<Staying> {
   claim lists(result, group)
 
   recording = group.leader.from
-  group.subtitles.map(move => Held { path: move.from, doubt: :recording_stays(recording) })
-    + [Held { path: recording, doubt }]
+  group.subtitles.map(move => Staying { path: move.from, doubt: :recording_stays(recording) })
+    + [Staying { path: recording, doubt }]
 }
 
 // The latest batch after this one that has moved any of the group's files.

@@ -32,11 +32,11 @@ fn after_events(events: Str) -> Listing {
 
 fn summary(undo: Undo) -> Text {
   going = undo.going().flat_map(group => group.moves()).map(move => "{move.from}>{move.to}")
-  staying = undo.staying.map(held => match held.doubt {
-    :later_batch(batch) => "{held.path} waits for {batch}"
-    :name_taken(path) => "{held.path} needs {path}"
-    :recording_stays(path) => "{held.path} with {path}"
-    else => "{held.path} {held.doubt}"
+  staying = undo.staying.map(entry => match entry.doubt {
+    :later_batch(batch) => "{entry.path} waits for {batch}"
+    :name_taken(path) => "{entry.path} needs {path}"
+    :recording_stays(path) => "{entry.path} with {path}"
+    else => "{entry.path} {entry.doubt}"
   })
 
   (going + staying.sorted()).join(", ")
