@@ -1,6 +1,7 @@
 // Tells samples, trailers and bonus material from episodes.
 import ./file_names { File, split_path }
 import ./guide { Guide }
+import ./quotes { shares_pair }
 import ./readings { read_name }
 import ./series { series_names }
 import ./span { specials }
@@ -51,19 +52,12 @@ fn has_unquoted(guide: Guide, stem: Str, words: [Text], word: Str) -> Bool {
   phrases = series + titles.map(((_, title)) => title)
   var loose = 0
   for at, other in words {
-    if other == word and not phrases.any(phrase => shares_pair(phrase, words, at)) { loose += 1 }
+    if other != word { continue }
+    (before, after) = (words.get(at - 1), words.get(at + 1))
+    if not phrases.any(phrase => shares_pair(phrase, before, word, after)) { loose += 1 }
   }
 
   is_series = series.any(name => name is [only] and only == word)
   is_title = titles.any(((span, title)) => title.size == 1 and read_name(guide, stem).favors(span))
   loose > [is_series, is_title].count(is_it => is_it)
-}
-
-fn shares_pair(phrase: [Text], words: [Text], at: Size) -> Bool {
-  for i in 1..phrase.size {
-    if phrase[i] == words[at] and words.get(at - 1) == phrase[i - 1] { return true }
-    if phrase[i - 1] == words[at] and words.get(at + 1) == phrase[i] { return true }
-  }
-
-  false
 }

@@ -1,5 +1,6 @@
 // Finds the language marks in a subtitle's name, such as en, pt-BR, French and forced.
 import text_search
+import ./quotes { shares_pair }
 import ./segments { Segment, segments }
 import ./technical { is_technical }
 import ./tokens { tokenize }
@@ -192,10 +193,7 @@ fn is_quoted(all: [Segment], at: Size, phrases: [List<Text>]) -> Bool {
   key = all[at].key
   for phrase in phrases {
     if at == 0 and phrase == [key] and (all[0].gap.is_empty() or not is_mark(key)) { return true }
-    for i in 1..phrase.size {
-      if phrase[i] == key and all.get(at - 1)?.key == phrase[i - 1] { return true }
-      if phrase[i - 1] == key and all.get(at + 1)?.key == phrase[i] { return true }
-    }
+    if shares_pair(phrase, all.get(at - 1)?.key, key, all.get(at + 1)?.key) { return true }
   }
 
   false

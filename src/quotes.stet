@@ -15,6 +15,17 @@ pub fn is_in_title(quotes: [Quote], at: Int) -> Bool {
   quotes.any(quote => quote.end > quote.start + 1 and quote.start <= at < quote.end)
 }
 
+// Whether a phrase has this word next to one of the words that it has beside it in a name. That's
+// what tells a word of a title from the same word used for something else.
+pub fn shares_pair(phrase: [Text], before: Str?, word: Str, after: Str?) -> Bool {
+  for i in 1..phrase.size {
+    if phrase[i] == word and before == phrase[i - 1] { return true }
+    if phrase[i - 1] == word and after == phrase[i] { return true }
+  }
+
+  false
+}
+
 // Whether some of a title was taken for the series, a date or a spelled-out number. It has to hold
 // all of that part, and to be more than the series' name.
 pub fn Quote.is_hidden(self, tokens: [Token], series_end: Int, part_ends: [Int]) -> Bool {
