@@ -2,7 +2,7 @@
 // exactly the path that it came from, however far an earlier run has got.
 import random
 import ./plan { Listing, make_plan }
-import ./samples { sample_guide }
+import ./samples { moved, sample_guide }
 
 // Each of the names means this episode and no other, whatever its neighbors are. The last is its
 // title.
@@ -82,10 +82,7 @@ test "every file of a scattered library gets back to its place, with its marks" 
     listing.files = paths.sorted()
     moves = make_plan(guide, listing).moves()
     listing.history = listing.history.with_moves(paths, moves)
-    for move in moves.first_items(count) {
-      at = paths.find(move.from) else panic("only a file that's there is moved")
-      paths[at] = move.to
-    }
+    paths = moved(paths, moves.first_items(count))
   }
 
   for at, (first_path, place) in files { expect (first_path, paths[at]) == (first_path, place) }

@@ -1,6 +1,6 @@
 // These tests write several episodes in one name, in each way that people list them.
 import ./guide { Guide }
-import ./samples { outcomes }
+import ./samples { is_shelved, outcomes }
 
 const titles: List<Text> = ["Arrival", "Low Tide", "Salvage", "Storm Warning", "Homecoming"]
 
@@ -41,15 +41,15 @@ test "a list of episodes is shelved as exactly those episodes, or stays" {
   style = each(Style.all)
   joiner = joiners[each(0..joiners.size)]
   for numbers in [[1, 3], [2, 4], [2, 5], [4, 2]] {
-    expect not shelved_as(style, numbers, joiner).starts_with("S")
+    expect not is_shelved(shelved_as(style, numbers, joiner))
   }
 
   for numbers in [[1, 2, 3], [2, 3, 4], [1, 2, 4]] {
-    expect not shelved_as(style, numbers, joiner).starts_with("S")
+    expect not is_shelved(shelved_as(style, numbers, joiner))
   }
 
   double = shelved_as(style, [2, 3], joiner)
-  expect double == "S01E02-E03" or (not style.makes_doubles and not double.starts_with("S"))
+  expect double == "S01E02-E03" or (not style.makes_doubles and not is_shelved(double))
 }
 
 test "a range is shelved only if it's a double" {
@@ -96,12 +96,12 @@ test "three parts or titles are never shelved as fewer, whatever is between them
   for [a, b, c] in [[1, 2, 3], [2, 3, 4], [1, 2, 4], [1, 3, 4]] {
     for start in ["Wrecked Part ", "hl Wrecked ", "S01E0{a + 2}E0{a + 3} Wrecked Part "] {
       stem = "{start}{a}{first}{b}{second}{c}"
-      expect (stem, outcomes(["{stem}.mkv"], parts_guide())[0].starts_with("S")) == (stem, false)
+      expect (stem, is_shelved(outcomes(["{stem}.mkv"], parts_guide())[0])) == (stem, false)
     }
   }
 
   stem = "{each("hl", "S01E01E02", "S01E02E03")} Arrival{first}Low Tide{second}Salvage"
-  expect not outcomes(["{stem}.mkv"], list_guide())[0].starts_with("S")
+  expect not is_shelved(outcomes(["{stem}.mkv"], list_guide())[0])
 }
 
 test "two parts are still a double" {

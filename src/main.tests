@@ -62,16 +62,8 @@ pub fn batches_listed() -> Text {
   listed.stdout
 }
 
-pub const four_episodes: Str = """
-  Series: Harbour Lights
-  Season 1
-  1 The Arrival
-  2 Low Tide
-  3 Vital Signs
-  4 Latin Lover
-  """
-
-pub fn write_guide_with(lines: Str) {
+// Writes a guide of four episodes, with these lines after its first.
+pub fn write_four_episodes(lines: Str = "") {
   season = "Season 1\n1 The Arrival\n2 Low Tide\n3 Vital Signs\n4 Latin Lover\n"
   write_file("guide", "Series: Harbour Lights\n{lines}\n{season}")
 }

@@ -4,9 +4,17 @@ import system
 import server/scenarios { CommandResult, main_host, read_file, run_command, write_file }
 import ./main {
   arrival, example_guide, low_tide, shelve_more, three_episodes, whereabouts, with_files,
-  write_guide_with,
+  write_four_episodes,
 }
 import ./samples { guide_text }
+
+fn make_unreadable(folder: Str) {
+  main_host().edit_disk(fake => {
+    with Fs, Disk, FileInfo, FileControl = edit fake {
+      file_details.chmod(system.any_path("tv/{folder}"), 0)
+    }
+  })
+}
 
 test "files in skipped folders aren't listed or counted, and hold nothing back" with scenarios {
   names: [Str] = [
@@ -21,7 +29,7 @@ test "files in skipped folders aren't listed or counted, and hold nothing back" 
     "Revisited/interview.mkv",
   ]
   with_files(names, () => {
-    write_guide_with("Skip: Originals\nSkip: Deleted Scenes\nSkip: Revisited")
+    write_four_episodes("Skip: Originals\nSkip: Deleted Scenes\nSkip: Revisited")
     expect run_command("guide tv") == CommandResult {
       stdout: """
         Season 01/
@@ -51,7 +59,7 @@ test "a Skip line matches whole names from the top, in any case" with scenarios 
     "Rec/hl S01E04.mkv",
   ]
   with_files(names, () => {
-    write_guide_with("Skip: Old/\nskip: Rec/Raw\nSkip: Nowhere\nSkip: Old*")
+    write_four_episodes("Skip: Old/\nskip: Rec/Raw\nSkip: Nowhere\nSkip: Old*")
     expect run_command("guide tv") == CommandResult {
       stdout: """
         Season 01/
@@ -75,7 +83,7 @@ test "a Skip line matches whole names from the top, in any case" with scenarios 
 
 test "a bad Skip line stops the run" with scenarios {
   with_files(["hl S01E01.mkv"], () => {
-    write_guide_with("Skip: Originals\nSkip: ../tv/Old")
+    write_four_episodes("Skip: Originals\nSkip: ../tv/Old")
     refused = run_command("guide tv --apply")
     expect refused.exit_code == 2 and refused.stdout == ""
     expect refused.stderr.starts_with("shelve: in the guide, line 3: expected a subfolder")
@@ -163,7 +171,7 @@ test "a skipped season gets new files, and its shelved recording keeps its numbe
 
 test "an undo can put a file back into a skipped folder, where it then stays" with scenarios {
   with_files(["Tapes/hl S01E01.mkv", "Originals/hl S01E01.ts"], () => {
-    write_guide_with("Skip: Originals")
+    write_four_episodes("Skip: Originals")
     expect run_command("guide tv --apply") == CommandResult {
       stdout: """
         Season 01/
@@ -176,7 +184,7 @@ test "an undo can put a file back into a skipped folder, where it then stays" wi
         """,
     }
 
-    write_guide_with("Skip: Originals\nSkip: Tapes")
+    write_four_episodes("Skip: Originals\nSkip: Tapes")
     for name in ["Tapes/hl S01E02.mkv", "hl S01E03.mkv"] { write_file("tv/{name}", name) }
     expect run_command("guide tv --apply") == CommandResult {
       stdout: """
@@ -236,13 +244,8 @@ test "a folder that can't be read stops the run, unless it's skipped and isn't t
     ("Season 01", "Season 01", 2),
   )
   with_files(["1x02.mkv", "{denied}/1x02.ts"], () => {
-    write_guide_with("Skip: {skipped}")
-    main_host().edit_disk(fake => {
-      with Fs, Disk, FileInfo, FileControl = edit fake {
-        file_details.chmod(system.any_path("tv/{denied}"), 0)
-      }
-    })
-
+    write_four_episodes("Skip: {skipped}")
+    make_unreadable(denied)
     applied = run_command("guide tv --apply")
     expect applied.exit_code == exit_code
     expect applied.stderr
@@ -255,14 +258,9 @@ test "a skipped folder that can't be read stops no run, even if a batch came fro
     with scenarios {
   with_files(["Old/deep/1x02.mkv"], () => {
     shelve_more([])
-    write_guide_with("Skip: Old")
+    write_four_episodes("Skip: Old")
     denied = each("Old", "Old/deep")
-    main_host().edit_disk(fake => {
-      with Fs, Disk, FileInfo, FileControl = edit fake {
-        file_details.chmod(system.any_path("tv/{denied}"), 0)
-      }
-    })
-
+    make_unreadable(denied)
     write_file("tv/1x01.mkv", "1x01.mkv")
     applied = run_command("guide tv --apply")
     expect applied.exit_code == 0 and applied.stderr == ""

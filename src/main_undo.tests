@@ -1,8 +1,8 @@
 // Runs that list batches and undo them.
 import server/scenarios { CommandResult, read_file, remove_file, run_command, write_file }
 import ./main {
-  arrival, batches_listed, four_episodes, low_tide, shelve_more, vital_signs, whereabouts,
-  with_files,
+  arrival, batches_listed, low_tide, shelve_more, vital_signs, whereabouts, with_files,
+  write_four_episodes,
 }
 import ./samples { guide_text }
 
@@ -72,8 +72,8 @@ test "a batch goes back, apart from what a later batch or a taken path holds" wi
     "hl 3.en.srt",
   ]
   with_files(names, () => {
-    write_file("guide.txt", four_episodes)
-    expect run_command("guide.txt tv --apply") == CommandResult {
+    write_four_episodes()
+    expect run_command("guide tv --apply") == CommandResult {
       stdout: """
         Season 01/
           Harbour Lights - S01E01 - The Arrival.mkv
@@ -96,7 +96,7 @@ test "a batch goes back, apart from what a later batch or a taken path holds" wi
     }
 
     write_file("tv/S01E01.fr.srt", "added")
-    expect run_command("guide.txt tv --apply") == CommandResult {
+    expect run_command("guide tv --apply") == CommandResult {
       stdout: """
         Season 01/
           Harbour Lights - S01E01 - The Arrival.fr.srt
@@ -109,7 +109,7 @@ test "a batch goes back, apart from what a later batch or a taken path holds" wi
 
     write_file("tv/{low_tide}.pt-BR.forced.srt", "added")
     write_file("tv/hl 3.en.srt", "added")
-    expect run_command("guide.txt tv --undo 1 --apply") == CommandResult {
+    expect run_command("guide tv --undo 1 --apply") == CommandResult {
       stdout: """
         Going back
           tapes/Subs/hl 2/2_English.srt
@@ -134,7 +134,7 @@ test "a batch goes back, apart from what a later batch or a taken path holds" wi
         """,
     }
 
-    expect run_command("guide.txt tv --batches") == CommandResult {
+    expect run_command("guide tv --batches") == CommandResult {
       stdout: """
         Batch 1: 2 recordings and 1 subtitle, such as hl 1.mkv
         Batch 2: 0 recordings and 1 subtitle, such as S01E01.fr.srt
@@ -142,7 +142,7 @@ test "a batch goes back, apart from what a later batch or a taken path holds" wi
         """,
     }
 
-    expect run_command("guide.txt tv --undo 2 --apply") == CommandResult {
+    expect run_command("guide tv --undo 2 --apply") == CommandResult {
       stdout: """
         Going back
           S01E01.fr.srt
@@ -153,7 +153,7 @@ test "a batch goes back, apart from what a later batch or a taken path holds" wi
         """,
     }
 
-    expect run_command("guide.txt tv --undo 1") == CommandResult {
+    expect run_command("guide tv --undo 1") == CommandResult {
       stdout: """
         Going back
           hl 1.mkv
@@ -171,7 +171,7 @@ test "a batch goes back, apart from what a later batch or a taken path holds" wi
         """,
     }
 
-    expect run_command("guide.txt tv --undo 7 --apply")
+    expect run_command("guide tv --undo 7 --apply")
       == CommandResult { exit_code: 2, stderr: "shelve: no batch 7\n" }
   })
 }

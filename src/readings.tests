@@ -1,5 +1,5 @@
 import ./guide
-import ./samples { sample_guide }
+import ./samples { is_shelved, sample_guide }
 
 // The verdict on a name that has no neighbors, and its readings if it's unsure.
 fn read_in(episodes: Guide, stem: Str) -> Text {
@@ -147,7 +147,7 @@ test "a name that lists three episodes, or two that are apart, isn't just some o
     "Arrival & Low Tide & Lighthouse",
     "hl 2019-03-11_2019-04-24",
   )
-  expect not read_alone(stem).starts_with("S")
+  expect not is_shelved(read_alone(stem))
 }
 
 test "a title among other words is only a guess" {

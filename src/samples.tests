@@ -1,5 +1,6 @@
 // The guide that most tests use. Its running numbers above 100 can also be read as a season and an
 // episode, and two of its dates are each other with the day and the month swapped.
+import ./bundles { Move }
 import ./file_names { split_path }
 import ./guide { Guide }
 import ./plan { Listing, Plan, make_plan }
@@ -84,6 +85,9 @@ pub fn outcomes(files: [Text], episodes: Guide = sample_guide()) -> List<Text> {
   files.map(path => found.get(path) else "in place")
 }
 
+// Whether an outcome is a new name, which starts with its label, and not a reason to stay.
+pub fn is_shelved(outcome: Str) -> Bool { outcome.starts_with("S") }
+
 // The plan that skipping these folders should give. Their recordings hold subtitles as extras do,
 // so it makes them extras, and then leaves them out of the list. Their other files are taken away.
 pub fn plan_without(skipped: [Text], files: [Text]) -> Plan {
@@ -108,15 +112,25 @@ pub fn plan_without(skipped: [Text], files: [Text]) -> Plan {
   plan
 }
 
-// Makes the first `count` moves as a run would, and checks that none of them lands on a file.
-pub fn after_moves(listing: Listing, count: Int, episodes: Guide = sample_guide()) -> Listing {
-  moves = make_plan(episodes, listing).moves()
-  var files = listing.files
-  for move in moves.first_items(count) {
-    expect not files.any(path => path.equals_no_case_ascii(move.to))
-    at = files.find(move.from) else panic("only a file that's there is moved")
-    files[at] = move.to
+// Makes these moves, and checks that none of them lands on a file. Each file keeps its position.
+// Only an undo `may_differ_in_case` from a path that's taken, since it restores what was there.
+pub fn moved(files: [Text], moves: [Move], may_differ_in_case: Bool = false) -> List<Text> {
+  var paths = copy files
+  for move in moves {
+    expect not paths.has(move.to)
+    expect may_differ_in_case or not paths.any(path => path.equals_no_case_ascii(move.to))
+    at = paths.find(move.from) else panic("only a file that's there is moved")
+    paths[at] = move.to
   }
 
-  Listing { files: files.sorted(), history: listing.history.with_moves(listing.files, moves) }
+  paths
+}
+
+// The folder after a run that's cut short once it has made `count` moves.
+pub fn after_moves(listing: Listing, count: Int, episodes: Guide = sample_guide()) -> Listing {
+  moves = make_plan(episodes, listing).moves()
+  Listing {
+    files: moved(listing.files, moves.first_items(count)).sorted(),
+    history: listing.history.with_moves(listing.files, moves),
+  }
 }

@@ -2,7 +2,7 @@
 // marks, and check that the plan agrees.
 import ./guide
 import ./plan { Listing, make_plan }
-import ./samples { after_moves, outcomes, sample_guide, signs_guide }
+import ./samples { after_moves, is_shelved, outcomes, sample_guide, signs_guide }
 
 // Checks a subtitle's outcome, and that it's the same however far an earlier run has got.
 fn expect_outcome(subtitle: Str, others: [Text], expected: Str) {
@@ -45,11 +45,7 @@ test "a track goes with its folder's recording, whatever its number and whatever
     ("{track}_{marks}", ".{marks}.srt")
   }
 
-  expected = if folder.outcome.starts_with("S") {
-    folder.outcome + ending
-  } else {
-    copy folder.outcome
-  }
+  expected = if is_shelved(folder.outcome) { folder.outcome + ending } else { copy folder.outcome }
 
   expect_outcome("{folder.path}{inside}/{stem}.srt", others, expected)
 }
@@ -77,7 +73,7 @@ test "words that point to no episode go with their folder's recording, wherever 
   stem = each("W", "2.W", "Subs/03 W", "4.W", "Subs/W_2", "W-47", "W (2)").replace("W", words)
 
   others = folder.recordings.split(',').map(path => copy path) + ["hl 2.mkv", "hl 3.mkv"]
-  ending = if folder.outcome.starts_with("S") { ".{words.replace(" ", ".")}.srt" } else { "" }
+  ending = if is_shelved(folder.outcome) { ".{words.replace(" ", ".")}.srt" } else { "" }
   expect outcomes(["{folder.path}/{stem}.srt"] + others)[0] == folder.outcome + ending
 }
 
@@ -182,7 +178,7 @@ test "a recording's name and words that point to no episode tie a subtitle to it
   recording = "{above}{recording_names[name]}.mkv"
   subtitle = "{folder}{recording_names[name]}{pointless_words[words]}.srt"
   found = outcomes([recording, subtitle, "c/Low Tide.mkv", "c/Arrival.mkv"])
-  if found[0].starts_with("S") {
+  if is_shelved(found[0]) {
     expect found[1].starts_with("{found[0]}.")
   } else {
     expect found[1] == "recording_stays"
@@ -226,8 +222,7 @@ test "a subtitle moves or stays with the namesake beside it, whatever pieces and
   rest = each(".{part}", ".{part}.eng", ".es.{part}", ".{part}.Connection.12")
 
   found = outcomes(["{name}.mkv", "{name}{rest}.srt", "3x02.mkv", "S03E04.mkv"])
-  expect found[1]
-    == if found[0].starts_with("S") { "{found[0]}{rest}.srt" } else { "recording_stays" }
+  expect found[1] == if is_shelved(found[0]) { "{found[0]}{rest}.srt" } else { "recording_stays" }
 }
 
 test "a whole title, a date or a spelled-out number still parts a subtitle from its namesake" {
@@ -242,7 +237,7 @@ test "a whole title, a date or a spelled-out number still parts a subtitle from 
     ".S01E03",
   )
   found = outcomes(["{name}{rest}{each("", ".en")}.srt", "{name}.mkv"])[0]
-  expect not found.starts_with("S") and found != "recording_stays"
+  expect not is_shelved(found) and found != "recording_stays"
 }
 
 test "its own episode's title may come among the pieces" {
@@ -300,7 +295,7 @@ test "a language alone belongs to the nearest recording" {
 test "a language isn't read as a title or a date" {
   expect_outcome("S01E06 Low German.srt", ["S01E06.mkv"], "S01E06.Low.German.srt")
   expect_outcome("S01E06/Low German.srt", ["S01E06/6.mkv", "2.mkv"], "S01E06.Low.German.srt")
-  expect not outcomes(["hl 4.mar.srt", "Arrival.mkv"])[0].starts_with("S")
+  expect not is_shelved(outcomes(["hl 4.mar.srt", "Arrival.mkv"])[0])
 
   episodes = guide.parse("Series: X\nSeason 1\n1 Pilot\n2 The English")
   expect outcomes(["a/English.srt", "a/1.mkv", "2.mkv"], episodes)[0] == "S01E01.English.srt"
@@ -346,7 +341,7 @@ test "a subtitle's language never takes it to another episode, or parts it from 
 
   found = outcomes(["{start}{language}.srt"] + others + rivals, guide.parse(lookalike_guide))[0]
   expect found.replace(" ", ".") == "S01E04.{language.replace(" ", ".")}.srt"
-    or (not is_namesake and not found.starts_with("S"))
+    or (not is_namesake and not is_shelved(found))
 }
 
 test "a language alone in a season's folder counts the recordings that are on their way there" {

@@ -1,7 +1,7 @@
 // These tests have titles with a number, a date or the series' name in them.
 import ./guide { Guide }
 import ./readings { read_name }
-import ./samples { outcomes }
+import ./samples { is_shelved, outcomes }
 import ./span { Number, Span }
 
 test "a title's number isn't an episode's, even among unknown words" {
@@ -57,7 +57,7 @@ test "a file that's named by a title is that episode or stays, whatever else is 
   others: List<Text> = ["Lost 1.avi", "Lost 2.avi", "Lost 3.avi", "Lost 12.avi", "S02E01.avi"]
   path = "{before}{tricky_titles[at]}{after}{ending}"
   found = outcomes([path] + if ending == ".mkv" { [] } else { others }, episodes)[0]
-  expect not found.starts_with("S") or found == label or found.starts_with("{label}.")
+  expect not is_shelved(found) or found == label or found.starts_with("{label}.")
 }
 
 test "a title is always among the best readings of a name that's just that title" {

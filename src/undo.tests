@@ -3,7 +3,7 @@ import random
 import ./guide
 import ./plan { make_plan }
 import ./report
-import ./samples { guide_text }
+import ./samples { guide_text, moved }
 
 // Plays these events on an empty folder: "+a" adds a file, "-a" removes one, and "a>b,c>d" is a
 // batch, whose files are added first if they're missing.
@@ -111,24 +111,13 @@ test undoing_older {
   `"E.ts": []`, "E.ts"                                         => ""
 }
 
-// Makes these moves, and checks that none of them lands on a file.
-fn moved(files: [Text], moves: [Move]) -> List<Text> {
-  var paths = copy files
-  for move in moves {
-    expect not paths.has(move.to)
-    at = paths.find(move.from) else panic("only a file that's there is moved")
-    paths[at] = move.to
-  }
-
-  paths
-}
-
 // A run that's cut short after `count` moves. Each file keeps its position in the listing.
 fn after_undo(listing: Listing, batch: Int, count: Int = Int.max_value()) -> Listing {
   var now = copy listing, left = count
   for round in plan_undo(listing, batch).rounds {
     moves = round.groups.flat_map(group => group.moves())
-    now = Listing { files: moved(now.files, moves.first_items(left)), history: round.history }
+    files = moved(now.files, moves.first_items(left), may_differ_in_case: true)
+    now = Listing { files, history: round.history }
     if left <= moves.size { return now }
     left -= moves.size
   }
@@ -212,5 +201,9 @@ test "an undo restores the folder, ends the same if it's cut short, and then mov
 test "a subtitle only goes back once, even if its old name starts with its recording's new one" {
   listing = after_events("E.720p.ts>E.ts +E.en.srt")
   expect undo_and_check(listing, 1).files == ["E.720p.ts", "E.720p.en.srt"]
+
+  // This seed shows the same fault after a corrected title. "Low.ts" is renamed "Low.en.ts", and
+  // the undo is cut short once a subtitle is back at "Low.en.srt". It only draws those steps for as
+  // long as `play` and `arrivals` stay as they are.
   play(4428245408766160180)
 }
