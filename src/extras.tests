@@ -98,7 +98,7 @@ test "only a confident special, in a folder of bonus material, is no extra" {
   expect outcomes(["{path}.mkv"]) == ["extra"]
 }
 
-test "other folders and words make no extra" {
+test "a folder or a word that only resembles an extra's makes none" {
   path = each("Extras 2019/1x02", "No Bonus/1x02", "1x02 samples", "1x02 extras", "1x02 resample")
   expect outcomes(["{path}.mkv"]) == ["S01E02"]
   expect make_plan(sample_guide(), Listing { name: "Extras", files: ["2.mkv"] }).moves().size == 1
@@ -142,7 +142,7 @@ test "a subtitle with a name that's only an extra's stays with it, wherever it l
     == ["recording_stays", "extra", "S01E02"]
 }
 
-test "so do the subtitles and tracks of an extra's own folder" {
+test "the subtitles and tracks in an extra's own folder stay with it" {
   (extra, subtitle) = each(
     ("Extras/03", "Extras/Subs/03.en"),
     ("Extras/03", "Extras/Dutch"),

@@ -104,7 +104,7 @@ test "three parts or titles are never shelved as fewer, whatever is between them
   expect not is_shelved(outcomes(["{stem}.mkv"], list_guide())[0])
 }
 
-test "two parts are still a double" {
+test "two consecutive parts are a double" {
   stem = "Wrecked Part 1{gaps[each(0..gaps.size)]}2"
   expect outcomes(["{stem}.mkv"], parts_guide()) == ["S01E03-E04"]
 }

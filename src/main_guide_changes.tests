@@ -85,7 +85,8 @@ test "a shelved recording keeps its number from a newcomer once the guide is cor
   })
 }
 
-test "so does one in a skipped season, with a title that the guide lacks" with scenarios {
+test "a recording in a skipped season keeps its number, even with a title that the guide lacks"
+    with scenarios {
   names: [Str] = [
     "Season 01/Harbour Lights - S01E03-E04 - The Storm.mkv",
     "Salvage.mkv",

@@ -150,7 +150,7 @@ test "a sound format's digits aren't a part's" with scenarios {
   })
 }
 
-test "nor is a channel's number" with scenarios {
+test "a channel's number isn't a part's" with scenarios {
   names: [Str] = ["Wrecked Part 1 - BBC 2.ts", "Salvage - BBC2.ts"]
   with_files(names, () => {
     write_file("guide", two_parters)

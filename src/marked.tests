@@ -55,7 +55,7 @@ test "specials" {
   expect read_marked(each("Special 2", "SP02", "S00E02", "0x02")) == "S00E02"
 }
 
-test "other numbers aren't marked" {
+test "a number that spells out no season and episode isn't marked" {
   name = each("102", "1920x1080", "Special 2019", "Special 720p", "S01", "S1E12345678901", "x1", "")
   expect read_marked(name) == "nothing"
 }

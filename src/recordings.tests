@@ -90,7 +90,7 @@ test "a name of the shelf's form holds its numbers, skipped or not" {
   expect beside(path, each("Old", "Season 01", "Season 03")) == "same_episode"
 }
 
-test "no other file does, and nor does an extra" {
+test "an extra holds no number, and nor does a file without the shelf's form and folder" {
   path = each(
     "Season 01/hl S01E02 Salvage.mkv",
     "Season 01/S01E02 - Salvage.mkv",

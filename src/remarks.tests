@@ -95,7 +95,7 @@ test "a name is read as it is without its sound format, source, bit depth or cha
   }
 }
 
-test "nor does one of those part a subtitle from its recording, or make a track an episode" {
+test "a remark doesn't part a subtitle from its recording, or make a track an episode" {
   episodes = lookalike_guide()
   others: List<Text> = ["S01E09/S01E09.mkv", "1x01.mkv", "1x02.mkv", "1x05.mkv", "1x10.mkv"]
   pattern = each("S01E09.R.en", "S01E09.R.en.Players", "Subs/2 English R", "Subs/English R")

@@ -98,13 +98,13 @@ test "before digits, another language's word for a season does all that Season d
     == outcomes([copy path, "a/S02E03.avi"])
 }
 
-test "it heads a season in the guide too, and may be part of a title" {
+test "another language's word for a season heads one in the guide, and may be part of a title" {
   word = other_languages[each(0..other_languages.size)]
   episodes = guide.parse("Series: Lost\nSeason 1\n1 The {word} 2 Ticket\n{word} 2\n1")
   expect outcomes(["The {word} 2 Ticket.mkv", "2x01.mkv"], episodes) == ["S01E01", "S02E01"]
 }
 
-test "without digits after it, it's a word like any other" {
+test "without digits after it, another language's word for a season is like any other word" {
   expect episode_of("{each("Staffel Two", "Saison II", "2nd Staffel")}/03.mkv") == "S01E03"
   expect episode_of("2. Staffel.mkv") == "unknown_words"
 }

@@ -132,7 +132,7 @@ test "skipping a recording never sends a subtitle that's named just after it to 
   expect outcomes(files, guide_skipping(["Old", "Season 01"]))[0] == "recording_stays"
 }
 
-test "one that's named after a copy too follows the copy, even once that's in a skipped season" {
+test "a subtitle of a skipped recording and its copy follows the copy, even into a skipped season" {
   episodes = guide_skipping(["Old", "Season 01"])
   var listing = Listing { files: ["Old/hl S01E03 Dave.ts", "hl S01E03 Dave.mkv"] }
   listing = after_moves(listing, each(0, 1), episodes)

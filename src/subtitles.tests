@@ -122,7 +122,7 @@ test "the folder that's being shelved may be one episode's own" {
   expect plan.moves().last()?.to == "Season 01/Harbour Lights - S01E06 - Storm Warning.en.srt"
 }
 
-test "in any other folder, a number is an episode" {
+test "outside an episode's own folder, a subtitle's number is an episode" {
   folder = each(
     "",
     "Subs/",
@@ -240,7 +240,7 @@ test "a whole title, a date or a spelled-out number still parts a subtitle from 
   expect not is_shelved(found) and found != "recording_stays"
 }
 
-test "its own episode's title may come among the pieces" {
+test "its own episode's title doesn't part a subtitle from its namesake" {
   expect_outcome("hl 6.3.Storm Warning.srt", ["hl 6.mkv", "3.mkv"], "S01E06.3.Storm Warning.srt")
 }
 

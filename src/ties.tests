@@ -38,7 +38,7 @@ test "a recording with two equally good readings stays, and both are shown" {
   expect_shown(tie, "{each("", "a/")}{tie.stem}.mkv", ["S01E06.mkv"])
 }
 
-test "so does a subtitle, whichever of the two episodes is there" {
+test "a subtitle with two equally good readings stays, whichever of those episodes is there" {
   tie = each(Tie.all)
   path = each(
     "{tie.stem}.srt",

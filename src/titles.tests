@@ -111,7 +111,7 @@ test "a bare number never beats a whole title, whatever other words and neighbor
   }
 }
 
-test "if they point to different episodes, both are among its best readings" {
+test "a bare number and another episode's whole title are both among a name's best readings" {
   at = each(0..whole_titles.size)
   stem =
     "Lost - {each("RTE 3", "3")} - {whole_titles[at]}{each("", " - Dave", " - Friday on Dave")}"
