@@ -160,6 +160,64 @@ test "only --apply moves files, and only the confident ones" with scenarios {
   })
 }
 
+test "README.md's example runs as shown, from the preview to the undo" with scenarios {
+  names: [Str] = ["hl102.mkv", "hl102.pt-BR.srt", "hl104.avi", "christmas.ts", "04-03-2019.mp4"]
+  with_files(names, () => {
+    write_file("guide", example_guide)
+    expect run_command("guide tv") == CommandResult {
+      stdout: """
+        Specials/
+          Harbour Lights - S00E01 - A Harbour Christmas.ts
+            from  christmas.ts
+            as    S00E01 A Harbour Christmas (by title)
+
+        Season 01/
+          Harbour Lights - S01E02 - Low Tide.mkv
+            from  hl102.mkv
+            as    S01E02 Low Tide (by season and episode in one number, like 1 neighbor)
+            not   S03E02 Salvage (by running number)
+          Harbour Lights - S01E02 - Low Tide.pt-BR.srt
+            from  hl102.pt-BR.srt
+          Harbour Lights - S01E04-E05 - The Storm.avi
+            from  hl104.avi
+            as    S01E04-E05 The Storm (by season and episode in one number, like 1 neighbor)
+
+        Staying where they are
+          04-03-2019.mp4
+            why   its best readings are equally good
+            maybe S01E01 The Arrival (by date, day first)
+            maybe S01E03 The Lighthouse Keeper's Daughter (by date, month first)
+
+        Would shelve 3 recordings and 1 subtitle. 0 recordings were already in place, and 1 file stays.
+        Nothing has moved yet: add --apply.
+
+        """,
+    }
+
+    expect run_command("guide tv --apply").stdout.lines().last()
+      == "Shelved 3 recordings and 1 subtitle. 0 recordings were already in place, and 1 file stays."
+    expect batches_listed() == "Batch 1: 3 recordings and 1 subtitle, such as christmas.ts\n"
+    expect run_command("guide tv --undo 1 --apply") == CommandResult {
+      stdout: """
+        Going back
+          hl102.mkv
+            from  Season 01/Harbour Lights - S01E02 - Low Tide.mkv
+          hl102.pt-BR.srt
+            from  Season 01/Harbour Lights - S01E02 - Low Tide.pt-BR.srt
+          hl104.avi
+            from  Season 01/Harbour Lights - S01E04-E05 - The Storm.avi
+          christmas.ts
+            from  Specials/Harbour Lights - S00E01 - A Harbour Christmas.ts
+
+        Put back 3 recordings and 1 subtitle, and 0 files stay.
+
+        """,
+    }
+
+    expect whereabouts().size == 5 and whereabouts().all((name, path) => path == name)
+  })
+}
+
 test "a double takes two numbers, and a range, a missing episode and two rivals stay"
     with scenarios {
   names: [Str] = [
