@@ -158,6 +158,10 @@ fn plan_recordings(
   })
 
   for edit recording in recordings {
+    invariant every at in 0..recordings.size {
+      (recordings[at].outcome is :skipped(_)) == (entries[at].standing != :included)
+    }
+
     if recording.outcome is not :shelve(_) { continue }
     path = recording.home.path()
     if taken.has(path_key(path)) { recording.hold_back(:name_taken(path)) }

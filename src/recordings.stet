@@ -130,7 +130,8 @@ pub fn settle_clashes(recordings: [Recording]) -> List<Recording> {
 
   // Only a recording that was going to move can be held back.
   claim every i in 0..recordings.size {
-    result[i] == recordings[i] or recordings[i].outcome is :shelve(_)
+    result[i] == recordings[i]
+      or (recordings[i].outcome is :shelve(_) and result[i].outcome is :stay(_))
   }
 
   // Nothing is held back without a rival.

@@ -117,6 +117,9 @@ fn Listing.skipped_last(self, entries: [Entry]) -> List<Entry> {
 fn Listing.standing_of(self, guide: Guide, file: File) -> Standing {
   claim (result == :included) == not guide.skips.covers(file.folder)
   claim if result == :skipped and file.is_recording() { episode_if_in_place(guide, file) is none }
+  claim if result == :skipped_on_shelf and file.is_recording() {
+    episode_if_skipped(guide, file, @is_from_batch(file.path())) is not none
+  }
 
   if not guide.skips.covers(file.folder) { return :included }
 
