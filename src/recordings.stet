@@ -145,10 +145,10 @@ pub fn settle_clashes(recordings: [Recording]) -> List<Recording> {
       })
   }
 
-  spans = recordings.map(recording => recording.span())
+  numbered = with_spans(recordings)
   List.filled_by(recordings.size, at => {
     var recording = recordings[at]
-    if recording.outcome is :shelve(_) and find_rival(spans, at) is some(rival) {
+    if recording.outcome is :shelve(span) and find_rival(numbered, span, at) is some(rival) {
       recording.hold_back(:same_episode(recordings[rival].file.path()))
     }
 
@@ -156,10 +156,28 @@ pub fn settle_clashes(recordings: [Recording]) -> List<Recording> {
   })
 }
 
-fn find_rival(spans: [Span?], at: Size) -> Size? {
-  mine = try spans[at]
-  for other, span in spans {
-    if other != at and span is some(theirs) and mine.overlaps(theirs) { return other }
+// The position and the span of each recording that has one. There may be many others, as in a large
+// skipped folder, and they mustn't slow each search for a rival.
+fn with_spans(recordings: [Recording]) -> List<(Size, Span)> {
+  claim every entry in result {
+    entry.0 < recordings.size and recordings[entry.0].span() == entry.1
+  }
+
+  claim every at in 0..recordings.size {
+    if recordings[at].span() is some(span) { result.has((at, span)) }
+  }
+
+  var found = List<(Size, Span)>()
+  for at, recording in recordings {
+    if recording.span() is some(span) { found.push((at, span)) }
+  }
+
+  found
+}
+
+fn find_rival(numbered: [(Size, Span)], span: Span, own: Size) -> Size? {
+  for (at, theirs) in numbered {
+    if at != own and span.overlaps(theirs) { return at }
   }
 
   none
